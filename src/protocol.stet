@@ -1,0 +1,59 @@
+// The commands, and how a line is read as one. README.md describes them.
+import ./record { Field, Label, Record, RecordId, Tag }
+import ./rejection { Rejection }
+import ./tokens { Tokens, expected }
+
+pub type Command = add(RecordId, Record) | quit
+
+pub fn parse(line: [u8]) -> Command {
+  var input = Tokens(line.utf8() else fail expected("UTF-8"))
+  command = read_command(edit input)
+  if not input.is_at_end() { fail expected("the end of the line") }
+  command
+}
+
+fn read_command(edit input: Tokens) -> Command {
+  match input.text("a command").upper_ascii() {
+    "ADD" => :add(read_id(edit input), read_record(edit input))
+    "QUIT" => :quit
+    else => fail Rejection(:unknown, "there is no such command")
+  }
+}
+
+fn read_id(edit input: Tokens) -> RecordId {
+  input.value("a record number", text => RecordId.of(try text.to_int()))
+}
+
+fn read_label(edit input: Tokens) -> Label {
+  input.value("a name of up to 64 letters, digits and -_.", text => Label.of(text.lower_ascii()))
+}
+
+fn read_tag(edit input: Tokens) -> Tag {
+  input.value("a field's name", text => Tag.from_name(text.lower_ascii()))
+}
+
+fn read_record(edit input: Tokens) -> Record {
+  collection = read_label(edit input)
+  Record { collection, fields: read_list(edit input, read_field) }
+}
+
+fn read_field(edit input: Tokens) -> Field {
+  tag = read_tag(edit input)
+  if not input.eat("=") { fail expected("= after {tag.name}") }
+  text = input.text("the field's text")
+  if not record.is_valid_text(tag, text) {
+    fail expected(if tag is :year { "a year of four digits" } else { "a text of 1 to 9999 bytes" })
+  }
+
+  Field { tag, text }
+}
+
+// Reads one or more items, up to the end of the line.
+fn read_list<T: Owned>(
+  edit input: Tokens,
+  read_item: fn(edit Tokens) -> T fails Rejection,
+) -> List<T> {
+  var items: List<T> = [read_item(edit input)]
+  while not input.is_at_end() { items.push(read_item(edit input)) }
+  items
+}

@@ -1,0 +1,26 @@
+// A bibliographic record, as a cataloger writes it.
+
+const max_field_size = 9_999  // as in MARC 21
+
+// A record's control number, which the cataloger who adds it chooses.
+pub type RecordId = Int where it >= 1
+
+// The name of a collection.
+pub type Label = Text
+  where 1 <= it.size <= 64 and it.bytes.all(byte => byte is 'a'..='z' | '0'..='9' | '-' | '_' | '.')
+
+pub type Tag = author | title | subject | publisher | year | note
+
+// A record may have any number of fields with the same tag.
+pub data Field { tag: Tag, text: Text }
+
+pub data Record { collection: Label, fields: List<Field> }
+
+pub fn is_valid_text(tag: Tag, text: Str) -> Bool {
+  // A year has four digits so that years sort as texts do.
+  if tag is :year {
+    return text.size == 4 and text.bytes.all(byte => byte.is_digit())
+  }
+
+  not text.is_blank() and text.size <= max_field_size
+}
