@@ -1,21 +1,24 @@
 // Tests of connections, restarts and failures.
 import tasks
 import server/scenarios { checkpoint, power_loss, send_sigterm, start, wait, write_bytes }
-import ./scenes { dialogue, send, with_server }
+import ./scenes { dialogue, send, sign_in, with_server }
 
 with scenarios
 
 test "a record that was added outlasts a power failure" {
   with_server(() => {
+    sign_in("before", "ann")
     expect send("before", `ADD 7 books title="Emma" year=1815`) == "OK added 7"
     power_loss()
     start([])
+    sign_in("after", "ann")
     expect send("after", "ADD 7 books title=Persuasion") == "ERR exists there is already a record 7"
   })
 }
 
 test "when several clients add the same number at once, only one succeeds" {
   with_server(() => {
+    for i in 0..3 { sign_in("client-{i}", "ann") }
     replies = simulate(only: [], () => {
       tasks.map_index(3, i => send("client-{i}", "ADD 7 books title=Emma"))
     })
@@ -27,27 +30,25 @@ test "when several clients add the same number at once, only one succeeds" {
 
 test "a mistake is explained, and the session goes on" {
   with_server(() => {
-    dialogue(
-      "ann",
-      """
-        > add 1 Books Title=Emma
-        OK added 1
-        > FETCH 1
-        ERR unknown there is no such command
-        > ADD 0 books title=Emma
-        ERR syntax expected a record number
-        > ADD 2 books
-        ERR syntax expected a field's name
-        > ADD 2 books/old title=Emma
-        ERR syntax expected a name of up to 64 letters, digits and -_.
-        > ADD 2 books title=" "
-        ERR syntax expected a text of 1 to 9999 bytes
-        > ADD 2 books year=815
-        ERR syntax expected a year of four digits
-        > QUIT now
-        ERR syntax expected the end of the line
-        """,
-    )
+    sign_in("ann")
+    dialogue("""
+      ann> add 1 Books Title=Emma
+      OK added 1
+      ann> FETCH 1
+      ERR unknown there is no such command
+      ann> ADD 0 books title=Emma
+      ERR syntax expected a record number
+      ann> ADD 2 books
+      ERR syntax expected a field's name
+      ann> ADD 2 books/old title=Emma
+      ERR syntax expected a name of up to 64 letters, digits and -_.
+      ann> ADD 2 books title=" "
+      ERR syntax expected a text of 1 to 9999 bytes
+      ann> ADD 2 books year=815
+      ERR syntax expected a year of four digits
+      ann> QUIT now
+      ERR syntax expected the end of the line
+      """)
     expect send("ann", "x".repeat(100_001)) == "ERR limit a line may have 100000 bytes"
 
     farewell = write_bytes("ann", "QUIT\r\n", 1s)
@@ -57,15 +58,16 @@ test "a mistake is explained, and the session goes on" {
 
 test "a connection that doesn't begin with a command is closed, and its other lines aren't run" {
   with_server(() => {
-    reply = write_bytes("stranger", "HELO\nADD 1 books title=Spam\n", 1s)
+    reply = write_bytes("stranger", "HELO\nLOGIN secret-token-of-bo\nADD 1 books title=Spam\n", 1s)
     expect reply.bytes() == "ERR unknown there is no such command\n" and reply.is_closed()
+    sign_in("ann")
     expect send("ann", "ADD 1 books title=Emma") == "OK added 1"
   })
 }
 
 test "a shutdown doesn't wait for an idle client" {
   with_server(() => {
-    expect send("ann", "ADD 1 books title=Emma") == "OK added 1"
+    sign_in("ann")
     since = checkpoint()
     send_sigterm()
     expect since.exit_codes() == [0]

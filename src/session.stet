@@ -1,20 +1,32 @@
 // One client's dialogue: what it has chosen so far, and what each command does.
+import net
 import ./protocol { Command }
+import ./rejection { Rejection }
+import ./staff { Cataloger, Staff }
 import ./state { change }
 
 // The client gets each of `lines` after "* ", and then "OK" and the summary.
 pub data Reply { summary: Text, lines: List<Text> = [] }
 
-pub type Session {}
+pub type Session { cataloger: Cataloger? = none }
 
 pub fn Session.new() -> Session { Session {} }
 
-pub fn Session.run(edit self, command: Command) -> Reply {
+pub fn Session.run(edit self, command: Command, staff: Staff, socket: net.Conn) -> Reply {
   match command {
+    :login(token) => {
+      cataloger = staff.sign_in(socket, token)
+      @cataloger = cataloger
+      Reply { summary: "hello {cataloger.name}" }
+    }
     :add(id, record) => {
-      change(state => state.catalog.add(id, record))
+      change(@signed_in(), state => state.catalog.add(id, record))
       Reply { summary: "added {id}" }
     }
     :quit => Reply { summary: "bye" }
   }
+}
+
+fn Session.signed_in(self) -> Cataloger {
+  @cataloger else fail Rejection(:denied, "sign in with LOGIN first")
 }

@@ -5,6 +5,7 @@ import server/saved_state
 import server/store
 import ./catalog { Catalog }
 import ./rejection { Rejection }
+import ./staff { Cataloger }
 
 pub type State { pub catalog: Catalog = Catalog() }
 
@@ -18,9 +19,9 @@ pub State is saved_state.Stored {
 
 // Runs `apply` on a draft of the State, and waits until its edits are on disk. If it fails, they're
 // discarded.
-pub fn change(apply: pure fn(edit State) fails Rejection uses nothing) {
+pub fn change(by: Cataloger, apply: pure fn(edit State) fails Rejection uses nothing) {
   database.change(rules.no_caller(), (state, _) => apply(edit state)) catch error.Error(failure) {
-    Log.line("can't save a change: {failure}")
+    Log.line("can't save a change by {by.name}: {failure}")
     if failure.was_rejected() { fail Rejection(:limit, "the change can't be stored") }
     if failure.had_no_effect() { fail Rejection(:down, "nothing was saved") }
     fail Rejection(:unsure, "the change may or may not have been saved")

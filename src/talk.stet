@@ -5,6 +5,7 @@ import server/listener
 import ./protocol { Command }
 import ./rejection { Rejection }
 import ./session { Reply, Session }
+import ./staff { Staff }
 
 const max_line_size = 100_000  // A MARC 21 record has at most 99,999 bytes.
 
@@ -16,7 +17,7 @@ pub const options: listener.Options = listener.Options {
   limits: tasks.Limits { cpu: :per_slice(10s), memory: 512 << 20 },
 }
 
-pub fn handle_connection(edit connection: listener.Connection) {
+pub fn handle_connection(edit connection: listener.Connection, staff: Staff) {
   var session = Session(), has_sent_command = false
   loop {
     connection.mark_idle()  // A shutdown doesn't wait for a connection that is between requests.
@@ -29,9 +30,9 @@ pub fn handle_connection(edit connection: listener.Connection) {
     }
 
     has_sent_command = true
-    reply = session.run(command) catch rejection {
+    reply = session.run(command, staff, connection.socket) catch rejection {
       connection.send(error_line(rejection))
-      continue
+      if rejection.code is :token { return } else { continue }
     }
 
     connection.send(reply_text(reply))

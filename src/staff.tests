@@ -1,0 +1,24 @@
+import server/scenarios { checkpoint, write_bytes }
+import ./scenes { send, sign_in, with_server }
+
+with scenarios
+
+test "only a cataloger who has signed in can change anything" {
+  with_server(() => {
+    sign_in("ann")
+    for command in ["ADD 1 books title=Emma"] {
+      expect send("visitor", command) == "ERR denied sign in with LOGIN first"
+      expect send("ann", command).starts_with("OK")
+    }
+  })
+}
+
+test "a wrong token closes the connection, and no token is logged" {
+  with_server(() => {
+    since = checkpoint()
+    reply = write_bytes("guesser", "LOGIN secret-token-of-cy\nLOGIN secret-token-of-ann\n", 1s)
+    expect reply.bytes() == "ERR token nobody has that token\n" and reply.is_closed()
+    sign_in("ann")
+    expect not since.was_logged("secret-token")
+  })
+}
