@@ -3,7 +3,12 @@ import ./record { Field, Label, Record, RecordId, Tag }
 import ./rejection { Rejection }
 import ./tokens { Tokens, expected }
 
-pub type Command = login(token: Text) | add(RecordId, Record) | quit
+pub type Command =
+  | login(token: Text)
+  | format(offered: List<Text>)
+  | get(RecordId)
+  | add(RecordId, Record)
+  | quit
 
 pub fn parse(line: [u8]) -> Command {
   var input = Tokens(line.utf8() else fail expected("UTF-8"))
@@ -15,6 +20,8 @@ pub fn parse(line: [u8]) -> Command {
 fn read_command(edit input: Tokens) -> Command {
   match input.text("a command").upper_ascii() {
     "LOGIN" => :login(input.text("a token"))
+    "FORMAT" => :format(read_list(edit input, rest => rest.text("a format")))
+    "GET" => :get(read_id(edit input))
     "ADD" => :add(read_id(edit input), read_record(edit input))
     "QUIT" => :quit
     else => fail Rejection(:unknown, "there is no such command")

@@ -1,4 +1,5 @@
 // A bibliographic record, as a cataloger writes it.
+import json { Json }
 
 const max_field_size = 9_999  // as in MARC 21
 
@@ -12,9 +13,13 @@ pub type Label = Text
 pub type Tag = author | title | subject | publisher | year | note
 
 // A record may have any number of fields with the same tag.
-pub data Field { tag: Tag, text: Text }
+pub data Field is Json { tag: Tag, text: Text }
 
 pub data Record { collection: Label, fields: List<Field> }
+
+pub fn Record.first_text(self, tag: Tag) -> Str? {
+  @fields.first_where(field => field.tag == tag)?.text
+}
 
 pub fn is_valid_text(tag: Tag, text: Str) -> Bool {
   // A year has four digits so that years sort as texts do.

@@ -5,6 +5,8 @@ pub type Code =
   | syntax   // The command is malformed.
   | token    // The sign-in failed, and the connection will be closed.
   | denied   // The client isn't signed in as someone who may do this.
+  | format   // No record format has been agreed on.
+  | missing  // Something that the command names doesn't exist.
   | exists   // The number or the name is already in use.
   | limit    // The command is over one of the server's sizes or quotas.
   | down     // The server couldn't do it just now, and nothing has changed.

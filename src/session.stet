@@ -1,14 +1,15 @@
 // One client's dialogue: what it has chosen so far, and what each command does.
 import net
+import ./formats { Format }
 import ./protocol { Command }
 import ./rejection { Rejection }
 import ./staff { Cataloger, Staff }
-import ./state { change }
+import ./state { change, database }
 
 // The client gets each of `lines` after "* ", and then "OK" and the summary.
 pub data Reply { summary: Text, lines: List<Text> = [] }
 
-pub type Session { cataloger: Cataloger? = none }
+pub type Session { cataloger: Cataloger? = none, format: Format? = none }
 
 pub fn Session.new() -> Session { Session {} }
 
@@ -18,6 +19,15 @@ pub fn Session.run(edit self, command: Command, staff: Staff, socket: net.Conn) 
       cataloger = staff.sign_in(socket, token)
       @cataloger = cataloger
       Reply { summary: "hello {cataloger.name}" }
+    }
+    :format(offered) => {
+      format = formats.agree(offered)
+      @format = format
+      Reply { summary: format.name }
+    }
+    :get(id) => {
+      line = @agreed_format().line(id, database.state().catalog.get(id))
+      Reply { lines: [line], summary: "record {id}" }
     }
     :add(id, record) => {
       change(@signed_in(), state => state.catalog.add(id, record))
@@ -29,4 +39,8 @@ pub fn Session.run(edit self, command: Command, staff: Staff, socket: net.Conn) 
 
 fn Session.signed_in(self) -> Cataloger {
   @cataloger else fail Rejection(:denied, "sign in with LOGIN first")
+}
+
+fn Session.agreed_format(self) -> Format {
+  @format else fail Rejection(:format, "agree on one with FORMAT first")
 }
