@@ -1,5 +1,6 @@
 // The formats in which a session may get its records. Each writes a record as one line.
 import json
+import ./catalog { Entry }
 import ./record { Record, RecordId, Tag }
 import ./rejection { Rejection }
 import ./tokens { quote }
@@ -16,29 +17,30 @@ pub fn agree(offered: [Text]) -> Format {
   fail Rejection(:format, "the formats are {names}")
 }
 
-pub fn Format.line(self, id: RecordId, record: Record) -> Text {
+pub fn Format.line(self, id: RecordId, entry: Entry) -> Text {
+  number = if entry.is_withdrawn { "{id} (withdrawn)" } else { "{id}" }
   match self {
-    :brief => brief_line(id, record)
-    :tagged => tagged_line(id, record)
-    :json => json_line(id, record)
+    :brief => "{number} {brief_text(entry.record)}"
+    :tagged => "{number} {tagged_text(entry.record)}"
+    :json => json_text(id, entry)
   }
 }
 
-fn brief_line(id: RecordId, record: Record) -> Text {
-  parts = [Tag.author, :title, :year].map(tag => record.first_text(tag) else "-")
-  "{id} {parts.join(" / ")}"
+fn brief_text(record: Record) -> Text {
+  [Tag.author, :title, :year].map(tag => record.first_text(tag) else "-").join(" / ")
 }
 
-// This is the form that ADD takes.
-fn tagged_line(id: RecordId, record: Record) -> Text {
+// This is the form that ADD and REPLACE take.
+fn tagged_text(record: Record) -> Text {
   fields = record.fields.map(field => "{field.tag.name}={quote(field.text)}")
-  "{id} {record.collection} {fields.join(" ")}"
+  "{record.collection} {fields.join(" ")}"
 }
 
-fn json_line(id: RecordId, record: Record) -> Text {
+fn json_text(id: RecordId, entry: Entry) -> Text {
   json.object()
     .put("id", id)
-    .put("collection", record.collection)
-    .put("fields", record.fields)
+    .put("withdrawn", entry.is_withdrawn)
+    .put("collection", entry.record.collection)
+    .put("fields", entry.record.fields)
     .finish()
 }

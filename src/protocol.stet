@@ -8,6 +8,8 @@ pub type Command =
   | format(offered: List<Text>)
   | get(RecordId)
   | add(RecordId, Record)
+  | replace(RecordId, Record)
+  | withdraw(RecordId)
   | quit
 
 pub fn parse(line: [u8]) -> Command {
@@ -23,6 +25,8 @@ fn read_command(edit input: Tokens) -> Command {
     "FORMAT" => :format(read_list(edit input, rest => rest.text("a format")))
     "GET" => :get(read_id(edit input))
     "ADD" => :add(read_id(edit input), read_record(edit input))
+    "REPLACE" => :replace(read_id(edit input), read_record(edit input))
+    "WITHDRAW" => :withdraw(read_id(edit input))
     "QUIT" => :quit
     else => fail Rejection(:unknown, "there is no such command")
   }

@@ -33,6 +33,14 @@ pub fn Session.run(edit self, command: Command, staff: Staff, socket: net.Conn) 
       change(@signed_in(), state => state.catalog.add(id, record))
       Reply { summary: "added {id}" }
     }
+    :replace(id, record) => {
+      change(@signed_in(), state => state.catalog.replace(id, record))
+      Reply { summary: "replaced {id}" }
+    }
+    :withdraw(id) => {
+      change(@signed_in(), state => state.catalog.withdraw(id))
+      Reply { summary: "withdrew {id}" }
+    }
     :quit => Reply { summary: "bye" }
   }
 }

@@ -6,7 +6,7 @@ with scenarios
 test "only a cataloger who has signed in can change anything" {
   with_server(() => {
     sign_in("ann")
-    for command in ["ADD 1 books title=Emma"] {
+    for command in ["ADD 1 books title=Emma", "REPLACE 1 books title=Emma", "WITHDRAW 1"] {
       expect send("visitor", command) == "ERR denied sign in with LOGIN first"
       expect send("ann", command).starts_with("OK")
     }

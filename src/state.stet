@@ -14,7 +14,10 @@ pub State is store.Tables
 pub const database = saved_state.Database<State>.new()
 
 pub State is saved_state.Stored {
-  fn rules(_before: State, _after: State, edit _tx: saved_state.Tx) {}
+  // This runs after every change, and nothing is saved if a rule is broken.
+  fn rules(before: State, after: State, edit tx: saved_state.Tx) {
+    catalog.rules(before.catalog, after.catalog, edit tx)
+  }
 }
 
 // Runs `apply` on a draft of the State, and waits until its edits are on disk. If it fails, they're

@@ -1,0 +1,80 @@
+import server/scenarios
+import ./record { Field }
+import ./scenes { dialogue, sign_in, with_server }
+
+fn titled(title: Str) -> Record {
+  Record { collection: "books", fields: [Field { tag: :title, text: title }] }
+}
+
+test "a record can be read as it was in any earlier catalog" {
+  var catalog = Catalog()
+  catalog.add(2, titled("other"))
+  catalog.add(1, titled("first"))
+  catalog.replace(1, titled("second"))
+  catalog.replace(2, titled("another"))
+  catalog.withdraw(1)
+  catalog.replace(1, titled("third"))
+
+  seen = List.filled_by(7, version => match catalog.as_of(1, version) {
+    none => "absent"
+    some(entry) if entry.is_withdrawn => "withdrawn"
+    some(entry) => "{entry.record.fields[0].text}"
+  })
+
+  expect seen == ["absent", "absent", "first", "second", "second", "withdrawn", "third"]
+}
+
+// Whether the rules allow this edit of a catalog whose one record has been replaced once.
+fn is_allowed(make_edit: fn(edit Catalog) fails Rejection) -> Bool {
+  var before = Catalog()
+  before.add(1, titled("first"))
+  before.replace(1, titled("second"))
+
+  var after = copy before, tx = saved_state.fake_tx("", Moment.epoch())
+  make_edit(edit after)
+  rules(before, after, edit tx)
+  tx.broken_rule is none
+}
+
+test "the rules refuse a change that loses a text" {
+  expect is_allowed(catalog => catalog.withdraw(1))
+  expect not is_allowed(catalog => catalog.entries.remove(1))
+  expect not is_allowed(catalog => catalog.superseded.remove((1, 1)))
+  expect not is_allowed(catalog => {
+    _ = catalog.entries.update(1, entry => { entry.record = titled("third") })
+  })
+}
+
+test "a withdrawn record is marked in every format, and can be brought back" with scenarios {
+  with_server(() => {
+    sign_in("ann")
+    dialogue("""
+      ann> REPLACE 1 books title=Emma
+      ERR missing there is no record 1
+      ann> ADD 1 books title=Emma
+      OK added 1
+      ann> WITHDRAW 1
+      OK withdrew 1
+      ann> FORMAT brief
+      OK brief
+      ann> GET 1
+      * 1 (withdrawn) - / Emma / -
+      OK record 1
+      ann> FORMAT json
+      OK json
+      ann> GET 1
+      * \{"id":1,"withdrawn":true,"collection":"books","fields":[\{"tag":"title","text":"Emma"}]}
+      OK record 1
+      ann> FORMAT tagged
+      OK tagged
+      ann> GET 1
+      * 1 (withdrawn) books title="Emma"
+      OK record 1
+      ann> REPLACE 1 rare title=Emma year=1815
+      OK replaced 1
+      ann> GET 1
+      * 1 rare title="Emma" year="1815"
+      OK record 1
+      """)
+  })
+}
