@@ -72,6 +72,14 @@ pub fn Tokens.eat(edit self, expected: Str) -> Bool {
   is_there
 }
 
+// Takes the next token if it's a word that begins with this keyword, and returns the rest of it.
+pub fn Tokens.eat_prefixed(edit self, keyword: Str) -> Text? {
+  :word(word) = try @rest.first() else return none
+  rest: Text = try word.upper_ascii().strip_prefix(keyword)
+  _ = @rest.pop_front()
+  rest
+}
+
 // Takes a word or a quoted text. `what` describes it to a client that left it out.
 pub fn Tokens.text(edit self, what: Str) -> Text {
   some(:word(text) | :quoted(text)) = @rest.pop_front() else fail expected(what)

@@ -1,0 +1,104 @@
+// What a cataloger searches for, and which records match it.
+import ./record { Field, Record, Tag }
+import ./words { words_of }
+
+pub type Words = List<Text> where it.size >= 1
+
+pub type Pattern =
+  | heading(Words)                // The field has just these words.
+  | phrase(Words)                 // It has them in order, with nothing between them.
+  | near(Words, Words, gap: u16)  // It has both phrases, with at most `gap` words between them.
+
+// With no tag, a term looks in every field.
+pub data Term { tag: Tag?, pattern: Pattern }
+
+pub type Query = term(Term) | all_of(List<Query>) | any_of(List<Query>) | without(Query)
+
+pub fn Query.matches(self, record: Record) -> Bool {
+  match self {
+    :term(term) => term.find_field(record) is not none
+    :all_of(parts) => parts.all(part => part.matches(record))
+    :any_of(parts) => parts.any(part => part.matches(record))
+    :without(part) => not part.matches(record)
+  }
+}
+
+// Returns the first field that matches.
+pub fn Term.find_field(self, record: Record) -> read Field? {
+  // A term matches exactly when one field holds all of it, so it never spans two fields.
+  claim (result is not none) == any field in record.fields { is_within(self, field) }
+  claim if result is some(field) { record.fields.has(field) and is_within(self, field) }
+
+  record.fields.first_where(field => @looks_in(field.tag) and @pattern.is_in(words_of(field.text)))
+}
+
+fn Term.looks_in(self, tag: Tag) -> Bool { @tag is none or @tag == tag }
+
+fn Pattern.is_in(self, words: [Text]) -> Bool {
+  claim result == occurs(self, words)
+
+  match self {
+    :heading(heading) => heading == words
+    :phrase(phrase) => not starts_of(phrase, words).is_empty()
+    :near(first, second, gap) => {
+      is_followed(first, second, gap, words) or is_followed(second, first, gap, words)
+    }
+  }
+}
+
+fn is_followed(first: Words, second: Words, gap: u16, words: [Text]) -> Bool {
+  claim result == occurs_before(first, second, gap, words)
+
+  later_starts = starts_of(second, words)
+  starts_of(first, words).any(start => {
+    later_starts.any(later => 0 <= later - (start + first.size) <= gap)
+  })
+}
+
+fn starts_of(phrase: Words, words: [Text]) -> List<Size> {
+  claim every start in result { occurs_at(phrase, words, start) }
+  claim every start in 0..words.size {
+    if occurs_at(phrase, words, start) { result.has(start) }
+  }
+
+  var starts = List<Size>()
+  for start in 0..words.size {
+    invariant every found in starts { occurs_at(phrase, words, found) }
+    invariant every done in 0..start {
+      if occurs_at(phrase, words, done) { starts.has(done) }
+    }
+
+    end = start + phrase.size
+    if end <= words.size and words[start..end] == phrase { starts.push(start) }
+  }
+
+  starts
+}
+
+// ## What the claims mean by a match
+
+spec fn is_within(term: Term, field: Field) -> Bool {
+  (term.tag is none or term.tag == field.tag) and occurs(term.pattern, words_of(field.text))
+}
+
+spec fn occurs(pattern: Pattern, words: [Text]) -> Bool {
+  match pattern {
+    :heading(heading) => heading == words
+    :phrase(phrase) => any start in 0..words.size { occurs_at(phrase, words, start) }
+    :near(a, b, gap) => occurs_before(a, b, gap, words) or occurs_before(b, a, gap, words)
+  }
+}
+
+spec fn occurs_before(first: [Text], second: [Text], gap: Int, words: [Text]) -> Bool {
+  any i in 0..words.size {
+    any j in 0..words.size {
+      occurs_at(first, words, i)
+        and occurs_at(second, words, j)
+        and i + first.size <= j <= i + first.size + gap
+    }
+  }
+}
+
+spec fn occurs_at(phrase: [Text], words: [Text], start: Int) -> Bool {
+  0 <= start and start + phrase.size <= words.size and words[start..start + phrase.size] == phrase
+}

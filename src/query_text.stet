@@ -1,0 +1,97 @@
+// Reads a query from a command, and writes one back.
+//
+//     query = all { OR all }
+//     all   = one { [AND] one }
+//     one   = NOT one | ( query ) | FIELD = text | [FIELD :] text [NEAR/n text]
+import ./query { Query, Term, Words }
+import ./record { Tag }
+import ./rejection { Rejection }
+import ./tokens { Tokens, expected }
+import ./words { words_of }
+
+pub fn read_query(edit input: Tokens) -> Query {
+  read_any_of(edit input) catch TooDeep(_) {
+    fail Rejection(:limit, "the query is nested too deeply")
+  }
+}
+
+fn read_any_of(edit input: Tokens) -> Query {
+  var parts: List<Query> = [read_all_of(edit input)]
+  while input.eat("OR") { parts.push(read_all_of(edit input)) }
+  if parts.size == 1 { parts.remove(0) } else { :any_of(parts) }
+}
+
+fn read_all_of(edit input: Tokens) -> Query {
+  var parts: List<Query> = [read_one(edit input)]
+  while not (input.is_at_end() or input.is_at("OR") or input.is_at(")")) {
+    _ = input.eat("AND")
+    parts.push(read_one(edit input))
+  }
+
+  if parts.size == 1 { parts.remove(0) } else { :all_of(parts) }
+}
+
+fn read_one(edit input: Tokens) -> Query {
+  max_depth 16
+
+  if input.eat("NOT") { return :without(read_one(edit input)) }
+  if not input.eat("(") { return :term(read_term(edit input)) }
+  inner = read_any_of(edit input)
+  if not input.eat(")") { fail expected(")") }
+  inner
+}
+
+fn read_term(edit input: Tokens) -> Term {
+  var text = read_text(edit input), tag: Tag? = none
+  is_heading = input.eat("=")
+  if is_heading or input.eat(":") {
+    tag = Tag.from_name(text.lower_ascii()) else fail expected("a field's name")
+    text = read_text(edit input)
+  }
+
+  words = words_in(text)
+  if is_heading { return Term { tag, pattern: :heading(words) } }
+  distance = input.eat_prefixed("NEAR/") else return Term { tag, pattern: :phrase(words) }
+  gap = parse_gap(distance) else fail expected("a number of words after NEAR/")
+  Term { tag, pattern: :near(words, words_in(read_text(edit input)), gap) }
+}
+
+fn read_text(edit input: Tokens) -> Text {
+  is_keyword = ["AND", "OR", "NOT", "NEAR"].any(keyword => input.is_at(keyword))
+  if is_keyword or input.eat_prefixed("NEAR/") is not none {
+    fail expected("a word or a phrase, with quotes around AND, OR, NOT or NEAR")
+  }
+
+  input.text("a word or a phrase")
+}
+
+fn parse_gap(text: Str) -> u16? { u16.of(try text.parse_digits(10)) }
+
+fn words_in(text: Str) -> Words {
+  Words.of(words_of(text)) else fail expected("a letter or a digit to search for")
+}
+
+// Writes a query as the server understood it.
+pub fn describe(query: Query) -> Text {
+  match query {
+    :term(term) => describe_term(term)
+    :all_of(parts) => parts.map(part => describe_part(part)).join(" AND ")
+    :any_of(parts) => parts.map(part => describe_part(part)).join(" OR ")
+    :without(part) => "NOT {describe_part(part)}"
+  }
+}
+
+fn describe_part(part: Query) -> Text {
+  if part is :all_of(_) | :any_of(_) { "({describe(part)})" } else { describe(part) }
+}
+
+pub fn describe_term(term: Term) -> Text {
+  separator = if term.pattern is :heading(_) { "=" } else { ":" }
+  field = if term.tag is some(tag) { "{tag.name}{separator}" } else { "" }
+  match term.pattern {
+    :heading(words) | :phrase(words) => "{field}{quoted(words)}"
+    :near(first, second, gap) => "{field}{quoted(first)} NEAR/{gap} {quoted(second)}"
+  }
+}
+
+fn quoted(words: Words) -> Text { tokens.quote(words.join(" ")) }
