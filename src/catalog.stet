@@ -1,7 +1,7 @@
 // The stored records, and every text that each has had.
 import server/saved_state
 import server/store
-import ./record { Record, RecordId }
+import ./record { Label, Record, RecordId }
 import ./rejection { Rejection }
 
 // The number of changes that have been made to records. It names the catalog as it was then.
@@ -11,9 +11,18 @@ pub type Version = Size
 // sets may still list it.
 pub data Entry { record: Record, version: Version, is_withdrawn: Bool }
 
+data EntryIndexes { collection: store.Index<Text> }
+
+EntryIndexes is store.Indexes<RecordId, Entry> {
+  fn add_keys(edit self, _id: RecordId, entry: Entry) {
+    if entry.is_withdrawn { return }
+    @collection.add(entry.record.collection)
+  }
+}
+
 pub type Catalog {
   pub readonly version: Version = 0,
-  entries: store.Table<RecordId, Entry> = store.Table(),
+  entries: store.Table<RecordId, Entry, store.InMemory, EntryIndexes> = store.Table(),
   superseded: store.Table<(RecordId, Version), Entry> = store.Table(),
 }
 
@@ -46,6 +55,23 @@ pub fn Catalog.as_of(self, id: RecordId, version: Version) -> Entry? {
   if latest.version <= version { return latest }
   var earlier = @superseded.all().under(id).through((id, version)).reversed()
   (try earlier.next()).value()
+}
+
+// ## Collections
+
+// A collection exists for as long as it has a record that isn't withdrawn.
+pub fn Catalog.collections(self) -> List<Label> {
+  var names = List<Label>()
+  loop {
+    previous: Text = names.last() else ""
+    var later = @entries.all_by(it => it.collection).after(previous)
+    row = later.next() else return names
+    names.push(row.value().record.collection)
+  }
+}
+
+pub fn Catalog.size_of(self, collection: Label) -> Int {
+  @entries.count_by(it => it.collection, collection)
 }
 
 // ## Changing

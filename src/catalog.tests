@@ -78,3 +78,29 @@ test "a withdrawn record is marked in every format, and can be brought back" wit
       """)
   })
 }
+
+test "a collection can be selected while it has records" with scenarios {
+  with_server(() => {
+    sign_in("ann")
+    dialogue("""
+      ann> COLLECTIONS
+      OK 0 collections
+      ann> ADD 1 maps title=Kent
+      OK added 1
+      ann> ADD 2 books title=Emma
+      OK added 2
+      ann> ADD 3 books title=Persuasion
+      OK added 3
+      ann> COLLECTIONS
+      * books 2 records
+      * maps 1 record
+      OK 2 collections
+      ann> SELECT maps books Maps
+      OK 3 records
+      ann> WITHDRAW 1
+      OK withdrew 1
+      ann> SELECT books maps
+      ERR missing there is no collection maps
+      """)
+  })
+}

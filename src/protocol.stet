@@ -6,6 +6,8 @@ import ./tokens { Tokens, expected }
 pub type Command =
   | login(token: Text)
   | format(offered: List<Text>)
+  | collections
+  | select(List<Label>)
   | get(RecordId)
   | add(RecordId, Record)
   | replace(RecordId, Record)
@@ -23,6 +25,8 @@ fn read_command(edit input: Tokens) -> Command {
   match input.text("a command").upper_ascii() {
     "LOGIN" => :login(input.text("a token"))
     "FORMAT" => :format(read_list(edit input, rest => rest.text("a format")))
+    "COLLECTIONS" => :collections
+    "SELECT" => :select(read_list(edit input, read_label))
     "GET" => :get(read_id(edit input))
     "ADD" => :add(read_id(edit input), read_record(edit input))
     "REPLACE" => :replace(read_id(edit input), read_record(edit input))

@@ -2,14 +2,19 @@
 import net
 import ./formats { Format }
 import ./protocol { Command }
+import ./record { Label }
 import ./rejection { Rejection }
 import ./staff { Cataloger, Staff }
-import ./state { change, database }
+import ./state { change, read }
 
 // The client gets each of `lines` after "* ", and then "OK" and the summary.
 pub data Reply { summary: Text, lines: List<Text> = [] }
 
-pub type Session { cataloger: Cataloger? = none, format: Format? = none }
+pub type Session {
+  cataloger: Cataloger? = none,
+  format: Format? = none,
+  collections: List<Label> = [],
+}
 
 pub fn Session.new() -> Session { Session {} }
 
@@ -25,8 +30,12 @@ pub fn Session.run(edit self, command: Command, staff: Staff, socket: net.Conn) 
       @format = format
       Reply { summary: format.name }
     }
+    :collections => listing("collection", read(state => {
+      state.catalog.collections().map(name => "{name} {records(state.catalog.size_of(name))}")
+    }))
+    :select(names) => @select(names)
     :get(id) => {
-      line = @agreed_format().line(id, database.state().catalog.get(id))
+      line = @agreed_format().line(id, read(state => state.catalog.get(id)))
       Reply { lines: [line], summary: "record {id}" }
     }
     :add(id, record) => {
@@ -43,6 +52,24 @@ pub fn Session.run(edit self, command: Command, staff: Staff, socket: net.Conn) 
     }
     :quit => Reply { summary: "bye" }
   }
+}
+
+fn Session.select(edit self, names: [Label]) -> Reply {
+  var collections = names.sorted()
+  collections.dedup()
+  sizes = read(state => collections.map(name => state.catalog.size_of(name)))
+  if sizes.find(0) is some(at) {
+    fail Rejection(:missing, "there is no collection {collections[at]}")
+  }
+
+  @collections = collections
+  Reply { summary: records(sizes.sum()) }
+}
+
+fn records(count: Int) -> Text { count.with_noun("record", "records") }
+
+fn listing(noun: Str, take lines: List<Text>) -> Reply {
+  Reply { summary: lines.size.with_noun(noun, "{noun}s"), lines }
 }
 
 fn Session.signed_in(self) -> Cataloger {

@@ -1,5 +1,7 @@
-// All that the server saves, and the one way to change it.
+// All that the server saves, and the ways to read and change it.
+import cores
 import error
+import tasks
 import server/rules
 import server/saved_state
 import server/store
@@ -18,6 +20,27 @@ pub State is saved_state.Stored {
   fn rules(before: State, after: State, edit tx: saved_state.Tx) {
     catalog.rules(before.catalog, after.catalog, edit tx)
   }
+}
+
+const read_limits = tasks.Limits { cpu: :total(30s), memory: 256 << 20 }
+
+// Runs `query` on the saved State as it is at one moment. Other sessions get their turns meanwhile,
+// and a query that costs too much is stopped without ending its session.
+pub fn read<T: Copy + Owned>(query: pure fn(State) -> T fails Rejection uses nothing) -> T {
+  state = database.state()
+  answer = tasks.isolated(
+    limits: read_limits,
+    () => cores.compute(() => query(state)),
+  ) catch tasks.StopReport(report) {
+    Log.line("a query was stopped: {report}")
+    fail match report.reason {
+      :cpu | :memory => Rejection(:limit, "that takes too much time or memory")
+      :panic => Rejection(:down, "the server has a bug")
+      :canceled | :shutdown => Rejection(:down, "the command was interrupted")
+    }
+  }
+
+  answer else fail Rejection(:down, "the server is too busy")
 }
 
 // Runs `apply` on a draft of the State, and waits until its edits are on disk. If it fails, they're
