@@ -1,8 +1,9 @@
 // The stored records, and every text that each has had.
 import server/saved_state
 import server/store
-import ./record { Label, Record, RecordId }
+import ./record { Label, Record, RecordId, Tag }
 import ./rejection { Rejection }
+import ./words { words_of }
 
 // The number of changes that have been made to records. It names the catalog as it was then.
 pub type Version = Size
@@ -11,18 +12,25 @@ pub type Version = Size
 // sets may still list it.
 pub data Entry { record: Record, version: Version, is_withdrawn: Bool }
 
-data EntryIndexes { collection: store.Index<Text> }
+pub data EntryIndexes {
+  collection: store.Index<Text>,
+  word: store.Index<(Text, Text, Text)>,  // the collection, the word and the field's tag
+}
 
 EntryIndexes is store.Indexes<RecordId, Entry> {
   fn add_keys(edit self, _id: RecordId, entry: Entry) {
     if entry.is_withdrawn { return }
-    @collection.add(entry.record.collection)
+    collection = entry.record.collection
+    @collection.add(collection)
+    for field in entry.record.fields {
+      for word in words_of(field.text) { @word.add((collection, word, field.tag.name)) }
+    }
   }
 }
 
 pub type Catalog {
   pub readonly version: Version = 0,
-  entries: store.Table<RecordId, Entry, store.InMemory, EntryIndexes> = store.Table(),
+  pub readonly entries: store.Table<RecordId, Entry, store.InMemory, EntryIndexes> = store.Table(),
   superseded: store.Table<(RecordId, Version), Entry> = store.Table(),
 }
 
@@ -49,6 +57,11 @@ pub fn Catalog.get(self, id: RecordId) -> Entry {
   @entries.get(id) else fail Rejection(:missing, "there is no record {id}")
 }
 
+// Returns a record that a set or an index lists.
+pub fn Catalog.member(self, id: RecordId) -> Entry {
+  @entries.get(id) else panic("a record is never removed")
+}
+
 // Returns the record as it was in an earlier catalog, or none if it hadn't been added yet.
 pub fn Catalog.as_of(self, id: RecordId, version: Version) -> Entry? {
   latest = try @entries.get(id)
@@ -72,6 +85,27 @@ pub fn Catalog.collections(self) -> List<Label> {
 
 pub fn Catalog.size_of(self, collection: Label) -> Int {
   @entries.count_by(it => it.collection, collection)
+}
+
+pub fn Catalog.ids_in(self, collection: Label) -> List<RecordId> {
+  @entries.all_with_key(it => it.collection, collection).keys()
+}
+
+// ## Words
+
+// With no tag, a record comes once for each kind of field that has the word.
+pub fn Catalog.ids_with_word(self, collection: Label, word: Str, tag: Tag?) -> List<RecordId> {
+  tags(tag).flat_map(each => {
+    @entries.all_with_key(it => it.word, (collection, word, each.name)).keys()
+  })
+}
+
+pub fn Catalog.count_word(self, collection: Label, word: Str, tag: Tag?) -> Int {
+  tags(tag).sum(each => @entries.count_by(it => it.word, (collection, word, each.name)))
+}
+
+fn tags(tag: Tag?) -> List<Tag> {
+  if tag is some(only) { [only] } else { copy Tag.all[..] }
 }
 
 // ## Changing

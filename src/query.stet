@@ -32,6 +32,14 @@ pub fn Term.find_field(self, record: Record) -> read Field? {
   record.fields.first_where(field => @looks_in(field.tag) and @pattern.is_in(words_of(field.text)))
 }
 
+// Returns the words that any match has.
+pub fn Pattern.words(self) -> List<Text> {
+  match self {
+    :heading(words) | :phrase(words) => words
+    :near(first, second, _) => first + second
+  }
+}
+
 fn Term.looks_in(self, tag: Tag) -> Bool { @tag is none or @tag == tag }
 
 fn Pattern.is_in(self, words: [Text]) -> Bool {
