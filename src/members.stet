@@ -20,3 +20,12 @@ pub fn Members.size(self) -> Size { @ids.size }
 pub inline fn Members.filter(self, keep: fn(RecordId) -> Bool) -> Members {
   Members { ids: @ids.filter(id => keep(id)) }
 }
+
+// Returns up to `count` records, after skipping `skipped`.
+pub fn Members.page(self, skipped: Int, count: Size) -> [RecordId] {
+  require skipped >= 0
+  claim result.size == max(0, min(count, @ids.size - skipped))
+  claim every at, id in result { id == @ids[skipped + at] }
+
+  if skipped >= @ids.size { [] } else { @ids[skipped..].first_items(count) }
+}

@@ -1,13 +1,26 @@
 // The commands, and how a line is read as one. README.md describes them.
+import ./query { Query }
+import ./query_text { read_query }
 import ./record { Field, Label, Record, RecordId, Tag }
 import ./rejection { Rejection }
+import ./sets { SetNumber }
 import ./tokens { Tokens, expected }
+
+const max_page_size = 100
+const default_page_size = 20
+
+pub type Position = Int where it >= 1
+pub type PageSize = Int where 1 <= it <= max_page_size
 
 pub type Command =
   | login(token: Text)
   | format(offered: List<Text>)
   | collections
   | select(List<Label>)
+  | find(Query)
+  | show(SetNumber, start: Position, count: PageSize)
+  | sets
+  | drop(SetNumber)
   | get(RecordId)
   | add(RecordId, Record)
   | replace(RecordId, Record)
@@ -27,6 +40,10 @@ fn read_command(edit input: Tokens) -> Command {
     "FORMAT" => :format(read_list(edit input, rest => rest.text("a format")))
     "COLLECTIONS" => :collections
     "SELECT" => :select(read_list(edit input, read_label))
+    "FIND" => :find(read_query(edit input))
+    "SHOW" => :show(read_set(edit input), read_position(edit input), read_page_size(edit input))
+    "SETS" => :sets
+    "DROP" => :drop(read_set(edit input))
     "GET" => :get(read_id(edit input))
     "ADD" => :add(read_id(edit input), read_record(edit input))
     "REPLACE" => :replace(read_id(edit input), read_record(edit input))
@@ -34,6 +51,20 @@ fn read_command(edit input: Tokens) -> Command {
     "QUIT" => :quit
     else => fail Rejection(:unknown, "there is no such command")
   }
+}
+
+fn read_set(edit input: Tokens) -> SetNumber {
+  input.value("a set's number", text => SetNumber.of(try text.trim_prefix("#").to_int()))
+}
+
+fn read_position(edit input: Tokens) -> Position {
+  if input.is_at_end() { return 1 }
+  input.value("a position, counting from 1", text => Position.of(try text.to_int()))
+}
+
+fn read_page_size(edit input: Tokens) -> PageSize {
+  if input.is_at_end() { return default_page_size }
+  input.value("a count from 1 to {max_page_size}", text => PageSize.of(try text.to_int()))
 }
 
 fn read_id(edit input: Tokens) -> RecordId {

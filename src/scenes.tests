@@ -7,6 +7,24 @@ pub fn with_server(scene: fn()) {
   scenarios.run(main.main, settings: [catalogers, "--listen", "127.0.0.1:8090"], scene)
 }
 
+const library = """
+  1 books author="Twain, Mark" title="Life on the Mississippi" subject="Mississippi River" year=1883
+  2 books author="Clemens, Samuel" title="The Adventures of Tom Sawyer" subject=Mississippi year=1876
+  3 books author="Twain, Mark" title="Adventures of Huckleberry Finn" subject="Mississippi River" year=1884
+  4 books author="Melville, Herman" title="Moby-Dick; or, The White Whale" subject=Whaling year=1851
+  5 books author="TWAIN, MARK." author="Clemens, Samuel" author="Warner, Charles" title="The Gilded Age"
+  6 maps author="Éon, Louis" title="The Mississippi Delta" year=1851
+  """
+
+// Starts a server that has the records above, with ann signed in.
+pub fn with_library(scene: fn()) {
+  with_server(() => {
+    sign_in("ann")
+    for record in library.lines() { expect send("ann", "ADD {record}").starts_with("OK") }
+    scene()
+  })
+}
+
 // Signs a connection in, as the cataloger that it's named after unless `name` is given.
 pub fn sign_in(client: Str, name: Str? = none) {
   cataloger = name else client

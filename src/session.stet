@@ -1,19 +1,22 @@
 // One client's dialogue: what it has chosen so far, and what each command does.
 import net
 import ./formats { Format }
-import ./protocol { Command }
+import ./members { Members }
+import ./protocol { Command, PageSize, Position }
+import ./query { Query }
 import ./record { Label }
 import ./rejection { Rejection }
+import ./reply { Reply, counted, listing }
+import ./search
+import ./sets { Origin, SetNumber, Sets }
 import ./staff { Cataloger, Staff }
 import ./state { change, read }
-
-// The client gets each of `lines` after "* ", and then "OK" and the summary.
-pub data Reply { summary: Text, lines: List<Text> = [] }
 
 pub type Session {
   cataloger: Cataloger? = none,
   format: Format? = none,
   collections: List<Label> = [],
+  sets: Sets = Sets(),
 }
 
 pub fn Session.new() -> Session { Session {} }
@@ -31,9 +34,17 @@ pub fn Session.run(edit self, command: Command, staff: Staff, socket: net.Conn) 
       Reply { summary: format.name }
     }
     :collections => listing("collection", read(state => {
-      state.catalog.collections().map(name => "{name} {records(state.catalog.size_of(name))}")
+      state.catalog.collections()
+        .map(name => "{name} {counted(state.catalog.size_of(name), "record")}")
     }))
     :select(names) => @select(names)
+    :find(query) => @find(query)
+    :show(number, start, count) => @show(number, start, count)
+    :sets => @list_sets()
+    :drop(number) => {
+      @sets.drop(number)
+      Reply { summary: "dropped #{number}" }
+    }
     :get(id) => {
       line = @agreed_format().line(id, read(state => state.catalog.get(id)))
       Reply { lines: [line], summary: "record {id}" }
@@ -63,13 +74,50 @@ fn Session.select(edit self, names: [Label]) -> Reply {
   }
 
   @collections = collections
-  Reply { summary: records(sizes.sum()) }
+  Reply { summary: counted(sizes.sum(), "record") }
 }
 
-fn records(count: Int) -> Text { count.with_noun("record", "records") }
+fn Session.find(edit self, query: Query) -> Reply {
+  collections = @selected()
+  (found, version) = read(state => {
+    (search.find(state.catalog, collections, query), state.catalog.version)
+  })
 
-fn listing(noun: Str, take lines: List<Text>) -> Reply {
-  Reply { summary: lines.size.with_noun(noun, "{noun}s"), lines }
+  @add_set(:search(collections, query, version), found)
+}
+
+fn Session.add_set(edit self, origin: Origin, take members: Members) -> Reply {
+  size = members.size()
+  Reply { summary: "#{@sets.add(origin, members)} {counted(size, "record")}" }
+}
+
+fn Session.show(self, number: SetNumber, start: Position, count: PageSize) -> Reply {
+  format = @agreed_format()
+  members = @sets.members(number)
+  page = members.page(start - 1, count)
+  lines = read(state => page.map(id => format.line(id, state.catalog.member(id))))
+  range = if page.is_empty() { "none" } else { "{start}-{start + page.size - 1}" }
+  Reply { lines, summary: "{range} of {members.size()}" }
+}
+
+fn Session.list_sets(self) -> Reply {
+  var lines = List<Text>()
+  for at, numbered in @sets.list {
+    members = numbered.members else continue
+    lines.push("#{at + 1} {counted(members.size(), "record")} {numbered.origin.describe()}")
+  }
+
+  listing("set", lines)
+}
+
+// ## What a command may need first
+
+fn Session.selected(self) -> List<Label> {
+  if @collections.is_empty() {
+    fail Rejection(:missing, "choose collections with SELECT first")
+  }
+
+  @collections
 }
 
 fn Session.signed_in(self) -> Cataloger {

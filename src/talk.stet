@@ -4,7 +4,7 @@ import tasks
 import server/listener
 import ./protocol { Command }
 import ./rejection { Rejection }
-import ./session { Reply, Session }
+import ./session { Session }
 import ./staff { Staff }
 
 const max_line_size = 100_000  // A MARC 21 record has at most 99,999 bytes.
@@ -35,7 +35,7 @@ pub fn handle_connection(edit connection: listener.Connection, staff: Staff) {
       if rejection.code is :token { return } else { continue }
     }
 
-    connection.send(reply_text(reply))
+    connection.send(reply.text())
     if command is :quit { return }
   }
 }
@@ -47,10 +47,6 @@ fn read_command(edit connection: listener.Connection) -> Command {
   }
 
   protocol.parse(line)
-}
-
-fn reply_text(reply: Reply) -> Text {
-  reply.lines.map(line => "* {line}\n").join("") + "OK {reply.summary}\n"
 }
 
 fn error_line(rejection: Rejection) -> Text { "ERR {rejection.code.name} {rejection.detail}\n" }

@@ -1,0 +1,60 @@
+// A session's numbered sets. A set's members are fixed when it's made, and no number is used twice.
+import ./catalog { Version }
+import ./members { Members }
+import ./query { Query }
+import ./query_text
+import ./record { Label }
+import ./rejection { Rejection }
+
+const max_sets = 10_000
+const max_total_members = 10_000_000
+
+pub type SetNumber = Int where it >= 1
+
+// How a set was made, and from which version of the catalog.
+pub type Origin = search(collections: List<Label>, query: Query, version: Version)
+
+// A set that's dropped loses its members. Its origin stays, since later sets may be made from it.
+pub data NumberedSet { origin: Origin, members: Members? }
+
+pub type Sets { pub readonly list: List<NumberedSet> = [] }
+  // Nothing but `drop` changes a set that already exists.
+  claim every method except [drop] {
+    @list.size >= old @list.size and @list[..old @list.size] == old @list
+  }
+
+pub fn Sets.new() -> Sets { Sets {} }
+
+pub fn Sets.members(self, number: SetNumber) -> read Members {
+  numbered = @list.get(number - 1) else fail Rejection(:missing, "there is no set #{number}")
+  numbered.members else fail Rejection(:missing, "set #{number} has been dropped")
+}
+
+pub fn Sets.add(edit self, origin: Origin, take members: Members) -> SetNumber {
+  claim if succeeds {
+    result == old @list.size + 1 and @list[result - 1].members == old members
+  }
+
+  if @list.size >= max_sets { fail Rejection(:limit, "a session may make {max_sets} sets") }
+  if @list.sum(numbered => numbered.members?.size() else 0) + members.size() > max_total_members {
+    fail Rejection(:limit, "a session's sets may list {max_total_members} records, so DROP some")
+  }
+
+  @list.push(NumberedSet { origin, members })
+  @list.size
+}
+
+pub fn Sets.drop(edit self, number: SetNumber) {
+  claim @list.size == old @list.size
+  claim every at in 0..@list.size { at == number - 1 or @list[at] == (old @list)[at] }
+
+  _ = @members(number)
+  @list[number - 1].members = none
+}
+
+pub fn Origin.describe(self) -> Text {
+  match self {
+    :search(collections, query, _) =>
+      "found in {collections.join(" ")} by {query_text.describe(query)}"
+  }
+}

@@ -1,0 +1,74 @@
+import server/scenarios
+import ./scenes { dialogue, with_library }
+
+test "each search becomes a numbered set, which can be paged through" with scenarios {
+  with_library(() => dialogue("""
+    ann> FIND mississippi
+    ERR missing choose collections with SELECT first
+    ann> SELECT books
+    OK 5 records
+    ann> FIND subject:mississippi OR subject:whaling
+    OK #1 4 records
+    ann> FIND narwhal
+    OK #2 0 records
+    ann> FORMAT brief
+    OK brief
+    ann> SHOW #1 1 3
+    * 1 Twain, Mark / Life on the Mississippi / 1883
+    * 2 Clemens, Samuel / The Adventures of Tom Sawyer / 1876
+    * 3 Twain, Mark / Adventures of Huckleberry Finn / 1884
+    OK 1-3 of 4
+    ann> SHOW 1 4
+    * 4 Melville, Herman / Moby-Dick; or, The White Whale / 1851
+    OK 4-4 of 4
+    ann> SHOW 1 9223372036854775807
+    OK none of 4
+    ann> SHOW 1 1 101
+    ERR syntax expected a count from 1 to 100
+    ann> DROP 1
+    OK dropped #1
+    ann> SHOW 1
+    ERR missing set #1 has been dropped
+    ann> FIND year:1851
+    OK #3 1 record
+    ann> SETS
+    * #2 0 records found in books by "narwhal"
+    * #3 1 record found in books by year:"1851"
+    OK 2 sets
+    bo> FORMAT brief
+    OK brief
+    bo> SHOW 3
+    ERR missing there is no set #3
+    """))
+}
+
+test "a set keeps its members when the catalog changes" with scenarios {
+  with_library(() => dialogue("""
+    bo> FORMAT brief
+    OK brief
+    bo> SELECT books
+    OK 5 records
+    bo> FIND title:adventures
+    OK #1 2 records
+    ann> REPLACE 2 maps title="Tom Sawyer"
+    OK replaced 2
+    ann> WITHDRAW 3
+    OK withdrew 3
+    ann> ADD 9 books title="Alice's Adventures in Wonderland"
+    OK added 9
+    bo> SHOW 1
+    * 2 - / Tom Sawyer / -
+    * 3 (withdrawn) Twain, Mark / Adventures of Huckleberry Finn / 1884
+    OK 1-2 of 2
+    bo> FIND title:adventures
+    OK #2 1 record
+    """))
+}
+
+test "a session that has made all the sets that it may still has them" {
+  origin = Origin.search([], :all_of([]), 0)
+  var sets = Sets { list: List.filled(max_sets - 1, NumberedSet { origin, members: none }) }
+  expect sets.add(origin, Members.of([7])) == max_sets
+  expect sets.add(origin, Members.of([8])) fails Rejection { code: :limit, .. }
+  expect sets.members(max_sets).ids == [7]
+}
