@@ -1,6 +1,12 @@
 // The records that a set lists, in the order that it lists them.
 import ./record { RecordId }
 
+pub table Operator | keyword: Str {
+  both             | "AND"
+  either           | "OR"
+  first_only       | "NOT"
+}
+
 pub type Members { pub readonly ids: List<RecordId> }
   // No record is listed twice.
   claim @ids.all_distinct(id => id)
@@ -19,6 +25,20 @@ pub fn Members.size(self) -> Size { @ids.size }
 // Keeps the order.
 pub inline fn Members.filter(self, keep: fn(RecordId) -> Bool) -> Members {
   Members { ids: @ids.filter(id => keep(id)) }
+}
+
+pub fn combine(first: Members, operator: Operator, second: Members) -> Members {
+  claim every id: RecordId {
+    result.ids.has(id) == match operator {
+      :both => first.ids.has(id) and second.ids.has(id)
+      :either => first.ids.has(id) or second.ids.has(id)
+      :first_only => first.ids.has(id) and not second.ids.has(id)
+    }
+  }
+
+  if operator is :either { return Members.of(first.ids + second.ids) }
+  in_second = Set.of(second.ids)
+  Members.of(first.ids.filter(id => in_second.has(id) == (operator is :both)))
 }
 
 // Returns up to `count` records, after skipping `skipped`.

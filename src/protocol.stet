@@ -1,4 +1,5 @@
 // The commands, and how a line is read as one. README.md describes them.
+import ./members { Operator }
 import ./query { Query }
 import ./query_text { read_query }
 import ./record { Field, Label, Record, RecordId, Tag }
@@ -18,6 +19,8 @@ pub type Command =
   | collections
   | select(List<Label>)
   | find(Query)
+  | narrow(SetNumber, Query)
+  | combine(SetNumber, Operator, SetNumber)
   | show(SetNumber, start: Position, count: PageSize)
   | sets
   | drop(SetNumber)
@@ -41,6 +44,8 @@ fn read_command(edit input: Tokens) -> Command {
     "COLLECTIONS" => :collections
     "SELECT" => :select(read_list(edit input, read_label))
     "FIND" => :find(read_query(edit input))
+    "NARROW" => :narrow(read_set(edit input), read_query(edit input))
+    "COMBINE" => :combine(read_set(edit input), read_operator(edit input), read_set(edit input))
     "SHOW" => :show(read_set(edit input), read_position(edit input), read_page_size(edit input))
     "SETS" => :sets
     "DROP" => :drop(read_set(edit input))
@@ -55,6 +60,14 @@ fn read_command(edit input: Tokens) -> Command {
 
 fn read_set(edit input: Tokens) -> SetNumber {
   input.value("a set's number", text => SetNumber.of(try text.trim_prefix("#").to_int()))
+}
+
+fn read_operator(edit input: Tokens) -> Operator {
+  for operator in Operator.all {
+    if input.eat(operator.keyword) { return operator }
+  }
+
+  fail expected("AND, OR or NOT")
 }
 
 fn read_position(edit input: Tokens) -> Position {

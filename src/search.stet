@@ -23,6 +23,19 @@ pub fn find(catalog: Catalog, collections: [Label], query: Query) -> Members {
   })
 }
 
+// Keeps the members whose latest text matches, whatever their collection and even if they're
+// withdrawn, since the set still lists those.
+pub fn narrow(catalog: Catalog, members: Members, query: Query) -> Members {
+  claim every id: RecordId {
+    result.ids.has(id)
+      == (members.ids.has(id)
+        and catalog.entries.row(id) is some(entry)
+        and query.matches(entry.record))
+  }
+
+  members.filter(id => query.matches(catalog.member(id).record))
+}
+
 // A word to look up in the index, and how many entries it has there.
 data Lookup { word: Text, tag: Tag?, cost: Int }
 

@@ -1,7 +1,7 @@
 // One client's dialogue: what it has chosen so far, and what each command does.
 import net
 import ./formats { Format }
-import ./members { Members }
+import ./members { Members, Operator, combine }
 import ./protocol { Command, PageSize, Position }
 import ./query { Query }
 import ./record { Label }
@@ -39,6 +39,8 @@ pub fn Session.run(edit self, command: Command, staff: Staff, socket: net.Conn) 
     }))
     :select(names) => @select(names)
     :find(query) => @find(query)
+    :narrow(number, query) => @narrow(number, query)
+    :combine(first, operator, second) => @combine(first, operator, second)
     :show(number, start, count) => @show(number, start, count)
     :sets => @list_sets()
     :drop(number) => {
@@ -84,6 +86,21 @@ fn Session.find(edit self, query: Query) -> Reply {
   })
 
   @add_set(:search(collections, query, version), found)
+}
+
+fn Session.narrow(edit self, number: SetNumber, query: Query) -> Reply {
+  members = @sets.members(number)
+  (kept, version) = read(state => {
+    (search.narrow(state.catalog, members, query), state.catalog.version)
+  })
+
+  @add_set(:narrowing(number, query, version), kept)
+}
+
+fn Session.combine(edit self, first: SetNumber, operator: Operator, second: SetNumber) -> Reply {
+  // This needs no records, but large sets take long enough that other sessions should get turns.
+  combined = read(_ => combine(@sets.members(first), operator, @sets.members(second)))
+  @add_set(:combination(first, operator, second), combined)
 }
 
 fn Session.add_set(edit self, origin: Origin, take members: Members) -> Reply {

@@ -1,6 +1,6 @@
 // A session's numbered sets. A set's members are fixed when it's made, and no number is used twice.
 import ./catalog { Version }
-import ./members { Members }
+import ./members { Members, Operator }
 import ./query { Query }
 import ./query_text
 import ./record { Label }
@@ -12,7 +12,10 @@ const max_total_members = 10_000_000
 pub type SetNumber = Int where it >= 1
 
 // How a set was made, and from which version of the catalog.
-pub type Origin = search(collections: List<Label>, query: Query, version: Version)
+pub type Origin =
+  | search(collections: List<Label>, query: Query, version: Version)
+  | narrowing(of: SetNumber, query: Query, version: Version)
+  | combination(first: SetNumber, operator: Operator, second: SetNumber)
 
 // A set that's dropped loses its members. Its origin stays, since later sets may be made from it.
 pub data NumberedSet { origin: Origin, members: Members? }
@@ -56,5 +59,7 @@ pub fn Origin.describe(self) -> Text {
   match self {
     :search(collections, query, _) =>
       "found in {collections.join(" ")} by {query_text.describe(query)}"
+    :narrowing(of, query, _) => "narrowed from #{of} by {query_text.describe(query)}"
+    :combination(first, operator, second) => "combined as #{first} {operator.keyword} #{second}"
   }
 }

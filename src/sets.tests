@@ -65,6 +65,60 @@ test "a set keeps its members when the catalog changes" with scenarios {
     """))
 }
 
+test "sets are combined, even if they came from different collections" with scenarios {
+  with_library(() => dialogue("""
+    ann> SELECT books
+    OK 5 records
+    ann> FIND mississippi
+    OK #1 3 records
+    ann> SELECT books maps
+    OK 6 records
+    ann> FIND title:mississippi
+    OK #2 2 records
+    ann> COMBINE 1 AND 2
+    OK #3 1 record
+    ann> COMBINE #2 or #1
+    OK #4 4 records
+    ann> COMBINE 4 NOT 3
+    OK #5 3 records
+    ann> COMBINE 1 AND 6
+    ERR missing there is no set #6
+    ann> COMBINE 1 XOR 2
+    ERR syntax expected AND, OR or NOT
+    ann> FORMAT brief
+    OK brief
+    ann> SHOW 5
+    * 2 Clemens, Samuel / The Adventures of Tom Sawyer / 1876
+    * 3 Twain, Mark / Adventures of Huckleberry Finn / 1884
+    * 6 Éon, Louis / The Mississippi Delta / 1851
+    OK 1-3 of 3
+    """))
+}
+
+test "narrowing looks at the members as SHOW gives them, and at no other record" with scenarios {
+  with_library(() => dialogue("""
+    ann> SELECT books
+    OK 5 records
+    ann> FIND mississippi
+    OK #1 3 records
+    ann> SELECT maps
+    OK 1 record
+    ann> WITHDRAW 1
+    OK withdrew 1
+    ann> NARROW 1 title:mississippi
+    OK #2 1 record
+    ann> REPLACE 2 books author="Twain, Mark"
+    OK replaced 2
+    ann> NARROW 1 NOT author:twain
+    OK #3 0 records
+    ann> SETS
+    * #1 3 records found in books by "mississippi"
+    * #2 1 record narrowed from #1 by title:"mississippi"
+    * #3 0 records narrowed from #1 by NOT author:"twain"
+    OK 3 sets
+    """))
+}
+
 test "a session that has made all the sets that it may still has them" {
   origin = Origin.search([], :all_of([]), 0)
   var sets = Sets { list: List.filled(max_sets - 1, NumberedSet { origin, members: none }) }
