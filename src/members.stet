@@ -27,6 +27,19 @@ pub inline fn Members.filter(self, keep: fn(RecordId) -> Bool) -> Members {
   Members { ids: @ids.filter(id => keep(id)) }
 }
 
+// Works out each record's key just once. The sort is stable.
+pub inline fn Members.sorted_by<K: Owned>(
+  self,
+  key: fn(RecordId) -> K,
+  is_before: fn(K, K) -> Bool,
+) -> Members {
+  claim is_permutation(result.ids, @ids)
+
+  var keyed = @ids.map(id => (id, key(id)))
+  keyed.sort_with((a, b) => is_before(a.1, b.1))
+  Members { ids: keyed.map(pair => pair.0) }
+}
+
 pub fn combine(first: Members, operator: Operator, second: Members) -> Members {
   claim every id: RecordId {
     result.ids.has(id) == match operator {

@@ -5,6 +5,7 @@ import ./query_text { read_query }
 import ./record { Field, Label, Record, RecordId, Tag }
 import ./rejection { Rejection }
 import ./sets { SetNumber }
+import ./sorting { SortKey }
 import ./tokens { Tokens, expected }
 
 const max_page_size = 100
@@ -21,6 +22,7 @@ pub type Command =
   | find(Query)
   | narrow(SetNumber, Query)
   | combine(SetNumber, Operator, SetNumber)
+  | sort(SetNumber, List<SortKey>)
   | show(SetNumber, start: Position, count: PageSize)
   | sets
   | drop(SetNumber)
@@ -46,6 +48,7 @@ fn read_command(edit input: Tokens) -> Command {
     "FIND" => :find(read_query(edit input))
     "NARROW" => :narrow(read_set(edit input), read_query(edit input))
     "COMBINE" => :combine(read_set(edit input), read_operator(edit input), read_set(edit input))
+    "SORT" => :sort(read_set(edit input), read_list(edit input, read_sort_key))
     "SHOW" => :show(read_set(edit input), read_position(edit input), read_page_size(edit input))
     "SETS" => :sets
     "DROP" => :drop(read_set(edit input))
@@ -68,6 +71,13 @@ fn read_operator(edit input: Tokens) -> Operator {
   }
 
   fail expected("AND, OR or NOT")
+}
+
+fn read_sort_key(edit input: Tokens) -> SortKey {
+  input.value("a field's name, with - before it to reverse the order", text => {
+    tag = try Tag.from_name(text.trim_prefix("-").lower_ascii())
+    SortKey { tag, is_descending: text.starts_with("-") }
+  })
 }
 
 fn read_position(edit input: Tokens) -> Position {

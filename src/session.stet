@@ -9,6 +9,7 @@ import ./rejection { Rejection }
 import ./reply { Reply, counted, listing }
 import ./search
 import ./sets { Origin, SetNumber, Sets }
+import ./sorting { SortKey }
 import ./staff { Cataloger, Staff }
 import ./state { change, read }
 
@@ -41,6 +42,7 @@ pub fn Session.run(edit self, command: Command, staff: Staff, socket: net.Conn) 
     :find(query) => @find(query)
     :narrow(number, query) => @narrow(number, query)
     :combine(first, operator, second) => @combine(first, operator, second)
+    :sort(number, keys) => @sort(number, keys)
     :show(number, start, count) => @show(number, start, count)
     :sets => @list_sets()
     :drop(number) => {
@@ -101,6 +103,11 @@ fn Session.combine(edit self, first: SetNumber, operator: Operator, second: SetN
   // This needs no records, but large sets take long enough that other sessions should get turns.
   combined = read(_ => combine(@sets.members(first), operator, @sets.members(second)))
   @add_set(:combination(first, operator, second), combined)
+}
+
+fn Session.sort(edit self, number: SetNumber, keys: List<SortKey>) -> Reply {
+  sorted = read(state => sorting.sort(state.catalog, @sets.members(number), keys))
+  @add_set(:sorting(number, keys), sorted)
 }
 
 fn Session.add_set(edit self, origin: Origin, take members: Members) -> Reply {

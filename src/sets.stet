@@ -5,6 +5,7 @@ import ./query { Query }
 import ./query_text
 import ./record { Label }
 import ./rejection { Rejection }
+import ./sorting { SortKey }
 
 const max_sets = 10_000
 const max_total_members = 10_000_000
@@ -16,6 +17,7 @@ pub type Origin =
   | search(collections: List<Label>, query: Query, version: Version)
   | narrowing(of: SetNumber, query: Query, version: Version)
   | combination(first: SetNumber, operator: Operator, second: SetNumber)
+  | sorting(of: SetNumber, keys: List<SortKey>)
 
 // A set that's dropped loses its members. Its origin stays, since later sets may be made from it.
 pub data NumberedSet { origin: Origin, members: Members? }
@@ -61,5 +63,6 @@ pub fn Origin.describe(self) -> Text {
       "found in {collections.join(" ")} by {query_text.describe(query)}"
     :narrowing(of, query, _) => "narrowed from #{of} by {query_text.describe(query)}"
     :combination(first, operator, second) => "combined as #{first} {operator.keyword} #{second}"
+    :sorting(of, keys) => "sorted from #{of} by {keys.map(key => key.describe()).join(" ")}"
   }
 }
