@@ -1,4 +1,4 @@
-// CATALOGERS=NAME:TOKEN,… catalog --listen HOST:PORT [--data DIR]
+// CATALOGERS=NAME:TOKEN,… catalog --listen HOST:PORT [--data DIR] [--approver NAME]…
 //
 // A search server for a library's catalog. README.md describes its protocol.
 import cli
@@ -12,8 +12,9 @@ import ./state { database }
 import ./talk
 
 data Options is cli.Cli {
-  listen: net.Address,  // where clients connect
-  data: cli.File?,      // the folder that holds the catalog (data by default)
+  listen: net.Address,        // where clients connect
+  data: cli.File?,            // the folder that holds the catalog (data by default)
+  approver: List<Text> = [],  // a cataloger who may approve cross-references
 }
 
 fn serve(address: net.Address, catalogers: Staff) {
@@ -31,7 +32,7 @@ fn serve(address: net.Address, catalogers: Staff) {
 fn main() {
   system.private_file_modes()  // so that this machine's other users can't read what it saves
   options = cli.read<Options>("catalog")
-  catalogers = staff.load()
+  catalogers = staff.load(options.approver)
   folder: Path = options.data?.path() else "data"
   with saved_state.Store = database.open_in(folder) {
     database.upkeep().run(() => serve(options.listen, catalogers))

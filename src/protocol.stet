@@ -1,5 +1,6 @@
 // The commands, and how a line is read as one. README.md describes them.
 import ./members { Operator }
+import ./names { Reference }
 import ./query { Query }
 import ./query_text { read_query }
 import ./record { Field, Label, Record, RecordId, Tag }
@@ -30,6 +31,10 @@ pub type Command =
   | add(RecordId, Record)
   | replace(RecordId, Record)
   | withdraw(RecordId)
+  | propose(Reference)
+  | proposals
+  | approve(Reference)
+  | retract(Reference)
   | quit
 
 pub fn parse(line: [u8]) -> Command {
@@ -56,6 +61,10 @@ fn read_command(edit input: Tokens) -> Command {
     "ADD" => :add(read_id(edit input), read_record(edit input))
     "REPLACE" => :replace(read_id(edit input), read_record(edit input))
     "WITHDRAW" => :withdraw(read_id(edit input))
+    "PROPOSE" => :propose(read_reference(edit input))
+    "PROPOSALS" => :proposals
+    "APPROVE" => :approve(read_reference(edit input))
+    "RETRACT" => :retract(read_reference(edit input))
     "QUIT" => :quit
     else => fail Rejection(:unknown, "there is no such command")
   }
@@ -116,6 +125,12 @@ fn read_field(edit input: Tokens) -> Field {
   }
 
   Field { tag, text }
+}
+
+fn read_reference(edit input: Tokens) -> Reference {
+  what = "a name of up to {names.max_form_size} bytes, with a letter or a digit"
+  variant = input.value(what, names.parse_form)
+  Reference { variant, preferred: input.value(what, names.parse_form) }
 }
 
 // Reads one or more items, up to the end of the line.

@@ -4,7 +4,11 @@ import ./main
 
 pub fn with_server(scene: fn()) {
   catalogers = "CATALOGERS=ann:secret-token-of-ann,bo:secret-token-of-bo"
-  scenarios.run(main.main, settings: [catalogers, "--listen", "127.0.0.1:8090"], scene)
+  scenarios.run(
+    main.main,
+    settings: [catalogers, "--approver", "ann", "--listen", "127.0.0.1:8090"],
+    scene,
+  )
 }
 
 const library = """

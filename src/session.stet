@@ -65,6 +65,23 @@ pub fn Session.run(edit self, command: Command, staff: Staff, socket: net.Conn) 
       change(@signed_in(), state => state.catalog.withdraw(id))
       Reply { summary: "withdrew {id}" }
     }
+    :propose(reference) => {
+      cataloger = @signed_in()
+      change(cataloger, state => state.names.propose(reference, cataloger.name))
+      Reply { summary: "proposed {reference.describe()}" }
+    }
+    :proposals => {
+      pending = read(state => state.names.pending())
+      listing("proposal", pending.map(each => "{each.reference.describe()} by {each.by}"))
+    }
+    :approve(reference) => {
+      change(@approver(), state => state.names.approve(reference))
+      Reply { summary: "approved {reference.describe()}" }
+    }
+    :retract(reference) => {
+      change(@approver(), state => state.names.retract(reference))
+      Reply { summary: "retracted {reference.describe()}" }
+    }
     :quit => Reply { summary: "bye" }
   }
 }
@@ -146,6 +163,12 @@ fn Session.selected(self) -> List<Label> {
 
 fn Session.signed_in(self) -> Cataloger {
   @cataloger else fail Rejection(:denied, "sign in with LOGIN first")
+}
+
+fn Session.approver(self) -> Cataloger {
+  cataloger = @signed_in()
+  if not cataloger.is_approver { fail Rejection(:denied, "only an approver may do that") }
+  cataloger
 }
 
 fn Session.agreed_format(self) -> Format {

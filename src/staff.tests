@@ -6,7 +6,14 @@ with scenarios
 test "only a cataloger who has signed in can change anything" {
   with_server(() => {
     sign_in("ann")
-    for command in ["ADD 1 books title=Emma", "REPLACE 1 books title=Emma", "WITHDRAW 1"] {
+    for command in [
+      "ADD 1 books title=Emma",
+      "REPLACE 1 books title=Emma",
+      "WITHDRAW 1",
+      "PROPOSE Saki Munro",
+      "APPROVE Saki Munro",
+      "RETRACT Saki Munro",
+    ] {
       expect send("visitor", command) == "ERR denied sign in with LOGIN first"
       expect send("ann", command).starts_with("OK")
     }

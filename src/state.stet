@@ -6,10 +6,11 @@ import server/rules
 import server/saved_state
 import server/store
 import ./catalog { Catalog }
+import ./names { Names }
 import ./rejection { Rejection }
 import ./staff { Cataloger }
 
-pub type State { pub catalog: Catalog = Catalog() }
+pub type State { pub catalog: Catalog = Catalog(), pub names: Names = Names() }
 
 pub State is store.Tables
 
@@ -19,6 +20,9 @@ pub State is saved_state.Stored {
   // This runs after every change, and nothing is saved if a rule is broken.
   fn rules(before: State, after: State, edit tx: saved_state.Tx) {
     catalog.rules(before.catalog, after.catalog, edit tx)
+    if not tx.skips_proof {
+      proved require if before.names.has_no_chain() { after.names.has_no_chain() }
+    }
   }
 }
 

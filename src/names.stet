@@ -1,0 +1,105 @@
+// The cross-references from variant forms of authors' names to their preferred forms.
+import server/store
+import ./rejection { Rejection }
+import ./tokens { quote }
+import ./words { Key, key_of }
+
+pub const max_form_size = 500
+const max_proposals = 10_000
+
+// One way of writing a name. Two forms with the same key are the same form.
+pub data Form { text: Text, key: Key }
+
+pub fn parse_form(text: Str) -> Form? {
+  key = key_of(text)
+  if key.is_empty() or text.size > max_form_size { none } else { Form { text, key } }
+}
+
+pub data Reference { variant: Form, preferred: Form }
+
+pub fn Reference.describe(self) -> Text { "{quote(@variant.text)} see {quote(@preferred.text)}" }
+
+fn Reference.keys(self) -> (Key, Key) { (@variant.key, @preferred.key) }
+
+pub data Proposal { reference: Reference, by: Text }
+
+data ReferenceIndexes { preferred: store.Index<Key> }
+
+ReferenceIndexes is store.Indexes<Key, Reference> {
+  fn add_keys(edit self, _variant: Key, reference: Reference) {
+    @preferred.add(reference.preferred.key)
+  }
+}
+
+pub type Names {
+  proposals: store.Table<(Key, Key), Proposal> = store.Table(),
+  approved: store.Table<Key, Reference, store.InMemory, ReferenceIndexes> = store.Table(),
+}
+
+pub Names is store.Tables
+
+// A preferred form is never itself a variant, so one step always reaches it.
+pub spec fn Names.has_no_chain(self) -> Bool {
+  every variant: Key {
+    if @approved.row(variant) is some(reference) { @approved.row(reference.preferred.key) is none }
+  }
+}
+
+pub fn Names.new() -> Names {
+  claim result.has_no_chain()
+
+  Names {}
+}
+
+pub fn Names.pending(self) -> List<Proposal> { @proposals.all().values() }
+
+pub fn Names.propose(edit self, reference: Reference, by: Str) {
+  // A proposal changes no search.
+  claim identical(@approved, old @approved)
+
+  @check_fits(reference)
+  if @proposals.has(reference.keys()) { fail Rejection(:exists, "that has already been proposed") }
+  if @proposals.size() >= max_proposals {
+    fail Rejection(:limit, "{max_proposals} proposals are already waiting")
+  }
+
+  @proposals.insert(reference.keys(), Proposal { reference, by })
+}
+
+// The forms are kept as the approver wrote them.
+pub fn Names.approve(edit self, reference: Reference) {
+  claim if (old self).has_no_chain() { @has_no_chain() }
+
+  if not @proposals.has(reference.keys()) {
+    fail Rejection(:missing, "that isn't a waiting proposal")
+  }
+
+  // Something else may have been approved since this was proposed.
+  @check_fits(reference)
+  @proposals.remove(reference.keys())
+  @approved.insert(reference.variant.key, reference)
+}
+
+// Removes an approved cross-reference, or turns down a proposal.
+pub fn Names.retract(edit self, reference: Reference) {
+  claim if (old self).has_no_chain() { @has_no_chain() }
+
+  if @proposals.has(reference.keys()) { return @proposals.remove(reference.keys()) }
+  if @approved.get(reference.variant.key)?.preferred.key != reference.preferred.key {
+    fail Rejection(:missing, "there is no such cross-reference")
+  }
+
+  @approved.remove(reference.variant.key)
+}
+
+fn Names.check_fits(self, reference: Reference) {
+  (variant, preferred) = reference.keys()
+  if variant == preferred { fail Rejection(:conflict, "those are the same form") }
+  if (@approved.get(variant) else @approved.get(preferred)) is some(other) {
+    fail Rejection(:conflict, "there is already {other.describe()}")
+  }
+
+  if @approved.count_by(it => it.preferred, variant) > 0 {
+    fail Rejection(:conflict, "{quote(reference.variant.text)} is a preferred form")
+  }
+}
