@@ -51,6 +51,20 @@ pub fn Names.new() -> Names {
   Names {}
 }
 
+pub spec fn Names.leads_to(self, variant: Key, preferred: Key) -> Bool {
+  @approved.row(variant) is some(reference) and reference.preferred.key == preferred
+}
+
+// Returns the name's preferred form and then its variants. A form that no approved cross-reference
+// mentions is the only form of its name.
+pub fn Names.all_forms(self, form: Key) -> List<Key> {
+  @with_variants(@approved.get(form)?.preferred.key else form)
+}
+
+fn Names.with_variants(self, preferred: Key) -> List<Key> {
+  [preferred] + @approved.all_with_key(it => it.preferred, preferred).keys()
+}
+
 pub fn Names.pending(self) -> List<Proposal> { @proposals.all().values() }
 
 pub fn Names.propose(edit self, reference: Reference, by: Str) {

@@ -9,12 +9,19 @@ pub type Pattern =
   | phrase(Words)                 // It has them in order, with nothing between them.
   | near(Words, Words, gap: u16)  // It has both phrases, with at most `gap` words between them.
 
-// With no tag, a term looks in every field.
-pub data Term { tag: Tag?, pattern: Pattern }
+// With no tag, a term looks in every field. It matches if any pattern in `sought` does. That's just
+// the one that was asked for, until cross-references add the other forms of a name.
+pub data Term { tag: Tag?, asked: Pattern, sought: List<Pattern> }
+
+pub fn Term.new(tag: Tag?, asked: Pattern) -> Term { Term { tag, asked, sought: [asked] } }
 
 pub type Query = term(Term) | all_of(List<Query>) | any_of(List<Query>) | without(Query)
 
 pub fn Query.matches(self, record: Record) -> Bool {
+  claim if self is :term(term) {
+    result == any field in record.fields { is_within(term, field) }
+  }
+
   match self {
     :term(term) => term.find_field(record) is not none
     :all_of(parts) => parts.all(part => part.matches(record))
@@ -29,7 +36,15 @@ pub fn Term.find_field(self, record: Record) -> read Field? {
   claim (result is not none) == any field in record.fields { is_within(self, field) }
   claim if result is some(field) { record.fields.has(field) and is_within(self, field) }
 
-  record.fields.first_where(field => @looks_in(field.tag) and @pattern.is_in(words_of(field.text)))
+  record.fields.first_where(field => @matches_field(field))
+}
+
+fn Term.matches_field(self, field: Field) -> Bool {
+  claim result == is_within(self, field)
+
+  if @tag is some(tag) and tag != field.tag { return false }
+  words = words_of(field.text)
+  @sought.any(pattern => pattern.is_in(words))
 }
 
 // Returns the words that any match has.
@@ -39,8 +54,6 @@ pub fn Pattern.words(self) -> List<Text> {
     :near(first, second, _) => first + second
   }
 }
-
-fn Term.looks_in(self, tag: Tag) -> Bool { @tag is none or @tag == tag }
 
 fn Pattern.is_in(self, words: [Text]) -> Bool {
   claim result == occurs(self, words)
@@ -86,7 +99,8 @@ fn starts_of(phrase: Words, words: [Text]) -> List<Size> {
 // ## What the claims mean by a match
 
 spec fn is_within(term: Term, field: Field) -> Bool {
-  (term.tag is none or term.tag == field.tag) and occurs(term.pattern, words_of(field.text))
+  (term.tag is none or term.tag == field.tag)
+    and any pattern in term.sought { occurs(pattern, words_of(field.text)) }
 }
 
 spec fn occurs(pattern: Pattern, words: [Text]) -> Bool {

@@ -50,10 +50,10 @@ fn read_term(edit input: Tokens) -> Term {
   }
 
   words = words_in(text)
-  if is_heading { return Term { tag, pattern: :heading(words) } }
-  distance = input.eat_prefixed("NEAR/") else return Term { tag, pattern: :phrase(words) }
+  if is_heading { return Term(tag, :heading(words)) }
+  distance = input.eat_prefixed("NEAR/") else return Term(tag, :phrase(words))
   gap = parse_gap(distance) else fail expected("a number of words after NEAR/")
-  Term { tag, pattern: :near(words, words_in(read_text(edit input)), gap) }
+  Term(tag, :near(words, words_in(read_text(edit input)), gap))
 }
 
 fn read_text(edit input: Tokens) -> Text {
@@ -86,9 +86,9 @@ fn describe_part(part: Query) -> Text {
 }
 
 pub fn describe_term(term: Term) -> Text {
-  separator = if term.pattern is :heading(_) { "=" } else { ":" }
+  separator = if term.asked is :heading(_) { "=" } else { ":" }
   field = if term.tag is some(tag) { "{tag.name}{separator}" } else { "" }
-  match term.pattern {
+  match term.asked {
     :heading(words) | :phrase(words) => "{field}{quoted(words)}"
     :near(first, second, gap) => "{field}{quoted(first)} NEAR/{gap} {quoted(second)}"
   }

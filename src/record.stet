@@ -12,6 +12,9 @@ pub type Label = Text
 
 pub type Tag = author | title | subject | publisher | year | note
 
+// An author may also be what a book is about.
+pub fn Tag.holds_names(self) -> Bool { self is :author | :subject }
+
 // A record may have any number of fields with the same tag.
 pub data Field is Json { tag: Tag, text: Text }
 

@@ -29,6 +29,27 @@ pub fn with_library(scene: fn()) {
   })
 }
 
+pub fn approve(variant: Str, preferred: Str) {
+  for command in ["PROPOSE", "APPROVE"] {
+    expect send("ann", "{command} \"{variant}\" \"{preferred}\"").starts_with("OK")
+  }
+}
+
+// Searches the library's collections as the client "finder", and returns the records' numbers.
+pub fn found(query: Str) -> List<Int> {
+  expect send("finder", "SELECT books maps").starts_with("OK")
+  ["OK", number, ..] = send("finder", "FIND {query}").words().list() else panic("{query} failed")
+  listed("finder", number)
+}
+
+// Returns the numbers of the first hundred records in a set.
+pub fn listed(client: Str, set_number: Str) -> List<Int> {
+  expect send(client, "FORMAT brief") == "OK brief"
+  page = send(client, "SHOW {set_number} 1 100")
+  expect not page.starts_with("ERR")
+  page.lines().filter_map(line => (try line.strip_prefix("* ")).cut(' ').0.to_int())
+}
+
 // Signs a connection in, as the cataloger that it's named after unless `name` is given.
 pub fn sign_in(client: Str, name: Str? = none) {
   cataloger = name else client

@@ -2,7 +2,7 @@
 // decides on each one.
 import ./catalog { Catalog }
 import ./members { Members }
-import ./query { Query, Term }
+import ./query { Pattern, Query }
 import ./record { Label, RecordId, Tag }
 
 pub fn find(catalog: Catalog, collections: [Label], query: Query) -> Members {
@@ -49,7 +49,7 @@ fn candidates(catalog: Catalog, collection: Label, query: Query) -> List<RecordI
 // words.
 fn plan(catalog: Catalog, collection: Label, query: Query) -> List<Lookup>? {
   match query {
-    :term(term) => [rarest_word(catalog, collection, term)]
+    :term(term) => term.sought.map(pattern => rarest_word(catalog, collection, term.tag, pattern))
     :all_of(parts) => {
       plans = parts.filter_map(part => plan(catalog, collection, part))
       try plans.min_by(lookups => total_cost(lookups))
@@ -65,9 +65,9 @@ fn plan(catalog: Catalog, collection: Label, query: Query) -> List<Lookup>? {
 
 fn total_cost(lookups: [Lookup]) -> Int { lookups.sum(lookup => lookup.cost) }
 
-fn rarest_word(catalog: Catalog, collection: Label, term: Term) -> Lookup {
-  lookups = term.pattern.words().map(word => {
-    Lookup { word, tag: term.tag, cost: catalog.count_word(collection, word, term.tag) }
+fn rarest_word(catalog: Catalog, collection: Label, tag: Tag?, pattern: Pattern) -> Lookup {
+  lookups = pattern.words().map(word => {
+    Lookup { word, tag, cost: catalog.count_word(collection, word, tag) }
   })
 
   lookups.min_by(lookup => lookup.cost) else panic("a pattern has at least one word")

@@ -1,5 +1,6 @@
 // One client's dialogue: what it has chosen so far, and what each command does.
 import net
+import ./following { follow }
 import ./formats { Format }
 import ./members { Members, Operator, combine }
 import ./protocol { Command, PageSize, Position }
@@ -100,20 +101,23 @@ fn Session.select(edit self, names: [Label]) -> Reply {
 
 fn Session.find(edit self, query: Query) -> Reply {
   collections = @selected()
-  (found, version) = read(state => {
-    (search.find(state.catalog, collections, query), state.catalog.version)
+  (origin, found) = read(state => {
+    followed = follow(state.names, query)
+    found_by = Origin.search(collections, followed, state.catalog.version)
+    (found_by, search.find(state.catalog, collections, followed))
   })
 
-  @add_set(:search(collections, query, version), found)
+  @add_set(origin, found)
 }
 
 fn Session.narrow(edit self, number: SetNumber, query: Query) -> Reply {
-  members = @sets.members(number)
-  (kept, version) = read(state => {
-    (search.narrow(state.catalog, members, query), state.catalog.version)
+  (origin, kept) = read(state => {
+    followed = follow(state.names, query)
+    kept_by = Origin.narrowing(number, followed, state.catalog.version)
+    (kept_by, search.narrow(state.catalog, @sets.members(number), followed))
   })
 
-  @add_set(:narrowing(number, query, version), kept)
+  @add_set(origin, kept)
 }
 
 fn Session.combine(edit self, first: SetNumber, operator: Operator, second: SetNumber) -> Reply {

@@ -7,7 +7,9 @@ import unicode
 // they file in the order of their keys, which is word by word.
 pub type Key = Text
 
-pub fn key_of(text: Str) -> Key { words_of(text).join(" ") }
+pub fn key_of(text: Str) -> Key { key_of_words(words_of(text)) }
+
+pub fn key_of_words(words: [Text]) -> Key { words.join(" ") }
 
 pub fn words_of(text: Str) -> List<Text> {
   var words = List<Text>(), word = ""
