@@ -3,7 +3,6 @@ import json
 import ./catalog { Entry }
 import ./record { Record, RecordId, Tag }
 import ./rejection { Rejection }
-import ./tokens { quote }
 
 pub type Format = brief | tagged | json
 
@@ -32,8 +31,7 @@ fn brief_text(record: Record) -> Text {
 
 // This is the form that ADD and REPLACE take.
 fn tagged_text(record: Record) -> Text {
-  fields = record.fields.map(field => "{field.tag.name}={quote(field.text)}")
-  "{record.collection} {fields.join(" ")}"
+  "{record.collection} {record.fields.map(field => field.describe()).join(" ")}"
 }
 
 fn json_text(id: RecordId, entry: Entry) -> Text {

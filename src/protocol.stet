@@ -25,6 +25,7 @@ pub type Command =
   | combine(SetNumber, Operator, SetNumber)
   | sort(SetNumber, List<SortKey>)
   | show(SetNumber, start: Position, count: PageSize)
+  | explain(SetNumber, RecordId)
   | sets
   | drop(SetNumber)
   | get(RecordId)
@@ -55,6 +56,7 @@ fn read_command(edit input: Tokens) -> Command {
     "COMBINE" => :combine(read_set(edit input), read_operator(edit input), read_set(edit input))
     "SORT" => :sort(read_set(edit input), read_list(edit input, read_sort_key))
     "SHOW" => :show(read_set(edit input), read_position(edit input), read_page_size(edit input))
+    "EXPLAIN" => :explain(read_set(edit input), read_id(edit input))
     "SETS" => :sets
     "DROP" => :drop(read_set(edit input))
     "GET" => :get(read_id(edit input))

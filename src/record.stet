@@ -1,5 +1,6 @@
 // A bibliographic record, as a cataloger writes it.
 import json { Json }
+import ./tokens { quote }
 
 const max_field_size = 9_999  // as in MARC 21
 
@@ -17,6 +18,9 @@ pub fn Tag.holds_names(self) -> Bool { self is :author | :subject }
 
 // A record may have any number of fields with the same tag.
 pub data Field is Json { tag: Tag, text: Text }
+
+// Writes the field as a client would.
+pub fn Field.describe(self) -> Text { "{@tag.name}={quote(@text)}" }
 
 pub data Record { collection: Label, fields: List<Field> }
 

@@ -1,5 +1,6 @@
 // One client's dialogue: what it has chosen so far, and what each command does.
 import net
+import ./explaining { explain }
 import ./following { follow }
 import ./formats { Format }
 import ./members { Members, Operator, combine }
@@ -45,6 +46,10 @@ pub fn Session.run(edit self, command: Command, staff: Staff, socket: net.Conn) 
     :combine(first, operator, second) => @combine(first, operator, second)
     :sort(number, keys) => @sort(number, keys)
     :show(number, start, count) => @show(number, start, count)
+    :explain(number, id) => {
+      lines = read(state => explain(state.catalog, @sets, number, id))
+      Reply { lines, summary: "record {id} in #{number}" }
+    }
     :sets => @list_sets()
     :drop(number) => {
       @sets.drop(number)

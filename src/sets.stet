@@ -35,6 +35,19 @@ pub fn Sets.members(self, number: SetNumber) -> read Members {
   numbered.members else fail Rejection(:missing, "set #{number} has been dropped")
 }
 
+pub fn Sets.origin(self, number: SetNumber) -> read Origin { @list[number - 1].origin }
+
+// Returns the set and all those that it was made from, oldest first.
+pub fn Sets.ancestry(self, number: SetNumber) -> List<SetNumber> {
+  var ancestors = Set<SetNumber>.of([number])
+  for step in reverse 1..number + 1 {
+    // A set is only made from earlier ones, so one pass finds them all.
+    if ancestors.has(step) { ancestors.extend(@origin(step).sources()) }
+  }
+
+  ancestors.keys().sorted()
+}
+
 pub fn Sets.add(edit self, origin: Origin, take members: Members) -> SetNumber {
   claim if succeeds {
     result == old @list.size + 1 and @list[result - 1].members == old members
@@ -55,6 +68,14 @@ pub fn Sets.drop(edit self, number: SetNumber) {
 
   _ = @members(number)
   @list[number - 1].members = none
+}
+
+pub fn Origin.sources(self) -> List<SetNumber> {
+  match self {
+    :search(_, _, _) => []
+    :narrowing(of, _, _) | :sorting(of, _) => [of]
+    :combination(first, _, second) => [first, second]
+  }
 }
 
 pub fn Origin.describe(self) -> Text {

@@ -1,0 +1,90 @@
+// Explains how a record entered a set. Nothing is kept for each member: the steps that made the set
+// are run again on that one record, each with the text that the record had at the time.
+import ./catalog { Catalog, Entry, Version }
+import ./query { Query, Term }
+import ./query_text { describe, describe_term }
+import ./record { Record, RecordId }
+import ./rejection { Rejection }
+import ./sets { Origin, SetNumber, Sets }
+
+// Returns lines that go back from the set to the searches that found the record.
+pub fn explain(catalog: Catalog, sets: Sets, number: SetNumber, id: RecordId) -> List<Text> {
+  if not sets.members(number).ids.has(id) {
+    fail Rejection(:missing, "record {id} isn't in #{number}")
+  }
+
+  ancestry = sets.ancestry(number)
+  var holders = Set<SetNumber>()
+  for step in ancestry {
+    if admitted(catalog, sets.origin(step), id, holders) { holders.add(step) }
+  }
+
+  if not holders.has(number) { panic("the steps that made a set admit each of its members") }
+
+  var lines = List<Text>(), on_route = Set<SetNumber>.of([number])
+  for step in ancestry.reversed() {
+    if not on_route.has(step) { continue }
+    origin = sets.origin(step)
+    lines.push("#{step} {origin.describe()}")
+    for reason in reasons_for_step(catalog, origin, id) { lines.push("#{step}: {reason}") }
+    for source in origin.sources() {
+      if holders.has(source) {
+        on_route.add(source)
+      } else {
+        lines.push("#{step}: it isn't in #{source}")
+      }
+    }
+  }
+
+  lines
+}
+
+// Whether a step took the record, given the earlier sets that hold it.
+fn admitted(catalog: Catalog, origin: Origin, id: RecordId, holders: Set<SetNumber>) -> Bool {
+  match origin {
+    :search(collections, query, version) => {
+      entry = catalog.as_of(id, version) else return false
+      collections.has(entry.record.collection)
+        and not entry.is_withdrawn
+        and query.matches(entry.record)
+    }
+    :narrowing(of, query, version) =>
+      holders.has(of) and query.matches(seen(catalog, id, version).record)
+    :combination(first, :both, second) => holders.has(first) and holders.has(second)
+    :combination(first, :either, second) => holders.has(first) or holders.has(second)
+    :combination(first, :first_only, second) => holders.has(first) and not holders.has(second)
+    :sorting(of, _) => holders.has(of)
+  }
+}
+
+fn seen(catalog: Catalog, id: RecordId, version: Version) -> Entry {
+  catalog.as_of(id, version) else panic("a record was in the catalog before it was in a set")
+}
+
+fn reasons_for_step(catalog: Catalog, origin: Origin, id: RecordId) -> List<Text> {
+  (:search(_, query, version) | :narrowing(_, query, version)) = origin else return []
+  var reasons = reasons_for_match(query, seen(catalog, id, version).record)
+  if catalog.member(id).version > version { reasons.push("the record has changed since then") }
+  reasons
+}
+
+// The query has to match the record.
+fn reasons_for_match(query: Query, record: Record) -> List<Text> {
+  match query {
+    :term(term) => [reason_for_term(term, record)]
+    :all_of(parts) | :any_of(parts) => {
+      parts.filter(part => part.matches(record)).flat_map(part => reasons_for_match(part, record))
+    }
+    :without(part) => ["it doesn't match {describe(part)}"]
+  }
+}
+
+fn reason_for_term(term: Term, record: Record) -> Text {
+  as_asked = Term(term.tag, term.asked)
+  if as_asked.find_field(record) is some(field) {
+    return "{describe_term(term)} matches {field.describe()}"
+  }
+
+  field = term.find_field(record) else panic("the term matches the record")
+  "{describe_term(term)} matches {field.describe()} through a cross-reference"
+}

@@ -1,0 +1,73 @@
+import server/scenarios
+import ./scenes { approve, dialogue, send, with_library }
+
+test "an explanation follows the record's own route, even through dropped sets" with scenarios {
+  with_library(() => {
+    approve("Clemens, Samuel", "Twain, Mark")
+    for command in [
+      "SELECT books",
+      `FIND author="Twain, Mark" (huckleberry OR tom NEAR/0 sawyer)`,
+      "FIND whale",
+      "COMBINE 1 OR 2",
+      "NARROW 3 NOT year:1884",
+      "SORT 4 -year",
+      "COMBINE 5 NOT 2",
+      "DROP 1",
+    ] {
+      expect send("ann", command).starts_with("OK")
+    }
+
+    dialogue("""
+      ann> EXPLAIN 6 2
+      * #6 combined as #5 NOT #2
+      * #6: it isn't in #2
+      * #5 sorted from #4 by -year
+      * #4 narrowed from #3 by NOT year:"1884"
+      * #4: it doesn't match year:"1884"
+      * #3 combined as #1 OR #2
+      * #3: it isn't in #2
+      * #1 found in books by author="twain mark" AND ("huckleberry" OR "tom" NEAR/0 "sawyer")
+      * #1: author="twain mark" matches author="Clemens, Samuel" through a cross-reference
+      * #1: "tom" NEAR/0 "sawyer" matches title="The Adventures of Tom Sawyer"
+      OK record 2 in #6
+      ann> EXPLAIN 6 4
+      ERR missing record 4 isn't in #6
+      """)
+  })
+}
+
+test "an explanation quotes the record and the names as the search saw them" with scenarios {
+  with_library(() => {
+    approve("Clemens, Samuel", "Twain, Mark")
+    for command in [
+      "SELECT books",
+      `FIND author="Clemens, Samuel"`,
+      `REPLACE 1 maps author="Smith, Jo" title=Rivers`,
+      "NARROW 1 rivers",
+      `RETRACT "Clemens, Samuel" "Twain, Mark"`,
+    ] {
+      expect send("ann", command).starts_with("OK")
+    }
+
+    dialogue("""
+      ann> EXPLAIN 2 1
+      * #2 narrowed from #1 by "rivers"
+      * #2: "rivers" matches title="Rivers"
+      * #1 found in books by author="clemens samuel"
+      * #1: author="clemens samuel" matches author="Twain, Mark" through a cross-reference
+      * #1: the record has changed since then
+      OK record 1 in #2
+      """)
+  })
+}
+
+test "a set that was reached by many routes is explained once" with scenarios {
+  with_library(() => {
+    for command in ["SELECT books", "FIND whale"] { expect send("ann", command).starts_with("OK") }
+    for last in 1..=50 {
+      expect send("ann", "COMBINE {last} OR {last}").starts_with("OK")
+    }
+
+    expect send("ann", "EXPLAIN 51 4").lines().size == 53
+  })
+}
