@@ -73,7 +73,12 @@ fn reasons_for_match(query: Query, record: Record) -> List<Text> {
   match query {
     :term(term) => [reason_for_term(term, record)]
     :all_of(parts) | :any_of(parts) => {
-      parts.filter(part => part.matches(record)).flat_map(part => reasons_for_match(part, record))
+      var reasons = List<Text>()
+      for part in parts {
+        if part.matches(record) { reasons.append(reasons_for_match(part, record)) }
+      }
+
+      reasons
     }
     :without(part) => ["it doesn't match {describe(part)}"]
   }

@@ -20,6 +20,20 @@ pub fn Members.of(take ids: List<RecordId>) -> Members {
   Members { ids }
 }
 
+// Makes the members again from their own `ids`, keeping the order.
+pub fn Members.restore(ids: [RecordId]) -> Members {
+  claim result.ids == ids
+
+  var seen = Set<RecordId>()
+  for at, id in ids {
+    invariant ids[..at].all_distinct(each => each) and every each in ids[..at] { seen.has(each) }
+
+    if not seen.add(id) { panic("a set lists each record once") }
+  }
+
+  Members { ids }
+}
+
 pub fn Members.size(self) -> Size { @ids.size }
 
 // Keeps the order.

@@ -28,6 +28,10 @@ pub type Command =
   | explain(SetNumber, RecordId)
   | sets
   | drop(SetNumber)
+  | save(SetNumber, name: Label)
+  | saved
+  | recall(name: Label)
+  | forget(name: Label)
   | get(RecordId)
   | add(RecordId, Record)
   | replace(RecordId, Record)
@@ -59,6 +63,10 @@ fn read_command(edit input: Tokens) -> Command {
     "EXPLAIN" => :explain(read_set(edit input), read_id(edit input))
     "SETS" => :sets
     "DROP" => :drop(read_set(edit input))
+    "SAVE" => :save(read_set(edit input), read_label(edit input))
+    "SAVED" => :saved
+    "RECALL" => :recall(read_label(edit input))
+    "FORGET" => :forget(read_label(edit input))
     "GET" => :get(read_id(edit input))
     "ADD" => :add(read_id(edit input), read_record(edit input))
     "REPLACE" => :replace(read_id(edit input), read_record(edit input))

@@ -7,7 +7,7 @@ const max_field_size = 9_999  // as in MARC 21
 // A record's control number, which the cataloger who adds it chooses.
 pub type RecordId = Int where it >= 1
 
-// The name of a collection.
+// The name of a collection or of a saved set.
 pub type Label = Text
   where 1 <= it.size <= 64 and it.bytes.all(byte => byte is 'a'..='z' | '0'..='9' | '-' | '_' | '.')
 

@@ -55,6 +55,14 @@ pub fn Session.run(edit self, command: Command, staff: Staff, socket: net.Conn) 
       @sets.drop(number)
       Reply { summary: "dropped #{number}" }
     }
+    :save(number, name) => @save(number, name)
+    :saved => @list_saved()
+    :recall(name) => @recall(name)
+    :forget(name) => {
+      owner = @signed_in()
+      change(owner, state => state.saved_sets.forget(owner, name))
+      Reply { summary: "forgot {name}" }
+    }
     :get(id) => {
       line = @agreed_format().line(id, read(state => state.catalog.get(id)))
       Reply { lines: [line], summary: "record {id}" }
@@ -137,8 +145,12 @@ fn Session.sort(edit self, number: SetNumber, keys: List<SortKey>) -> Reply {
 }
 
 fn Session.add_set(edit self, origin: Origin, take members: Members) -> Reply {
-  size = members.size()
-  Reply { summary: "#{@sets.add(origin, members)} {counted(size, "record")}" }
+  number = @sets.add(origin, members)
+  @announce(number)
+}
+
+fn Session.announce(self, number: SetNumber) -> Reply {
+  Reply { summary: "#{number} {counted(@sets.members(number).size(), "record")}" }
 }
 
 fn Session.show(self, number: SetNumber, start: Position, count: PageSize) -> Reply {
@@ -158,6 +170,27 @@ fn Session.list_sets(self) -> Reply {
   }
 
   listing("set", lines)
+}
+
+// ## Saved sets
+
+fn Session.save(self, number: SetNumber, name: Label) -> Reply {
+  owner = @signed_in()
+  snapshot = @sets.snapshot(number)
+  change(owner, state => state.saved_sets.save(owner, name, snapshot))
+  Reply { summary: "saved {name}" }
+}
+
+fn Session.recall(edit self, name: Label) -> Reply {
+  owner = @signed_in()
+  number = @sets.restore(read(state => state.saved_sets.get(owner, name)))
+  @announce(number)
+}
+
+fn Session.list_saved(self) -> Reply {
+  owner = @signed_in()
+  saved = read(state => state.saved_sets.list(owner))
+  listing("set", saved.map(((name, size)) => "{name} {counted(size, "record")}"))
 }
 
 // ## What a command may need first

@@ -3,7 +3,7 @@ import ./catalog { Version }
 import ./members { Members, Operator }
 import ./query { Query }
 import ./query_text
-import ./record { Label }
+import ./record { Label, RecordId }
 import ./rejection { Rejection }
 import ./sorting { SortKey }
 
@@ -21,6 +21,10 @@ pub type Origin =
 
 // A set that's dropped loses its members. Its origin stays, since later sets may be made from it.
 pub data NumberedSet { origin: Origin, members: Members? }
+
+// A set apart from its session. `origins` are the steps that made it, numbered again from 1, and
+// the last is its own.
+pub data Snapshot { origins: List<Origin>, ids: List<RecordId> } where origins.size >= 1
 
 pub type Sets { pub readonly list: List<NumberedSet> = [] }
   // Nothing but `drop` changes a set that already exists.
@@ -53,13 +57,48 @@ pub fn Sets.add(edit self, origin: Origin, take members: Members) -> SetNumber {
     result == old @list.size + 1 and @list[result - 1].members == old members
   }
 
-  if @list.size >= max_sets { fail Rejection(:limit, "a session may make {max_sets} sets") }
-  if @list.sum(numbered => numbered.members?.size() else 0) + members.size() > max_total_members {
-    fail Rejection(:limit, "a session's sets may list {max_total_members} records, so DROP some")
-  }
-
+  @check_room(1, members.size())
   @list.push(NumberedSet { origin, members })
   @list.size
+}
+
+pub fn Sets.snapshot(self, number: SetNumber) -> Snapshot {
+  claim if succeeds { @list[number - 1].members?.ids == result.ids }
+
+  ids = @members(number).ids
+  ancestry = @ancestry(number)
+  origins = ancestry.map(step => {
+    @origin(step).renumbered(source => ancestry.partition_point(each => each < source) + 1)
+  })
+
+  Snapshot { origins, ids }
+}
+
+// The earlier steps get numbers too, as sets that have been dropped.
+pub fn Sets.restore(edit self, snapshot: Snapshot) -> SetNumber {
+  claim if succeeds {
+    result == @list.size and @list[result - 1].members?.ids == snapshot.ids
+  }
+
+  @check_room(snapshot.origins.size, snapshot.ids.size)
+  offset = @list.size
+  var restored = snapshot.origins.map(origin => {
+    NumberedSet { origin: origin.renumbered(source => source + offset), members: none }
+  })
+
+  restored[restored.size - 1].members = Members.restore(snapshot.ids)
+  @list.append(restored)
+  @list.size
+}
+
+fn Sets.check_room(self, new_sets: Size, new_members: Size) {
+  if @list.size + new_sets > max_sets {
+    fail Rejection(:limit, "a session may make {max_sets} sets")
+  }
+
+  if @list.sum(numbered => numbered.members?.size() else 0) + new_members > max_total_members {
+    fail Rejection(:limit, "a session's sets may list {max_total_members} records, so DROP some")
+  }
 }
 
 pub fn Sets.drop(edit self, number: SetNumber) {
@@ -75,6 +114,16 @@ pub fn Origin.sources(self) -> List<SetNumber> {
     :search(_, _, _) => []
     :narrowing(of, _, _) | :sorting(of, _) => [of]
     :combination(first, _, second) => [first, second]
+  }
+}
+
+fn Origin.renumbered(self, new_number: fn(SetNumber) -> SetNumber) -> Origin {
+  match self {
+    :search(_, _, _) => self
+    :narrowing(of, query, version) => :narrowing(new_number(of), query, version)
+    :combination(first, operator, second) =>
+      :combination(new_number(first), operator, new_number(second))
+    :sorting(of, keys) => :sorting(new_number(of), keys)
   }
 }
 

@@ -6,6 +6,10 @@ with scenarios
 test "only a cataloger who has signed in can change anything" {
   with_server(() => {
     sign_in("ann")
+    for setup in ["ADD 9 books title=Emma", "SELECT books", "FIND emma"] {
+      expect send("ann", setup).starts_with("OK")
+    }
+
     for command in [
       "ADD 1 books title=Emma",
       "REPLACE 1 books title=Emma",
@@ -13,6 +17,8 @@ test "only a cataloger who has signed in can change anything" {
       "PROPOSE Saki Munro",
       "APPROVE Saki Munro",
       "RETRACT Saki Munro",
+      "SAVE 1 emma",
+      "FORGET emma",
     ] {
       expect send("visitor", command) == "ERR denied sign in with LOGIN first"
       expect send("ann", command).starts_with("OK")

@@ -8,9 +8,14 @@ import server/store
 import ./catalog { Catalog }
 import ./names { Names }
 import ./rejection { Rejection }
+import ./saved_sets { SavedSets }
 import ./staff { Cataloger }
 
-pub type State { pub catalog: Catalog = Catalog(), pub names: Names = Names() }
+pub type State {
+  pub catalog: Catalog = Catalog(),
+  pub names: Names = Names(),
+  pub saved_sets: SavedSets = SavedSets(),
+}
 
 pub State is store.Tables
 
@@ -20,6 +25,7 @@ pub State is saved_state.Stored {
   // This runs after every change, and nothing is saved if a rule is broken.
   fn rules(before: State, after: State, edit tx: saved_state.Tx) {
     catalog.rules(before.catalog, after.catalog, edit tx)
+    saved_sets.rules(before.saved_sets, after.saved_sets, edit tx)
     if not tx.skips_proof {
       proved require if before.names.has_no_chain() { after.names.has_no_chain() }
     }

@@ -1,0 +1,72 @@
+// The sets that catalogers have saved under a name. Each cataloger has their own.
+import server/saved_state
+import server/store
+import ./record { Label }
+import ./rejection { Rejection }
+import ./sets { Snapshot }
+import ./staff { Cataloger }
+
+const max_sets_each = 1_000
+const max_members_each = 20_000_000
+
+// The owner, and the set's name.
+type SetKey = (Text, Text)
+
+// These give sizes without reading the rows, which may be large.
+data SizeIndexes { of_set: store.Index<SetKey>, of_owner: store.Index<Text> }
+
+SizeIndexes is store.Indexes<SetKey, Snapshot> {
+  fn add_keys(edit self, key: SetKey, snapshot: Snapshot) {
+    @of_set.add_amount(key, snapshot.ids.size)
+    @of_owner.add_amount(key.0, snapshot.ids.size)
+  }
+}
+
+pub type SavedSets {
+  snapshots: store.Table<SetKey, Snapshot, store.InMemory, SizeIndexes> = store.Table(),
+}
+
+pub SavedSets is store.Tables
+
+pub fn SavedSets.new() -> SavedSets { SavedSets {} }
+
+pub fn rules(before: SavedSets, after: SavedSets, edit tx: saved_state.Tx) {
+  none_is_edited =
+    after.snapshots.all_changes(before.snapshots, (_, was, now) => was is none or now is none)
+  kept_unedited = tx.keeps_rule("a saved set never changes", none_is_edited)
+  proved require kept_unedited
+}
+
+pub fn SavedSets.save(edit self, owner: Cataloger, name: Label, snapshot: Snapshot) {
+  key: SetKey = (owner.name, name)
+  if @snapshots.has(key) {
+    fail Rejection(:exists, "you already have a set named {name}")
+  }
+
+  if @snapshots.count_under(owner.name) >= max_sets_each
+      or @snapshots.sum_by(it => it.of_owner, owner.name) + snapshot.ids.size > max_members_each {
+    fail Rejection(
+      :limit,
+      "you may save {max_sets_each} sets, with {max_members_each} records in all",
+    )
+  }
+
+  @snapshots.insert(key, snapshot)
+}
+
+pub fn SavedSets.get(self, owner: Cataloger, name: Label) -> Snapshot {
+  @snapshots.get((owner.name, name)) else fail no_such_set(name)
+}
+
+pub fn SavedSets.forget(edit self, owner: Cataloger, name: Label) {
+  if not @snapshots.has((owner.name, name)) { fail no_such_set(name) }
+  @snapshots.remove((owner.name, name))
+}
+
+// Returns the name and the size of each of the owner's sets.
+pub fn SavedSets.list(self, owner: Cataloger) -> List<(Text, Size)> {
+  keys = @snapshots.all().under(owner.name).keys()
+  keys.map(key => (key.1, @snapshots.sum_by(it => it.of_set, key)))
+}
+
+fn no_such_set(name: Label) -> Rejection { Rejection(:missing, "you have no set named {name}") }

@@ -1,0 +1,105 @@
+import server/scenarios { power_loss, start }
+import ./scenes { dialogue, send, sign_in, with_library }
+
+test "a saved set outlasts a restart and changes to the catalog, with its order and its story"
+    with scenarios {
+  with_library(() => {
+    for command in [
+      "SELECT books",
+      "FIND whale",
+      "FIND title:adventures",
+      "SORT 2 -year",
+      "SAVE 3 boys",
+      "WITHDRAW 3",
+      "REPLACE 2 books title=Sawyer",
+      "ADD 9 books title=Adventures",
+    ] {
+      expect send("ann", command).starts_with("OK")
+    }
+
+    power_loss()
+    start([])
+    sign_in("later", "ann")
+    dialogue("""
+      later> FORMAT brief
+      OK brief
+      later> RECALL boys
+      OK #2 2 records
+      later> SHOW 2
+      * 3 (withdrawn) Twain, Mark / Adventures of Huckleberry Finn / 1884
+      * 2 - / Sawyer / -
+      OK 1-2 of 2
+      later> RECALL boys
+      OK #4 2 records
+      later> EXPLAIN 4 2
+      * #4 sorted from #3 by -year
+      * #3 found in books by title:"adventures"
+      * #3: title:"adventures" matches title="The Adventures of Tom Sawyer"
+      * #3: the record has changed since then
+      OK record 2 in #4
+      """)
+  })
+}
+
+test "a saved set belongs to its cataloger, and isn't overwritten" with scenarios {
+  with_library(() => {
+    sign_in("bo")
+    dialogue("""
+      ann> SELECT books
+      OK 5 records
+      ann> FIND mississippi
+      OK #1 3 records
+      ann> FIND narwhal
+      OK #2 0 records
+      ann> SAVE 1 river
+      OK saved river
+      ann> SAVE 2 river
+      ERR exists you already have a set named river
+      ann> SAVE 2 empty
+      OK saved empty
+      bo> SAVED
+      OK 0 sets
+      bo> RECALL river
+      ERR missing you have no set named river
+      bo> FORGET river
+      ERR missing you have no set named river
+      visitor> RECALL river
+      ERR denied sign in with LOGIN first
+      ann> SAVED
+      * empty 0 records
+      * river 3 records
+      OK 2 sets
+      ann> FORGET river
+      OK forgot river
+      ann> RECALL river
+      ERR missing you have no set named river
+      """)
+  })
+}
+
+test "the deepest query that's allowed can be saved and read back" with scenarios {
+  with_library(() => {
+    query = "(a OR whale ".repeat(15) + "whale" + ")".repeat(15)
+    for command in ["SELECT books", "FIND b OR whale {query}", "SAVE 1 deep"] {
+      expect send("ann", command).starts_with("OK")
+    }
+
+    power_loss()
+    start([])
+    sign_in("later", "ann")
+    expect send("later", "RECALL deep") == "OK #1 1 record"
+  })
+}
+
+test "the rule refuses an edit of a saved set" {
+  var before = SavedSets(), tx = saved_state.fake_tx("", Moment.epoch())
+  before.snapshots.put(("ann", "river"), Snapshot {
+    origins: [:search([], :all_of([]), 0)],
+    ids: [1],
+  })
+
+  var after = copy before
+  _ = after.snapshots.update(("ann", "river"), snapshot => snapshot.ids.push(2))
+  rules(before, after, edit tx)
+  expect tx.broken_rule is not none
+}
