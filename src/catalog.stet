@@ -1,9 +1,10 @@
 // The stored records, and every text that each has had.
 import server/saved_state
 import server/store
+import ./filing { Cursor }
 import ./record { Label, Record, RecordId, Tag }
 import ./rejection { Rejection }
-import ./words { words_of }
+import ./words { Key, key_of, key_of_words, words_of }
 
 // The number of changes that have been made to records. It names the catalog as it was then.
 pub type Version = Size
@@ -14,7 +15,8 @@ pub data Entry { record: Record, version: Version, is_withdrawn: Bool }
 
 pub data EntryIndexes {
   collection: store.Index<Text>,
-  word: store.Index<(Text, Text, Text)>,  // the collection, the word and the field's tag
+  word: store.Index<(Text, Text, Text)>,    // the collection, the word and the field's tag
+  heading: store.Index<(Text, Text, Key)>,  // the collection, the field's tag and its key
 }
 
 EntryIndexes is store.Indexes<RecordId, Entry> {
@@ -23,7 +25,11 @@ EntryIndexes is store.Indexes<RecordId, Entry> {
     collection = entry.record.collection
     @collection.add(collection)
     for field in entry.record.fields {
-      for word in words_of(field.text) { @word.add((collection, word, field.tag.name)) }
+      words = words_of(field.text)
+      for word in words { @word.add((collection, word, field.tag.name)) }
+      if field.tag.has_headings() and not words.is_empty() {
+        @heading.add((collection, field.tag.name, key_of_words(words)))
+      }
     }
   }
 }
@@ -106,6 +112,26 @@ pub fn Catalog.count_word(self, collection: Label, word: Str, tag: Tag?) -> Int 
 
 fn tags(tag: Tag?) -> List<Tag> {
   if tag is some(only) { [only] } else { copy Tag.all[..] }
+}
+
+// ## Headings
+
+pub fn Catalog.ids_with_heading(self, collection: Label, tag: Tag, key: Key) -> List<RecordId> {
+  @entries.all_with_key(it => it.heading, (collection, tag.name, key)).keys()
+}
+
+pub fn Catalog.next_heading(self, collection: Label, tag: Tag, cursor: Cursor) -> Key? {
+  all = @entries.all_by(it => it.heading).under((collection, tag.name))
+  place: (Text, Text, Key) = (collection, tag.name, cursor.key)
+  var rows = match cursor.direction {
+    :from => all.from(place)
+    :after => all.after(place)
+    :before => all.before(place).reversed()
+  }
+
+  // The index gives the record, and not which of its headings led to it.
+  fields = (try rows.next()).value().record.fields.filter(field => field.tag == tag)
+  cursor.nearest(fields.map(field => key_of(field.text)).filter(key => not key.is_empty()))
 }
 
 // ## Changing

@@ -1,5 +1,6 @@
 // The cross-references from variant forms of authors' names to their preferred forms.
 import server/store
+import ./filing { Cursor }
 import ./rejection { Rejection }
 import ./tokens { quote }
 import ./words { Key, key_of }
@@ -23,11 +24,13 @@ fn Reference.keys(self) -> (Key, Key) { (@variant.key, @preferred.key) }
 
 pub data Proposal { reference: Reference, by: Text }
 
-data ReferenceIndexes { preferred: store.Index<Key> }
+data ReferenceIndexes { preferred: store.Index<Key>, either_form: store.Index<Key> }
 
 ReferenceIndexes is store.Indexes<Key, Reference> {
-  fn add_keys(edit self, _variant: Key, reference: Reference) {
+  fn add_keys(edit self, variant: Key, reference: Reference) {
     @preferred.add(reference.preferred.key)
+    @either_form.add(variant)
+    @either_form.add(reference.preferred.key)
   }
 }
 
@@ -63,6 +66,26 @@ pub fn Names.all_forms(self, form: Key) -> List<Key> {
 
 fn Names.with_variants(self, preferred: Key) -> List<Key> {
   [preferred] + @approved.all_with_key(it => it.preferred, preferred).keys()
+}
+
+// Returns the next variant or preferred form that's in an approved cross-reference.
+pub fn Names.next_form(self, cursor: Cursor) -> Key? {
+  all = @approved.all_by(it => it.either_form)
+  var rows = match cursor.direction {
+    :from => all.from(cursor.key)
+    :after => all.after(cursor.key)
+    :before => all.before(cursor.key).reversed()
+  }
+
+  (variant, preferred) = (try rows.next()).value().keys()
+  cursor.nearest([variant, preferred])
+}
+
+// Writes a form as it was approved, or returns none if it wasn't.
+pub fn Names.describe_form(self, form: Key) -> Text? {
+  if @approved.get(form) is some(reference) { return reference.describe() }
+  var rows = @approved.all_with_key(it => it.preferred, form)
+  quote((try rows.next()).value().preferred.text)
 }
 
 pub fn Names.pending(self) -> List<Proposal> { @proposals.all().values() }

@@ -1,4 +1,5 @@
 // The commands, and how a line is read as one. README.md describes them.
+import ./filing { Cursor, Direction }
 import ./members { Operator }
 import ./names { Reference }
 import ./query { Query }
@@ -8,6 +9,7 @@ import ./rejection { Rejection }
 import ./sets { SetNumber }
 import ./sorting { SortKey }
 import ./tokens { Tokens, expected }
+import ./words { key_of }
 
 const max_page_size = 100
 const default_page_size = 20
@@ -20,6 +22,7 @@ pub type Command =
   | format(offered: List<Text>)
   | collections
   | select(List<Label>)
+  | browse(Tag, Cursor, count: PageSize)
   | find(Query)
   | narrow(SetNumber, Query)
   | combine(SetNumber, Operator, SetNumber)
@@ -55,6 +58,8 @@ fn read_command(edit input: Tokens) -> Command {
     "FORMAT" => :format(read_list(edit input, rest => rest.text("a format")))
     "COLLECTIONS" => :collections
     "SELECT" => :select(read_list(edit input, read_label))
+    "BROWSE" =>
+      :browse(read_heading_tag(edit input), read_cursor(edit input), read_page_size(edit input))
     "FIND" => :find(read_query(edit input))
     "NARROW" => :narrow(read_set(edit input), read_query(edit input))
     "COMBINE" => :combine(read_set(edit input), read_operator(edit input), read_set(edit input))
@@ -119,6 +124,25 @@ fn read_label(edit input: Tokens) -> Label {
 
 fn read_tag(edit input: Tokens) -> Tag {
   input.value("a field's name", text => Tag.from_name(text.lower_ascii()))
+}
+
+fn read_heading_tag(edit input: Tokens) -> Tag {
+  tag = read_tag(edit input)
+  if not tag.has_headings() { fail expected("a field that has headings") }
+  tag
+}
+
+fn read_cursor(edit input: Tokens) -> Cursor {
+  if input.is_at_end() { return Cursor { direction: :from, key: "" } }
+  direction: Direction = if input.eat("AFTER") {
+    :after
+  } else if input.eat("BEFORE") {
+    :before
+  } else {
+    :from
+  }
+
+  Cursor { direction, key: key_of(input.text("a heading, or the start of one")) }
 }
 
 fn read_record(edit input: Tokens) -> Record {

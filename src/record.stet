@@ -13,6 +13,8 @@ pub type Label = Text
 
 pub type Tag = author | title | subject | publisher | year | note
 
+pub fn Tag.has_headings(self) -> Bool { self is not :note }
+
 // An author may also be what a book is about.
 pub fn Tag.holds_names(self) -> Bool { self is :author | :subject }
 

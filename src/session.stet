@@ -1,12 +1,14 @@
 // One client's dialogue: what it has chosen so far, and what each command does.
 import net
+import ./browsing { Headings }
 import ./explaining { explain }
+import ./filing { Cursor }
 import ./following { follow }
 import ./formats { Format }
 import ./members { Members, Operator, combine }
 import ./protocol { Command, PageSize, Position }
 import ./query { Query }
-import ./record { Label }
+import ./record { Label, Tag }
 import ./rejection { Rejection }
 import ./reply { Reply, counted, listing }
 import ./search
@@ -41,6 +43,7 @@ pub fn Session.run(edit self, command: Command, staff: Staff, socket: net.Conn) 
         .map(name => "{name} {counted(state.catalog.size_of(name), "record")}")
     }))
     :select(names) => @select(names)
+    :browse(tag, cursor, count) => @browse(tag, cursor, count)
     :find(query) => @find(query)
     :narrow(number, query) => @narrow(number, query)
     :combine(first, operator, second) => @combine(first, operator, second)
@@ -111,6 +114,17 @@ fn Session.select(edit self, names: [Label]) -> Reply {
   @collections = collections
   Reply { summary: counted(sizes.sum(), "record") }
 }
+
+fn Session.browse(self, tag: Tag, cursor: Cursor, count: PageSize) -> Reply {
+  collections = @selected()
+  lines = read(state => {
+    Headings { catalog: state.catalog, names: state.names, collections, tag }.page(cursor, count)
+  })
+
+  listing("heading", lines)
+}
+
+// ## Numbered sets
 
 fn Session.find(edit self, query: Query) -> Reply {
   collections = @selected()
