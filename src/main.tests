@@ -1,7 +1,9 @@
 // Tests of connections, restarts and failures.
 import tasks
-import server/scenarios { checkpoint, power_loss, send_sigterm, start, wait, write_bytes }
-import ./scenes { dialogue, send, sign_in, with_server }
+import server/scenarios {
+  checkpoint, power_loss, send_sigterm, set_disk_fault, start, wait, write_bytes,
+}
+import ./scenes { dialogue, found, listed, send, sign_in, with_library, with_server }
 
 with scenarios
 
@@ -72,5 +74,64 @@ test "a shutdown doesn't wait for an idle client" {
     send_sigterm()
     expect since.exit_codes() == [0]
     expect checkpoint().at - since.at < 1000
+  })
+}
+
+test "an idle session is told why it's closed" {
+  with_server(() => {
+    sign_in("ann")
+    wait(3h)
+    expect write_bytes("ann", "", 1s).bytes() == "BYE the session was idle for too long\n"
+  })
+}
+
+test "a change that can't be saved isn't seen, and the session keeps its sets" {
+  with_library(() => {
+    for command in ["SELECT books", "FIND whale"] { expect send("ann", command).starts_with("OK") }
+    set_disk_fault(:full)
+    expect send("ann", "REPLACE 4 books title=Typee") == "ERR down nothing was saved"
+    expect found("typee") == []
+
+    set_disk_fault(:ok)
+    expect send("ann", "REPLACE 4 books title=Omoo") == "OK replaced 4"
+    expect found("omoo") == [4] and listed("ann", "#1") == [4]
+  })
+}
+
+test "a search that races with a change sees all of it or none, and can explain what it found" {
+  with_library(() => {
+    expect send("bo", "SELECT books") == "OK 5 records"
+    (_, reply) = simulate(
+      only: [],
+      () => tasks.all(
+        () => send("ann", "REPLACE 4 books title=Typee"),
+        () => send("bo", "FIND whale OR typee"),
+      ),
+    )
+    expect reply == "OK #1 1 record"
+
+    story = send("bo", "EXPLAIN 1 4")
+    saw_old_text = story.contains(`"whale" matches`)
+    expect story.contains(`"typee" matches`) != saw_old_text
+    expect story.contains("has changed since") == saw_old_text
+  })
+}
+
+// This runs many times, with a crash, a power loss, a full disk or a failed sync at each write.
+test "whatever fails, a confirmed change is kept, a refused one isn't, and a saved set is unharmed" {
+  with_library(() => {
+    for command in ["SELECT books", "FIND whale", "SAVE 1 whales"] {
+      expect send("ann", command).starts_with("OK")
+    }
+
+    reply = simulate(() => send("ann", "REPLACE 4 books title=Typee"))
+    was_saved = found("typee") == [4]
+    expect (found("whale") == [4]) != was_saved
+    if reply.starts_with("OK") { expect was_saved }
+    if reply.starts_with("ERR down") { expect not was_saved }
+
+    sign_in("later", "ann")
+    expect send("later", "RECALL whales") == "OK #1 1 record"
+    expect send("later", "EXPLAIN 1 4").contains(`matches title="Moby-Dick; or, The White Whale"`)
   })
 }
