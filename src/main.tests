@@ -45,7 +45,7 @@ test "a mistake is explained, and the session goes on" {
       ann> ADD 2 books/old title=Emma
       ERR syntax expected a name of up to 64 letters, digits and -_.
       ann> ADD 2 books title=" "
-      ERR syntax expected a text of 1 to 9999 bytes
+      ERR syntax expected a text of 1 to 4000 bytes
       ann> ADD 2 books year=815
       ERR syntax expected a year of four digits
       ann> QUIT now

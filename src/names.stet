@@ -13,7 +13,7 @@ pub data Form { text: Text, key: Key }
 
 pub fn parse_form(text: Str) -> Form? {
   key = key_of(text)
-  if key.is_empty() or text.size > max_form_size { none } else { Form { text, key } }
+  if key.is_empty() or max(text.size, key.size) > max_form_size { none } else { Form { text, key } }
 }
 
 pub data Reference { variant: Form, preferred: Form }

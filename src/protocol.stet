@@ -155,7 +155,13 @@ fn read_field(edit input: Tokens) -> Field {
   if not input.eat("=") { fail expected("= after {tag.name}") }
   text = input.text("the field's text")
   if not record.is_valid_text(tag, text) {
-    fail expected(if tag is :year { "a year of four digits" } else { "a text of 1 to 9999 bytes" })
+    fail expected(
+      if tag is :year {
+        "a year of four digits"
+      } else {
+        "a text of 1 to {record.max_field_size} bytes"
+      }
+    )
   }
 
   Field { tag, text }

@@ -2,7 +2,8 @@
 import json { Json }
 import ./tokens { quote }
 
-const max_field_size = 9_999  // as in MARC 21
+// A heading has to fit in an index key of 8,192 bytes, even if normalizing makes it longer.
+pub const max_field_size = 4_000
 
 // A record's control number, which the cataloger who adds it chooses.
 pub type RecordId = Int where it >= 1

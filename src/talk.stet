@@ -14,6 +14,7 @@ pub const options: listener.Options = listener.Options {
   request_read_timeout: 1m,
   shutdown_timeout: 4s,
   files_per_connection: 0,
+  memory_per_connection: 8 << 20,  // sets that list a million records between them
   limits: tasks.Limits { cpu: :per_slice(10s), memory: 512 << 20 },
 }
 
@@ -35,6 +36,7 @@ pub fn handle_connection(edit connection: listener.Connection, staff: Staff) {
       if rejection.code is :token { return } else { continue }
     }
 
+    connection.reserve_memory(reply.lines.sum(line => line.size))
     connection.send(reply.text())
     if command is :quit { return }
   }

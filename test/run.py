@@ -1,0 +1,167 @@
+#!/usr/bin/env python3
+"""Checks the built server, for what a simulation can't show: real sockets, large inputs and speed.
+
+The test runner sets PROGRAM and PORT. Set RECORDS to time a larger catalog.
+"""
+import os
+import random
+import socket
+import subprocess
+import time
+from concurrent.futures import ThreadPoolExecutor
+
+PORT = int(os.environ["PORT"])
+RECORDS = int(os.environ.get("RECORDS", 20_000))
+TOKEN = "secret-token-of-ann"
+MAX_LINE = 100_000
+MAX_SETS = 10_000
+MAX_MEMBERS = 10_000_000
+MAX_SAVED = 1_000
+
+
+def start_server():
+    began = time.monotonic()
+    server = subprocess.Popen(
+        [os.environ["PROGRAM"], "--listen", f"127.0.0.1:{PORT}", "--approver", "ann"],
+        env={**os.environ, "CATALOGERS": f"ann:{TOKEN}"},
+        stdout=subprocess.PIPE,
+    )
+    assert server.stdout.readline().startswith(b"listening on"), "the server didn't start"
+    print(f"{time.monotonic() - began:7.3f} s  startup")
+    return server
+
+
+class Client:
+    def __init__(self, *commands):
+        self.socket = socket.create_connection(("127.0.0.1", PORT), timeout=120)
+        self.replies = self.socket.makefile("r", encoding="utf-8")
+        for command in (f"LOGIN {TOKEN}", "FORMAT tagged", *commands):
+            self.ask(command)
+
+    def ask(self, command, expected="OK"):
+        """Returns the reply's lines, the last of which has to begin with `expected`."""
+        self.socket.sendall(command.encode() + b"\n")
+        lines = [self.replies.readline()]
+        while lines[-1].startswith("* "):
+            lines.append(self.replies.readline())
+        assert lines[-1].startswith(expected), f"{command[:70]} gave {lines[-1][:200]!r}"
+        return lines
+
+    def timed(self, command, expected="OK"):
+        began = time.monotonic()
+        lines = self.ask(command, expected)
+        print(f"{time.monotonic() - began:7.3f} s  {command[:50]} -> {lines[-1][:50].strip()}")
+        return lines
+
+
+def add_books(numbers):
+    client = Client()
+    for number in numbers:
+        rng = random.Random(number)
+        words = " ".join(f"w{int(50_000 ** rng.random())}" for _ in range(6))
+        client.ask(
+            f'ADD {number} books author="Writer{number % 1000}, Émile" title="The {words}" '
+            f'subject="Topic {number % 500}" year={1500 + number % 499}'
+        )
+
+
+def check_large_catalog():
+    began = time.monotonic()
+    with ThreadPoolExecutor(16) as pool:
+        list(pool.map(add_books, [range(first, RECORDS + 1, 16) for first in range(1, 17)]))
+    print(f"{time.monotonic() - began:7.3f} s  adding {RECORDS} records")
+
+    client = Client("SELECT books")
+    for command in ("PROPOSE", "APPROVE"):
+        client.ask(f'{command} "Writer1, Émile" "Writer2, Émile"')
+    client.timed('FIND author="writer1 emile"', f"OK #1 {RECORDS // 500} records")
+    client.timed("FIND the", f"OK #2 {RECORDS} records")
+    client.timed("NARROW 2 NOT author:writer1", f"OK #3 {RECORDS - RECORDS // 1000} records")
+    client.timed("COMBINE 2 NOT 3", f"OK #4 {RECORDS // 1000} records")
+    client.timed("SORT 2 author -title", f"OK #5 {RECORDS} records")
+    client.timed('FIND title:"the w1" NEAR/2 w2')
+    client.timed("BROWSE title the 100", "OK 100 headings")
+    client.timed("BROWSE year 1500 100", "OK 100 headings")
+    client.timed("EXPLAIN 5 1")
+    client.timed("SAVE 5 everything")
+    return client.timed(f"SHOW 5 {RECORDS - 99} 100")
+
+
+def check_largest_inputs():
+    client = Client()
+    field = 'title="' + "a " * 1999 + 'b"'
+    for number in range(RECORDS + 1, RECORDS + 101):
+        client.ask(f"ADD {number} large " + " ".join([field] * 23) + f' note="{"x" * 4_000}"')
+    client.ask("SELECT large")
+    client.timed(f"FIND {field}", "OK #1 100 records")
+    assert len(client.timed("SHOW 1 1 100")[0]) > 96_000
+    client.timed("BROWSE title a 100", "OK 1 heading")
+    client.timed("FIND " + "x" * (MAX_LINE - 5), "OK #2 0 records")
+    client.timed("FIND b" + " OR b" * (MAX_LINE // 5 - 2), "OK #3 100 records")
+    client.timed("FIND a NEAR/0 b", "OK #4 100 records")
+    client.timed('FIND "' + "a " * 1000 + 'b"', "OK #5 100 records")
+    client.timed("BROWSE title BEFORE " + "x" * (MAX_LINE - 20), "OK 1 heading")
+    client.timed("FIND " + "(" * (MAX_LINE - 5), "ERR limit")
+    client.timed("FIND " + "x" * (MAX_LINE - 4), "ERR limit")
+
+    # This ligature is 18 characters once it's normalized, which makes too long a heading to index.
+    client.timed(f'REPLACE {RECORDS + 1} large title="{"ﷺ" * 1333}"', "ERR limit")
+    client.timed(f'PROPOSE {"ﷺ" * 166} {"ﷺ" * 165}', "ERR syntax")
+    for command in ("PROPOSE", "APPROVE"):
+        client.timed(f'{command} {"x" * 500} {"y" * 500}')
+
+
+def check_longest_session():
+    client = Client("SELECT books", "FIND author:writer7")
+    for last in range(1, MAX_SETS):
+        client.ask(f"COMBINE {last} AND 1")
+    client.ask("FIND the", "ERR limit")
+    assert len(client.timed(f"EXPLAIN {MAX_SETS} 7")) == MAX_SETS + 2
+    client.timed("SETS", f"OK {MAX_SETS} sets")
+    client.timed(f"SAVE {MAX_SETS} longest")
+    Client().timed("RECALL longest", f"OK #{MAX_SETS} {RECORDS // 1000} records")
+
+
+def check_quotas():
+    client = Client("SELECT books", "FIND the")
+    for _ in range(MAX_MEMBERS // RECORDS - 1):
+        client.ask("COMBINE 1 OR 1")
+    client.ask("COMBINE 1 OR 1", "ERR limit")
+    client.ask("DROP 2")
+    client.ask("COMBINE 1 OR 1")
+
+    # Two sets have been saved already.
+    client = Client("SELECT books", "FIND narwhal")
+    for number in range(MAX_SAVED - 2):
+        client.ask(f"SAVE 1 empty-{number}")
+    client.ask("SAVE 1 another", "ERR limit")
+
+    # Each of these terms stands for 10,000 pairs of name forms. The session outlives the query.
+    for number in range(99):
+        for command in ("PROPOSE", "APPROVE"):
+            client.ask(f"{command} alias{number} voltaire")
+    client.timed("FIND" + " voltaire NEAR/1 voltaire" * 3000, "ERR limit that takes too much")
+    client.ask("SHOW 1")
+
+
+def main():
+    server = start_server()
+    try:
+        last_page = check_large_catalog()
+        check_largest_inputs()
+        check_longest_session()
+        check_quotas()
+
+        server.kill()
+        server.wait()
+        server = start_server()
+        client = Client("RECALL everything")
+        assert client.ask(f"SHOW 2 {RECORDS - 99} 100") == last_page
+
+        server.terminate()
+        assert server.wait(20) == 0, "the server didn't stop cleanly"
+    finally:
+        server.kill()
+
+
+main()
