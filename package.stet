@@ -6,3 +6,6 @@ limits src/main.stet
   may read $BACKUP_SENT
   may edit $--data, data
   nobody may use saved_state.Tx.skip_proof
+
+  // Its `change` is the only way to write, and asks for a cataloger who has signed in.
+  only src/state may use saved_state.Database.change

@@ -58,9 +58,20 @@ pub spec fn Names.leads_to(self, variant: Key, preferred: Key) -> Bool {
   @approved.row(variant) is some(reference) and reference.preferred.key == preferred
 }
 
+spec fn Names.preferred_form(self, form: Key) -> Key {
+  if @approved.row(form) is some(reference) { reference.preferred.key } else { form }
+}
+
 // Returns the name's preferred form and then its variants. A form that no approved cross-reference
 // mentions is the only form of its name.
 pub fn Names.all_forms(self, form: Key) -> List<Key> {
+  // No form of the name is left out, and no other name's form gets in.
+  claim if @has_no_chain() {
+    every other: Key {
+      result.has(other) == (@preferred_form(other) == @preferred_form(form))
+    }
+  }
+
   @with_variants(@approved.get(form)?.preferred.key else form)
 }
 

@@ -1,5 +1,7 @@
 // How a text is cut into the words that searches compare. Case, accents and punctuation don't
 // count.
+//
+// Saved cross-references and sets hold these words, so a change here needs a migration of those.
 import text_search
 import unicode
 
