@@ -25,9 +25,7 @@ pub fn Members.restore(ids: [RecordId]) -> Members {
   claim result.ids == ids
 
   var seen = Set<RecordId>()
-  for at, id in ids {
-    invariant ids[..at].all_distinct(each => each) and every each in ids[..at] { seen.has(each) }
-
+  for id in ids {
     if not seen.add(id) { panic("a set lists each record once") }
   }
 

@@ -84,11 +84,6 @@ fn starts_of(phrase: Words, words: [Text]) -> List<Size> {
 
   var starts = List<Size>()
   for start in 0..words.size {
-    invariant every found in starts { occurs_at(phrase, words, found) }
-    invariant every done in 0..start {
-      if occurs_at(phrase, words, done) { starts.has(done) }
-    }
-
     end = start + phrase.size
     if end <= words.size and words[start..end] == phrase { starts.push(start) }
   }

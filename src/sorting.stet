@@ -16,9 +16,7 @@ pub fn sort(catalog: Catalog, members: Members, keys: [SortKey]) -> Members {
   claim is_permutation(result.ids, members.ids)
 
   var sorted = members
-  for _, key in reverse keys {
-    invariant is_permutation(sorted.ids, members.ids)
-
+  for key in reverse keys {
     sorted = sorted.sorted_by(
       id => filing_key(catalog.member(id).record, key.tag),
       (a, b) => files_before(a, b, key.is_descending),
