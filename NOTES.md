@@ -15,3 +15,37 @@
 5. A search finds exactly the records that match it, in the collections that were selected.
 6. Any member of a set can be explained, by the catalog as it was when the set was made.
 7. Only a cataloger who has signed in can change anything, and a change that was confirmed is never lost.
+
+## Other rules
+### Sessions
+- SHOW and GET need a FORMAT first, and BROWSE and FIND a SELECT. A refused command leaves the session as it was.
+- The connection is closed after a wrong token, after a first line that isn't a valid command, and after two idle hours. Its numbered sets go with it.
+- After `ERR unsure`, or no reply, a change may or may not have been saved. Look before you send it again.
+
+### Records
+- The names of collections and saved sets have up to 64 letters, digits and `-_.`, and are kept in lower case. A year has four digits. No text may have a control character.
+- A collection exists while it has a record that isn't withdrawn.
+- A record's number is never freed. REPLACE brings back a withdrawn record, and the last REPLACE wins.
+
+### Searching and browsing
+- Any punctuation ends a word, so `O'Brien` is the phrase "o brien". The romanization marks ʹ ʺ ʻ ʼ are ignored. In scripts without spaces, such as Chinese, each character is a word.
+- The two sides of a NEAR can't overlap.
+- Headings file word by word, by their characters' codes once case and accents are gone. A leading article counts. Notes can't be browsed.
+- BROWSE leaves out a name form that would find nothing in the selected collections.
+
+### Sets
+- FIND and COMBINE list records by number, and NARROW keeps its set's order.
+- NARROW and SORT go by each member's latest text, even if it's withdrawn or outside the selected collections.
+- SORT uses a record's first field of that kind. Records without one come last in either direction, and ties keep their order.
+- SAVE never overwrites a name. Only its owner sees a saved set.
+- RECALL gives numbers to the earlier steps that made the set too, so that EXPLAIN can name them. Those have no members.
+
+### Cross-references
+- A variant has one preferred form, which can't itself be a variant. To change a preferred form, retract its cross-references first.
+
+### Limits
+- A line has up to 100,000 bytes, a field 4,000 and a name form 500. A query nests 15 deep, and NEAR allows up to 65,535 words.
+- A page has 20 lines unless it asks for another number, up to 100.
+- A session may make 10,000 sets, and those that it hasn't dropped may list 10 million records in all.
+- A cataloger may save 1,000 sets, with 20 million records in all. Up to 10,000 proposals may wait.
+- A command that takes over 30 s of processor time or 256 MiB is refused, and its session goes on. If the whole server runs short of memory, a session that holds a lot is cut off.

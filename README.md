@@ -1,3 +1,92 @@
 # Catalog Search Sets
 
-A TCP server for searching a library's catalog. SPEC.md says what it's for.
+A TCP server for searching a library's catalog. Catalogers browse headings, search for words and phrases, and refine the numbered sets that their searches make. The server follows approved cross-references between the forms of an author's name, and can explain how any record entered a set.
+
+## Running it
+    stet release
+    CATALOGERS=ann:secret-token-of-ann out/main --listen 127.0.0.1:2100 --data data --approver ann
+
+CATALOGERS lists `name:token` pairs, with commas between them. Use random tokens of at least 16 bytes. Repeat `--approver` for each cataloger who may approve cross-references. Anyone who can connect may search, and nothing is encrypted, so keep the port on a network that you trust.
+
+Connect with any line-based client, and send the lines that begin with `>`:
+
+    > LOGIN secret-token-of-ann
+    OK hello ann
+    > ADD 1 books author="Twain, Mark" title="Life on the Mississippi" year=1883
+    OK added 1
+    > ADD 2 books author="Clemens, Samuel" title="The Adventures of Tom Sawyer" year=1876
+    OK added 2
+    > PROPOSE "Clemens, Samuel" "Twain, Mark"
+    OK proposed "Clemens, Samuel" see "Twain, Mark"
+    > APPROVE "Clemens, Samuel" "Twain, Mark"
+    OK approved "Clemens, Samuel" see "Twain, Mark"
+    > FORMAT marc21 brief
+    OK brief
+    > SELECT books
+    OK 2 records
+    > BROWSE author c
+    * 2 "Clemens, Samuel" see "Twain, Mark"
+    * 2 "Twain, Mark"
+    OK 2 headings
+    > FIND author="Twain, Mark"
+    OK #1 2 records
+    > NARROW 1 title:adventures NEAR/1 "tom sawyer"
+    OK #2 1 record
+    > SHOW 2
+    * 2 Clemens, Samuel / The Adventures of Tom Sawyer / 1876
+    OK 1-1 of 1
+    > EXPLAIN 2 2
+    * #2 narrowed from #1 by title:"adventures" NEAR/1 "tom sawyer"
+    * #2: title:"adventures" NEAR/1 "tom sawyer" matches title="The Adventures of Tom Sawyer"
+    * #1 found in books by author="twain mark"
+    * #1: author="twain mark" matches author="Clemens, Samuel" through a cross-reference
+    OK record 2 in #2
+
+## The protocol
+A command is one line of UTF-8, in any case. Put quotes around a text that has spaces or `():=`, and write `\"` and `\\` inside them. A reply is any number of lines that begin with `* `, and then `OK …`. Or it's the one line `ERR code detail`, whose codes are in src/rejection.stet. A server that ends a session first says `BYE …` if it can.
+
+| Command | What it does |
+|-|-|
+| `FORMAT name…` | Agrees on the first of these formats that the server has: `brief`, `tagged` or `json` |
+| `COLLECTIONS`, `SELECT collection…` | Lists the collections, and chooses those that BROWSE and FIND look in |
+| `BROWSE field [[AFTER\|BEFORE] text [count]]` | Lists headings from that place, each with the number of records that it would find |
+| `FIND query` | Makes a set of the records that match |
+| `NARROW set query` | Makes a set of the members that match |
+| `COMBINE set AND\|OR\|NOT set` | Makes a set from two others |
+| `SORT set [-]field…` | Makes a set in that order, where `-` reverses it |
+| `SHOW set [start [count]]`, `GET record` | Sends a page of a set, or one record |
+| `EXPLAIN set record` | Traces how the record entered the set |
+| `SETS`, `DROP set` | Lists the session's sets, and frees one |
+| `LOGIN token`, `QUIT` | Signs in, and ends the session |
+| `PROPOSALS` | Lists the cross-references that wait for approval |
+| **After LOGIN** | |
+| `SAVE set name`, `RECALL name`, `SAVED`, `FORGET name` | Keeps a set for your later sessions, brings it back, lists yours, and deletes one |
+| `ADD record collection field=text…` | Adds a record, under a number that you choose |
+| `REPLACE record collection field=text…`, `WITHDRAW record` | Gives a record a new text, or takes it out of searches |
+| `PROPOSE variant preferred` | Proposes a cross-reference |
+| `APPROVE variant preferred`, `RETRACT variant preferred` | Approves one, or removes or turns down one. Only for approvers |
+
+The fields are `author`, `title`, `subject`, `publisher`, `year` and `note`, and any may be repeated. Searches ignore case, accents and punctuation.
+
+| A query | Matches a record that has |
+|-|-|
+| `whale`, `title:whale` | the word in any field, or in that one |
+| `title:"white whale"` | those words in order, with none between them |
+| `title:moby NEAR/3 "white whale"` | both in one field, in either order, with at most 3 words between them |
+| `author="Twain, Mark"` | exactly that heading |
+| `a b`, `a AND b`, `a OR b`, `a NOT b`, `NOT a`, `(…)` | the combination, where AND and NOT come before OR |
+
+The catalog is kept in memory and saved in the data folder. A million short records took about 500 MB and 11 s to start. A search for an author then took 4 ms, and one for a word that's in every record took 1 s.
+
+## What's proved
+These take the store's own tables and indexes on trust.
+- **A phrase never matches across two fields.** A word, a phrase, a NEAR or a heading matches a record exactly when one field holds all of it. How a text is cut into words is only tested.
+- **A variant matches the same records as its preferred form,** as a heading or a phrase. A name's forms are exactly those that approved cross-references join, a proposal changes none of them, and no change can make a preferred form into a variant while it has variants.
+- **No set lists a record twice.** COMBINE gives exactly the records that its operator says, NARROW exactly the members that match, and SORT the same members. A page is the run of members at its position.
+- **A set keeps its members.** Only DROP changes a numbered set, and no change edits a saved one. A set that's made from a saved copy has the same members in the same order.
+- **FIND gives only records that match,** and that are in a selected collection and not withdrawn. That it finds all of them is only tested.
+
+## What's checked as it runs, or only tested
+Every change is checked before it's saved, so that no record is removed and no earlier text is lost or altered. Every EXPLAIN checks that the steps it retraces do admit the record.
+
+The rest is only tested: reading commands, AND, OR and NOT within a query, name forms beside NEAR, the order of a sort, browsing, explanations, formats, sign-in, and that each command calls the right function. Random dialogues are compared with a plain model, and simulations add races, crashes and a failing disk. test/run.py tries the largest inputs on the built server.
