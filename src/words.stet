@@ -53,7 +53,7 @@ fn role_of(char: Char) -> Role {
   if Int(char) < 128 { return :separator }
 
   // Letters, marks and numbers have categories that begin with L, M and N.
-  if unicode.category(char).label[0] is not 'L' | 'M' | 'N' { return :separator }
+  if unicode.category(char).label.get(0) is not some('L' | 'M' | 'N') { return :separator }
 
   // These scripts put no spaces between words, so a word is found as a phrase of characters.
   match unicode.script(char) {
