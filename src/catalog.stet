@@ -13,20 +13,47 @@ pub type Version = Size
 // sets may still list it.
 pub data Entry { record: Record, version: Version, is_withdrawn: Bool }
 
+pub spec fn Entry.is_in(self, collection: Str) -> Bool {
+  not @is_withdrawn and @record.collection == collection
+}
+
 pub data EntryIndexes {
   collection: store.Index<Text>,
   word: store.Index<(Text, Text, Text)>,    // the collection, the word and the field's tag
   heading: store.Index<(Text, Text, Key)>,  // the collection, the field's tag and its key
 }
 
+spec fn EntryIndexes.has_words(self, collection: Text, words: [Text], tag: Tag) -> Bool {
+  every word in words { @word.has((collection, word, tag.name)) }
+}
+
 EntryIndexes is store.Indexes<RecordId, Entry> {
   fn add_keys(edit self, _id: RecordId, entry: Entry) {
+    // A record is listed under its collection, and under every word of every field.
+    claim entry.is_withdrawn or @collection.has(entry.record.collection)
+    claim entry.is_withdrawn or every field in entry.record.fields {
+      @has_words(entry.record.collection, words_of(field.text), field.tag)
+    }
+
     if entry.is_withdrawn { return }
     collection = entry.record.collection
     @collection.add(collection)
-    for field in entry.record.fields {
+    for done, field in entry.record.fields {
+      invariant every earlier in entry.record.fields[..done] {
+        @has_words(collection, words_of(earlier.text), earlier.tag)
+      }
+
       words = words_of(field.text)
-      for word in words { @word.add((collection, word, field.tag.name)) }
+      for at, word in words {
+        invariant every earlier in entry.record.fields[..done] {
+          @has_words(collection, words_of(earlier.text), earlier.tag)
+        }
+
+        invariant @has_words(collection, words[..at], field.tag)
+
+        @word.add((collection, word, field.tag.name))
+      }
+
       if field.tag.has_headings() and not words.is_empty() {
         @heading.add((collection, field.tag.name, key_of_words(words)))
       }
@@ -94,6 +121,10 @@ pub fn Catalog.size_of(self, collection: Label) -> Int {
 }
 
 pub fn Catalog.ids_in(self, collection: Label) -> List<RecordId> {
+  claim every id: RecordId {
+    if @entries.row(id) is some(entry) and entry.is_in(collection) { result.has(id) }
+  }
+
   @entries.all_with_key(it => it.collection, collection).keys()
 }
 
@@ -101,6 +132,14 @@ pub fn Catalog.ids_in(self, collection: Label) -> List<RecordId> {
 
 // With no tag, a record comes once for each kind of field that has the word.
 pub fn Catalog.ids_with_word(self, collection: Label, word: Str, tag: Tag?) -> List<RecordId> {
+  claim every id: RecordId {
+    if @entries.row(id) is some(entry)
+        and entry.is_in(collection)
+        and entry.record.has_word(word, tag) {
+      result.has(id)
+    }
+  }
+
   tags(tag).flat_map(each => {
     @entries.all_with_key(it => it.word, (collection, word, each.name)).keys()
   })

@@ -14,6 +14,7 @@ pub type Members { pub readonly ids: List<RecordId> }
 // Lists the records in the order of their numbers.
 pub fn Members.of(take ids: List<RecordId>) -> Members {
   claim every id: RecordId { result.ids.has(id) == (old ids).has(id) }
+  claim result.ids.is_sorted()
 
   ids.sort()
   ids.dedup()

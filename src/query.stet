@@ -18,9 +18,7 @@ pub fn Term.new(tag: Tag?, asked: Pattern) -> Term { Term { tag, asked, sought: 
 pub type Query = term(Term) | all_of(List<Query>) | any_of(List<Query>) | without(Query)
 
 pub fn Query.matches(self, record: Record) -> Bool {
-  claim if self is :term(term) {
-    result == any field in record.fields { is_within(term, field) }
-  }
+  claim result == @is_true_of(record)
 
   match self {
     :term(term) => term.find_field(record) is not none
@@ -49,6 +47,12 @@ fn Term.matches_field(self, field: Field) -> Bool {
 
 // Returns the words that any match has.
 pub fn Pattern.words(self) -> List<Text> {
+  claim every words: List<Text> {
+    if occurs(self, words) {
+      every word in result { words.has(word) }
+    }
+  }
+
   match self {
     :heading(words) | :phrase(words) => words
     :near(first, second, _) => first + second
@@ -93,12 +97,21 @@ fn starts_of(phrase: Words, words: [Text]) -> List<Size> {
 
 // ## What the claims mean by a match
 
+pub spec fn Query.is_true_of(self, record: Record) -> Bool {
+  match self {
+    :term(term) => any field in record.fields { is_within(term, field) }
+    :all_of(parts) => every part in parts { part.is_true_of(record) }
+    :any_of(parts) => any part in parts { part.is_true_of(record) }
+    :without(part) => not part.is_true_of(record)
+  }
+}
+
 spec fn is_within(term: Term, field: Field) -> Bool {
   (term.tag is none or term.tag == field.tag)
     and any pattern in term.sought { occurs(pattern, words_of(field.text)) }
 }
 
-spec fn occurs(pattern: Pattern, words: [Text]) -> Bool {
+pub spec fn occurs(pattern: Pattern, words: [Text]) -> Bool {
   match pattern {
     :heading(heading) => heading == words
     :phrase(phrase) => any start in 0..words.size { occurs_at(phrase, words, start) }

@@ -1,6 +1,7 @@
 // A bibliographic record, as a cataloger writes it.
 import json { Json }
 import ./tokens { quote }
+import ./words { words_of }
 
 // A heading has to fit in an index key of 8,192 bytes, even if normalizing makes it longer.
 pub const max_field_size = 4_000
@@ -29,6 +30,13 @@ pub data Record { collection: Label, fields: List<Field> }
 
 pub fn Record.first_text(self, tag: Tag) -> Str? {
   @fields.first_where(field => field.tag == tag)?.text
+}
+
+// With no tag, the word may be in any field.
+pub spec fn Record.has_word(self, word: Str, tag: Tag?) -> Bool {
+  any field in @fields {
+    (tag is none or tag == field.tag) and words_of(field.text).has(word)
+  }
 }
 
 pub fn is_valid_text(tag: Tag, text: Str) -> Bool {

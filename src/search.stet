@@ -1,21 +1,42 @@
 // Finds the records that match a query. The index only proposes candidates, and the query itself
 // decides on each one.
-import ./catalog { Catalog }
+import ./catalog { Catalog, Entry }
 import ./members { Members }
-import ./query { Pattern, Query }
-import ./record { Label, RecordId, Tag }
+import ./query { Pattern, Query, occurs }
+import ./record { Label, Record, RecordId, Tag }
+
+// Whether the record is in a selected collection, isn't withdrawn, and matches.
+pub spec fn is_found(catalog: Catalog, collections: [Label], query: Query, id: RecordId) -> Bool {
+  catalog.entries.row(id) is some(entry)
+    and collections.has(entry.record.collection)
+    and not entry.is_withdrawn
+    and query.is_true_of(entry.record)
+}
 
 pub fn find(catalog: Catalog, collections: [Label], query: Query) -> Members {
-  // Whatever is found is in a selected collection, isn't withdrawn, and matches.
-  claim every id in result.ids {
-    catalog.entries.row(id) is some(entry)
-      and collections.has(entry.record.collection)
-      and not entry.is_withdrawn
-      and query.matches(entry.record)
+  // Nothing is found by mistake, and nothing is missed.
+  claim every id: RecordId {
+    result.ids.has(id) == is_found(catalog, collections, query, id)
   }
 
+  claim result.ids.is_sorted()
+
   proposed = collections.flat_map(collection => candidates(catalog, collection, query))
-  Members.of(proposed).filter(id => {
+  prove every id: RecordId {
+    if is_found(catalog, collections, query, id) { proposed.has(id) }
+  }
+
+  confirm(catalog, collections, query, Members.of(proposed))
+}
+
+fn confirm(catalog: Catalog, collections: [Label], query: Query, proposed: Members) -> Members {
+  claim every id: RecordId {
+    result.ids.has(id) == (proposed.ids.has(id) and is_found(catalog, collections, query, id))
+  }
+
+  claim if proposed.ids.is_sorted() { result.ids.is_sorted() }
+
+  proposed.filter(id => {
     entry = catalog.member(id)
     collections.has(entry.record.collection)
       and not entry.is_withdrawn
@@ -30,7 +51,7 @@ pub fn narrow(catalog: Catalog, members: Members, query: Query) -> Members {
     result.ids.has(id)
       == (members.ids.has(id)
         and catalog.entries.row(id) is some(entry)
-        and query.matches(entry.record))
+        and query.is_true_of(entry.record))
   }
 
   members.filter(id => query.matches(catalog.member(id).record))
@@ -40,32 +61,66 @@ pub fn narrow(catalog: Catalog, members: Members, query: Query) -> Members {
 data Lookup { word: Text, tag: Tag?, cost: Int }
 
 fn candidates(catalog: Catalog, collection: Label, query: Query) -> List<RecordId> {
+  claim every id: RecordId {
+    if catalog.entries.row(id) is some(entry)
+        and entry.is_in(collection)
+        and query.is_true_of(entry.record) {
+      result.has(id)
+    }
+  }
+
   lookups = plan(catalog, collection, query) else return catalog.ids_in(collection)
   if total_cost(lookups) > catalog.size_of(collection) { return catalog.ids_in(collection) }
   lookups.flat_map(lookup => catalog.ids_with_word(collection, lookup.word, lookup.tag))
 }
 
-// Returns words of which every matching record has at least one, or none if there are no such
-// words.
+// Returns words that lead to every matching record, or none if there are no such words.
 fn plan(catalog: Catalog, collection: Label, query: Query) -> List<Lookup>? {
+  claim if result is some(lookups) { covers(lookups, query) }
+
   match query {
-    :term(term) => term.sought.map(pattern => rarest_word(catalog, collection, term.tag, pattern))
+    :term(term) => {
+      lookups = term.sought.map(pattern => rarest_word(catalog, collection, term.tag, pattern))
+      prove covers(lookups, query)
+      lookups
+    }
     :all_of(parts) => {
       plans = parts.filter_map(part => plan(catalog, collection, part))
+      prove every lookups in plans { covers(lookups, query) }
       try plans.min_by(lookups => total_cost(lookups))
     }
     :any_of(parts) => {
       var lookups = List<Lookup>()
-      for part in parts { lookups.append(try plan(catalog, collection, part)) }
+      for done, part in parts {
+        invariant every earlier in parts[..done] { covers(lookups, earlier) }
+
+        lookups.append(try plan(catalog, collection, part))
+      }
+
+      prove covers(lookups, query)
       lookups
     }
     :without(_) => none
   }
 }
 
+// Whether every record that matches the query has at least one of the words.
+spec fn covers(lookups: [Lookup], query: Query) -> Bool {
+  every record: Record {
+    if query.is_true_of(record) {
+      any lookup in lookups { record.has_word(lookup.word, lookup.tag) }
+    }
+  }
+}
+
 fn total_cost(lookups: [Lookup]) -> Int { lookups.sum(lookup => lookup.cost) }
 
 fn rarest_word(catalog: Catalog, collection: Label, tag: Tag?, pattern: Pattern) -> Lookup {
+  claim result.tag == tag
+  claim every words: List<Text> {
+    if occurs(pattern, words) { words.has(result.word) }
+  }
+
   lookups = pattern.words().map(word => {
     Lookup { word, tag, cost: catalog.count_word(collection, word, tag) }
   })
