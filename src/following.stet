@@ -2,11 +2,10 @@
 // them.
 import ./names { Names }
 import ./query { Pattern, Query, Term, Words }
-import ./record { Record, Tag }
-import ./words { key_of_words }
+import ./words { Key, key_of_words }
 
 pub fn follow(names: Names, query: Query) -> Query {
-  claim if query is :term(term) { result == :term(follow_term(names, term)) }
+  claim if names.has_no_chain() { expands_to(names, query, result) }
 
   match query {
     :term(term) => :term(follow_term(names, term))
@@ -17,35 +16,92 @@ pub fn follow(names: Names, query: Query) -> Query {
 }
 
 fn follow_term(names: Names, term: Term) -> Term {
+  claim if names.has_no_chain() { term_expands_to(names, term, result) }
+
   if term.tag is some(tag) and not tag.holds_names() { return term }
   sought: List<Pattern> = match term.asked {
     :heading(words) => forms_of(names, words).map(form => Pattern.heading(form))
     :phrase(words) => forms_of(names, words).map(form => Pattern.phrase(form))
-    :near(first, second, gap) => {
-      second_forms = forms_of(names, second)
-      forms_of(names, first).flat_map(a => second_forms.map(b => Pattern.near(a, b, gap)))
-    }
+    :near(first, second, gap) => pairs(forms_of(names, first), forms_of(names, second), gap)
   }
 
   Term { ..term, sought }
 }
 
-fn forms_of(names: Names, words: Words) -> List<Words> {
-  names.all_forms(key_of_words(words)).map(key => Words(key.split(' ').map(word => Text(word))))
+fn pairs(firsts: [Words], seconds: [Words], gap: u16) -> List<Pattern> {
+  claim every pattern in result {
+    pattern is :near(a, b, its_gap) and firsts.has(a) and seconds.has(b) and its_gap == gap
+  }
+
+  claim every a in firsts {
+    every b in seconds { result.has(Pattern.near(a, b, gap)) }
+  }
+
+  firsts.flat_map(a => seconds.map(b => Pattern.near(a, b, gap)))
 }
 
-// A heading or a phrase that's an approved variant matches the same records as its preferred form.
-pub proof fn variant_matches_as_preferred(
-  names: Names,
-  tag: Tag?,
-  variant: Words,
-  preferred: Words,
-  record: Record,
-) {
-  require names.has_no_chain(), names.leads_to(key_of_words(variant), key_of_words(preferred))
-  require tag is none or tag == :author or tag == :subject
-  claim follow(names, :term(Term(tag, :heading(variant)))).matches(record)
-    == follow(names, :term(Term(tag, :heading(preferred)))).matches(record)
-  claim follow(names, :term(Term(tag, :phrase(variant)))).matches(record)
-    == follow(names, :term(Term(tag, :phrase(preferred)))).matches(record)
+fn forms_of(names: Names, words: Words) -> List<Words> {
+  claim if names.has_no_chain() {
+    every form: Words { result.has(form) == is_form_of(names, form, words) }
+  }
+
+  names.all_forms(key_of_words(words)).map(key => words_in(key))
+}
+
+fn words_in(key: Key) -> Words {
+  claim result == key.parts(' ')
+
+  Words(key.split(' ').map(word => Text(word)))
+}
+
+// ## What the claims mean by following
+
+// The query keeps its shape, and each term seeks every form of its names and nothing else.
+pub spec fn expands_to(names: Names, query: Query, followed: Query) -> Bool {
+  match query {
+    :term(term) => followed is :term(other) and term_expands_to(names, term, other)
+    :all_of(parts) => followed is :all_of(others)
+      and parts.size == others.size
+      and every at in 0..parts.size { expands_to(names, parts[at], others[at]) }
+    :any_of(parts) => followed is :any_of(others)
+      and parts.size == others.size
+      and every at in 0..parts.size { expands_to(names, parts[at], others[at]) }
+    :without(part) => followed is :without(other) and expands_to(names, part, other)
+  }
+}
+
+spec fn term_expands_to(names: Names, term: Term, followed: Term) -> Bool {
+  if term.tag is not none | some(:author | :subject) { return followed == term }
+  followed.tag == term.tag and followed.asked == term.asked and every pattern: Pattern {
+    followed.sought.has(pattern) == match (pattern, term.asked) {
+      (:heading(form), :heading(name)) | (:phrase(form), :phrase(name)) =>
+        is_form_of(names, form, name)
+      (:near(a, b, gap), :near(first, second, asked_gap)) =>
+        is_form_of(names, a, first) and is_form_of(names, b, second) and gap == asked_gap
+      else => false
+    }
+  }
+}
+
+spec fn is_form_of(names: Names, form: Words, name: Words) -> Bool {
+  any key: Key {
+    form == key.parts(' ') and names.preferred_form(key) == names.preferred_form(key_of_words(name))
+  }
+}
+
+// A name is one of its own forms, so following it never loses a record.
+pub proof fn name_is_own_form(names: Names, name: Words) {
+  require every word in name { not word.has(' ') }
+  claim if key_of_words(name) returns _ { is_form_of(names, name, name) }
+
+  joined_words_split(name)
+}
+
+proof fn joined_words_split(words: [Text]) {
+  require words.size >= 1, every word in words { not word.has(' ') }
+  claim words.join(" ").parts(' ') == words
+
+  last = words.size - 1
+  parts_join(words[..last].join(" "), ' ', words[last])
+  if last > 0 { joined_words_split(words[..last]) }
 }

@@ -10,6 +10,7 @@ import server/saved_state
 import ./staff { Staff }
 import ./state { database }
 import ./talk
+import ./variants
 
 data Options is cli.Cli {
   listen: net.Address,        // where clients connect

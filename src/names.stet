@@ -58,7 +58,7 @@ pub spec fn Names.leads_to(self, variant: Key, preferred: Key) -> Bool {
   @approved.row(variant) is some(reference) and reference.preferred.key == preferred
 }
 
-spec fn Names.preferred_form(self, form: Key) -> Key {
+pub spec fn Names.preferred_form(self, form: Key) -> Key {
   if @approved.row(form) is some(reference) { reference.preferred.key } else { form }
 }
 

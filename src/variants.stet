@@ -1,0 +1,114 @@
+// Proves that it makes no difference which form of a name is searched for. Nothing calls this code.
+import ./catalog { Catalog }
+import ./following { expands_to, follow }
+import ./members { Members }
+import ./names { Names }
+import ./query { Query, Term, Words }
+import ./record { Label, Record, RecordId }
+import ./search
+import ./words { Key, key_of_words }
+
+// Whether two queries differ only in the forms that they give for names, at any depth.
+spec fn ask_the_same(names: Names, first: Query, second: Query) -> Bool {
+  match (first, second) {
+    (:term(a), :term(b)) => a == b or terms_ask_the_same(names, a, b)
+    (:all_of(parts), :all_of(others)) | (:any_of(parts), :any_of(others)) => parts.size
+        == others.size
+      and every at in 0..parts.size { ask_the_same(names, parts[at], others[at]) }
+    (:without(part), :without(other)) => ask_the_same(names, part, other)
+    else => false
+  }
+}
+
+spec fn terms_ask_the_same(names: Names, first: Term, second: Term) -> Bool {
+  if first.tag != second.tag or first.tag is not none | some(:author | :subject) { return false }
+  match (first.asked, second.asked) {
+    (:heading(a), :heading(b)) | (:phrase(a), :phrase(b)) => is_same_name(names, a, b)
+    (:near(a, c, gap), :near(b, d, other_gap)) =>
+      is_same_name(names, a, b) and is_same_name(names, c, d) and gap == other_gap
+    else => false
+  }
+}
+
+// They're the same form, or one is an approved variant of the other, or both are of a third.
+spec fn is_same_name(names: Names, first: Words, second: Words) -> Bool {
+  (a, b) = (key_of_words(first), key_of_words(second))
+  a == b
+    or names.leads_to(a, b)
+    or names.leads_to(b, a)
+    or any third: Key { names.leads_to(a, third) and names.leads_to(b, third) }
+}
+
+// FIND gives the same records, in the same order.
+pub fn variants_find_the_same(
+  catalog: Catalog,
+  names: Names,
+  collections: [Label],
+  first: Query,
+  second: Query,
+) -> Bool {
+  proved require names.has_no_chain(), ask_the_same(names, first, second)
+  claim result
+
+  (a, b) = follow_both(names, first, second)
+  (by_a, by_b) = (search.find(catalog, collections, a), search.find(catalog, collections, b))
+  proof same_members_sorted(by_a.ids, by_b.ids, (x, y) => x < y)
+  by_a.ids == by_b.ids
+}
+
+// NARROW keeps the same members.
+pub fn variants_narrow_the_same(
+  catalog: Catalog,
+  names: Names,
+  members: Members,
+  first: Query,
+  second: Query,
+  id: RecordId,
+) -> Bool {
+  proved require names.has_no_chain(), ask_the_same(names, first, second)
+  claim result
+
+  (a, b) = follow_both(names, first, second)
+  search.narrow(catalog, members, a).ids.has(id) == search.narrow(catalog, members, b).ids.has(id)
+}
+
+fn follow_both(names: Names, first: Query, second: Query) -> (Query, Query) {
+  proved require names.has_no_chain(), ask_the_same(names, first, second)
+  claim every record: Record { result.0.is_true_of(record) == result.1.is_true_of(record) }
+
+  (a, b) = (follow(names, first), follow(names, second))
+  prove every record: Record { a.is_true_of(record) == b.is_true_of(record) } by {
+    same_matches(names, first, second, a, b, record)
+  }
+
+  (a, b)
+}
+
+// `a` and `b` are what `follow` makes of the two queries.
+proof fn same_matches(
+  names: Names,
+  first: Query,
+  second: Query,
+  a: Query,
+  b: Query,
+  record: Record,
+) {
+  require names.has_no_chain(), ask_the_same(names, first, second)
+  require expands_to(names, first, a), expands_to(names, second, b)
+  claim a.is_true_of(record) == b.is_true_of(record)
+
+  match (first, second, a, b) {
+    (:all_of(p), :all_of(q), :all_of(r), :all_of(s))
+        | (:any_of(p), :any_of(q), :any_of(r), :any_of(s)) => {
+      prove every at in 0..p.size { r[at].is_true_of(record) == s[at].is_true_of(record) } by {
+        same_matches(names, p[at], q[at], r[at], s[at], record)
+      }
+    }
+    (:without(p), :without(q), :without(r), :without(s)) => same_matches(names, p, q, r, s, record)
+    (_, _, :term(r), :term(s)) => {
+      prove r.tag == s.tag
+        and every pattern: query.Pattern { r.sought.has(pattern) == s.sought.has(pattern) }
+    }
+    else => {}
+  }
+}
