@@ -27,6 +27,16 @@ pub type Session {
 pub fn Session.new() -> Session { Session {} }
 
 pub fn Session.run(edit self, command: Command, staff: Staff, socket: net.Conn) -> Reply {
+  // A set keeps its number, its members and their order, through any command but its own DROP.
+  claim every number: SetNumber {
+    if (old @sets).ids_of(number) is some(ids) and command != :drop(number) {
+      @sets.ids_of(number) == ids
+    }
+  }
+
+  // A refused command leaves the session as it was.
+  claim if fails { identical(self, old self) }
+
   match command {
     :login(token) => {
       cataloger = staff.sign_in(socket, token)
@@ -125,8 +135,18 @@ fn Session.browse(self, tag: Tag, cursor: Cursor, count: PageSize) -> Reply {
 }
 
 // ## Numbered sets
+// Each claim here says that a command works on the sets that it names, and that the new set holds
+// the answer. The functions that they call claim what that answer is.
 
 fn Session.find(edit self, query: Query) -> Reply {
+  claim before search.find(_, collections, followed) {
+    collections == old @collections and follow(_, query) returned followed
+  }
+
+  claim if succeeds {
+    any search.find returned found { @sets.newest_ids() == found.ids }
+  }
+
   collections = @selected()
   (origin, found) = read(state => {
     followed = follow(state.names, query)
@@ -138,6 +158,14 @@ fn Session.find(edit self, query: Query) -> Reply {
 }
 
 fn Session.narrow(edit self, number: SetNumber, query: Query) -> Reply {
+  claim before search.narrow(_, members, followed) {
+    (old @sets).ids_of(number) == members.ids and follow(_, query) returned followed
+  }
+
+  claim if succeeds {
+    any search.narrow returned kept { @sets.newest_ids() == kept.ids }
+  }
+
   (origin, kept) = read(state => {
     followed = follow(state.names, query)
     kept_by = Origin.narrowing(number, followed, state.catalog.version)
@@ -148,12 +176,30 @@ fn Session.narrow(edit self, number: SetNumber, query: Query) -> Reply {
 }
 
 fn Session.combine(edit self, first: SetNumber, operator: Operator, second: SetNumber) -> Reply {
+  claim before combine(a, by_operator, b) {
+    (old @sets).ids_of(first) == a.ids
+      and by_operator == operator
+      and (old @sets).ids_of(second) == b.ids
+  }
+
+  claim if succeeds {
+    any combine returned combined { @sets.newest_ids() == combined.ids }
+  }
+
   // This needs no records, but large sets take long enough that other sessions should get turns.
   combined = read(_ => combine(@sets.members(first), operator, @sets.members(second)))
   @add_set(:combination(first, operator, second), combined)
 }
 
 fn Session.sort(edit self, number: SetNumber, keys: List<SortKey>) -> Reply {
+  claim before sorting.sort(_, members, by_keys) {
+    (old @sets).ids_of(number) == members.ids and by_keys == keys
+  }
+
+  claim if succeeds {
+    any sorting.sort returned sorted { @sets.newest_ids() == sorted.ids }
+  }
+
   sorted = read(state => sorting.sort(state.catalog, @sets.members(number), keys))
   @add_set(:sorting(number, keys), sorted)
 }
@@ -168,6 +214,10 @@ fn Session.announce(self, number: SetNumber) -> Reply {
 }
 
 fn Session.show(self, number: SetNumber, start: Position, count: PageSize) -> Reply {
+  claim before Members.page(members, skipped, size) {
+    @sets.ids_of(number) == members.ids and skipped == start - 1 and size == count
+  }
+
   format = @agreed_format()
   members = @sets.members(number)
   page = members.page(start - 1, count)

@@ -34,7 +34,16 @@ pub type Sets { pub readonly list: List<NumberedSet> = [] }
 
 pub fn Sets.new() -> Sets { Sets {} }
 
+// What the claims mean by a set's members. It's none if the set hasn't been made, or was dropped.
+pub spec fn Sets.ids_of(self, number: Int) -> List<RecordId>? {
+  (try @list.get(number - 1)).members?.ids
+}
+
+pub spec fn Sets.newest_ids(self) -> List<RecordId>? { @ids_of(@list.size) }
+
 pub fn Sets.members(self, number: SetNumber) -> read Members {
+  claim if @ids_of(number) is some(ids) { succeeds and result.ids == ids } else { fails }
+
   numbered = @list.get(number - 1) else fail Rejection(:missing, "there is no set #{number}")
   numbered.members else fail Rejection(:missing, "set #{number} has been dropped")
 }
@@ -54,7 +63,7 @@ pub fn Sets.ancestry(self, number: SetNumber) -> List<SetNumber> {
 
 pub fn Sets.add(edit self, origin: Origin, take members: Members) -> SetNumber {
   claim if succeeds {
-    result == old @list.size + 1 and @list[result - 1].members == old members
+    result == old @list.size + 1 and @ids_of(result) == (old members).ids
   }
 
   @check_room(1, members.size())
@@ -63,7 +72,7 @@ pub fn Sets.add(edit self, origin: Origin, take members: Members) -> SetNumber {
 }
 
 pub fn Sets.snapshot(self, number: SetNumber) -> Snapshot {
-  claim if succeeds { @list[number - 1].members?.ids == result.ids }
+  claim if succeeds { @ids_of(number) == result.ids }
 
   ids = @members(number).ids
   ancestry = @ancestry(number)
@@ -76,9 +85,7 @@ pub fn Sets.snapshot(self, number: SetNumber) -> Snapshot {
 
 // The earlier steps get numbers too, as sets that have been dropped.
 pub fn Sets.restore(edit self, snapshot: Snapshot) -> SetNumber {
-  claim if succeeds {
-    result == @list.size and @list[result - 1].members?.ids == snapshot.ids
-  }
+  claim if succeeds { result == @list.size and @ids_of(result) == snapshot.ids }
 
   @check_room(snapshot.origins.size, snapshot.ids.size)
   offset = @list.size
@@ -104,6 +111,7 @@ fn Sets.check_room(self, new_sets: Size, new_members: Size) {
 pub fn Sets.drop(edit self, number: SetNumber) {
   claim @list.size == old @list.size
   claim every at in 0..@list.size { at == number - 1 or @list[at] == (old @list)[at] }
+  claim @ids_of(number) is none
 
   _ = @members(number)
   @list[number - 1].members = none
