@@ -7,10 +7,14 @@ import system
 import tasks
 import server/listener
 import server/saved_state
+import ./session { Session }
 import ./staff { Staff }
 import ./state { database }
 import ./talk
 import ./variants
+
+// So the claims on `Session.run` cover every change that's saved.
+claim never uses state.change except [Session.run]
 
 data Options is cli.Cli {
   listen: net.Address,        // where clients connect

@@ -37,7 +37,21 @@ pub fn rules(before: SavedSets, after: SavedSets, edit tx: saved_state.Tx) {
   proved require kept_unedited
 }
 
+spec fn SavedSets.set_of(self, owner: Text, name: Text) -> Snapshot? {
+  @snapshots.row((owner, name))
+}
+
 pub fn SavedSets.save(edit self, owner: Cataloger, name: Label, snapshot: Snapshot) {
+  claim if succeeds { identical(@set_of(owner.name, name), some(snapshot)) }
+  claim @snapshots.differs_only_at(old @snapshots, (owner.name, name))
+
+  // A name that's free is only refused for a quota.
+  claim if (old self).set_of(owner.name, name) is none {
+    succeeds or fails Rejection { code: :limit, .. }
+  } else {
+    fails
+  }
+
   key: SetKey = (owner.name, name)
   if @snapshots.has(key) {
     fail Rejection(:exists, "you already have a set named {name}")
@@ -55,10 +69,20 @@ pub fn SavedSets.save(edit self, owner: Cataloger, name: Label, snapshot: Snapsh
 }
 
 pub fn SavedSets.get(self, owner: Cataloger, name: Label) -> Snapshot {
+  claim if @set_of(owner.name, name) is some(saved) {
+    succeeds and identical(result, saved)
+  } else {
+    fails
+  }
+
   @snapshots.get((owner.name, name)) else fail no_such_set(name)
 }
 
 pub fn SavedSets.forget(edit self, owner: Cataloger, name: Label) {
+  claim succeeds == ((old self).set_of(owner.name, name) is not none)
+  claim @set_of(owner.name, name) is none
+  claim @snapshots.differs_only_at(old @snapshots, (owner.name, name))
+
   if not @snapshots.has((owner.name, name)) { fail no_such_set(name) }
   @snapshots.remove((owner.name, name))
 }

@@ -6,16 +6,18 @@ import ./filing { Cursor }
 import ./following { follow }
 import ./formats { Format }
 import ./members { Members, Operator, combine }
+import ./names { Names }
 import ./protocol { Command, PageSize, Position }
 import ./query { Query }
 import ./record { Label, Tag }
 import ./rejection { Rejection }
 import ./reply { Reply, counted, listing }
+import ./saved_sets { SavedSets }
 import ./search
 import ./sets { Origin, SetNumber, Sets }
 import ./sorting { SortKey }
 import ./staff { Cataloger, Staff }
-import ./state { change, read }
+import ./state { change, forget_set, read, save_set }
 
 pub type Session {
   cataloger: Cataloger? = none,
@@ -36,6 +38,24 @@ pub fn Session.run(edit self, command: Command, staff: Staff, socket: net.Conn) 
 
   // A refused command leaves the session as it was.
   claim if fails { identical(self, old self) }
+
+  // A session is only signed in by LOGIN, as the token's holder, and each change is made for them.
+  claim @cataloger == old @cataloger
+    or (command is :login(token)
+      and any Staff.sign_in(_, _, given) returned cataloger {
+        given == token and @cataloger == cataloger
+      })
+
+  claim before change(by, _) { old @cataloger == by }
+
+  // A saved set is only removed by its owner's FORGET of that name.
+  claim before SavedSets.forget(_, owner, name) {
+    old @cataloger == owner and command == :forget(name)
+  }
+
+  // Only an approver decides on a cross-reference.
+  claim before Names.approve(_, _) { (old @cataloger)?.is_approver == true }
+  claim before Names.retract(_, _) { (old @cataloger)?.is_approver == true }
 
   match command {
     :login(token) => {
@@ -72,8 +92,7 @@ pub fn Session.run(edit self, command: Command, staff: Staff, socket: net.Conn) 
     :saved => @list_saved()
     :recall(name) => @recall(name)
     :forget(name) => {
-      owner = @signed_in()
-      change(owner, state => state.saved_sets.forget(owner, name))
+      forget_set(@signed_in(), name)
       Reply { summary: "forgot {name}" }
     }
     :get(id) => {
@@ -239,13 +258,24 @@ fn Session.list_sets(self) -> Reply {
 // ## Saved sets
 
 fn Session.save(self, number: SetNumber, name: Label) -> Reply {
+  claim before SavedSets.save(_, owner, saved_as, snapshot) {
+    @cataloger == owner and saved_as == name and @sets.ids_of(number) == snapshot.ids
+  }
+
+  claim if succeeds { SavedSets.save returned _ and change returned _ }
+
   owner = @signed_in()
   snapshot = @sets.snapshot(number)
-  change(owner, state => state.saved_sets.save(owner, name, snapshot))
+  save_set(owner, name, snapshot)
   Reply { summary: "saved {name}" }
 }
 
 fn Session.recall(edit self, name: Label) -> Reply {
+  claim before SavedSets.get(_, owner, saved_as) { old @cataloger == owner and saved_as == name }
+  claim if succeeds {
+    any SavedSets.get returned snapshot { @sets.newest_ids() == snapshot.ids }
+  }
+
   owner = @signed_in()
   number = @sets.restore(read(state => state.saved_sets.get(owner, name)))
   @announce(number)

@@ -7,14 +7,16 @@ import server/saved_state
 import server/store
 import ./catalog { Catalog }
 import ./names { Names }
+import ./record { Label }
 import ./rejection { Rejection }
 import ./saved_sets { SavedSets }
+import ./sets { Snapshot }
 import ./staff { Cataloger }
 
 pub type State {
   pub catalog: Catalog = Catalog(),
   pub names: Names = Names(),
-  pub saved_sets: SavedSets = SavedSets(),
+  pub readonly saved_sets: SavedSets = SavedSets(),  // edited only by `save_set` and `forget_set`
 }
 
 pub State is store.Tables
@@ -62,4 +64,12 @@ pub fn change(by: Cataloger, apply: pure fn(edit State) fails Rejection uses not
     if failure.had_no_effect() { fail Rejection(:down, "nothing was saved") }
     fail Rejection(:unsure, "the change may or may not have been saved")
   }
+}
+
+pub fn save_set(owner: Cataloger, name: Label, snapshot: Snapshot) {
+  change(owner, state => state.saved_sets.save(owner, name, snapshot))
+}
+
+pub fn forget_set(owner: Cataloger, name: Label) {
+  change(owner, state => state.saved_sets.forget(owner, name))
 }
