@@ -9,3 +9,6 @@ limits src/main.stet
 
   // Its `change` is the only way to write, and asks for a cataloger who has signed in.
   only src/state may use saved_state.Database.change
+
+  // No claim says whose totals these are asked for, so they're only for the proof.
+  only src/privacy may use src/saved_sets.SavedSets.count, src/saved_sets.SavedSets.total_members

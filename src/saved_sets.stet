@@ -12,12 +12,11 @@ const max_members_each = 20_000_000
 // The owner, and the set's name.
 type SetKey = (Text, Text)
 
-// These give sizes without reading the rows, which may be large.
-data SizeIndexes { of_set: store.Index<SetKey>, of_owner: store.Index<Text> }
+// This gives an owner's total without reading their rows.
+data SizeIndexes { of_owner: store.Index<Text> }
 
 SizeIndexes is store.Indexes<SetKey, Snapshot> {
   fn add_keys(edit self, key: SetKey, snapshot: Snapshot) {
-    @of_set.add_amount(key, snapshot.ids.size)
     @of_owner.add_amount(key.0, snapshot.ids.size)
   }
 }
@@ -57,8 +56,8 @@ pub fn SavedSets.save(edit self, owner: Cataloger, name: Label, snapshot: Snapsh
     fail Rejection(:exists, "you already have a set named {name}")
   }
 
-  if @snapshots.count_under(owner.name) >= max_sets_each
-      or @snapshots.sum_by(it => it.of_owner, owner.name) + snapshot.ids.size > max_members_each {
+  if @count(owner) >= max_sets_each
+      or @total_members(owner) + snapshot.ids.size > max_members_each {
     fail Rejection(
       :limit,
       "you may save {max_sets_each} sets, with {max_members_each} records in all",
@@ -66,6 +65,12 @@ pub fn SavedSets.save(edit self, owner: Cataloger, name: Label, snapshot: Snapsh
   }
 
   @snapshots.insert(key, snapshot)
+}
+
+pub fn SavedSets.count(self, owner: Cataloger) -> Int { @snapshots.count_under(owner.name) }
+
+pub fn SavedSets.total_members(self, owner: Cataloger) -> Size {
+  @snapshots.sum_by(it => it.of_owner, owner.name)
 }
 
 pub fn SavedSets.get(self, owner: Cataloger, name: Label) -> Snapshot {
@@ -89,8 +94,20 @@ pub fn SavedSets.forget(edit self, owner: Cataloger, name: Label) {
 
 // Returns the name and the size of each of the owner's sets.
 pub fn SavedSets.list(self, owner: Cataloger) -> List<(Text, Size)> {
-  keys = @snapshots.all().under(owner.name).keys()
-  keys.map(key => (key.1, @snapshots.sum_by(it => it.of_set, key)))
+  claim every item: (Text, Size) {
+    result.has(item) == (@set_of(owner.name, item.0)?.ids.size == item.1)
+  }
+
+  claim result.strictly_sorted((a, b) => a.0 < b.0)
+
+  keys = @snapshots.keys_in(:under(owner.name))
+  keys.map(key => (key.1, @size_of(key)))
+}
+
+fn SavedSets.size_of(self, key: SetKey) -> Size {
+  claim @snapshots.row(key)?.ids.size == result
+
+  @snapshots.read(key, snapshot => snapshot.ids.size) else panic("the key came from the table")
 }
 
 fn no_such_set(name: Label) -> Rejection { Rejection(:missing, "you have no set named {name}") }

@@ -48,6 +48,11 @@ pub fn Session.run(edit self, command: Command, staff: Staff, socket: net.Conn) 
 
   claim before change(by, _) { old @cataloger == by }
 
+  // Saved sets are only read and written as the cataloger who has signed in (see privacy.stet).
+  claim before SavedSets.get(_, owner, _) { old @cataloger == owner }
+  claim before SavedSets.list(_, owner) { old @cataloger == owner }
+  claim before SavedSets.save(_, owner, _, _) { old @cataloger == owner }
+
   // A saved set is only removed by its owner's FORGET of that name.
   claim before SavedSets.forget(_, owner, name) {
     old @cataloger == owner and command == :forget(name)
@@ -271,7 +276,7 @@ fn Session.save(self, number: SetNumber, name: Label) -> Reply {
 }
 
 fn Session.recall(edit self, name: Label) -> Reply {
-  claim before SavedSets.get(_, owner, saved_as) { old @cataloger == owner and saved_as == name }
+  claim before SavedSets.get(_, _, saved_as) { saved_as == name }
   claim if succeeds {
     any SavedSets.get returned snapshot { @sets.newest_ids() == snapshot.ids }
   }

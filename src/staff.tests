@@ -3,6 +3,8 @@ import ./scenes { send, sign_in, with_server }
 
 with scenarios
 
+pub fn cataloger_named(name: Str) -> Cataloger { Cataloger { name, is_approver: false } }
+
 test "only a cataloger who has signed in can change anything" {
   with_server(() => {
     sign_in("ann")

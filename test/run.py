@@ -13,17 +13,19 @@ from concurrent.futures import ThreadPoolExecutor
 PORT = int(os.environ["PORT"])
 RECORDS = int(os.environ.get("RECORDS", 20_000))
 TOKEN = "secret-token-of-ann"
+OTHER_TOKEN = "secret-token-of-bo"
 MAX_LINE = 100_000
 MAX_SETS = 10_000
 MAX_MEMBERS = 10_000_000
 MAX_SAVED = 1_000
+MAX_SAVED_MEMBERS = 20_000_000
 
 
 def start_server():
     began = time.monotonic()
     server = subprocess.Popen(
         [os.environ["PROGRAM"], "--listen", f"127.0.0.1:{PORT}", "--approver", "ann"],
-        env={**os.environ, "CATALOGERS": f"ann:{TOKEN}"},
+        env={**os.environ, "CATALOGERS": f"ann:{TOKEN},bo:{OTHER_TOKEN}"},
         stdout=subprocess.PIPE,
     )
     assert server.stdout.readline().startswith(b"listening on"), "the server didn't start"
@@ -135,6 +137,16 @@ def check_quotas():
     for number in range(MAX_SAVED - 2):
         client.ask(f"SAVE 1 empty-{number}")
     client.ask("SAVE 1 another", "ERR limit")
+    client.timed("SAVED", f"OK {MAX_SAVED} sets")
+
+    # Another cataloger still has all of their own quotas, so a refusal tells them nothing.
+    other = Client(f"LOGIN {OTHER_TOKEN}", "SELECT books", "FIND the")
+    for number in range(MAX_SAVED_MEMBERS // RECORDS - 1):
+        other.ask(f"SAVE 1 all-{number}")
+    other.ask("SELECT books large")
+    other.ask("FIND NOT narwhal")
+    other.ask("SAVE 2 too-many", "ERR limit")
+    other.timed("SAVE 1 just-enough")
 
     # Each of these terms stands for 10,000 pairs of name forms. The session outlives the query.
     for number in range(99):
