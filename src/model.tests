@@ -1,5 +1,6 @@
-// Runs random dialogues against the server and against a plain model, which has no index and calls
-// none of the server's code. With only three words, phrases, names and headings overlap often.
+// Runs random dialogues, in four sessions that take turns, against the server and against a plain
+// model, which has no index and calls none of the server's code. With only three words, phrases,
+// names and headings overlap often.
 import random { Rng }
 import server/scenarios { power_loss, start }
 import ./scenes { listed, send, sign_in, with_server }
@@ -9,6 +10,10 @@ const collections = ["books", "maps"]
 
 // `edits` counts the changes that have been made to it.
 data Book { collection: Text, fields: List<(Text, Text)>, edits: Int, is_withdrawn: Bool = false }
+
+fn Book.tagged(self) -> Text {
+  @collection + @fields.map(((tag, text)) => " {tag}=\"{text}\"").join("")
+}
 
 // Why a book matched a query, and its `edits` at the time. The server works this out when it's
 // asked, and the model notes it as it searches.
@@ -26,15 +31,36 @@ data ModelSet {
   is_dropped: Bool = false,
 }
 
-type Model {
-  rng: Rng,
-  books: Map<Int, Book> = Map(),
-  preferred: Map<Text, Text> = Map(),
+data Session {
+  connection: Text,
+  cataloger: Text? = none,
   selected: List<Text> = [],
   sets: List<ModelSet> = [],
 }
 
-fn ask(command: Str) -> Text { send("ann", command) }
+type Model {
+  rng: Rng,
+  books: Map<Int, Book> = Map(),
+  preferred: Map<Text, Text> = Map(),
+  // a session's sets, up to the one that it saved
+  saved: Map<(Text, Text), List<ModelSet>> = Map(),
+  session: Session,  // the one that takes the next step
+  others: List<Session>,
+}
+
+fn Model.ask(self, command: Str) -> Text { send(@session.connection, command) }
+
+// Returns whether the change was made, which it has to be if it's valid and a cataloger asks.
+fn Model.change(self, command: Str, is_valid: Bool) -> Bool {
+  reply = @ask(command)
+  if @session.cataloger is none {
+    expect reply == "ERR denied sign in with LOGIN first"
+    return false
+  }
+
+  expect reply.starts_with(if is_valid { "OK" } else { "ERR" })
+  is_valid
+}
 
 fn Model.pick(edit self, choices: [Str]) -> Text { choices[@rng.below(choices.size)] }
 
@@ -43,7 +69,7 @@ fn Model.random_text(edit self, max_words: Int) -> Text {
 }
 
 fn Model.random_set(edit self) -> Int {
-  numbers = live_numbers(@sets)
+  numbers = live_numbers(@session.sets)
   numbers[@rng.below(numbers.size)]
 }
 
@@ -76,7 +102,7 @@ fn Model.with_heading(self, tag: Str, heading: Text) -> List<Int> {
 }
 
 fn Model.searchable(self, ids: [Int]) -> List<Int> {
-  ids.filter(id => not @books[id].is_withdrawn and @selected.has(@books[id].collection))
+  ids.filter(id => not @books[id].is_withdrawn and @session.selected.has(@books[id].collection))
 }
 
 fn Model.random_query(edit self, depth: Int) -> Search {
@@ -171,6 +197,8 @@ fn live_numbers(sets: [ModelSet]) -> List<Int> {
   List.filled_by(sets.size, at => at + 1).filter(number => not sets[number - 1].is_dropped)
 }
 
+fn ModelSet.count(self) -> Text { @members.size.with_noun("record", "records") }
+
 fn ModelSet.describe(self) -> Text {
   var text = @origin
   for at, source in @sources { text = text.replace("${at}", "#{source}") }
@@ -207,8 +235,8 @@ fn recalled(sets: [ModelSet], number: Int, earlier: Int) -> List<ModelSet> {
 
 fn Model.story(self, number: Int, id: Int) -> Text {
   var text = ""
-  for step in lineage(@sets, number, set => set.members.has(id)).reversed() {
-    set = @sets[step - 1]
+  for step in lineage(@session.sets, number, set => set.members.has(id)).reversed() {
+    set = @session.sets[step - 1]
     text.add("* #{step} {set.describe()}\n")
     if set.evidence.get(id) is some(evidence) {
       for reason in evidence.reasons { text.add("* #{step}: {reason}\n") }
@@ -218,7 +246,9 @@ fn Model.story(self, number: Int, id: Int) -> Text {
     }
 
     for source in set.sources {
-      if not @sets[source - 1].members.has(id) { text.add("* #{step}: it isn't in #{source}\n") }
+      if not @session.sets[source - 1].members.has(id) {
+        text.add("* #{step}: it isn't in #{source}\n")
+      }
     }
   }
 
@@ -226,11 +256,11 @@ fn Model.story(self, number: Int, id: Int) -> Text {
 }
 
 fn Model.expect_set(self, number: Int) {
-  members = @sets[number - 1].members
-  expect listed("ann", "{number}") == members
-  for id in members { expect ask("EXPLAIN {number} {id}") == @story(number, id) }
+  members = @session.sets[number - 1].members
+  expect listed(@session.connection, "{number}") == members
+  for id in members { expect @ask("EXPLAIN {number} {id}") == @story(number, id) }
   if @books.keys().first_where(id => not members.has(id)) is some(id) {
-    expect ask("EXPLAIN {number} {id}") == "ERR missing record {id} isn't in #{number}"
+    expect @ask("EXPLAIN {number} {id}") == "ERR missing record {id} isn't in #{number}"
   }
 }
 
@@ -255,51 +285,50 @@ fn Model.write_book(edit self, id: Int) {
   command = if @books.has(id) { "REPLACE" } else { "ADD" }
   fields = List.filled_by(1 + @rng.below(4), _ => (@pick(tags), @random_text(2 + @rng.below(4))))
   book = Book { collection: @pick(collections), fields, edits: (@books.get(id)?.edits else 0) + 1 }
-  written = fields.map(((tag, text)) => "{tag}=\"{text}\"").join(" ")
-  expect ask("{command} {id} {book.collection} {written}").starts_with("OK")
-  @books[id] = book
+  if @change("{command} {id} {book.tagged()}", is_valid: true) { @books[id] = book }
 }
 
 fn Model.withdraw(edit self, id: Int) {
-  expect ask("WITHDRAW {id}").starts_with("OK") == @books.has(id)
-  if edit @books.get(id) is some(book) {
-    if not book.is_withdrawn { book.edits += 1 }
-    book.is_withdrawn = true
-  }
+  if not @change("WITHDRAW {id}", @books.has(id)) { return }
+  edit book = @books[id]
+  if not book.is_withdrawn { book.edits += 1 }
+  book.is_withdrawn = true
 }
 
 fn Model.change_names(edit self) {
   (variant, name) = (@random_text(2), @random_text(2))
-  if @preferred.swap_remove(variant) is some(was) {
-    expect ask("RETRACT \"{variant}\" \"{was}\"").starts_with("OK")
+  is_approver = @session.cataloger == "ann"
+  if @preferred.get(variant) is some(was) {
+    if @change("RETRACT \"{variant}\" \"{was}\"", is_approver) { @preferred.swap_remove(variant) }
     return
   }
 
-  _ = ask("PROPOSE \"{variant}\" \"{name}\"")
+  _ = @ask("PROPOSE \"{variant}\" \"{name}\"")
   if @rng.below(4) == 0 { return }
   fits = variant != name and not @preferred.has(name) and not @preferred.values().has(variant)
-  expect ask("APPROVE \"{variant}\" \"{name}\"").starts_with("OK") == fits
-  if fits { @preferred[variant] = name }
+  if @change("APPROVE \"{variant}\" \"{name}\"", fits and is_approver) {
+    @preferred[variant] = name
+  }
 }
 
 fn Model.select(edit self) {
   names = @pick(["books", "maps", "books maps"]).words().map(name => Text(name))
   exist =
     names.all(name => @books.any((_, book) => book.collection == name and not book.is_withdrawn))
-  expect ask("SELECT {names.join(" ")}").starts_with("OK") == exist
-  if exist { @selected = names }
+  expect @ask("SELECT {names.join(" ")}").starts_with("OK") == exist
+  if exist { @session.selected = names }
 }
 
 fn Model.make_sets(edit self, command: Str, made: [ModelSet]) {
-  @sets.extend(made)
+  @session.sets.extend(made)
   members = made[made.size - 1].members
-  expect ask(command) == "OK #{@sets.size} {members.size.with_noun("record", "records")}"
-  expect listed("ann", "{@sets.size}") == members
+  expect @ask(command) == "OK #{@session.sets.size} {made[made.size - 1].count()}"
+  expect listed(@session.connection, "{@session.sets.size}") == members
 }
 
 fn Model.find(edit self) {
   search = @random_query(2)
-  origin = "found in {@selected.join(" ")} by {search.written}"
+  origin = "found in {@session.selected.join(" ")} by {search.written}"
   members = @searchable(search.matches.keys().sorted())
   @make_sets("FIND {search.sent}", [ModelSet { origin, members, evidence: search.matches }])
 }
@@ -309,7 +338,7 @@ fn Model.narrow(edit self) {
   set = ModelSet {
     origin: "narrowed from $0 by {search.written}",
     sources: [number],
-    members: @sets[number - 1].members.filter(id => search.matches.has(id)),
+    members: @session.sets[number - 1].members.filter(id => search.matches.has(id)),
     evidence: search.matches,
   }
 
@@ -319,7 +348,7 @@ fn Model.narrow(edit self) {
 fn Model.sort(edit self) {
   number = @random_set()
   keys = List.filled_by(1 + @rng.below(3), _ => @pick(["", "-"]) + @pick(tags))
-  var members = @sets[number - 1].members
+  var members = @session.sets[number - 1].members
   members.sort_with((a, b) => @sorts_before(keys, a, b))
   origin = "sorted from $0 by {keys.join(" ")}"
   @make_sets("SORT {number} {keys.join(" ")}", [ModelSet { origin, sources: [number], members }])
@@ -327,16 +356,46 @@ fn Model.sort(edit self) {
 
 fn Model.combine(edit self) {
   (first, operator, second) = (@random_set(), @pick(["AND", "OR", "NOT"]), @random_set())
-  members = combined(@sets[first - 1].members, operator, @sets[second - 1].members)
+  members = combined(@session.sets[first - 1].members, operator, @session.sets[second - 1].members)
   set = ModelSet { origin: "combined as $0 {operator} $1", sources: [first, second], members }
   @make_sets("COMBINE {first} {operator} {second}", [set])
 }
 
-fn Model.save_and_recall(edit self) {
+fn Model.drop(edit self) {
   number = @random_set()
-  expect ask("SAVE {number} kept") == "OK saved kept"
-  @make_sets("RECALL kept", recalled(@sets, number, @sets.size))
-  expect ask("FORGET kept") == "OK forgot kept"
+  expect @ask("DROP {number}") == "OK dropped #{number}"
+  @session.sets[number - 1].is_dropped = true
+}
+
+fn Model.show(edit self) {
+  (number, skipped, count) = (@random_set(), @rng.below(5), 1 + @rng.below(4))
+  members = @session.sets[number - 1].members
+  page = members[min(skipped, members.size)..].first_items(count)
+  lines = page.map(id => {
+    book = @books[id]
+    "* {id}{if book.is_withdrawn { " (withdrawn)" } else { "" }} {book.tagged()}\n"
+  })
+
+  range = if page.is_empty() { "none" } else { "{skipped + 1}-{skipped + page.size}" }
+  expect @ask("FORMAT tagged") == "OK tagged"
+  expect @ask("SHOW {number} {skipped + 1} {count}")
+    == "{lines.join("")}OK {range} of {members.size}"
+}
+
+fn Model.use_saved_sets(edit self) {
+  (name, number) = (@pick(["kept", "other"]), @random_set())
+  key: (Text, Text) = (@session.cataloger else "", name)
+  match @rng.below(5) {
+    0 => if @change("FORGET {name}", @saved.has(key)) { @saved.swap_remove(key) }
+    1 | 2 => if @change("SAVE {number} {name}", not @saved.has(key)) {
+      @saved[key] = copy @session.sets[..number]
+    }
+    else => if @saved.get(key) is some(sets) {
+      @make_sets("RECALL {name}", recalled(sets, sets.size, @session.sets.size))
+    } else {
+      _ = @change("RECALL {name}", is_valid: false)
+    }
+  }
 }
 
 fn Model.browse(edit self) {
@@ -359,44 +418,91 @@ fn Model.browse(edit self) {
   }
 
   page = if direction == "BEFORE" { lines.last_items(4) } else { lines.first_items(4) }
-  reply = ask("BROWSE {tag} {direction} \"{place}\" 4")
+  reply = @ask("BROWSE {tag} {direction} \"{place}\" 4")
   expect reply.starts_with(page.map(line => "{line}\n").join("") + "OK {page.size} heading")
+}
+
+fn Model.take_step(edit self) {
+  if @rng.below(3) == 0 {
+    next = @rng.below(@others.size)
+    swap(edit @session, edit @others[next])
+  }
+
+  if @session.selected.is_empty() { return @select() }
+  if live_numbers(@session.sets).is_empty() { return @find() }
+  id = 1 + @rng.below(10)
+  match @rng.below(22) {
+    0..=2 => @write_book(id)
+    3 => @withdraw(id)
+    4..=6 => @change_names()
+    7 => @select()
+    8 => @browse()
+    9..=11 => @find()
+    12 => @narrow()
+    13 | 14 => @sort()
+    15 | 16 => @combine()
+    17 => @drop()
+    18 => @show()
+    else => @use_saved_sets()
+  }
+}
+
+// However the catalog has changed, the session has just its own sets, and can explain them.
+fn Model.expect_session(self) {
+  var lines = List<Text>()
+  for number in live_numbers(@session.sets) {
+    @expect_set(number)
+    set = @session.sets[number - 1]
+    lines.push("* #{number} {set.count()} {set.describe()}\n")
+  }
+
+  expect @ask("SETS") == list_of_sets(lines)
+}
+
+fn Model.expect_saved_sets(edit self, cataloger: Text) {
+  @session = Session { connection: "{cataloger} later", cataloger }
+  sign_in(@session.connection, cataloger)
+  var lines = List<Text>()
+  for key in @saved.keys().filter(key => key.0 == cataloger).sorted() {
+    sets = @saved[key]
+    @make_sets("RECALL {key.1}", recalled(sets, sets.size, @session.sets.size))
+    lines.push("* {key.1} {sets[sets.size - 1].count()}\n")
+  }
+
+  expect @ask("SAVED") == list_of_sets(lines)
+  @expect_session()
+}
+
+fn list_of_sets(lines: [Text]) -> Text {
+  "{lines.join("")}OK {lines.size.with_noun("set", "sets")}"
 }
 
 test "the server agrees with a plain model" (seed: u32) with scenarios {
   set_time_limit(120s)
   with_server(() => {
-    sign_in("ann")
-    var model = Model { rng: random.new(seed) }
-    for id in 1..=8 { model.write_book(id) }
-    while model.selected.is_empty() { model.select() }
-    model.find()
-
-    for _ in 0..70 {
-      id = 1 + model.rng.below(10)
-      match model.rng.below(14) {
-        0 | 1 => model.write_book(id)
-        2 => model.withdraw(id)
-        3 | 4 => model.change_names()
-        5 => model.select()
-        6 => model.browse()
-        7 | 8 => model.find()
-        9 => model.narrow()
-        10 | 11 => model.sort()
-        12 => model.combine()
-        else => model.save_and_recall()
-      }
+    for (connection, name) in [("ann", "ann"), ("ann too", "ann"), ("bo", "bo")] {
+      sign_in(connection, name)
     }
 
-    // However the catalog has changed, each set has its members and can explain them.
-    for number in live_numbers(model.sets) { model.expect_set(number) }
+    var model = Model {
+      rng: random.new(seed),
+      session: Session { connection: "ann", cataloger: "ann" },
+      others: [
+        Session { connection: "ann too", cataloger: "ann" },
+        Session { connection: "bo", cataloger: "bo" },
+        Session { connection: "visitor" },
+      ],
+    }
 
-    kept = model.random_set()
-    expect ask("SAVE {kept} kept") == "OK saved kept"
+    for id in 1..=8 { model.write_book(id) }
+    for _ in 0..200 { model.take_step() }
+    for session in model.others + [model.session] {
+      model.session = session
+      model.expect_session()
+    }
+
     power_loss()
     start([])
-    sign_in("later", "ann")
-    reply = send("later", "RECALL kept")
-    expect listed("later", reply.words().list()[1]) == model.sets[kept - 1].members
+    for cataloger in ["ann", "bo"] { model.expect_saved_sets(cataloger) }
   })
 }
