@@ -14,8 +14,28 @@ pub fn key_of(text: Str) -> Key { key_of_words(words_of(text)) }
 pub fn key_of_words(words: [Text]) -> Key { words.join(" ") }
 
 pub fn words_of(text: Str) -> List<Text> {
+  claim every word in result { not word.is_empty() and not word.has(' ') }
+
+  // In ASCII, the words are the runs of letters and digits, whatever their case or what's between.
+  claim if text.is_ascii() { result == ascii_words(text.lower_ascii()) }
+
+  split(folded(text))
+}
+
+fn split(text: Str) -> List<Text> {
+  claim every word in result { not word.is_empty() and not word.has(' ') }
+  claim if text.is_ascii() { result == ascii_words(text) }
+
   var words = List<Text>(), word = ""
-  for char in folded(text).chars {
+  for char in text.chars {
+    invariant not word.has(' ')
+      and every each in words { not each.is_empty() and not each.has(' ') }
+    invariant if text.is_ascii() {
+      _rest.is_ascii() and every byte in word.bytes { byte is 'a'..='z' | '0'..='9' }
+    }
+
+    invariant if text.is_ascii() { ascii_words(text) == words + ascii_words(word + _rest) }
+
     match role_of(char) {
       :part_of_word => word.push_char(char)
       :separator => end_word(edit words, edit word)
@@ -59,5 +79,23 @@ fn role_of(char: Char) -> Role {
   match unicode.script(char) {
     :han | :hiragana | :katakana | :thai | :lao | :khmer | :myanmar => :whole_word
     else => :part_of_word
+  }
+}
+
+// ## What the claims mean by a word
+
+// The runs of small letters and digits.
+spec fn ascii_words(text: [u8]) -> [[u8]] {
+  text.split_where(byte => byte is not 'a'..='z' | '0'..='9').filter(run => not run.is_empty())
+}
+
+proof fn first_word(word: [u8], rest: [u8]) {
+  about ascii_words(word + rest)
+
+  require every byte in word { byte is 'a'..='z' | '0'..='9' }
+
+  claim ascii_words(word) == if word.is_empty() { [] } else { [word] }
+  claim if rest.size > 0 and rest[0] is not 'a'..='z' | '0'..='9' {
+    ascii_words(word + rest) == ascii_words(word) + ascii_words(rest[1..])
   }
 }
