@@ -7,8 +7,9 @@ limits src/main.stet
   may edit $--data, data
   nobody may use saved_state.Tx.skip_proof
 
-  // Its `change` is the only way to write, and asks for a cataloger who has signed in.
+  // Its `change` is the only way for a session to write, and asks for a cataloger who has signed in.
   only src/state may use saved_state.Database.change
+  only src/main may use src/state.refile_names
 
   // No claim says whose totals these are asked for, so they're only for the proof.
   only src/privacy may use src/saved_sets.SavedSets.count, src/saved_sets.SavedSets.total_members

@@ -14,7 +14,7 @@ import ./state { database }
 import ./talk
 import ./variants
 
-// So the claims on `Session.run` cover every change that's saved.
+// So the claims on `Session.run` cover every change that's saved once the server is listening.
 claim never uses state.change except [Session.run]
 
 data Options is cli.Cli {
@@ -41,6 +41,7 @@ fn main() {
   catalogers = staff.load(options.approver)
   folder: Path = options.data?.path() else "data"
   with saved_state.Store = database.open_in(folder) {
+    state.refile_names()
     database.upkeep().run(() => serve(options.listen, catalogers))
   }
 }

@@ -22,6 +22,16 @@ pub fn Reference.describe(self) -> Text { "{quote(@variant.text)} see {quote(@pr
 
 fn Reference.keys(self) -> (Key, Key) { (@variant.key, @preferred.key) }
 
+fn Reference.rekeyed(self) -> Reference {
+  Reference {
+    variant: Form { ..@variant, key: key_of(@variant.text) },
+    preferred: Form { ..@preferred, key: key_of(@preferred.text) },
+  }
+}
+
+// Whether it was saved by a build that cut its forms into other words.
+fn Reference.is_misfiled(self) -> Bool { self != @rekeyed() }
+
 pub data Proposal { reference: Reference, by: Text }
 
 data ReferenceIndexes { preferred: store.Index<Key>, either_form: store.Index<Key> }
@@ -138,6 +148,39 @@ pub fn Names.retract(edit self, reference: Reference) {
   }
 
   @approved.remove(reference.variant.key)
+}
+
+pub fn Names.count_misfiled(self) -> Int {
+  @approved.all().values().count(reference => reference.is_misfiled())
+    + @pending().count(proposal => proposal.reference.is_misfiled())
+}
+
+// Gives each form the key that a search for it has now. That can make two forms into one, so an
+// approved cross-reference may no longer be needed, or may conflict and have to be decided again.
+pub fn Names.refile(edit self) {
+  claim if (old self).has_no_chain() { @has_no_chain() }
+
+  proposals = @pending().filter(proposal => proposal.reference.is_misfiled())
+  for proposal in proposals { @proposals.remove(proposal.reference.keys()) }
+  for proposal in proposals {
+    reference = proposal.reference.rekeyed()
+    @proposals.put(reference.keys(), Proposal { ..proposal, reference })
+  }
+
+  references = @approved.all().values().filter(reference => reference.is_misfiled())
+  for reference in references { @approved.remove(reference.variant.key) }
+  for reference in references { @approve_again(reference.rekeyed()) }
+}
+
+fn Names.approve_again(edit self, reference: Reference) {
+  claim if (old self).has_no_chain() { @has_no_chain() }
+
+  if @all_forms(reference.preferred.key).has(reference.variant.key) { return }
+  @check_fits(reference) catch _ {
+    return @proposals.put(reference.keys(), Proposal { reference, by: "an upgrade" })
+  }
+
+  @approved.insert(reference.variant.key, reference)
 }
 
 fn Names.check_fits(self, reference: Reference) {

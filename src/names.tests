@@ -54,3 +54,38 @@ test "of two approvals at once that would make a loop, only one succeeds" with s
     expect replies.count(reply => reply.starts_with("ERR conflict")) == 1
   })
 }
+
+// A build that didn't ignore case would have saved this.
+fn as_written(variant: Str, preferred: Str) -> Reference {
+  Reference {
+    variant: Form { text: variant, key: variant },
+    preferred: Form { text: preferred, key: preferred },
+  }
+}
+
+test "an earlier build's cross-references are refiled, and any that then conflict wait again" {
+  var names = Names()
+  for (variant, preferred) in [
+    ("Boz", "Dickens"),
+    ("dickens", "Dickens"),
+    ("saki", "munro"),
+    ("Saki", "Eliot"),
+    ("Munro", "Hector"),
+  ] {
+    names.propose(as_written(variant, preferred), "bo")
+    names.approve(as_written(variant, preferred))
+  }
+
+  names.propose(as_written("Tibbs", "Dickens"), "bo")
+  expect names.count_misfiled() == 5
+
+  names.refile()
+  expect names.count_misfiled() == 0
+  expect names.all_forms("boz") == ["dickens", "boz"]
+  expect names.all_forms("saki") == ["munro", "saki"]
+  expect names.pending().map(each => "{each.reference.describe()} by {each.by}") == [
+    `"Munro" see "Hector" by an upgrade`,
+    `"Saki" see "Eliot" by an upgrade`,
+    `"Tibbs" see "Dickens" by bo`,
+  ]
+}

@@ -73,3 +73,12 @@ pub fn save_set(owner: Cataloger, name: Label, snapshot: Snapshot) {
 pub fn forget_set(owner: Cataloger, name: Label) {
   change(owner, state => state.saved_sets.forget(owner, name))
 }
+
+// Brings an earlier build's cross-references up to date. This is the one change that no cataloger
+// makes, and main makes it before it listens.
+pub fn refile_names() {
+  misfiled = database.state().names.count_misfiled()
+  if misfiled == 0 { return }
+  database.change(rules.no_caller(), (state, _) => state.names.refile())
+  Log.line("refiled {misfiled} cross-references, and PROPOSALS lists any that now conflict")
+}
