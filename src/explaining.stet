@@ -85,7 +85,7 @@ fn reasons_for_match(query: Query, record: Record) -> List<Text> {
 }
 
 fn reason_for_term(term: Term, record: Record) -> Text {
-  as_asked = Term(term.tag, term.asked)
+  as_asked = Term { ..term, sought: [term.asked] }
   if as_asked.find_field(record) is some(field) {
     return "{describe_term(term)} matches {field.describe()}"
   }

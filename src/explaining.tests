@@ -1,4 +1,6 @@
 import server/scenarios
+import ./members { Members }
+import ./record { Field }
 import ./scenes { approve, dialogue, send, with_library }
 
 test "an explanation follows the record's own route, even through dropped sets" with scenarios {
@@ -70,4 +72,19 @@ test "a set that was reached by many routes is explained once" with scenarios {
 
     expect send("ann", "EXPLAIN 51 4").lines().size == 53
   })
+}
+
+test "a set that an earlier build saved is explained by the words that its search saw" {
+  tied = "T\u{fe20}S\u{fe21}ar"
+  var catalog = Catalog(), sets = Sets()
+  catalog.add(1, Record { collection: "books", fields: [Field { tag: :title, text: tied }] })
+
+  // That build saved no folding, and took these for different words.
+  terms = ["t\u{fe20}s\u{fe21}ar", "tsar"].map(word => {
+    Query.term(Term { tag: none, asked: :phrase([word]), sought: [:phrase([word])] })
+  })
+
+  number = sets.add(:search(["books"], :all_of([terms[0], :without(terms[1])]), 1), Members.of([1]))
+  expect explain(catalog, sets, number, 1)[1..]
+    == ["#1: \"t\u{fe20}s\u{fe21}ar\" matches title=\"{tied}\"", "#1: it doesn't match \"tsar\""]
 }

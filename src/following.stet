@@ -72,7 +72,7 @@ pub spec fn expands_to(names: Names, query: Query, followed: Query) -> Bool {
 
 spec fn term_expands_to(names: Names, term: Term, followed: Term) -> Bool {
   if term.tag is not none | some(:author | :subject) { return followed == term }
-  followed.tag == term.tag and followed.asked == term.asked and every pattern: Pattern {
+  followed == Term { ..term, sought: followed.sought } and every pattern: Pattern {
     followed.sought.has(pattern) == match (pattern, term.asked) {
       (:heading(form), :heading(name)) | (:phrase(form), :phrase(name)) =>
         is_form_of(names, form, name)

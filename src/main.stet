@@ -36,6 +36,8 @@ fn serve(address: net.Address, catalogers: Staff) {
 }
 
 fn main() {
+  claim before serve(_, _) { state.refile_names returned _ }
+
   system.private_file_modes()  // so that this machine's other users can't read what it saves
   options = cli.read<Options>("catalog")
   catalogers = staff.load(options.approver)

@@ -1,6 +1,6 @@
 // What a cataloger searches for, and which records match it.
 import ./record { Field, Record, Tag }
-import ./words { words_of }
+import ./words { Folding, latest_folding, words_of }
 
 pub type Words = List<Text> where it.size >= 1
 
@@ -11,9 +11,16 @@ pub type Pattern =
 
 // With no tag, a term looks in every field. It matches if any pattern in `sought` does. That's just
 // the one that was asked for, until cross-references add the other forms of a name.
-pub data Term { tag: Tag?, asked: Pattern, sought: List<Pattern> }
+pub data Term {
+  tag: Tag?,
+  asked: Pattern,
+  sought: List<Pattern>,
+  folding: Folding = :common_letters,  // The default is for terms that were saved without one.
+}
 
-pub fn Term.new(tag: Tag?, asked: Pattern) -> Term { Term { tag, asked, sought: [asked] } }
+pub fn Term.new(tag: Tag?, asked: Pattern) -> Term {
+  Term { tag, asked, sought: [asked], folding: latest_folding }
+}
 
 pub type Query = term(Term) | all_of(List<Query>) | any_of(List<Query>) | without(Query)
 
@@ -41,7 +48,7 @@ fn Term.matches_field(self, field: Field) -> Bool {
   claim result == is_within(self, field)
 
   if @tag is some(tag) and tag != field.tag { return false }
-  words = words_of(field.text)
+  words = words_of(field.text, @folding)
   @sought.any(pattern => pattern.is_in(words))
 }
 
@@ -108,7 +115,7 @@ pub spec fn Query.is_true_of(self, record: Record) -> Bool {
 
 spec fn is_within(term: Term, field: Field) -> Bool {
   (term.tag is none or term.tag == field.tag)
-    and any pattern in term.sought { occurs(pattern, words_of(field.text)) }
+    and any pattern in term.sought { occurs(pattern, words_of(field.text, term.folding)) }
 }
 
 pub spec fn occurs(pattern: Pattern, words: [Text]) -> Bool {

@@ -34,6 +34,7 @@ pub fn Record.first_text(self, tag: Tag) -> Str? {
 
 // With no tag, the word may be in any field.
 pub spec fn Record.has_word(self, word: Str, tag: Tag?) -> Bool {
+  opaque
   any field in @fields {
     (tag is none or tag == field.tag) and words_of(field.text).has(word)
   }

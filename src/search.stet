@@ -4,6 +4,7 @@ import ./catalog { Catalog, Entry }
 import ./members { Members }
 import ./query { Pattern, Query, occurs }
 import ./record { Label, Record, RecordId, Tag }
+import ./words { latest_folding }
 
 // Whether the record is in a selected collection, isn't withdrawn, and matches.
 pub spec fn is_found(catalog: Catalog, collections: [Label], query: Query, id: RecordId) -> Bool {
@@ -79,6 +80,7 @@ fn plan(catalog: Catalog, collection: Label, query: Query) -> List<Lookup>? {
   claim if result is some(lookups) { covers(lookups, query) }
 
   match query {
+    :term(term) if term.folding != latest_folding => none  // The index has other words.
     :term(term) => {
       lookups = term.sought.map(pattern => rarest_word(catalog, collection, term.tag, pattern))
       prove covers(lookups, query)

@@ -21,7 +21,8 @@ spec fn ask_the_same(names: Names, first: Query, second: Query) -> Bool {
 }
 
 spec fn terms_ask_the_same(names: Names, first: Term, second: Term) -> Bool {
-  if first.tag != second.tag or first.tag is not none | some(:author | :subject) { return false }
+  if first.tag != second.tag or first.folding != second.folding { return false }
+  if first.tag is not none | some(:author | :subject) { return false }
   match (first.asked, second.asked) {
     (:heading(a), :heading(b)) | (:phrase(a), :phrase(b)) => is_same_name(names, a, b)
     (:near(a, c, gap), :near(b, d, other_gap)) =>

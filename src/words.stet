@@ -1,7 +1,5 @@
 // How a text is cut into the words that searches compare. Case, accents and punctuation don't
 // count.
-//
-// Saved cross-references and sets hold these words, so a change here needs a migration of those.
 import text_search
 import unicode
 
@@ -9,17 +7,23 @@ import unicode
 // they file in the order of their keys, which is word by word.
 pub type Key = Text
 
+// The ways that case and accents have been removed. A saved set is explained by running its query
+// again, so don't change what one of these does. Add another, and make it the latest.
+pub type Folding = common_letters | all_letters
+
+pub const latest_folding: Folding = :all_letters
+
 pub fn key_of(text: Str) -> Key { key_of_words(words_of(text)) }
 
 pub fn key_of_words(words: [Text]) -> Key { words.join(" ") }
 
-pub fn words_of(text: Str) -> List<Text> {
+pub fn words_of(text: Str, folding: Folding = latest_folding) -> List<Text> {
   claim every word in result { not word.is_empty() and not word.has(' ') }
 
   // In ASCII, the words are the runs of letters and digits, whatever their case or what's between.
   claim if text.is_ascii() { result == ascii_words(text.lower_ascii()) }
 
-  split(folded(text))
+  split(folded(text, folding))
 }
 
 fn split(text: Str) -> List<Text> {
@@ -50,16 +54,43 @@ fn split(text: Str) -> List<Text> {
   words
 }
 
-fn folded(text: Str) -> Text {
+fn folded(text: Str, folding: Folding) -> Text {
   if text.is_ascii() { return text.lower_ascii() }
   var kept = ""
   for char in text.chars {
-    // Catalogers romanize soft signs, alifs and ayns as these, which nobody types in a search.
-    is_romanized_sign = char is '\u{2b9}'..='\u{2bf}'
-    if not is_romanized_sign and not unicode.is_default_ignorable(char) { kept.push_char(char) }
+    if not is_romanized_sign(char) and not unicode.is_default_ignorable(char) {
+      kept.push_char(char)
+    }
   }
 
-  text_search.fold(unicode.nfkc(kept))
+  by_library = text_search.fold(unicode.nfkc(kept))
+  match folding {
+    :common_letters => by_library
+    :all_letters => if by_library.is_ascii() { by_library } else { fold_the_rest(by_library) }
+  }
+}
+
+// The library leaves the case of rarer letters, and accents such as the halves of the tie in T︠S︡.
+fn fold_the_rest(text: Str) -> Text {
+  var kept = ""
+  for char in text.chars {
+    // Normalizing can bring out a sign that was part of another character.
+    if not is_accent(char) and not is_romanized_sign(char) {
+      kept.push_char(unicode.fold_char(char))
+    }
+  }
+
+  kept
+}
+
+// Catalogers romanize soft signs, alifs and ayns as these, which nobody types in a search.
+fn is_romanized_sign(char: Char) -> Bool { char is '\u{2b9}'..='\u{2bf}' }
+
+// Other marks are part of the spelling, as Devanagari's vowels are, and the two that voice a kana.
+fn is_accent(char: Char) -> Bool {
+  unicode.category(char).label.starts_with("M")
+    and unicode.script(char) is :inherited | :coptic | :cyrillic | :greek | :hebrew | :arabic
+    and char is not '\u{3099}' | '\u{309a}'
 }
 
 fn end_word(edit words: List<Text>, edit word: Text) {

@@ -1,3 +1,6 @@
+import codec
+import sha256
+
 test key_of {
   "Twain, Mark, 1835-1910." => "twain mark 1835 1910"
   "  O'Brien’s  "           => "o brien s"
@@ -9,6 +12,9 @@ test key_of {
   "Tolʹstoĭ Saʻdī"          => "tolstoi sadi"
   "源氏物語 vol.2"          => "源 氏 物 語 vol 2"
   "प्रेमचंद"                   => "प्रेमचंद"
+  "T︠S︡vetaeva, I︠U︡riĭ"        => "tsvetaeva iurii"
+  "ⲠⲀⲬⲰⲘ Ϣ"                 => "ⲡⲁⲭⲱⲙ ϣ"
+  "ᾨδή ΟΔΟΣ οδός"           => "ωδη οδοσ οδοσ"
   "?!"                      => ""
 }
 
@@ -18,4 +24,85 @@ test "headings file word by word" {
 
 test "no word is empty or holds a space" (text: Text) {
   expect words_of(text).all(word => not word.is_empty() and not word.has(' '))
+}
+
+// ## Every character
+// These go by Unicode's own tables, and not by the library's folding.
+
+// Returns the characters that break a rule. Those above U+1FFFF have no case and aren't accents.
+fn breaking(rule: fn(Char) -> Bool) -> Text {
+  var chars = ""
+  for code in 0..0x20000 {
+    char = Char.of(u32(code)) else continue
+    if not is_of(char, "C") and not rule(char) { chars.push_char(char) }
+  }
+
+  chars
+}
+
+fn is_of(char: Char, category: Str) -> Bool { unicode.category(char).label.starts_with(category) }
+
+test "a letter's case never counts" {
+  expect breaking(char => {
+    cases = [unicode.lower_char(char), unicode.upper_char(char), unicode.title_char(char)]
+    is_of(char, "M") or cases.all(other => other == char or key_of("a{other}") == key_of("A{char}"))
+  }) == ""
+}
+
+test "an accent never counts, in any script that has accents" {
+  scripts: List<unicode.Script> = [:inherited, :latin, :greek, :coptic, :cyrillic, :hebrew, :arabic]
+  exceptions = breaking(char => {
+    if not scripts.has(unicode.script(char)) { return true }
+    letters = unicode.nfd("{char}").char_list().filter(part => not is_of(part, "M"))
+    key_of("a{char}b") == key_of("a{letters.map(letter => "{letter}").join("")}b")
+  })
+
+  // Short i is a letter of its own, and the two marks that voice a kana make another syllable.
+  expect exceptions == "Йй\u{3099}\u{309a}"
+}
+
+test "any punctuation or space ends a word, and is in none" {
+  expect breaking(char => {
+    not (is_of(char, "P") or is_of(char, "Z")) or key_of("{char}é{char}b{char}") == "e b"
+  }) == ""
+}
+
+test "it makes no difference whether a character is composed" {
+  expect breaking(char => {
+    decomposed = unicode.nfd("{char}")
+    decomposed == "{char}" or key_of(decomposed) == key_of("{char}")
+  }) == ""
+}
+
+// Unicode also counts modifiers, invisible fillers and some forms of accents as letters.
+test "no letter or digit is lost" {
+  expect breaking(char => {
+    is_ordinary = ["Lu", "Ll", "Lo", "N"].any(category => is_of(char, category))
+      and not unicode.is_default_ignorable(char)
+      and unicode.nfkc("{char}") == "{char}"
+    not is_ordinary or key_of("{char}") != ""
+  }) == ""
+}
+
+// A client can send back a query as EXPLAIN wrote it.
+test "a text's words are cut into the same words again" {
+  expect breaking(char => key_of(key_of("a{char}b")) == key_of("a{char}b")) == ""
+}
+
+test "a text's words don't depend on what's beyond the punctuation" (first: Text, second: Text) {
+  for mark in [" ", ", ", "—", "。"] {
+    expect words_of(first + mark + second) == words_of(first) + words_of(second)
+  }
+}
+
+// If this fails, even after an upgrade of Stet, a saved set may no longer be explained.
+test "each folding still gives the words that sets were saved with" {
+  var text = ""
+  for code in 0..0x20000 {
+    if Char.of(u32(code)) is some(char) { text.add("a{char}b ") }
+  }
+
+  digests =
+    Folding.all.map(folding => codec.hex(sha256.sha256(words_of(text, folding).join(" "))[..8]))
+  expect digests == ["f3a0222137fb599e", "500b973ef90aac6d"]
 }
