@@ -8,11 +8,16 @@ import ./scenes { listed, send, sign_in, with_server }
 const tags = ["author", "subject", "title"]
 const collections = ["books", "maps"]
 
+// `text` is how a cataloger spelled the `words`.
+data Field { tag: Text, words: Text, text: Text }
+
+fn Field.quoted(self) -> Text { "{@tag}=\"{@text}\"" }
+
 // `edits` counts the changes that have been made to it.
-data Book { collection: Text, fields: List<(Text, Text)>, edits: Int, is_withdrawn: Bool = false }
+data Book { collection: Text, fields: List<Field>, edits: Int, is_withdrawn: Bool = false }
 
 fn Book.tagged(self) -> Text {
-  @collection + @fields.map(((tag, text)) => " {tag}=\"{text}\"").join("")
+  "{@collection} {@fields.map(field => field.quoted()).join(" ")}"
 }
 
 // Why a book matched a query, and its `edits` at the time. The server works this out when it's
@@ -68,6 +73,25 @@ fn Model.random_text(edit self, max_words: Int) -> Text {
   List.filled_by(1 + @rng.below(max_words), _ => @pick(["a", "ab", "b"])).join(" ")
 }
 
+// Writes the words with any case, accents and punctuation.
+fn Model.spell(edit self, words: Str) -> Text {
+  var text = @pick(["", "", "¿", "("])
+  for char in words.chars {
+    text.add(match char {
+      'a' => @pick(["a", "a", "A", "Å", "a\u{301}", "a\u{fe20}"])
+      'b' => @pick(["b", "b", "B", "Ḃ", "bʹ"])
+      else => @pick([" ", ", ", "-", " — ", "’"])
+    })
+  }
+
+  text + @pick(["", "."])
+}
+
+fn Model.random_field(edit self) -> Field {
+  words = @random_text(2 + @rng.below(4))
+  Field { tag: @pick(tags), words, text: @spell(words) }
+}
+
 fn Model.random_set(edit self) -> Int {
   numbers = live_numbers(@session.sets)
   numbers[@rng.below(numbers.size)]
@@ -89,16 +113,14 @@ fn has_in_order(text: Str, first: Str, gap: Int, second: Str) -> Bool {
   gap > 0 and text.words().any(word => has_in_order(text, "{first} {word}", gap - 1, second))
 }
 
-// Returns the first field that passes the test, as EXPLAIN quotes it. An empty tag is any tag.
-fn Book.quote(self, tag: Str, passes: fn(Str) -> Bool) -> Text? {
-  (name, text) =
-    try @fields.first_where(((each, text)) => (tag == "" or tag == each) and passes(text))
-  "{name}=\"{text}\""
+// Returns the first field whose words pass the test. An empty tag is any tag.
+fn Book.field(self, tag: Str, passes: fn(Str) -> Bool) -> read Field? {
+  @fields.first_where(field => (tag == "" or tag == field.tag) and passes(field.words))
 }
 
 fn Model.with_heading(self, tag: Str, heading: Text) -> List<Int> {
   forms = @forms(tag, heading)
-  @books.keys().sorted().filter(id => @books[id].quote(tag, text => forms.has(text)) is not none)
+  @books.keys().sorted().filter(id => @books[id].field(tag, text => forms.has(text)) is not none)
 }
 
 fn Model.searchable(self, ids: [Int]) -> List<Int> {
@@ -163,24 +185,28 @@ fn Model.random_term(edit self) -> Search {
   tag = @pick(["", "author", "subject", "title"])
   field = if tag == "" { "" } else { "{tag}:" }
   (first, second, gap) = (@random_text(2), @random_text(2), @rng.below(3))
-  (kind, written) = match @rng.below(3) {
-    0 if tag != "" => (Kind.heading, "{tag}=\"{first}\"")
-    1 => (Kind.near(gap), "{field}\"{first}\" NEAR/{gap} \"{second}\"")
-    else => (Kind.phrase, "{field}\"{first}\"")
+  (kind, template) = match @rng.below(3) {
+    0 if tag != "" => (Kind.heading, "{tag}=\"$0\"")
+    1 => (Kind.near(gap), "{field}\"$0\" NEAR/{gap} \"$1\"")
+    else => (Kind.phrase, "{field}\"$0\"")
   }
 
+  sent = template.replace("$0", @spell(first)).replace("$1", @spell(second))
+  written = template.replace("$0", first).replace("$1", second)
   var matches = Map<Int, Evidence>()
   for id, book in @books {
-    direct = book.quote(tag, text => kind.is_in(text, first, second))
-    followed = book.quote(tag, text => {
+    direct = book.field(tag, text => kind.is_in(text, first, second))
+    followed = book.field(tag, text => {
       @forms(tag, first).any(a => @forms(tag, second).any(b => kind.is_in(text, a, b)))
     })
 
-    quoted = direct else followed.map(text => "{text} through a cross-reference") else continue
+    quoted = direct?.quoted()
+      else followed.map(found => "{found.quoted()} through a cross-reference")
+      else continue
     matches[id] = Evidence { reasons: ["{written} matches {quoted}"], edits: book.edits }
   }
 
-  Search { sent: written, written, matches }
+  Search { sent, written, matches }
 }
 
 fn combined(first: [Int], operator: Str, second: [Int]) -> List<Int> {
@@ -268,7 +294,7 @@ fn Model.expect_set(self, number: Int) {
 fn Model.sorts_before(self, keys: [Text], first: Int, second: Int) -> Bool {
   for key in keys {
     texts = [first, second].map(id => {
-      Text(@books[id].fields.first_where(field => field.0 == key.trim_prefix("-"))?.1 else "")
+      Text(@books[id].fields.first_where(field => field.tag == key.trim_prefix("-"))?.words else "")
     })
 
     if texts[0] == texts[1] { continue }
@@ -283,7 +309,7 @@ fn Model.sorts_before(self, keys: [Text], first: Int, second: Int) -> Bool {
 
 fn Model.write_book(edit self, id: Int) {
   command = if @books.has(id) { "REPLACE" } else { "ADD" }
-  fields = List.filled_by(1 + @rng.below(4), _ => (@pick(tags), @random_text(2 + @rng.below(4))))
+  fields = List.filled_by(1 + @rng.below(4), _ => @random_field())
   book = Book { collection: @pick(collections), fields, edits: (@books.get(id)?.edits else 0) + 1 }
   if @change("{command} {id} {book.tagged()}", is_valid: true) { @books[id] = book }
 }
@@ -303,7 +329,8 @@ fn Model.change_names(edit self) {
     return
   }
 
-  _ = @ask("PROPOSE \"{variant}\" \"{name}\"")
+  proposal = "PROPOSE \"{@spell(variant)}\" \"{@spell(name)}\""
+  _ = @ask(proposal)
   if @rng.below(4) == 0 { return }
   fits = variant != name and not @preferred.has(name) and not @preferred.values().has(variant)
   if @change("APPROVE \"{variant}\" \"{name}\"", fits and is_approver) {
@@ -400,21 +427,24 @@ fn Model.use_saved_sets(edit self) {
 
 fn Model.browse(edit self) {
   (tag, direction, place) = (@pick(tags), @pick(["", "AFTER", "BEFORE"]), @random_text(2))
-  in_books = @books.values().flat_map(book => book.fields.map(field => field.1))
+  in_books = @books.values().flat_map(book => book.fields.map(field => field.words))
   var lines = List<Text>()
   for heading in Set.of(in_books + @preferred.keys() + @preferred.values()).keys().sorted() {
-    count = @searchable(@with_heading(tag, heading)).size
+    ids = @searchable(@with_heading(tag, heading))
     is_ahead = match direction {
       "AFTER" => heading > place
       "BEFORE" => heading < place
       else => heading >= place
     }
 
-    if count == 0 or not is_ahead { continue }
-    main_form = @forms(tag, heading)[0]
-    lines.push(
-      "* {count} \"{heading}\"" + if main_form == heading { "" } else { " see \"{main_form}\"" }
-    )
+    if ids.is_empty() or not is_ahead { continue }
+    forms = @forms(tag, heading)
+    see = if forms[0] == heading { "" } else { " see \"{forms[0]}\"" }
+
+    // A name form is spelled as it was approved, and any other heading as its first book has it.
+    in_book = @books[ids[0]].field(tag, words => words == heading)
+    shown = if forms.size == 1 and in_book is some(field) { field.text } else { heading }
+    lines.push("* {ids.size} \"{shown}\"{see}")
   }
 
   page = if direction == "BEFORE" { lines.last_items(4) } else { lines.first_items(4) }
