@@ -135,3 +135,36 @@ test "whatever fails, a confirmed change is kept, a refused one isn't, and a sav
     expect send("later", "EXPLAIN 1 4").contains(`matches title="Moby-Dick; or, The White Whale"`)
   })
 }
+
+test "whatever fails, a saved set or a cross-reference is changed wholly or not at all" {
+  set_time_limit(120s)
+  (change, probe, before, after) = each(
+    (
+      "SAVE 1 again",
+      "SAVED",
+      "* whales 1 record\nOK 1 set",
+      "* again 1 record\n* whales 1 record\nOK 2 sets",
+    ),
+    ("FORGET whales", "SAVED", "* whales 1 record\nOK 1 set", "OK 0 sets"),
+    (`APPROVE Tommo "Melville, Herman"`, "FIND tommo", "OK #1 0 records", "OK #1 1 record"),
+  )
+
+  with_library(() => {
+    for command in [
+      "SELECT books",
+      "FIND whale",
+      "SAVE 1 whales",
+      `PROPOSE Tommo "Melville, Herman"`,
+    ] {
+      expect send("ann", command).starts_with("OK")
+    }
+
+    reply = simulate(() => send("ann", change))
+    sign_in("later", "ann")
+    expect send("later", "SELECT books") == "OK 5 records"
+    seen = send("later", probe)
+    expect seen == before or seen == after
+    if reply.starts_with("OK") { expect seen == after }
+    if reply.starts_with("ERR down") { expect seen == before }
+  })
+}
