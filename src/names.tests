@@ -89,3 +89,11 @@ test "an earlier build's cross-references are refiled, and any that then conflic
     `"Tibbs" see "Dickens" by bo`,
   ]
 }
+
+test "when the most proposals are waiting, deciding one makes room" {
+  var names = Names()
+  for number in 0..10_000 { names.propose(as_written("alias{number}", "voltaire"), "bo") }
+  expect names.propose(as_written("boz", "dickens"), "bo") fails Rejection { code: :limit, .. }
+  names.approve(as_written("alias0", "voltaire"))
+  expect names.propose(as_written("boz", "dickens"), "bo") succeeds
+}

@@ -100,6 +100,7 @@ test "the rule refuses an edit of a saved set" {
 
   var after = copy before
   _ = after.snapshots.update(("ann", "river"), snapshot => snapshot.ids.push(2))
+  tx.skip_proof()  // This breaks the rule on purpose.
   rules(before, after, edit tx)
   expect tx.broken_rule is not none
 }

@@ -1,4 +1,5 @@
 import server/scenarios { checkpoint, write_bytes }
+import ./main
 import ./scenes { send, sign_in, with_server }
 
 with scenarios
@@ -35,5 +36,13 @@ test "a wrong token closes the connection, and no token is logged" {
     expect reply.bytes() == "ERR token nobody has that token\n" and reply.is_closed()
     sign_in("ann")
     expect not since.was_logged("secret-token")
+  })
+}
+
+test "without CATALOGERS, nobody can sign in" {
+  token = each(`""`, "secret-token-of-ann")
+  scenarios.run(main.main, settings: ["--listen", "127.0.0.1:8090"], () => {
+    expect send("visitor", "COLLECTIONS") == "OK 0 collections"
+    expect send("visitor", "LOGIN {token}") == "ERR token nobody has that token"
   })
 }
