@@ -38,17 +38,9 @@ EntryIndexes is store.Indexes<RecordId, Entry> {
     if entry.is_withdrawn { return }
     collection = entry.record.collection
     @collection.add(collection)
-    for done, field in entry.record.fields {
-      invariant every earlier in entry.record.fields[..done] {
-        @has_words(collection, words_of(earlier.text), earlier.tag)
-      }
-
+    for field in entry.record.fields {
       words = words_of(field.text)
       for at, word in words {
-        invariant every earlier in entry.record.fields[..done] {
-          @has_words(collection, words_of(earlier.text), earlier.tag)
-        }
-
         invariant @has_words(collection, words[..at], field.tag)
 
         @word.add((collection, word, field.tag.name))

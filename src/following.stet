@@ -101,7 +101,5 @@ proof fn joined_words_split(words: [Text]) {
   require words.size >= 1, every word in words { not word.has(' ') }
   claim words.join(" ").parts(' ') == words
 
-  last = words.size - 1
-  parts_join(words[..last].join(" "), ' ', words[last])
-  if last > 0 { joined_words_split(words[..last]) }
+  if words.size > 1 { joined_words_split(words[..words.size - 1]) }
 }

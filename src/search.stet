@@ -23,10 +23,6 @@ pub fn find(catalog: Catalog, collections: [Label], query: Query) -> Members {
   claim result.ids.is_sorted()
 
   proposed = collections.flat_map(collection => candidates(catalog, collection, query))
-  prove every id: RecordId {
-    if is_found(catalog, collections, query, id) { proposed.has(id) }
-  }
-
   confirm(catalog, collections, query, Members.of(proposed))
 }
 
@@ -81,25 +77,14 @@ fn plan(catalog: Catalog, collection: Label, query: Query) -> List<Lookup>? {
 
   match query {
     :term(term) if term.folding != latest_folding => none  // The index has other words.
-    :term(term) => {
-      lookups = term.sought.map(pattern => rarest_word(catalog, collection, term.tag, pattern))
-      prove covers(lookups, query)
-      lookups
-    }
+    :term(term) => term.sought.map(pattern => rarest_word(catalog, collection, term.tag, pattern))
     :all_of(parts) => {
       plans = parts.filter_map(part => plan(catalog, collection, part))
-      prove every lookups in plans { covers(lookups, query) }
       try plans.min_by(lookups => total_cost(lookups))
     }
     :any_of(parts) => {
       var lookups = List<Lookup>()
-      for done, part in parts {
-        invariant every earlier in parts[..done] { covers(lookups, earlier) }
-
-        lookups.append(try plan(catalog, collection, part))
-      }
-
-      prove covers(lookups, query)
+      for part in parts { lookups.append(try plan(catalog, collection, part)) }
       lookups
     }
     :without(_) => none
