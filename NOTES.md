@@ -15,6 +15,8 @@
 5. A search finds exactly the records that match it, in the collections that were selected.
 6. Any member of a set can be explained, by the catalog as it was when the set was made.
 7. Only a cataloger who has signed in can change anything, and a change that was confirmed is never lost.
+8. Only its owner sees a saved set, and only their FORGET removes it.
+9. Searches ignore case, accents and punctuation.
 
 ## Other rules
 ### Sessions
@@ -29,6 +31,7 @@
 
 ### Searching and browsing
 - Any punctuation ends a word, so `O'Brien` is the phrase "o brien". The romanization marks ʹ ʺ ʻ ʼ are ignored. In scripts without spaces, such as Chinese, each character is a word.
+- Hebrew and Arabic vowel marks count as accents, and so do a romanization's ties and the Greek iota subscript. `й` and a voiced kana are letters of their own. A character such as `ﬁ`, `²` or `™` is read as the letters or digits that it stands for.
 - The two sides of a NEAR can't overlap.
 - Headings file word by word, by their characters' codes once case and accents are gone. A leading article counts. Notes can't be browsed.
 - BROWSE leaves out a name form that would find nothing in the selected collections.
@@ -37,11 +40,13 @@
 - FIND and COMBINE list records by number, and NARROW keeps its set's order.
 - NARROW and SORT go by each member's latest text, even if it's withdrawn or outside the selected collections.
 - SORT uses a record's first field of that kind. Records without one come last in either direction, and ties keep their order.
-- SAVE never overwrites a name. Only its owner sees a saved set.
+- SAVE never overwrites a name.
+- Numbered sets belong to the connection, so they stay after a second LOGIN, even one that was recalled.
 - RECALL gives numbers to the earlier steps that made the set too, so that EXPLAIN can name them. Those have no members.
 
 ### Cross-references
 - A variant has one preferred form, which can't itself be a variant. To change a preferred form, retract its cross-references first.
+- If a new build cuts a name into other words, it refiles that name's cross-references as it starts. An approved one is dropped if its forms are now the same name anyway. One that now conflicts with another goes back to PROPOSALS, "by an upgrade".
 
 ### Limits
 - A line has up to 100,000 bytes, a field 4,000 and a name form 500. A query nests 15 deep, and NEAR allows up to 65,535 words.

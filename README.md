@@ -79,14 +79,23 @@ The fields are `author`, `title`, `subject`, `publisher`, `year` and `note`, and
 The catalog is kept in memory and saved in the data folder. A million short records took about 500 MB and 11 s to start. A search for an author then took 4 ms, and one for a word that's in every record took 1 s.
 
 ## What's proved
-These take the store's own tables and indexes on trust.
-- **A phrase never matches across two fields.** A word, a phrase, a NEAR or a heading matches a record exactly when one field holds all of it. How a text is cut into words is only tested.
-- **A variant matches the same records as its preferred form,** as a heading or a phrase. A name's forms are exactly those that approved cross-references join, a proposal changes none of them, and no change can make a preferred form into a variant while it has variants.
-- **No set lists a record twice.** COMBINE gives exactly the records that its operator says, NARROW exactly the members that match, and SORT the same members. A page is the run of members at its position.
-- **A set keeps its members.** Only DROP changes a numbered set, and no change edits a saved one. A set that's made from a saved copy has the same members in the same order.
-- **FIND gives only records that match,** and that are in a selected collection and not withdrawn. That it finds all of them is only tested.
+The proofs begin once a line has been read as a command, and end before the reply is written as text. They take the store's tables, indexes and saving on trust, and don't say that a command finishes within its limits.
+- **FIND gives exactly the records that match,** of those that are in a selected collection and not withdrawn, in the order of their numbers. That holds for any query, with its AND, OR and NOT.
+- **A phrase never matches across two fields.** A word, a phrase, a NEAR or a heading matches a record exactly when one field holds all of it.
+- **A variant finds the same records as its preferred form,** by FIND or NARROW, as a heading, as a phrase or on either side of a NEAR, and anywhere inside AND, OR and NOT. That's for a name in the author or subject field, or with no field named. It stands for exactly the forms that approved cross-references join, a proposal changes none of them, and no change can make a preferred form into a variant while it has variants.
+- **In ASCII, case and punctuation don't count.** The words of a text that's all ASCII are its runs of letters and digits, in lower case. For any other text, it's only proved that no word is empty or has a space.
+- **No set lists a record twice.** COMBINE gives exactly the records that its operator says, NARROW exactly the members that match, and SORT the same members. A page is the run of members at its position. Each works on the sets whose numbers it's given, and a new set holds the answer.
+- **A set keeps its members.** Its number gives the same members in the same order after any command but its own DROP. A refused command leaves the session as it was.
+- **RECALL gives the members that SAVE was given,** in their order. No change edits a saved set. SAVE and FORGET each touch just the one set, and a set is only forgotten by its owner's FORGET of that name. SAVE only turns down a free name for a quota or a failure of the store. When a quota is reached is only tested.
+- **Only its owner sees a saved set.** SAVE, RECALL, SAVED and FORGET act for the cataloger who has signed in, and what another cataloger saves or forgets changes none of their answers or refusals. That another's records don't count toward your 20 million is only tested, and so is that no other command gives a set away. Nothing covers timing, or a server that's short of memory or disk.
+- **A session only changes anything for the cataloger whom LOGIN signed in,** and only approves or retracts for one who's marked as an approver. Checking the token, and who gets that mark, are only tested.
 
-## What's checked as it runs, or only tested
-Every change is checked before it's saved, so that no record is removed and no earlier text is lost or altered. Every EXPLAIN checks that the steps it retraces do admit the record.
+## What's checked as it runs
+Every change is checked before it's saved, so that no record is removed and no earlier text is lost or altered. Every EXPLAIN checks that the steps it retraces do admit the record, and every RECALL that the saved set lists no record twice.
 
-The rest is only tested: reading commands, AND, OR and NOT within a query, name forms beside NEAR, the order of a sort, browsing, explanations, formats, sign-in, and that each command calls the right function. Random dialogues are compared with a plain model, and simulations add races, crashes and a failing disk. test/run.py tries the largest inputs on the built server.
+## What's only tested
+- **Reading commands, passing each to the right function, and writing replies,** along with browsing, explanations, and the order after COMBINE, NARROW and SORT. Random dialogues in four sessions are compared with a plain model, which gives each explanation word for word, even after a restart.
+- **Case, accents and punctuation outside ASCII.** Every character below U+20000 is tried against Unicode's tables.
+- **That a confirmed change is never lost.** Simulations add races, crashes and a failing disk.
+- **Refiling an earlier build's cross-references,** and explaining the sets that it saved.
+- **The limits.** test/run.py tries the largest inputs and the quotas on the built server.
