@@ -86,7 +86,7 @@ The proofs begin once a line has been read as a command, and end before the repl
 - **In ASCII, case and punctuation don't count.** The words of a text that's all ASCII are its runs of letters and digits, in lower case. For any other text, it's only proved that no word is empty or has a space.
 - **No set lists a record twice.** COMBINE gives exactly the records that its operator says, NARROW exactly the members that match, and SORT the same members. A page is the run of members at its position. Each works on the sets whose numbers it's given, and a new set holds the answer.
 - **A set keeps its members.** Its number gives the same members in the same order after any command but its own DROP. A refused command leaves the session as it was.
-- **RECALL gives the members that SAVE was given,** in their order. No change edits a saved set. SAVE and FORGET each touch just the one set, and a set is only forgotten by its owner's FORGET of that name. SAVE only turns down a free name for a quota or a failure of the store. When a quota is reached is only tested.
+- **RECALL gives the members that SAVE was given,** in their order. No change edits a saved set. SAVE and FORGET each touch just the one set, and a set is only forgotten by its owner's FORGET of that name. That a SAVE within the quotas is accepted is only tested.
 - **Only its owner sees a saved set.** SAVE, RECALL, SAVED and FORGET act for the cataloger who has signed in, and what another cataloger saves or forgets changes none of their answers or refusals. That another's records don't count toward your 20 million is only tested, and so is that no other command gives a set away. Nothing covers timing, or a server that's short of memory or disk.
 - **A session only changes anything for the cataloger whom LOGIN signed in,** and only approves or retracts for one who's marked as an approver. Checking the token, and who gets that mark, are only tested.
 
