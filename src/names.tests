@@ -97,3 +97,16 @@ test "when the most proposals are waiting, deciding one makes room" {
   names.approve(as_written("alias0", "voltaire"))
   expect names.propose(as_written("boz", "dickens"), "bo") succeeds
 }
+
+test "a proposal that's refiled as an approved cross-reference no longer waits, or hides it" {
+  var names = Names()
+  names.propose(as_written("boz", "dickens"), "bo")
+  names.approve(as_written("boz", "dickens"))
+  names.propose(as_written("Boz", "Dickens"), "bo")
+  names.refile()
+  waiting = names.pending().size
+
+  names.retract(as_written("boz", "dickens"))
+  expect names.all_forms("boz") == ["boz"]
+  expect waiting == 0
+}
