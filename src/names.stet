@@ -142,6 +142,12 @@ pub fn Names.approve(edit self, reference: Reference) {
 pub fn Names.retract(edit self, reference: Reference) {
   claim if (old self).has_no_chain() { @has_no_chain() }
 
+  // Once that's confirmed, no search follows it and nobody can approve it.
+  claim if succeeds {
+    not @leads_to(reference.variant.key, reference.preferred.key)
+      and @proposals.row((reference.variant.key, reference.preferred.key)) is none
+  }
+
   if @proposals.has(reference.keys()) { return @proposals.remove(reference.keys()) }
   if @approved.get(reference.variant.key)?.preferred.key != reference.preferred.key {
     fail Rejection(:missing, "there is no such cross-reference")
