@@ -46,7 +46,7 @@
 
 ### Cross-references
 - A variant has one preferred form, which can't itself be a variant. To change a preferred form, retract its cross-references first.
-- If a new build cuts a name into other words, it refiles that name's cross-references as it starts. An approved one is dropped if its forms are now the same name anyway. One that now conflicts with another goes back to PROPOSALS, "by an upgrade".
+- If a new build cuts a name into other words, it refiles that name's cross-references as it starts. An approved one is dropped if its forms are now the same name anyway, and so is a proposal that now repeats an approved one. One that now conflicts with another goes back to PROPOSALS, "by an upgrade".
 
 ### Limits
 - A line has up to 100,000 bytes, a field 4,000 and a name form 500. A query nests 15 deep, and NEAR allows up to 65,535 words.

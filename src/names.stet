@@ -148,12 +148,17 @@ pub fn Names.retract(edit self, reference: Reference) {
       and @proposals.row((reference.variant.key, reference.preferred.key)) is none
   }
 
-  if @proposals.has(reference.keys()) { return @proposals.remove(reference.keys()) }
-  if @approved.get(reference.variant.key)?.preferred.key != reference.preferred.key {
+  (is_waiting, is_approved) = (@proposals.has(reference.keys()), @has_approved(reference))
+  if not (is_waiting or is_approved) {
     fail Rejection(:missing, "there is no such cross-reference")
   }
 
-  @approved.remove(reference.variant.key)
+  if is_waiting { @proposals.remove(reference.keys()) }
+  if is_approved { @approved.remove(reference.variant.key) }
+}
+
+fn Names.has_approved(self, reference: Reference) -> Bool {
+  @approved.get(reference.variant.key)?.preferred.key == reference.preferred.key
 }
 
 pub fn Names.count_misfiled(self) -> Int {
@@ -176,6 +181,10 @@ pub fn Names.refile(edit self) {
   references = @approved.all().values().filter(reference => reference.is_misfiled())
   for reference in references { @approved.remove(reference.variant.key) }
   for reference in references { @approve_again(reference.rekeyed()) }
+
+  // Turning one of these down would retract the approved one too.
+  repeats = @pending().filter(proposal => @has_approved(proposal.reference))
+  for proposal in repeats { @proposals.remove(proposal.reference.keys()) }
 }
 
 fn Names.approve_again(edit self, reference: Reference) {
