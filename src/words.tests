@@ -1,5 +1,7 @@
 import codec
 import sha256
+import server/scenarios
+import ./scenes { found, send, with_library }
 
 test key_of {
   "Twain, Mark, 1835-1910." => "twain mark 1835 1910"
@@ -24,6 +26,21 @@ test "headings file word by word" {
 
 test "no word is empty or holds a space" (text: Text) {
   expect words_of(text).all(word => not word.is_empty() and not word.has(' '))
+}
+
+test "a word is found even if a sign or a Japanese word touches it" with scenarios {
+  (title, query) = each(
+    ("Java™ programming", `title:"java programming"`),
+    ("Симфония №5", "симфония 5"),
+    ("8½", `title="8 1/2"`),
+    ("サーバーLinux入門", "linux"),
+    ("スーパー301条", "スーパー"),
+  )
+
+  with_library(() => {
+    expect send("ann", "ADD 7 books title=\"{title}\"") == "OK added 7"
+    expect found(query) == [7]
+  })
 }
 
 // ## Every character
