@@ -84,6 +84,43 @@ test "any punctuation or space ends a word, and is in none" {
   }) == ""
 }
 
+fn spares_neighbors(char: Char) -> Bool {
+  words = words_of("a{char}1")
+  words.first() == "a" and words.last() == "1"
+}
+
+test "no symbol, fraction or circled number hides the word beside it" {
+  exceptions = breaking(char => {
+    is_sign = is_of(char, "S") or (is_of(char, "No") and unicode.script(char) is :common)
+    not is_sign or spares_neighbors(char)
+  })
+
+  // These are part of a word, as in H₂O.
+  expect exceptions == "²³¹⁰⁴⁵⁶⁷⁸⁹₀₁₂₃₄₅₆₇₈₉"
+}
+
+// Unicode gives some characters to no script, because several share them.
+test "no character that's written without spaces hides the word beside it" {
+  var unspaced = Set<Int>()
+  for script in """
+      Han Hiragana Katakana Bopomofo Yi Tangut Nushu Khitan_Small_Script
+      Thai Lao Khmer Myanmar Tai_Tham Javanese Balinese
+      """.words() {
+    ranges = unicode.property_ranges("scx={script}") else panic("there's no script {script}")
+    for range in ranges.chunks(2) {
+      for code in range[0]..=range[1] { _ = unspaced.add(code) }
+    }
+  }
+
+  exceptions = breaking(char => {
+    if not unspaced.has(Int(char)) or is_of(char, "Nd") { return true }  // Digits make up a number.
+    spares_neighbors(char) or key_of("a{char}1") == "a1"
+  })
+
+  // Latin letters take these tone marks too.
+  expect exceptions == "ˇˉˊ\u{02cb}"
+}
+
 test "it makes no difference whether a character is composed" {
   expect breaking(char => {
     decomposed = unicode.nfd("{char}")
