@@ -30,8 +30,9 @@
 - A record's number is never freed. REPLACE brings back a withdrawn record, and the last REPLACE wins.
 
 ### Searching and browsing
-- Any punctuation ends a word, so `O'Brien` is the phrase "o brien". The romanization marks ʹ ʺ ʻ ʼ are ignored. In scripts without spaces, such as Chinese, each character is a word.
-- Hebrew and Arabic vowel marks count as accents, and so do a romanization's ties and the Greek iota subscript. `й` and a voiced kana are letters of their own. A character such as `ﬁ`, `²` or `™` is read as the letters or digits that it stands for.
+- Any punctuation ends a word, so `O'Brien` is the phrase "o brien". The romanization marks ʹ ʺ ʻ ʼ are ignored. Each character is a word in Chinese, Japanese, Thai, Lao, Khmer, Myanmar, Tai Tham, Javanese, Balinese, Yi, Tangut, Nüshu and Khitan, which have no spaces.
+- Hebrew and Arabic vowel marks count as accents, and so do a romanization's ties and the Greek iota subscript. `й` and a voiced kana are letters of their own. A character such as `ﬁ` or `²` is read as the letters or digits that it stands for.
+- A symbol ends a word too, so `C++` and `C#` are both "c". One that stands for letters or digits adds them as words of their own, so `№5` is "no 5" and `8½` is "8 1 2". `™` and `℠` add none.
 - The two sides of a NEAR can't overlap.
 - Headings file word by word, by their characters' codes once case and accents are gone. A leading article counts. Notes can't be browsed.
 - BROWSE leaves out a name form that would find nothing in the selected collections.

@@ -80,7 +80,7 @@ fn Model.spell(edit self, words: Str) -> Text {
     text.add(match char {
       'a' => @pick(["a", "a", "A", "Å", "a\u{301}", "a\u{fe20}"])
       'b' => @pick(["b", "b", "B", "Ḃ", "bʹ"])
-      else => @pick([" ", ", ", "-", " — ", "’"])
+      else => @pick([" ", ", ", "-", " — ", "’", "™"])
     })
   }
 

@@ -7,11 +7,15 @@ import unicode
 // they file in the order of their keys, which is word by word.
 pub type Key = Text
 
-// The ways that case and accents have been removed. A saved set is explained by running its query
+// The ways that texts have been cut into words. A saved set is explained by running its query
 // again, so don't change what one of these does. Add another, and make it the latest.
-pub type Folding = common_letters | all_letters
+pub table Folding | folds_rare_letters: Bool | sets_signs_apart: Bool {
+  common_letters  | false                    | false
+  all_letters     | true                     | false
+  signs_apart     | true                     | true
+}
 
-pub const latest_folding: Folding = :all_letters
+pub const latest_folding: Folding = :signs_apart
 
 pub fn key_of(text: Str) -> Key { key_of_words(words_of(text)) }
 
@@ -23,10 +27,10 @@ pub fn words_of(text: Str, folding: Folding = latest_folding) -> List<Text> {
   // In ASCII, the words are the runs of letters and digits, whatever their case or what's between.
   claim if text.is_ascii() { result == ascii_words(text.lower_ascii()) }
 
-  split(folded(text, folding))
+  split(folded(text, folding), folding)
 }
 
-fn split(text: Str) -> List<Text> {
+fn split(text: Str, folding: Folding) -> List<Text> {
   claim every word in result { not word.is_empty() and not word.has(' ') }
   claim if text.is_ascii() { result == ascii_words(text) }
 
@@ -40,7 +44,7 @@ fn split(text: Str) -> List<Text> {
 
     invariant if text.is_ascii() { ascii_words(text) == words + ascii_words(word + _rest) }
 
-    match role_of(char) {
+    match role_of(char, folding) {
       :part_of_word => word.push_char(char)
       :separator => end_word(edit words, edit word)
       :whole_word => {
@@ -58,17 +62,32 @@ fn folded(text: Str, folding: Folding) -> Text {
   if text.is_ascii() { return text.lower_ascii() }
   var kept = ""
   for char in text.chars {
-    if not is_romanized_sign(char) and not unicode.is_default_ignorable(char) {
+    if is_romanized_sign(char) or unicode.is_default_ignorable(char) { continue }
+    if folding.sets_signs_apart and is_symbol(char) {
+      // Normalizing spells out a sign such as № or ½, which would then join the word beside it.
+      kept.add(if is_trademark(char) { " " } else { " {char} " })
+    } else {
       kept.push_char(char)
     }
   }
 
   by_library = text_search.fold(unicode.nfkc(kept))
-  match folding {
-    :common_letters => by_library
-    :all_letters => if by_library.is_ascii() { by_library } else { fold_the_rest(by_library) }
+  if by_library.is_ascii() or not folding.folds_rare_letters { return by_library }
+  fold_the_rest(by_library)
+}
+
+// Fractions and circled numbers count, but a raised or lowered digit is part of its word.
+fn is_symbol(char: Char) -> Bool {
+  if Int(char) < 128 or char is '²' | '³' | '¹' | '⁰'..='₉' { return false }
+  match unicode.category(char) {
+    :math_symbol | :currency_symbol | :modifier_symbol | :other_symbol => true
+    :other_number => unicode.script(char) is :common
+    else => false
   }
 }
+
+// Like ®, these aren't among a title's words.
+fn is_trademark(char: Char) -> Bool { char is '™' | '℠' | '\u{1f16a}'..='\u{1f16c}' }
 
 // The library leaves the case of rarer letters, and accents such as the halves of the tie in T︠S︡.
 fn fold_the_rest(text: Str) -> Text {
@@ -99,7 +118,7 @@ fn end_word(edit words: List<Text>, edit word: Text) {
 
 type Role = part_of_word | whole_word | separator
 
-fn role_of(char: Char) -> Role {
+fn role_of(char: Char, folding: Folding) -> Role {
   if char is 'a'..='z' | '0'..='9' { return :part_of_word }
   if Int(char) < 128 { return :separator }
 
@@ -109,8 +128,16 @@ fn role_of(char: Char) -> Role {
   // These scripts put no spaces between words, so a word is found as a phrase of characters.
   match unicode.script(char) {
     :han | :hiragana | :katakana | :thai | :lao | :khmer | :myanmar => :whole_word
-    else => :part_of_word
+    _ if not folding.sets_signs_apart => :part_of_word
+    :bopomofo | :yi | :tangut | :nushu | :khitan_small_script => :whole_word
+    :tai_tham | :javanese | :balinese => :whole_word
+    else => if is_shared_by_unspaced_scripts(char) { :whole_word } else { :part_of_word }
   }
+}
+
+// Unicode gives these to no one script. The commonest is the long vowel mark in サーバー.
+fn is_shared_by_unspaced_scripts(char: Char) -> Bool {
+  char is 'ー' | '〆' | '〱'..='〵' | '〼' | '\u{3099}' | '\u{309a}' | '\u{a9cf}'
 }
 
 // ## What the claims mean by a word

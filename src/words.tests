@@ -17,6 +17,8 @@ test key_of {
   "T︠S︡vetaeva, I︠U︡riĭ"        => "tsvetaeva iurii"
   "ⲠⲀⲬⲰⲘ Ϣ"                 => "ⲡⲁⲭⲱⲙ ϣ"
   "ᾨδή ΟΔΟΣ οδός"           => "ωδη οδοσ οδοσ"
+  "Java™ №5 8½ H₂O"         => "java no 5 8 1 2 h2o"
+  "サーバーLinux"           => "サ ー バ ー linux"
   "?!"                      => ""
 }
 
@@ -158,5 +160,5 @@ test "each folding still gives the words that sets were saved with" {
 
   digests =
     Folding.all.map(folding => codec.hex(sha256.sha256(words_of(text, folding).join(" "))[..8]))
-  expect digests == ["f3a0222137fb599e", "500b973ef90aac6d"]
+  expect digests == ["f3a0222137fb599e", "500b973ef90aac6d", "c151df94884bf63f"]
 }
