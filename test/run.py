@@ -85,6 +85,7 @@ def check_large_catalog():
     client.timed("BROWSE title the 100", "OK 100 headings")
     client.timed("BROWSE year 1500 100", "OK 100 headings")
     client.timed("EXPLAIN 5 1")
+    client.timed("NARROW 2 " + " OR ".join(f"writer{n}" for n in range(1000, 4000)), "OK #7 0 records")
     client.timed("SAVE 5 everything")
     return client.timed(f"SHOW 5 {RECORDS - 99} 100")
 
