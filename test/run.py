@@ -8,6 +8,7 @@ import random
 import socket
 import subprocess
 import time
+import timeit
 from concurrent.futures import ThreadPoolExecutor
 
 PORT = int(os.environ["PORT"])
@@ -85,7 +86,8 @@ def check_large_catalog():
     client.timed("BROWSE title the 100", "OK 100 headings")
     client.timed("BROWSE year 1500 100", "OK 100 headings")
     client.timed("EXPLAIN 5 1")
-    client.timed("NARROW 2 " + " OR ".join(f"writer{n}" for n in range(1000, 4000)), "OK #7 0 records")
+    strangers = " OR ".join(f"writer{number}" for number in range(1000, 4000))
+    client.timed(f"NARROW 2 {strangers}", "OK #7 0 records")
     client.timed("SAVE 5 everything")
     return client.timed(f"SHOW 5 {RECORDS - 99} 100")
 
@@ -112,6 +114,27 @@ def check_largest_inputs():
     client.timed(f'PROPOSE {"ﷺ" * 166} {"ﷺ" * 165}', "ERR syntax")
     for command in ("PROPOSE", "APPROVE"):
         client.timed(f'{command} {"x" * 500} {"y" * 500}')
+
+
+def check_cost_of_terms():
+    """Most of a search's work is reading the records, which more terms mustn't multiply."""
+    client = Client()
+    for number in range(RECORDS + 101, RECORDS + 121):
+        client.ask(f"ADD {number} russian" + f' title="{"Достопримечательности " * 90}"' * 10)
+    client.ask("SELECT russian")
+    client.ask("FIND NOT narwhal", "OK #1 20 records")
+
+    def seconds(command, query):
+        return min(timeit.repeat(lambda: client.ask(f"{command} {query}"), number=1, repeat=3))
+
+    # NOT keeps the index from ruling the records out, so every term has to be tried on each.
+    for command in ("FIND", "NARROW 1"):
+        for term in ("x{}", 'title:"x{} y"', "title=x{}", "x{} NEAR/2 y"):
+            terms = [term.format(number) for number in range(100)]
+            one = seconds(command, f"NOT {terms[0]}")
+            for query in (f"NOT ({' OR '.join(terms)})", "NOT " + " NOT ".join(terms)):
+                ratio = seconds(command, query) / one
+                assert ratio < 25, f"{command} {query[:30]}… took {ratio:.0f} times one term's time"
 
 
 def check_longest_session():
@@ -162,6 +185,7 @@ def main():
     try:
         last_page = check_large_catalog()
         check_largest_inputs()
+        check_cost_of_terms()
         check_longest_session()
         check_quotas()
 
