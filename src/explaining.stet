@@ -1,9 +1,9 @@
 // Explains how a record entered a set. Nothing is kept for each member: the steps that made the set
 // are run again on that one record, each with the text that the record had at the time.
 import ./catalog { Catalog, Entry, Version }
-import ./query { Query, Term }
+import ./query { Matcher, Query, Term }
 import ./query_text { describe, describe_term }
-import ./record { Record, RecordId }
+import ./record { RecordId }
 import ./rejection { Rejection }
 import ./sets { Origin, SetNumber, Sets }
 
@@ -63,19 +63,21 @@ fn seen(catalog: Catalog, id: RecordId, version: Version) -> Entry {
 
 fn reasons_for_step(catalog: Catalog, origin: Origin, id: RecordId) -> List<Text> {
   (:search(_, query, version) | :narrowing(_, query, version)) = origin else return []
-  var reasons = reasons_for_match(query, seen(catalog, id, version).record)
+  entry = seen(catalog, id, version)
+  var matcher = Matcher(entry.record)
+  var reasons = reasons_for_match(query, edit matcher)
   if catalog.member(id).version > version { reasons.push("the record has changed since then") }
   reasons
 }
 
 // The query has to match the record.
-fn reasons_for_match(query: Query, record: Record) -> List<Text> {
+fn reasons_for_match(query: Query, edit matcher: Matcher) -> List<Text> {
   match query {
-    :term(term) => [reason_for_term(term, record)]
+    :term(term) => [reason_for_term(term, edit matcher)]
     :all_of(parts) | :any_of(parts) => {
       var reasons = List<Text>()
       for part in parts {
-        if part.matches(record) { reasons.append(reasons_for_match(part, record)) }
+        if matcher.matches(part) { reasons.append(reasons_for_match(part, edit matcher)) }
       }
 
       reasons
@@ -84,12 +86,12 @@ fn reasons_for_match(query: Query, record: Record) -> List<Text> {
   }
 }
 
-fn reason_for_term(term: Term, record: Record) -> Text {
+fn reason_for_term(term: Term, edit matcher: Matcher) -> Text {
   as_asked = Term { ..term, sought: [term.asked] }
-  if as_asked.find_field(record) is some(field) {
-    return "{describe_term(term)} matches {field.describe()}"
+  if matcher.find_field(as_asked) is some(at) {
+    return "{describe_term(term)} matches {matcher.record.fields[at].describe()}"
   }
 
-  field = term.find_field(record) else panic("the term matches the record")
-  "{describe_term(term)} matches {field.describe()} through a cross-reference"
+  at = matcher.find_field(term) else panic("the term matches the record")
+  "{describe_term(term)} matches {matcher.record.fields[at].describe()} through a cross-reference"
 }

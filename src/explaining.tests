@@ -1,6 +1,6 @@
 import server/scenarios
 import ./members { Members }
-import ./record { Field }
+import ./record { Field, Record }
 import ./scenes { approve, dialogue, send, with_library }
 
 test "an explanation follows the record's own route, even through dropped sets" with scenarios {

@@ -27,30 +27,79 @@ pub type Query = term(Term) | all_of(List<Query>) | any_of(List<Query>) | withou
 pub fn Query.matches(self, record: Record) -> Bool {
   claim result == @is_true_of(record)
 
-  match self {
-    :term(term) => term.find_field(record) is not none
-    :all_of(parts) => parts.all(part => part.matches(record))
-    :any_of(parts) => parts.any(part => part.matches(record))
-    :without(part) => not part.matches(record)
+  var matcher = Matcher(record)
+  matcher.matches(self)
+}
+
+// Tries terms on one record. Cutting a field into words costs far more than comparing them, so it's
+// done when a term first looks at the field, and the words are kept for the other terms.
+pub type Matcher { pub readonly record: read Record, cuts: List<Cut?> }
+  claim @cuts.size == @record.fields.size
+  claim every at in 0..@cuts.size {
+    if @cuts[at] is some(cut) { cut.words == words_of(@record.fields[at].text, cut.folding) }
+  }
+
+data Cut { folding: Folding, words: List<Text> }
+
+pub fn Matcher.new(record: Record) -> Matcher {
+  Matcher { record, cuts: List<Cut?>.filled(record.fields.size, none) }
+}
+
+pub fn Matcher.matches(edit self, query: Query) -> Bool {
+  claim @record == old @record
+  claim result == query.is_true_of(@record)
+
+  match query {
+    :term(term) => @find_field(term) is not none
+    :all_of(parts) => {
+      for part in parts {
+        if not @matches(part) { return false }
+      }
+
+      true
+    }
+    :any_of(parts) => {
+      for part in parts {
+        if @matches(part) { return true }
+      }
+
+      false
+    }
+    :without(part) => not @matches(part)
   }
 }
 
-// Returns the first field that matches.
-pub fn Term.find_field(self, record: Record) -> read Field? {
+// Returns the position of the first field that matches.
+pub fn Matcher.find_field(edit self, term: Term) -> Size? {
+  claim @record == old @record
+
   // A term matches exactly when one field holds all of it, so it never spans two fields.
-  claim (result is not none) == any field in record.fields { is_within(self, field) }
-  claim if result is some(field) { record.fields.has(field) and is_within(self, field) }
+  claim (result is not none) == any field in @record.fields { is_within(term, field) }
+  claim if result is some(at) {
+    at < @record.fields.size and is_within(term, @record.fields[at])
+  }
 
-  record.fields.first_where(field => @matches_field(field))
+  for at in 0..@record.fields.size {
+    if @matches_field(term, at) { return at }
+  }
+
+  none
 }
 
-fn Term.matches_field(self, field: Field) -> Bool {
-  claim result == is_within(self, field)
+fn Matcher.matches_field(edit self, term: Term, at: Size) -> Bool {
+  require at < @record.fields.size
+  claim @record == old @record
+  claim result == is_within(term, @record.fields[at])
 
-  if @tag is some(tag) and tag != field.tag { return false }
-  words = words_of(field.text, @folding)
-  @sought.any(pattern => pattern.is_in(words))
+  if term.tag is some(tag) and tag != @record.fields[at].tag { return false }
+  if @cuts[at] is some(cut) and cut.folding == term.folding { return term.is_in(cut.words) }
+  words = words_of(@record.fields[at].text, term.folding)
+  is_there = term.is_in(words)
+  @cuts[at] = Cut { folding: term.folding, words }
+  is_there
 }
+
+fn Term.is_in(self, words: [Text]) -> Bool { @sought.any(pattern => pattern.is_in(words)) }
 
 // Returns the words that any match has.
 pub fn Pattern.words(self) -> List<Text> {

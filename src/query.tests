@@ -35,3 +35,9 @@ test "a phrase doesn't run from one field into the next, even if they have the s
   expect not finds("{end} NEAR/65535 {start}")
   expect not finds(`subject="whaling ships sea stories"`)
 }
+
+test "terms of different foldings each see their own words of a field" {
+  record = Record { collection: "books", fields: [Field { tag: :title, text: "Java™" }] }
+  earlier = Term { ..Term(none, :phrase(["javatm"])), folding: :all_letters }
+  expect Query.all_of([parsed("java"), :term(earlier), parsed("NOT javatm")]).matches(record)
+}
