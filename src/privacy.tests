@@ -1,6 +1,6 @@
 import tasks
 import server/scenarios { power_loss, start }
-import ./scenes { listed, send, sign_in, with_library }
+import ./scenes { dialogue, listed, send, sign_in, with_library }
 import ./staff { cataloger_named }
 
 // These leave the server as they found it, so they get the same replies each time.
@@ -59,6 +59,29 @@ test "a second LOGIN on a connection gives up the first cataloger's saved sets" 
     sign_in("ann", "bo")
     expect send("ann", "SAVED") == "OK 0 sets"
     expect send("ann", "RECALL whales") == "ERR missing you have no set named whales"
+  })
+}
+
+test "a set that was recalled isn't shown to the next cataloger on the connection" with scenarios {
+  with_library(() => {
+    for command in ["SELECT books", "FIND whale", "SAVE 1 whales", "DROP 1", "RECALL whales"] {
+      expect send("ann", command).starts_with("OK")
+    }
+
+    dialogue("""
+      ann> LOGIN secret-token-of-bo
+      ERR denied DROP this session's sets first, or connect again
+      ann> LOGIN secret-token-of-ann
+      OK hello ann
+      ann> DROP 2
+      OK dropped #2
+      ann> LOGIN secret-token-of-bo
+      OK hello bo
+      ann> SETS
+      OK 0 sets
+      ann> EXPLAIN 2 4
+      ERR missing set #2 has been dropped
+      """)
   })
 }
 
