@@ -46,6 +46,11 @@ pub fn Session.run(edit self, command: Command, staff: Staff, socket: net.Conn) 
         given == token and @cataloger == cataloger
       })
 
+  // No set passes from one cataloger to another, since it may be one that they saved.
+  claim if (old @cataloger) is some(earlier) and @cataloger?.name != earlier.name {
+    every number: SetNumber { @sets.ids_of(number) is none }
+  }
+
   claim before change(by, _) { old @cataloger == by }
 
   // Saved sets are only read and written as the cataloger who has signed in (see privacy.stet).
