@@ -42,7 +42,7 @@
 - NARROW and SORT go by each member's latest text, even if it's withdrawn or outside the selected collections.
 - SORT uses a record's first field of that kind. Records without one come last in either direction, and ties keep their order.
 - SAVE never overwrites a name.
-- Numbered sets belong to the connection, so they stay after a second LOGIN, even one that was recalled.
+- Numbered sets stay through a LOGIN. But once one cataloger has signed in, another's LOGIN is refused until every set has been dropped.
 - RECALL gives numbers to the earlier steps that made the set too, so that EXPLAIN can name them. Those have no members.
 
 ### Cross-references

@@ -52,7 +52,7 @@ test "nobody else can tell that a set has been saved, or harm it" with scenarios
 
 test "a second LOGIN on a connection gives up the first cataloger's saved sets" with scenarios {
   with_library(() => {
-    for command in ["SELECT books", "FIND whale", "SAVE 1 whales"] {
+    for command in ["SELECT books", "FIND whale", "SAVE 1 whales", "DROP 1"] {
       expect send("ann", command).starts_with("OK")
     }
 
@@ -82,6 +82,14 @@ test "a set that was recalled isn't shown to the next cataloger on the connectio
       ann> EXPLAIN 2 4
       ERR missing set #2 has been dropped
       """)
+  })
+}
+
+test "a visitor who signs in keeps the sets that they made" with scenarios {
+  with_library(() => {
+    for command in ["SELECT books", "FIND whale"] { expect send("bo", command).starts_with("OK") }
+    sign_in("bo")
+    expect listed("bo", "1") == [4]
   })
 }
 

@@ -70,6 +70,10 @@ pub fn Session.run(edit self, command: Command, staff: Staff, socket: net.Conn) 
   match command {
     :login(token) => {
       cataloger = staff.sign_in(socket, token)
+      if @cataloger is some(earlier) and earlier.name != cataloger.name and not @sets.is_empty() {
+        fail Rejection(:denied, "DROP this session's sets first, or connect again")
+      }
+
       @cataloger = cataloger
       Reply { summary: "hello {cataloger.name}" }
     }

@@ -48,6 +48,13 @@ pub fn Sets.members(self, number: SetNumber) -> read Members {
   numbered.members else fail Rejection(:missing, "set #{number} has been dropped")
 }
 
+// Whether every set that was made has been dropped.
+pub fn Sets.is_empty(self) -> Bool {
+  claim result == every number: SetNumber { @ids_of(number) is none }
+
+  @list.all(numbered => numbered.members is none)
+}
+
 pub fn Sets.origin(self, number: SetNumber) -> read Origin { @list[number - 1].origin }
 
 // Returns the set and all those that it was made from, oldest first.
