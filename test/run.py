@@ -156,6 +156,15 @@ def check_quotas():
     client.ask("DROP 2")
     client.ask("COMBINE 1 OR 1")
 
+    # The steps that made a set are saved with it, and these take some 5 MB.
+    client = Client("SELECT books", "FIND narwhal" + " b" * 20_000)
+    replies = [client.ask(f"SAVE 1 wordy-{number}", "")[0] for number in range(40)]
+    accepted = sum(reply.startswith("OK") for reply in replies)
+    assert 10 <= accepted < 40, f"{accepted} of 40 wordy sets were saved"
+    assert all(reply.startswith("ERR limit") for reply in replies[accepted:])
+    for number in range(accepted):
+        client.ask(f"FORGET wordy-{number}")
+
     # Two sets have been saved already.
     client = Client("SELECT books", "FIND narwhal")
     for number in range(MAX_SAVED - 2):
