@@ -1,5 +1,10 @@
+import bytes
 import server/scenarios { power_loss, start }
+import ./query { Query, Term }
 import ./scenes { dialogue, send, sign_in, with_library }
+import ./sets { Origin }
+import ./sorting { SortKey }
+import ./staff { cataloger_named }
 
 test "a saved set outlasts a restart and changes to the catalog, with its order and its story"
     with scenarios {
@@ -89,6 +94,36 @@ test "the deepest query that's allowed can be saved and read back" with scenario
     sign_in("later", "ann")
     expect send("later", "RECALL deep") == "OK #1 1 record"
   })
+}
+
+type Bulk = steps | terms | long_words | name_forms | collections | sort_keys
+
+// Returns the steps of a set, which take some megabytes.
+fn bulky_origins(bulk: Bulk) -> List<Origin> {
+  term = Term(none, :phrase(["whale"]))
+  origin: Origin = match bulk {
+    :steps => return List.filled(10_000, Origin.narrowing(1, :term(term), 0))
+    :terms => :search([], :any_of(List.filled(200, Query.term(term))), 0)
+    :long_words => :search([], :term(Term(none, :phrase(["x".repeat(90_000)]))), 0)
+    :name_forms => :search([], :term(Term { ..term, sought: List.filled(900, term.asked) }), 0)
+    :collections => :search(List.filled(900, Label("x".repeat(64))), :term(term), 0)
+    :sort_keys => :sorting(1, List.filled(14_000, SortKey { tag: :year, is_descending: false }))
+  }
+
+  List.filled(100, origin)
+}
+
+test "whatever made a cataloger's sets, they fill only their share of memory, and nobody else's" {
+  snapshot = Snapshot { origins: bulky_origins(each(Bulk.all)), ids: [] }
+  size = bytes.memory_size(snapshot.origins) else panic("steps can be measured")
+  (ann, bo) = (cataloger_named("ann"), cataloger_named("bo"))
+  var sets = SavedSets()
+  for number in 0..100_000_000 / size { sets.save(ann, Label("set-{number}"), snapshot) }
+  expect sets.save(ann, "extra", snapshot) fails Rejection { code: :limit, .. }
+
+  expect sets.save(bo, "extra", snapshot) succeeds
+  sets.forget(ann, "set-0")
+  expect sets.save(ann, "extra", snapshot) succeeds
 }
 
 test "the rule refuses an edit of a saved set" {
