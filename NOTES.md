@@ -53,5 +53,5 @@
 - A line has up to 100,000 bytes, a field 4,000 and a name form 500. A query nests 15 deep, and NEAR allows up to 65,535 words.
 - A page has 20 lines unless it asks for another number, up to 100.
 - A session may make 10,000 sets, and those that it hasn't dropped may list 10 million records in all.
-- A cataloger may save 1,000 sets, with 20 million records in all. Up to 10,000 proposals may wait.
+- A cataloger may save 1,000 sets, with 20 million records in all. The steps that made them may take 100 MB of memory, which is some 400,000 search terms. Up to 10,000 proposals may wait.
 - A command that takes over 30 s of processor time or 256 MiB is refused, and its session goes on. If the whole server runs short of memory, a session that holds a lot is cut off.

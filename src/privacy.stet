@@ -24,8 +24,9 @@ pub fn others_sets_change_no_reply(
   before = copy sets
   _ = perform(edit sets, owner, secret) catch _ {}
 
-  // A proof can't follow an index's totals, so it's only tested that this never happens.
+  // A proof can't follow an index's totals, so it's only tested that these never happen.
   if sets.total_members(viewer) != before.total_members(viewer) { return true }
+  if sets.total_step_bytes(viewer) != before.total_step_bytes(viewer) { return true }
   prove sets.count(viewer) == before.count(viewer)
   (was, now) = (before.list(viewer), sets.list(viewer))
   proof same_members_sorted(was, now, (a, b) => a.0 < b.0)

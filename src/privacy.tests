@@ -1,5 +1,6 @@
 import tasks
 import server/scenarios { power_loss, start }
+import ./saved_sets
 import ./scenes { dialogue, listed, send, sign_in, with_library }
 import ./staff { cataloger_named }
 
@@ -122,7 +123,7 @@ type Owner = an | ann | anna  // Each name begins the next, as a careless prefix
 type Name = first | second | third
 type Step = save(Owner, Name, size: u8) | forget(Owner, Name)
 
-test "only a cataloger's own sets count toward their quota of records" (steps: List<Step>) {
+test "only a cataloger's own sets count toward their quotas" (steps: List<Step>) {
   var sets = SavedSets()
   for step in steps {
     (owner, request) = match step {
@@ -138,7 +139,9 @@ test "only a cataloger's own sets count toward their quota of records" (steps: L
 
     _ = perform(edit sets, cataloger_named(owner.name), request) catch _ {}
     for viewer in Owner.all.map(each => cataloger_named(each.name)) {
-      expect sets.total_members(viewer) == sets.list(viewer).sum(((_, size)) => size)
+      own = sets.list(viewer).map(((name, _)) => sets.get(viewer, Label(name)))
+      expect sets.total_members(viewer) == own.sum(snapshot => snapshot.ids.size)
+      expect sets.total_step_bytes(viewer) == own.sum(snapshot => saved_sets.step_bytes(snapshot))
     }
   }
 }

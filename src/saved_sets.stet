@@ -1,4 +1,5 @@
 // The sets that catalogers have saved under a name. Each cataloger has their own.
+import bytes
 import server/saved_state
 import server/store
 import ./record { Label }
@@ -8,17 +9,24 @@ import ./staff { Cataloger }
 
 const max_sets_each = 1_000
 const max_members_each = 20_000_000
+const max_step_bytes_each = 100_000_000
 
 // The owner, and the set's name.
 type SetKey = (Text, Text)
 
-// This gives an owner's total without reading their rows.
-data SizeIndexes { of_owner: store.Index<Text> }
+// These give an owner's totals without reading their rows.
+data SizeIndexes { members: store.Index<Text>, step_bytes: store.Index<Text> }
 
 SizeIndexes is store.Indexes<SetKey, Snapshot> {
   fn add_keys(edit self, key: SetKey, snapshot: Snapshot) {
-    @of_owner.add_amount(key.0, snapshot.ids.size)
+    @members.add_amount(key.0, snapshot.ids.size)
+    @step_bytes.add_amount(key.0, step_bytes(snapshot))
   }
+}
+
+// The memory that the steps behind a set take, which can be far more than its members do.
+pub fn step_bytes(snapshot: Snapshot) -> Size {
+  Size(bytes.memory_size(snapshot.origins) else panic("a set's steps are plain data"))
 }
 
 pub type SavedSets {
@@ -64,13 +72,24 @@ pub fn SavedSets.save(edit self, owner: Cataloger, name: Label, snapshot: Snapsh
     )
   }
 
+  if @total_step_bytes(owner) + step_bytes(snapshot) > max_step_bytes_each {
+    fail Rejection(
+      :limit,
+      "the steps that made your saved sets may take {max_step_bytes_each} bytes",
+    )
+  }
+
   @snapshots.insert(key, snapshot)
 }
 
 pub fn SavedSets.count(self, owner: Cataloger) -> Int { @snapshots.count_under(owner.name) }
 
 pub fn SavedSets.total_members(self, owner: Cataloger) -> Size {
-  @snapshots.sum_by(it => it.of_owner, owner.name)
+  @snapshots.sum_by(it => it.members, owner.name)
+}
+
+pub fn SavedSets.total_step_bytes(self, owner: Cataloger) -> Size {
+  @snapshots.sum_by(it => it.step_bytes, owner.name)
 }
 
 pub fn SavedSets.get(self, owner: Cataloger, name: Label) -> Snapshot {
