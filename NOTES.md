@@ -6,6 +6,10 @@
 - **What is a "nearby phrase"?** Both readings are offered: words that are next to each other, and two words or phrases within some distance of each other.
 - **What counts as "searching a variant"?** A word, phrase or heading that is the whole of the name form, in the author or subject field or with no field named. Part of a name, such as a surname, is searched as it's written.
 - **Who may change the catalog, and who approves a cross-reference?** The spec doesn't say. Anyone who can connect may search, catalogers sign in to change or save anything, and the operator names those who may approve.
+- **Should a typed apostrophe find a romanization mark?** It doesn't: `Qurʼan` is found by `quran`, and `Qur'an` is the phrase "qur an". Ignoring apostrophes would join them, but `amour` would then miss `l'amour`.
+- **Is `й` an accented `и`?** No, though `ё`, `ї` and `ў` lose their marks. Folding it would also make `мой` find `мои`.
+- **Should visitors be rationed?** They aren't, and all searches share one core. Twenty costly ones at once made another cataloger's short search take 36 s. The alternative is a limit for each address, or a LOGIN before searching.
+- **How many variants may two names have on either side of a NEAR?** Every pair of forms is tried. With 150 on each side, a search of 20,000 records was refused for its time. With 150 on one side, it took under a second.
 
 ## Rules that must always hold
 1. A set keeps the same members when the catalog changes.
@@ -54,4 +58,5 @@
 - A page has 20 lines unless it asks for another number, up to 100.
 - A session may make 10,000 sets, and those that it hasn't dropped may list 10 million records in all.
 - A cataloger may save 1,000 sets, with 20 million records in all. The steps that made them may take 100 MB of memory, which is some 400,000 search terms. Up to 10,000 proposals may wait.
-- A command that takes over 30 s of processor time or 256 MiB is refused, and its session goes on. If the whole server runs short of memory, a session that holds a lot is cut off.
+- A command that takes over 30 s of processor time or 256 MiB is refused, and its session goes on.
+- A session keeps its queries even after DROP, and is cut off if it passes 512 MiB, as by saving a set that 60 queries of the longest kind made. If the whole server runs short of memory, it may be cut off sooner.
