@@ -1,15 +1,7 @@
 # Notes
 
 ## Open questions about the spec
-- **Which sets are "saved"?** Both kinds. A numbered set is fixed for its session, and SAVE keeps one under a name for later sessions.
-- **What does a set show of a record that has since changed?** Its latest text, and it says so if the record is withdrawn. EXPLAIN quotes the text that the search saw.
-- **What is a "nearby phrase"?** Both readings are offered: words that are next to each other, and two words or phrases within some distance of each other.
-- **What counts as "searching a variant"?** A word, phrase or heading that is the whole of the name form, in the author or subject field or with no field named. Part of a name, such as a surname, is searched as it's written.
-- **Who may change the catalog, and who approves a cross-reference?** The spec doesn't say. Anyone who can connect may search, catalogers sign in to change or save anything, and the operator names those who may approve.
 - **Should a typed apostrophe find a romanization mark?** It doesn't: `Qurʼan` is found by `quran`, and `Qur'an` is the phrase "qur an". Ignoring apostrophes would join them, but `amour` would then miss `l'amour`.
-- **Is `й` an accented `и`?** No, though `ё`, `ї` and `ў` lose their marks. Folding it would also make `мой` find `мои`.
-- **Should visitors be rationed?** They aren't, and all searches share one core. Twenty costly ones at once made another cataloger's short search take 36 s. The alternative is a limit for each address, or a LOGIN before searching.
-- **How many variants may two names have on either side of a NEAR?** Every pair of forms is tried. With 150 on each side, a search of 20,000 records was refused for its time. With 150 on one side, it took under a second.
 
 ## Rules that must always hold
 1. A set keeps the same members when the catalog changes.
@@ -24,6 +16,7 @@
 
 ## Other rules
 ### Sessions
+- Anyone who can connect may search, catalogers sign in to change or save anything, and the operator names those who may approve.
 - SHOW and GET need a FORMAT first, and BROWSE and FIND a SELECT. A refused command leaves the session as it was.
 - The connection is closed after a wrong token, after a first line that isn't a valid command, and after two idle hours. Its numbered sets go with it.
 - After `ERR unsure`, or no reply, a change may or may not have been saved. Look before you send it again.
@@ -35,13 +28,16 @@
 
 ### Searching and browsing
 - Any punctuation ends a word, so `O'Brien` is the phrase "o brien". The romanization marks ʹ ʺ ʻ ʼ are ignored. Each character is a word in Chinese, Japanese, Thai, Lao, Khmer, Myanmar, Tai Tham, Javanese, Balinese, Yi, Tangut, Nüshu and Khitan, which have no spaces.
-- Hebrew and Arabic vowel marks count as accents, and so do a romanization's ties and the Greek iota subscript. `й` and a voiced kana are letters of their own. A character such as `ﬁ` or `²` is read as the letters or digits that it stands for.
+- Hebrew and Arabic vowel marks count as accents, and so do a romanization's ties and the Greek iota subscript. `й` and a voiced kana are letters of their own, so `мой` doesn't find `мои`, though `ё`, `ї` and `ў` lose their marks. A character such as `ﬁ` or `²` is read as the letters or digits that it stands for.
 - A symbol ends a word too, so `C++` and `C#` are both "c". One that stands for letters or digits adds them as words of their own, so `№5` is "no 5" and `8½` is "8 1 2". `™` and `℠` add none.
+- A "nearby phrase" is either words that are next to each other, or two words or phrases within some distance of each other.
 - The two sides of a NEAR can't overlap.
 - Headings file word by word, by their characters' codes once case and accents are gone. A leading article counts. Notes can't be browsed.
 - BROWSE leaves out a name form that would find nothing in the selected collections.
 
 ### Sets
+- Both kinds of set count as "saved". A numbered set is fixed for its session, and SAVE keeps one under a name for later sessions.
+- A set shows a record's latest text, and says so if the record is withdrawn. EXPLAIN quotes the text that the search saw.
 - FIND and COMBINE list records by number, and NARROW keeps its set's order.
 - NARROW and SORT go by each member's latest text, even if it's withdrawn or outside the selected collections.
 - SORT uses a record's first field of that kind. Records without one come last in either direction, and ties keep their order.
@@ -50,6 +46,7 @@
 - RECALL gives numbers to the earlier steps that made the set too, so that EXPLAIN can name them. Those have no members.
 
 ### Cross-references
+- A search follows a word, phrase or heading that is the whole of a name form, in the author or subject field or with no field named. Part of a name, such as a surname, is searched as it's written.
 - A variant has one preferred form, which can't itself be a variant. To change a preferred form, retract its cross-references first.
 - If a new build cuts a name into other words, it refiles that name's cross-references as it starts. An approved one is dropped if its forms are now the same name anyway, and so is a proposal that now repeats an approved one. One that now conflicts with another goes back to PROPOSALS, "by an upgrade".
 
@@ -59,4 +56,6 @@
 - A session may make 10,000 sets, and those that it hasn't dropped may list 10 million records in all.
 - A cataloger may save 1,000 sets, with 20 million records in all. The steps that made them may take 100 MB of memory, which is some 400,000 search terms. Up to 10,000 proposals may wait.
 - A command that takes over 30 s of processor time or 256 MiB is refused, and its session goes on.
+- A NEAR between two names tries every pair of their forms, and may be refused for its time. That happened with 150 variants on each side, on 20,000 records.
+- Visitors aren't rationed, since the server is for a trusted network. All searches share one core, so costly ones delay the others.
 - A session keeps its queries even after DROP, and is cut off if it passes 512 MiB, as by saving a set that 60 queries of the longest kind made. If the whole server runs short of memory, it may be cut off sooner.
