@@ -1,0 +1,1 @@
+// How the apostrophes in a search's text are read.
