@@ -13,6 +13,11 @@ data Field { tag: Text, words: Text, text: Text }
 
 fn Field.quoted(self) -> Text { "{@tag}=\"{@text}\"" }
 
+// A form of a name, as it was `typed` in the model's letters and then spelled for the server.
+data Form { typed: Text, text: Text }
+
+data Reference { variant: Form, preferred: Form }
+
 // `edits` counts the changes that have been made to it.
 data Book { collection: Text, fields: List<Field>, edits: Int, is_withdrawn: Bool = false }
 
@@ -47,6 +52,7 @@ type Model {
   rng: Rng,
   books: Map<Int, Book> = Map(),
   preferred: Map<Text, Text> = Map(),
+  approved: Map<Text, Reference> = Map(),  // each of those, as the approver wrote it
   // a session's sets, up to the one that it saved
   saved: Map<(Text, Text), List<ModelSet>> = Map(),
   session: Session,  // the one that takes the next step
@@ -73,14 +79,25 @@ fn Model.random_text(edit self, max_words: Int) -> Text {
   List.filled_by(1 + @rng.below(max_words), _ => @pick(["a", "ab", "b"])).join(" ")
 }
 
+// Returns words with a space or an apostrophe between them. Only "a'b" joins into another word.
+fn Model.random_typed(edit self, max_parts: Int) -> Text {
+  parts = List.filled_by(1 + @rng.below(max_parts), _ => @pick(["a", "ab", "b", "a'b"]))
+  parts.join(@pick([" ", " ", " ", "'"]))
+}
+
+fn apart(typed: Str) -> Text { typed.replace("'", " ") }
+
+fn both_readings(typed: Str) -> List<Text> { [apart(typed), typed.replace("'", "")] }
+
 // Writes the words with any case, accents and punctuation.
 fn Model.spell(edit self, words: Str) -> Text {
-  var text = @pick(["", "", "¿", "("])
+  var text = @pick(["", "", "¿", "(", "‘"])
   for char in words.chars {
     text.add(match char {
       'a' => @pick(["a", "a", "A", "Å", "a\u{301}", "a\u{fe20}"])
       'b' => @pick(["b", "b", "B", "Ḃ", "bʹ"])
-      else => @pick([" ", ", ", "-", " — ", "’", "™"])
+      '\'' => @pick(["'", "’", "‘", "''", "ʹ’"])
+      else => @pick([" ", ", ", "-", " — ", "’ ", "™"])
     })
   }
 
@@ -89,7 +106,12 @@ fn Model.spell(edit self, words: Str) -> Text {
 
 fn Model.random_field(edit self) -> Field {
   words = @random_text(2 + @rng.below(4))
-  Field { tag: @pick(tags), words, text: @spell(words) }
+  Field { tag: @pick(tags), words, text: @spell(words.replace(" ", @pick([" ", " ", "'"]))) }
+}
+
+fn Model.random_form(edit self) -> Form {
+  typed = @random_typed(2)
+  Form { typed, text: @spell(typed) }
 }
 
 fn Model.random_set(edit self) -> Int {
@@ -103,6 +125,19 @@ fn Model.forms(self, tag: Str, name: Str) -> List<Text> {
   if tag == "title" { return [name] }
   main_form: Text = @preferred.get(name) else name
   [main_form] + @preferred.keys().filter(variant => @preferred[variant] == main_form)
+}
+
+// Returns both readings of each form in the name's cross-references, or none if it has none.
+fn Model.readings_of_name(self, tag: Str, name: Str) -> List<Text>? {
+  references = @forms(tag, name)[1..].map(variant => @approved[variant])
+  if references.is_empty() { return none }
+  references.flat_map(it => both_readings(it.variant.typed) + both_readings(it.preferred.typed))
+}
+
+fn Model.stands_for(self, tag: Str, kind: Kind, typed: Str) -> List<Text> {
+  (first, second) = (apart(typed), typed.replace("'", ""))
+  if kind is :heading { return @forms(tag, first) }
+  @readings_of_name(tag, first) else ([first] + (@readings_of_name(tag, second) else [second]))
 }
 
 fn has_phrase(text: Str, phrase: Str) -> Bool { " {text} ".contains(" {phrase} ") }
@@ -181,10 +216,14 @@ fn Kind.is_in(self, text: Str, first: Str, second: Str) -> Bool {
   }
 }
 
+fn Kind.is_any_in(self, text: Str, firsts: [Text], seconds: [Text]) -> Bool {
+  firsts.any(first => seconds.any(second => @is_in(text, first, second)))
+}
+
 fn Model.random_term(edit self) -> Search {
   tag = @pick(["", "author", "subject", "title"])
   field = if tag == "" { "" } else { "{tag}:" }
-  (first, second, gap) = (@random_text(2), @random_text(2), @rng.below(3))
+  (first, second, gap) = (@random_typed(2), @random_typed(2), @rng.below(3))
   (kind, template) = match @rng.below(3) {
     0 if tag != "" => (Kind.heading, "{tag}=\"$0\"")
     1 => (Kind.near(gap), "{field}\"$0\" NEAR/{gap} \"$1\"")
@@ -192,15 +231,18 @@ fn Model.random_term(edit self) -> Search {
   }
 
   sent = template.replace("$0", @spell(first)).replace("$1", @spell(second))
-  written = template.replace("$0", first).replace("$1", second)
+  as_read = if kind is :heading { apart(first) } else { first }
+  written = template.replace("$0", as_read).replace("$1", second)
+  (firsts, seconds) = (@stands_for(tag, kind, first), @stands_for(tag, kind, second))
+  own_firsts = both_readings(as_read).filter(reading => firsts.has(reading))
+  own_seconds = both_readings(second).filter(reading => seconds.has(reading))
   var matches = Map<Int, Evidence>()
   for id, book in @books {
-    direct = book.field(tag, text => kind.is_in(text, first, second))
-    followed = book.field(tag, text => {
-      @forms(tag, first).any(a => @forms(tag, second).any(b => kind.is_in(text, a, b)))
-    })
-
+    direct = book.field(tag, text => kind.is_in(text, apart(first), apart(second)))
+    rejoined = book.field(tag, text => kind.is_any_in(text, own_firsts, own_seconds))
+    followed = book.field(tag, text => kind.is_any_in(text, firsts, seconds))
     quoted = direct?.quoted()
+      else rejoined.map(found => "{found.quoted()} with apostrophes left out")
       else followed.map(found => "{found.quoted()} through a cross-reference")
       else continue
     matches[id] = Evidence { reasons: ["{written} matches {quoted}"], edits: book.edits }
@@ -322,10 +364,13 @@ fn Model.withdraw(edit self, id: Int) {
 }
 
 fn Model.change_names(edit self) {
-  (variant, name) = (@random_text(2), @random_text(2))
+  reference = Reference { variant: @random_form(), preferred: @random_form() }
+  (variant, name) = (apart(reference.variant.typed), apart(reference.preferred.typed))
   is_approver = @session.cataloger == "ann"
   if @preferred.get(variant) is some(was) {
-    if @change("RETRACT \"{variant}\" \"{was}\"", is_approver) { @preferred.swap_remove(variant) }
+    if not @change("RETRACT \"{variant}\" \"{was}\"", is_approver) { return }
+    @preferred.swap_remove(variant)
+    @approved.swap_remove(variant)
     return
   }
 
@@ -333,8 +378,10 @@ fn Model.change_names(edit self) {
   _ = @ask(proposal)
   if @rng.below(4) == 0 { return }
   fits = variant != name and not @preferred.has(name) and not @preferred.values().has(variant)
-  if @change("APPROVE \"{variant}\" \"{name}\"", fits and is_approver) {
+  approval = "APPROVE \"{reference.variant.text}\" \"{reference.preferred.text}\""
+  if @change(approval, fits and is_approver) {
     @preferred[variant] = name
+    @approved[variant] = reference
   }
 }
 
@@ -425,6 +472,19 @@ fn Model.use_saved_sets(edit self) {
   }
 }
 
+// A name form is spelled as it was approved, and any other heading as its first book has it.
+fn Model.shown(self, tag: Str, heading: Text, book: Book) -> Text {
+  variants = @forms(tag, heading)[1..].sorted()
+  if variants.has(heading) {
+    reference = @approved[heading]
+    return "\"{reference.variant.text}\" see \"{reference.preferred.text}\""
+  }
+
+  if variants.first() is some(variant) { return "\"{@approved[variant].preferred.text}\"" }
+  field = book.field(tag, words => words == heading) else panic("the book has the heading")
+  "\"{field.text}\""
+}
+
 fn Model.browse(edit self) {
   (tag, direction, place) = (@pick(tags), @pick(["", "AFTER", "BEFORE"]), @random_text(2))
   in_books = @books.values().flat_map(book => book.fields.map(field => field.words))
@@ -438,13 +498,7 @@ fn Model.browse(edit self) {
     }
 
     if ids.is_empty() or not is_ahead { continue }
-    forms = @forms(tag, heading)
-    see = if forms[0] == heading { "" } else { " see \"{forms[0]}\"" }
-
-    // A name form is spelled as it was approved, and any other heading as its first book has it.
-    in_book = @books[ids[0]].field(tag, words => words == heading)
-    shown = if forms.size == 1 and in_book is some(field) { field.text } else { heading }
-    lines.push("* {ids.size} \"{shown}\"{see}")
+    lines.push("* {ids.size} {@shown(tag, heading, @books[ids[0]])}")
   }
 
   page = if direction == "BEFORE" { lines.last_items(4) } else { lines.first_items(4) }
