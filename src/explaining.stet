@@ -3,6 +3,7 @@
 import ./catalog { Catalog, Entry, Version }
 import ./query { Matcher, Query, Term }
 import ./query_text { describe, describe_term }
+import ./readings { readings_of }
 import ./record { RecordId }
 import ./rejection { Rejection }
 import ./sets { Origin, SetNumber, Sets }
@@ -87,11 +88,21 @@ fn reasons_for_match(query: Query, edit matcher: Matcher) -> List<Text> {
 }
 
 fn reason_for_term(term: Term, edit matcher: Matcher) -> Text {
-  as_asked = Term { ..term, sought: [term.asked] }
-  if matcher.find_field(as_asked) is some(at) {
-    return "{describe_term(term)} matches {matcher.record.fields[at].describe()}"
+  first = term.asked.patterns(spelling => [readings_of(spelling, term.folding).first])
+  if describe_match(Term { ..term, sought: first }, edit matcher) is some(text) { return text }
+
+  // A second reading wasn't always sought, as when the first was an approved form.
+  readings = term.asked.patterns(spelling => readings_of(spelling, term.folding).all())
+  sought = readings.filter(pattern => term.sought.has(pattern))
+  if describe_match(Term { ..term, sought }, edit matcher) is some(text) {
+    return "{text} with apostrophes left out"
   }
 
-  at = matcher.find_field(term) else panic("the term matches the record")
-  "{describe_term(term)} matches {matcher.record.fields[at].describe()} through a cross-reference"
+  text = describe_match(term, edit matcher) else panic("the term matches the record")
+  "{text} through a cross-reference"
+}
+
+fn describe_match(term: Term, edit matcher: Matcher) -> Text? {
+  at = try matcher.find_field(term)
+  "{describe_term(term)} matches {matcher.record.fields[at].describe()}"
 }

@@ -2,6 +2,7 @@
 // them.
 import ./names { Names }
 import ./query { Pattern, Query, Term, Words }
+import ./readings { Readings, Spelling, readings_of, second_reading, try_readings_of }
 import ./words { Key, key_of_words }
 
 pub fn follow(names: Names, query: Query) -> Query {
@@ -19,25 +20,44 @@ fn follow_term(names: Names, term: Term) -> Term {
   claim if names.has_no_chain() { term_expands_to(names, term, result) }
 
   if term.tag is some(tag) and not tag.holds_names() { return term }
-  sought: List<Pattern> = match term.asked {
-    :heading(words) => forms_of(names, words).map(form => Pattern.heading(form))
-    :phrase(words) => forms_of(names, words).map(form => Pattern.phrase(form))
-    :near(first, second, gap) => pairs(forms_of(names, first), forms_of(names, second), gap)
+  sought: List<Pattern> = if term.asked is :heading(words) {
+    forms_of(names, words).map(form => Pattern.heading(form))
+  } else {
+    term.asked.patterns(spelling => follow_readings(names, readings_of(spelling)))
   }
 
   Term { ..term, sought }
 }
 
-fn pairs(firsts: [Words], seconds: [Words], gap: u16) -> List<Pattern> {
-  claim every pattern in result {
-    pattern is :near(a, b, its_gap) and firsts.has(a) and seconds.has(b) and its_gap == gap
+// A text whose first reading is an approved form stands for that name alone. If it kept its own
+// second reading, it could find a record that the name's other forms don't.
+fn follow_readings(names: Names, readings: Readings) -> List<Words> {
+  claim if names.has_no_chain() {
+    every words: Words { result.has(words) == stands_for(names, readings, words) }
   }
 
-  claim every a in firsts {
-    every b in seconds { result.has(Pattern.near(a, b, gap)) }
+  // A second reading only adds to what's found.
+  claim if names.has_no_chain() {
+    every form: Words {
+      if is_form_of(names, form, readings.first) { result.has(form) }
+    }
   }
 
-  firsts.flat_map(a => seconds.map(b => Pattern.near(a, b, gap)))
+  found = readings_of_name(names, readings.first)
+  second = readings.second else return found
+  if names.is_approved(key_of_words(readings.first)) { return found }
+  found + readings_of_name(names, second)
+}
+
+fn readings_of_name(names: Names, name: Words) -> List<Words> {
+  claim if names.has_no_chain() {
+    every words: Words { result.has(words) == is_reading_of(names, words, name) }
+  }
+
+  seconds = names.written_forms(key_of_words(name)).filter_map(text => second_reading(text))
+
+  // The preferred form is in every cross-reference, and a NEAR would multiply its repeats.
+  Set.of(forms_of(names, name) + seconds).keys()
 }
 
 fn forms_of(names: Names, words: Words) -> List<Words> {
@@ -56,7 +76,7 @@ fn words_in(key: Key) -> Words {
 
 // ## What the claims mean by following
 
-// The query keeps its shape, and each term seeks every form of its names and nothing else.
+// The query keeps its shape, and each term seeks all that its texts stand for and nothing else.
 pub spec fn expands_to(names: Names, query: Query, followed: Query) -> Bool {
   match query {
     :term(term) => followed is :term(other) and term_expands_to(names, term, other)
@@ -74,12 +94,31 @@ spec fn term_expands_to(names: Names, term: Term, followed: Term) -> Bool {
   if term.tag is not none | some(:author | :subject) { return followed == term }
   followed == Term { ..term, sought: followed.sought } and every pattern: Pattern {
     followed.sought.has(pattern) == match (pattern, term.asked) {
-      (:heading(form), :heading(name)) | (:phrase(form), :phrase(name)) =>
-        is_form_of(names, form, name)
+      (:heading(form), :heading(name)) => is_form_of(names, form, name)
+      (:phrase(words), :phrase(text)) => spells(names, text, words)
       (:near(a, b, gap), :near(first, second, asked_gap)) =>
-        is_form_of(names, a, first) and is_form_of(names, b, second) and gap == asked_gap
+        spells(names, first, a) and spells(names, second, b) and gap == asked_gap
       else => false
     }
+  }
+}
+
+spec fn spells(names: Names, spelling: Spelling, words: Words) -> Bool {
+  try_readings_of(spelling) is some(text) and stands_for(names, text, words)
+}
+
+spec fn stands_for(names: Names, text: Readings, words: Words) -> Bool {
+  opaque
+  is_reading_of(names, words, text.first)
+    or (not names.mentions(key_of_words(text.first))
+      and text.second is some(second)
+      and is_reading_of(names, words, second))
+}
+
+// The words are a form of the name, or the second reading of one as an approver wrote it.
+spec fn is_reading_of(names: Names, words: Words, name: Words) -> Bool {
+  is_form_of(names, words, name) or any text: Text {
+    names.is_written_as(key_of_words(name), text) and second_reading(text) == words
   }
 }
 

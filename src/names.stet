@@ -72,6 +72,22 @@ pub spec fn Names.preferred_form(self, form: Key) -> Key {
   if @approved.row(form) is some(reference) { reference.preferred.key } else { form }
 }
 
+pub spec fn Names.mentions(self, form: Key) -> Bool {
+  any variant: Key {
+    @approved.row(variant) is some(reference)
+      and (form == variant or form == reference.preferred.key)
+  }
+}
+
+// Whether the text is on either side of one of the name's approved cross-references.
+pub spec fn Names.is_written_as(self, form: Key, text: Text) -> Bool {
+  any variant: Key {
+    @approved.row(variant) is some(reference)
+      and reference.preferred.key == @preferred_form(form)
+      and (text == reference.variant.text or text == reference.preferred.text)
+  }
+}
+
 // Returns the name's preferred form and then its variants. A form that no approved cross-reference
 // mentions is the only form of its name.
 pub fn Names.all_forms(self, form: Key) -> List<Key> {
@@ -87,6 +103,23 @@ pub fn Names.all_forms(self, form: Key) -> List<Key> {
 
 fn Names.with_variants(self, preferred: Key) -> List<Key> {
   [preferred] + @approved.all_with_key(it => it.preferred, preferred).keys()
+}
+
+// Whether an approved cross-reference has this form, on either side.
+pub fn Names.is_approved(self, form: Key) -> Bool {
+  claim result == @mentions(form)
+
+  @approved.has(form) or @approved.count_by(it => it.preferred, form) > 0
+}
+
+// Returns both forms in each of the name's approved cross-references, as the approver wrote them.
+pub fn Names.written_forms(self, form: Key) -> List<Text> {
+  claim if @has_no_chain() {
+    every text: Text { result.has(text) == @is_written_as(form, text) }
+  }
+
+  references = @all_forms(form).filter_map(key => @approved.get(key))
+  references.flat_map(reference => [reference.variant.text, reference.preferred.text])
 }
 
 // Returns the next variant or preferred form that's in an approved cross-reference.

@@ -1,4 +1,5 @@
 // What a cataloger searches for, and which records match it.
+import ./readings { Spelling, readings_of, try_readings_of }
 import ./record { Field, Record, Tag }
 import ./words { Folding, latest_folding, words_of }
 
@@ -9,17 +10,54 @@ pub type Pattern =
   | phrase(Words)                 // It has them in order, with nothing between them.
   | near(Words, Words, gap: u16)  // It has both phrases, with at most `gap` words between them.
 
-// With no tag, a term looks in every field. It matches if any pattern in `sought` does. That's just
-// the one that was asked for, until cross-references add the other forms of a name.
+// A pattern as it was typed, before its apostrophes are read. A heading has just one reading.
+pub type Asked = heading(Words) | phrase(Spelling) | near(Spelling, Spelling, gap: u16)
+
+// Returns a pattern for each way to read the phrase, or each way to read both sides of a NEAR.
+pub inline fn Asked.patterns(self, ways: fn(Spelling) -> List<Words>) -> List<Pattern> {
+  match self {
+    :heading(words) => [:heading(words)]
+    :phrase(spelling) => ways(spelling).map(words => Pattern.phrase(words))
+    :near(first, second, gap) => pairs(ways(first), ways(second), gap)
+  }
+}
+
+fn pairs(firsts: [Words], seconds: [Words], gap: u16) -> List<Pattern> {
+  claim every pattern in result {
+    pattern is :near(a, b, its_gap) and firsts.has(a) and seconds.has(b) and its_gap == gap
+  }
+
+  claim every a in firsts {
+    every b in seconds { result.has(Pattern.near(a, b, gap)) }
+  }
+
+  firsts.flat_map(a => seconds.map(b => Pattern.near(a, b, gap)))
+}
+
+// With no tag, a term looks in every field. It matches if any pattern in `sought` does. Those are
+// the readings of what was asked for, until cross-references put the forms of a name in their
+// place.
 pub data Term {
   tag: Tag?,
-  asked: Pattern,
+  asked: Asked,
   sought: List<Pattern>,
   folding: Folding = :common_letters,  // The default is for terms that were saved without one.
 }
 
-pub fn Term.new(tag: Tag?, asked: Pattern) -> Term {
-  Term { tag, asked, sought: [asked], folding: latest_folding }
+pub fn Term.new(tag: Tag?, asked: Asked) -> Term {
+  // Where no name is followed, a text is sought by each of its readings, and by nothing else.
+  claim every pattern: Pattern {
+    result.sought.has(pattern) == match (pattern, asked) {
+      (:heading(words), :heading(heading)) => words == heading
+      (:phrase(words), :phrase(text)) => is_read_as(text, words)
+      (:near(a, b, gap), :near(first, second, asked_gap)) =>
+        is_read_as(first, a) and is_read_as(second, b) and gap == asked_gap
+      else => false
+    }
+  }
+
+  sought = asked.patterns(spelling => readings_of(spelling).all())
+  Term { tag, asked, sought, folding: latest_folding }
 }
 
 pub type Query = term(Term) | all_of(List<Query>) | any_of(List<Query>) | without(Query)
@@ -160,6 +198,10 @@ pub spec fn Query.is_true_of(self, record: Record) -> Bool {
     :any_of(parts) => any part in parts { part.is_true_of(record) }
     :without(part) => not part.is_true_of(record)
   }
+}
+
+spec fn is_read_as(spelling: Spelling, words: Words) -> Bool {
+  try_readings_of(spelling) is some(text) and (text.first == words or text.second == words)
 }
 
 spec fn is_within(term: Term, field: Field) -> Bool {

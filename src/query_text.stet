@@ -4,6 +4,7 @@
 //     all   = one { [AND] one }
 //     one   = NOT one | ( query ) | FIELD = text | [FIELD :] text [NEAR/n text]
 import ./query { Query, Term, Words }
+import ./readings { spelling_of }
 import ./record { Tag }
 import ./rejection { Rejection }
 import ./tokens { Tokens, expected }
@@ -49,11 +50,14 @@ fn read_term(edit input: Tokens) -> Term {
     text = read_text(edit input)
   }
 
-  words = words_in(text)
-  if is_heading { return Term(tag, :heading(words)) }
-  distance = input.eat_prefixed("NEAR/") else return Term(tag, :phrase(words))
+  if is_heading {
+    return Term(tag, :heading(Words.of(words_of(text)) else fail no_word()))
+  }
+
+  spelling = spelling_of(text) else fail no_word()
+  distance = input.eat_prefixed("NEAR/") else return Term(tag, :phrase(spelling))
   gap = parse_gap(distance) else fail expected("a number of words after NEAR/")
-  Term(tag, :near(words, words_in(read_text(edit input)), gap))
+  Term(tag, :near(spelling, spelling_of(read_text(edit input)) else fail no_word(), gap))
 }
 
 fn read_text(edit input: Tokens) -> Text {
@@ -67,9 +71,7 @@ fn read_text(edit input: Tokens) -> Text {
 
 fn parse_gap(text: Str) -> u16? { u16.of(try text.parse_digits(10)) }
 
-fn words_in(text: Str) -> Words {
-  Words.of(words_of(text)) else fail expected("a letter or a digit to search for")
-}
+fn no_word() -> Rejection { expected("a letter or a digit to search for") }
 
 // Writes a query as the server understood it.
 pub fn describe(query: Query) -> Text {
@@ -89,9 +91,10 @@ pub fn describe_term(term: Term) -> Text {
   separator = if term.asked is :heading(_) { "=" } else { ":" }
   field = if term.tag is some(tag) { "{tag.name}{separator}" } else { "" }
   match term.asked {
-    :heading(words) | :phrase(words) => "{field}{quoted(words)}"
+    :heading(words) => "{field}{quoted(words)}"
+    :phrase(spelling) => "{field}{quoted(spelling)}"
     :near(first, second, gap) => "{field}{quoted(first)} NEAR/{gap} {quoted(second)}"
   }
 }
 
-fn quoted(words: Words) -> Text { tokens.quote(words.join(" ")) }
+fn quoted(words: [Text]) -> Text { tokens.quote(words.join(" ")) }

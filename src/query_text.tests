@@ -1,3 +1,5 @@
+import ./query { Pattern }
+
 pub fn parsed(text: Str) -> Query {
   var input = Tokens(text)
   query = read_query(edit input)
@@ -14,6 +16,12 @@ test understood {
   `Title:Moby-Dick`                => `title:"moby dick"`
   `author = "Twain, Mark"`         => `author="twain mark"`
   `note:"white whale" near/3 ahab` => `note:"white whale" NEAR/3 "ahab"`
+  `"L’Histoire d‘Amour, I"`        => `"l'histoire d'amour i"`
+  `Qur’an NEAR/1 Hawai''i`         => `"qur'an" NEAR/1 "hawai'i"`
+  `"‘Tis the dogs' day"`           => `"tis the dogs day"`
+  `author="O'Brien, Flann"`        => `author="o brien flann"`
+  "\"Мои’\u{306} дом\""            => "\"Мои'\u{306} дом\""
+  `'`                              => "expected a letter or a digit to search for"
   `a b or c and d not e`           => `("a" AND "b") OR ("c" AND "d" AND NOT "e")`
   `a (b OR c)`                     => `"a" AND ("b" OR "c")`
   `NOT (a OR "or")`                => `NOT ("a" OR "or")`
@@ -25,6 +33,43 @@ test understood {
   `a NEAR/-1 b`                    => "expected a number of words after NEAR/"
   `a NEAR b`                       => "expected a word or a phrase, with quotes around AND, OR, NOT or NEAR"
   `a NEAR/1 b NEAR/1 c`            => "expected a word or a phrase, with quotes around AND, OR, NOT or NEAR"
+}
+
+// Some of these join into another letter once nothing is between them.
+const pieces: List<Text> = [
+  "'",
+  "‘",
+  "’",
+  " ",
+  "\"",
+  "a",
+  "É",
+  "ʼ",
+  "№",
+  "и",
+  "\u{306}",
+  "か",
+  "\u{3099}",
+  "\u{1100}",
+  "\u{1161}",
+]
+
+test "any text is sought by its readings, and one with apostrophes is written as the same search" {
+  var texts: List<Text> = ["a"]
+  for _ in 0..4 {
+    texts = texts.flat_map(text => pieces.map(piece => text + piece))
+  }
+
+  for text in texts { expect_both_readings(text) }
+}
+
+fn expect_both_readings(text: Str) {
+  query = parsed(tokens.quote(text))
+  :term(term) = query else panic("one text is one term")
+  left_out = text.replace("'", "").replace("‘", "").replace("’", "")
+  expect Set.of(term.sought)
+    == Set.of([text, left_out].map(each => Pattern.phrase(Words(words_of(each)))))
+  if left_out != text { expect parsed(describe(query)) == query }
 }
 
 test "a query may be nested 15 deep, and no more" {

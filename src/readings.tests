@@ -72,6 +72,28 @@ test "a second reading that's an approved form stands for its name, except in a 
   })
 }
 
+test "a name is read as its approver wrote it, and no further" {
+  with_books(() => {
+    approve("O Brien, Flann", "Peshkov, Alekseĭ")
+    expect members(`FIND author:"O'Brien, Flann"`) == [3, 6]
+
+    // The second reading of this variant is another name's form.
+    approve("Gor'kii, Maksim", "Peshkov, Alekseĭ")
+    approve("O'Nolan, Brian", "Gorʹkiĭ, Maksim")
+    expect members(`FIND author:"O'Brien, Flann"`) == [1, 2, 3, 6]
+    expect members(`FIND author:"Gor'kii, Maksim"`) == [1, 2, 3, 6]
+  })
+}
+
+test "an explanation doesn't give a second reading that wasn't sought" {
+  with_books(() => {
+    approve("O Brien, Flann", "Myles")
+    expect send("ann", `ADD 9 books author="OBrien, Flann" author=Myles`) == "OK added 9"
+    expect members(`FIND author:"O'Brien, Flann"`) == [6, 9]
+    expect send("ann", "EXPLAIN 1 9").contains(`matches author="Myles" through a cross-reference`)
+  })
+}
+
 test "every form of a name finds both readings of them all, and a saved set stays as it was" {
   with_books(() => {
     expect members(`FIND author:"O'Brien, Flann"`) == [6, 7]

@@ -105,7 +105,7 @@ fn bulky_origins(bulk: Bulk) -> List<Origin> {
     :steps => return List.filled(10_000, Origin.narrowing(1, :term(term), 0))
     :terms => :search([], :any_of(List.filled(200, Query.term(term))), 0)
     :long_words => :search([], :term(Term(none, :phrase(["x".repeat(90_000)]))), 0)
-    :name_forms => :search([], :term(Term { ..term, sought: List.filled(900, term.asked) }), 0)
+    :name_forms => :search([], :term(Term { ..term, sought: List.filled(900, term.sought[0]) }), 0)
     :collections => :search(List.filled(900, Label("x".repeat(64))), :term(term), 0)
     :sort_keys => :sorting(1, List.filled(14_000, SortKey { tag: :year, is_descending: false }))
   }

@@ -4,6 +4,7 @@ import ./following { expands_to, follow }
 import ./members { Members }
 import ./names { Names }
 import ./query { Query, Term, Words }
+import ./readings { Spelling, try_readings_of }
 import ./record { Label, Record, RecordId }
 import ./search
 import ./words { Key, key_of_words }
@@ -24,11 +25,20 @@ spec fn terms_ask_the_same(names: Names, first: Term, second: Term) -> Bool {
   if first.tag != second.tag or first.folding != second.folding { return false }
   if first.tag is not none | some(:author | :subject) { return false }
   match (first.asked, second.asked) {
-    (:heading(a), :heading(b)) | (:phrase(a), :phrase(b)) => is_same_name(names, a, b)
+    (:heading(a), :heading(b)) => is_same_name(names, a, b)
+    (:phrase(a), :phrase(b)) => spell_the_same_name(names, a, b)
     (:near(a, c, gap), :near(b, d, other_gap)) =>
-      is_same_name(names, a, b) and is_same_name(names, c, d) and gap == other_gap
+      spell_the_same_name(names, a, b) and spell_the_same_name(names, c, d) and gap == other_gap
     else => false
   }
+}
+
+// Apostrophes only tell two spellings of a form apart if no approved cross-reference has it.
+spec fn spell_the_same_name(names: Names, first: Spelling, second: Spelling) -> Bool {
+  try_readings_of(first) is some(a)
+    and try_readings_of(second) is some(b)
+    and is_same_name(names, a.first, b.first)
+    and (names.mentions(key_of_words(a.first)) or a.second == b.second)
 }
 
 // They're the same form, or one is an approved variant of the other, or both are of a third.
