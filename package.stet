@@ -14,3 +14,4 @@ limits src/main.stet
   // No claim says whose totals these are asked for, so they're only for the proof.
   only src/privacy may use src/saved_sets.SavedSets.count, src/saved_sets.SavedSets.total_members
   only src/privacy may use src/saved_sets.SavedSets.total_step_bytes
+  only src/privacy may use src/saved_sets.SavedSets.measure_steps

@@ -24,12 +24,20 @@ pub fn others_sets_change_no_reply(
   before = copy sets
   _ = perform(edit sets, owner, secret) catch _ {}
 
-  // A proof can't follow an index's totals, so it's only tested that these never happen.
+  // A proof can't follow an index's totals, so it's only tested that this never happens.
   if sets.total_members(viewer) != before.total_members(viewer) { return true }
-  if sets.total_step_bytes(viewer) != before.total_step_bytes(viewer) { return true }
   prove sets.count(viewer) == before.count(viewer)
   (was, now) = (before.list(viewer), sets.list(viewer))
   proof same_members_sorted(was, now, (a, b) => a.0 < b.0)
+  prove every item in was {
+    identical(sets.set_of(viewer.name, item.0), before.set_of(viewer.name, item.0))
+  }
+
+  (earlier, later) = (before.measure_steps(viewer), sets.measure_steps(viewer))
+  prove earlier.size == later.size
+  prove every at in 0..earlier.size { earlier[at] == later[at] }
+  prove earlier == later
+  prove sets.total_step_bytes(viewer) == before.total_step_bytes(viewer)
   outcome_of(before, viewer, request) == outcome_of(copy sets, viewer, request)
 }
 

@@ -2,6 +2,7 @@ import tasks
 import server/scenarios { power_loss, start }
 import ./saved_sets
 import ./scenes { dialogue, listed, send, sign_in, with_library }
+import ./sets { Origin }
 import ./staff { cataloger_named }
 
 // These leave the server as they found it, so they get the same replies each time.
@@ -121,7 +122,7 @@ test "when sessions save under one name at once, each cataloger keeps a confirme
 
 type Owner = an | ann | anna  // Each name begins the next, as a careless prefix would match.
 type Name = first | second | third
-type Step = save(Owner, Name, size: u8) | forget(Owner, Name)
+type Step = save(Owner, Name, size: u8) | forget(Owner, Name) | restart
 
 test "only a cataloger's own sets count toward their quotas" (steps: List<Step>) {
   var sets = SavedSets()
@@ -129,12 +130,14 @@ test "only a cataloger's own sets count toward their quotas" (steps: List<Step>)
     (owner, request) = match step {
       :save(who, name, size) => {
         ids = List.filled_by(size, at => record.RecordId(at + 1))
-        (
-          who,
-          Request.save(Label(name.name), Snapshot { origins: [:search([], :all_of([]), 0)], ids }),
-        )
+        origins = List.filled(1 + size % 3, Origin.search([], :all_of([]), 0))
+        (who, Request.save(Label(name.name), Snapshot { origins, ids }))
       }
       :forget(who, name) => (who, Request.forget(Label(name.name)))
+      :restart => {
+        saved_sets.lose_what_is_unsaved(edit sets)
+        (Owner.ann, Request.list)
+      }
     }
 
     _ = perform(edit sets, cataloger_named(owner.name), request) catch _ {}

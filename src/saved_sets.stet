@@ -14,13 +14,12 @@ const max_step_bytes_each = 100_000_000
 // The owner, and the set's name.
 type SetKey = (Text, Text)
 
-// These give an owner's totals without reading their rows.
-data SizeIndexes { members: store.Index<Text>, step_bytes: store.Index<Text> }
+// This gives an owner's total without reading their rows.
+data SizeIndexes { members: store.Index<Text> }
 
 SizeIndexes is store.Indexes<SetKey, Snapshot> {
   fn add_keys(edit self, key: SetKey, snapshot: Snapshot) {
     @members.add_amount(key.0, snapshot.ids.size)
-    @step_bytes.add_amount(key.0, step_bytes(snapshot))
   }
 }
 
@@ -31,6 +30,10 @@ pub fn step_bytes(snapshot: Snapshot) -> Size {
 
 pub type SavedSets {
   snapshots: store.Table<SetKey, Snapshot, store.InMemory, SizeIndexes> = store.Table(),
+
+  // The `step_bytes` of all an owner's sets, from their first SAVE since the server started. An
+  // index could keep this, but the proof in privacy.stet couldn't follow it.
+  step_totals: store.Table<Text, Int, store.Unsaved> = store.Table(),
 }
 
 pub SavedSets is store.Tables
@@ -44,7 +47,7 @@ pub fn rules(before: SavedSets, after: SavedSets, edit tx: saved_state.Tx) {
   proved require kept_unedited
 }
 
-spec fn SavedSets.set_of(self, owner: Text, name: Text) -> Snapshot? {
+pub spec fn SavedSets.set_of(self, owner: Text, name: Text) -> Snapshot? {
   @snapshots.row((owner, name))
 }
 
@@ -72,7 +75,8 @@ pub fn SavedSets.save(edit self, owner: Cataloger, name: Label, snapshot: Snapsh
     )
   }
 
-  if @total_step_bytes(owner) + step_bytes(snapshot) > max_step_bytes_each {
+  step_total = @total_step_bytes(owner) + step_bytes(snapshot)
+  if step_total > max_step_bytes_each {
     fail Rejection(
       :limit,
       "the steps that made your saved sets may take {max_step_bytes_each} bytes",
@@ -80,6 +84,7 @@ pub fn SavedSets.save(edit self, owner: Cataloger, name: Label, snapshot: Snapsh
   }
 
   @snapshots.insert(key, snapshot)
+  @step_totals.put(owner.name, step_total)
 }
 
 pub fn SavedSets.count(self, owner: Cataloger) -> Int { @snapshots.count_under(owner.name) }
@@ -88,8 +93,24 @@ pub fn SavedSets.total_members(self, owner: Cataloger) -> Size {
   @snapshots.sum_by(it => it.members, owner.name)
 }
 
-pub fn SavedSets.total_step_bytes(self, owner: Cataloger) -> Size {
-  @snapshots.sum_by(it => it.step_bytes, owner.name)
+pub fn SavedSets.total_step_bytes(self, owner: Cataloger) -> Int {
+  @step_totals.get(owner.name) else @measure_steps(owner).sum()
+}
+
+// This reads every step of every one of the owner's sets.
+pub fn SavedSets.measure_steps(self, owner: Cataloger) -> List<Size> {
+  claim if @list(owner) returns saved {
+    result.size == saved.size and every at in 0..saved.size {
+      @set_of(owner.name, saved[at].0) is some(snapshot) and result[at] == step_bytes(snapshot)
+    }
+  }
+
+  @list(owner)
+    .map(((name, _)) => @step_bytes_of((owner.name, name)) else panic("the set was listed"))
+}
+
+fn SavedSets.step_bytes_of(self, key: SetKey) -> Size? {
+  @snapshots.read(key, snapshot => step_bytes(snapshot))
 }
 
 pub fn SavedSets.get(self, owner: Cataloger, name: Label) -> Snapshot {
@@ -107,8 +128,9 @@ pub fn SavedSets.forget(edit self, owner: Cataloger, name: Label) {
   claim @set_of(owner.name, name) is none
   claim @snapshots.differs_only_at(old @snapshots, (owner.name, name))
 
-  if not @snapshots.has((owner.name, name)) { fail no_such_set(name) }
+  freed = @step_bytes_of((owner.name, name)) else fail no_such_set(name)
   @snapshots.remove((owner.name, name))
+  if @step_totals.get(owner.name) is some(total) { @step_totals.put(owner.name, total - freed) }
 }
 
 // Returns the name and the size of each of the owner's sets.

@@ -1,5 +1,5 @@
 import bytes
-import server/scenarios { power_loss, start }
+import server/scenarios { power_loss, set_disk_fault, start }
 import ./query { Query, Term }
 import ./scenes { dialogue, send, sign_in, with_library }
 import ./sets { Origin }
@@ -124,6 +124,33 @@ test "whatever made a cataloger's sets, they fill only their share of memory, an
   expect sets.save(bo, "extra", snapshot) succeeds
   sets.forget(ann, "set-0")
   expect sets.save(ann, "extra", snapshot) succeeds
+}
+
+pub fn lose_what_is_unsaved(edit sets: SavedSets) { sets.step_totals.clear() }
+
+test "the quota for steps counts just the sets that were saved, before and after a restart"
+    with scenarios {
+  set_time_limit(120s)
+  wordy = "FIND narwhal" + " b".repeat(20_000)  // Its steps take some 6 MB.
+  with_library(() => {
+    for command in ["SELECT books", wordy] { expect send("ann", command).starts_with("OK") }
+    set_disk_fault(:full)
+    for _ in 0..20 {
+      expect send("ann", "SAVE 1 lost") == "ERR down nothing was saved"
+    }
+
+    set_disk_fault(:ok)
+    replies = List.filled_by(20, number => send("ann", "SAVE 1 set-{number}"))
+    expect replies[0] == "OK saved set-0" and replies[19].starts_with("ERR limit")
+
+    power_loss()
+    start([])
+    sign_in("later", "ann")
+    expect send("later", "RECALL set-0") == "OK #1 0 records"
+    expect send("later", "SAVE 1 again").starts_with("ERR limit")
+    expect send("later", "FORGET set-0") == "OK forgot set-0"
+    expect send("later", "SAVE 1 again") == "OK saved again"
+  })
 }
 
 test "the rule refuses an edit of a saved set" {
