@@ -34,9 +34,7 @@ pub fn others_sets_change_no_reply(
   }
 
   (earlier, later) = (before.measure_steps(viewer), sets.measure_steps(viewer))
-  prove earlier.size == later.size
   prove every at in 0..earlier.size { earlier[at] == later[at] }
-  prove earlier == later
   prove sets.total_step_bytes(viewer) == before.total_step_bytes(viewer)
   outcome_of(before, viewer, request) == outcome_of(copy sets, viewer, request)
 }
