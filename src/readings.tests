@@ -43,6 +43,15 @@ test "a typed apostrophe finds a romanization mark, and still ends a word" {
   })
 }
 
+test "a phrase keeps all its apostrophes or none, but each side of a NEAR is read on its own" {
+  with_books(() => {
+    expect send("ann", `ADD 9 books title="L'islam et le Qurʼan"`) == "OK added 9"
+    expect members(`FIND "l'islam et le qur'an"`) == []
+    expect members("FIND l'islam qur'an") == [9]
+    expect members("FIND l'islam NEAR/2 qur'an") == [9]
+  })
+}
+
 test "an explanation says which reading let a record in" {
   with_books(() => dialogue("""
     ann> FIND Qur’an

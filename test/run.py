@@ -105,6 +105,10 @@ def check_largest_inputs():
     client.timed("FIND b" + " OR b" * (MAX_LINE // 5 - 2), "OK #3 100 records")
     client.timed("FIND a NEAR/0 b", "OK #4 100 records")
     client.timed('FIND "' + "a " * 1000 + 'b"', "OK #5 100 records")
+    client.timed("FIND " + "a'" * (MAX_LINE // 2 - 3) + "b", "OK #6 0 records")
+    side = "a’" * (MAX_LINE // 9)
+    client.timed(f"FIND b OR {side} NEAR/9 {side}", "OK #7 100 records")
+    client.timed(f"EXPLAIN 7 {RECORDS + 1}")
     client.timed("BROWSE title BEFORE " + "x" * (MAX_LINE - 20), "OK 1 heading")
     client.timed("FIND " + "(" * (MAX_LINE - 5), "ERR limit")
     client.timed("FIND " + "x" * (MAX_LINE - 4), "ERR limit")
@@ -129,7 +133,7 @@ def check_cost_of_terms():
 
     # NOT keeps the index from ruling the records out, so every term has to be tried on each.
     for command in ("FIND", "NARROW 1"):
-        for term in ("x{}", 'title:"x{} y"', "title=x{}", "x{} NEAR/2 y"):
+        for term in ("x{}", 'title:"x{} y"', "title=x{}", "x{} NEAR/2 y", "x'{} NEAR/2 y'z"):
             terms = [term.format(number) for number in range(100)]
             one = seconds(command, f"NOT {terms[0]}")
             for query in (f"NOT ({' OR '.join(terms)})", "NOT " + " NOT ".join(terms)):
