@@ -1,18 +1,18 @@
 # Notes
 
 ## Open questions about the spec
-- **Should a typed apostrophe find a romanization mark?** It doesn't: `Qurʼan` is found by `quran`, and `Qur'an` is the phrase "qur an". Ignoring apostrophes would join them, but `amour` would then miss `l'amour`.
+There are none.
 
 ## Rules that must always hold
 1. A set keeps the same members when the catalog changes.
 2. A phrase never matches across two separate fields.
-3. Searching an approved variant of a name finds the same records as its preferred form, and a cross-reference that isn't approved changes no search.
+3. Searching an approved variant of a name finds the same records as its preferred form, even where either has an apostrophe, and a cross-reference that isn't approved changes no search.
 4. A set lists each record once, and sorting or paging it loses none.
 5. A search finds exactly the records that match it, in the collections that were selected.
-6. Any member of a set can be explained, by the catalog as it was when the set was made.
+6. Any member of a set can be explained, by the catalog as it was when the set was made, whichever reading let it in.
 7. Only a cataloger who has signed in can change anything, and a change that was confirmed is never lost.
 8. Only its owner sees a saved set, and only their FORGET removes it.
-9. Searches ignore case, accents and punctuation.
+9. Searches ignore case, accents and punctuation, except that an apostrophe gives a text a second reading. Apart from what a NOT excludes, that only adds to what's found.
 
 ## Other rules
 ### Sessions
@@ -27,9 +27,11 @@
 - A record's number is never freed. REPLACE brings back a withdrawn record, and the last REPLACE wins.
 
 ### Searching and browsing
-- Any punctuation ends a word, so `O'Brien` is the phrase "o brien". The romanization marks ʹ ʺ ʻ ʼ are ignored. Each character is a word in Chinese, Japanese, Thai, Lao, Khmer, Myanmar, Tai Tham, Javanese, Balinese, Yi, Tangut, Nüshu and Khitan, which have no spaces.
+- Any punctuation ends a word, so a record's `O'Brien` is the phrase "o brien". The romanization marks ʹ ʺ ʻ ʼ are ignored. Each character is a word in Chinese, Japanese, Thai, Lao, Khmer, Myanmar, Tai Tham, Javanese, Balinese, Yi, Tangut, Nüshu and Khitan, which have no spaces.
 - Hebrew and Arabic vowel marks count as accents, and so do a romanization's ties and the Greek iota subscript. `й` and a voiced kana are letters of their own, so `мой` doesn't find `мои`, though `ё`, `ї` and `ў` lose their marks. A character such as `ﬁ` or `²` is read as the letters or digits that it stands for.
 - A symbol ends a word too, so `C++` and `C#` are both "c". One that stands for letters or digits adds them as words of their own, so `№5` is "no 5" and `8½` is "8 1 2". `™` and `℠` add none.
+- SETS and EXPLAIN drop an apostrophe that makes no difference, so `dogs'` is written `"dogs"`. A text whose apostrophe splits a letter, as from its accent, may be written as it was typed.
+- EXPLAIN says that a NEAR matched through a cross-reference if either side needed one, whichever reading the other side needed.
 - A "nearby phrase" is either words that are next to each other, or two words or phrases within some distance of each other.
 - The two sides of a NEAR can't overlap.
 - Headings file word by word, by their characters' codes once case and accents are gone. A leading article counts. Notes can't be browsed.

@@ -66,7 +66,7 @@ A command is one line of UTF-8, in any case. Put quotes around a text that has s
 | `PROPOSE variant preferred` | Proposes a cross-reference |
 | `APPROVE variant preferred`, `RETRACT variant preferred` | Approves one, or removes or turns down one. Only for approvers |
 
-The fields are `author`, `title`, `subject`, `publisher`, `year` and `note`, and any may be repeated. Searches ignore case, accents and punctuation.
+The fields are `author`, `title`, `subject`, `publisher`, `year` and `note`, and any may be repeated. Searches ignore case, accents and punctuation, with one exception for [apostrophes](#apostrophes).
 
 | A query | Matches a record that has |
 |-|-|
@@ -76,19 +76,34 @@ The fields are `author`, `title`, `subject`, `publisher`, `year` and `note`, and
 | `author="Twain, Mark"` | exactly that heading |
 | `a b`, `a AND b`, `a OR b`, `a NOT b`, `NOT a`, `(…)` | the combination, where AND and NOT come before OR |
 
+### Apostrophes
+An apostrophe ends a word, so `amour` finds "L'amour". But the romanization marks in "Qurʼan" and "Gorʹkiĭ" are ignored, and keyboards have nothing closer to them. So a word, a phrase or a side of a NEAR that has `'`, `‘` or `’` has two readings. In the first, its apostrophes end words, and in the second they're all left out. It matches where either does, so `qur'an` finds both "Qur'an" and "Qurʼan".
+
+Where cross-references are followed, and the first reading is a form in an approved one, the text stands for that name. That's both readings of each form in the name's cross-references, as the approver wrote them, and nothing further. Otherwise it stands for its own two readings, and for the name of the second if that's an approved form.
+
+SETS and EXPLAIN write such a text with plain apostrophes, as `"qur'an"`, which gives the same search if it's typed again. EXPLAIN prefers the first reading, then the second, whose line ends `with apostrophes left out`, and then a cross-reference.
+
+The limits are these:
+- A record has only the first reading, so `quran` doesn't find "Qur'an".
+- A heading search with `=` has only the first, and so does BROWSE.
+- A phrase that needs one apostrophe kept and another left out isn't found. `"l'islam et le qur'an"` misses "L'islam et le Qurʼan", which `l'islam qur'an` finds.
+- A name whose forms were approved without their apostrophes has no second readings. Once "O Brien, Flann" is approved, `"O'Brien, Flann"` no longer finds "OBrien, Flann".
+
+## Size and speed
 The catalog is kept in memory and saved in the data folder. A million short records took about 500 MB and 11 s to start. A search for an author then took 4 ms, and one for a word that's in every record took 1 s. With six fields, two of them outside ASCII, they took 800 MB and 31 s to start, and that search took 4 s.
 
 ## What's proved
 The proofs begin once a line has been read as a command, and end before the reply is written as text. They take the store's tables, indexes and saving on trust, and don't say that a command finishes within its limits.
 - **FIND gives exactly the records that match,** of those that are in a selected collection and not withdrawn, in the order of their numbers. That holds for any query, with its AND, OR and NOT.
 - **A phrase never matches across two fields.** A word, a phrase, a NEAR or a heading matches a record exactly when one field holds all of it.
-- **A variant finds the same records as its preferred form,** by FIND or NARROW, as a heading, as a phrase or on either side of a NEAR, and anywhere inside AND, OR and NOT. That's for a name in the author or subject field, or with no field named. It stands for exactly the forms that approved cross-references join, a proposal changes none of them, and no change can make a preferred form into a variant while it has variants.
+- **A variant finds the same records as its preferred form,** by FIND or NARROW, as a heading, as a phrase or on either side of a NEAR, and anywhere inside AND, OR and NOT. That's for a name in the author or subject field, or with no field named. It stands for exactly the forms that approved cross-references join, and except in a heading, their second readings. A proposal changes none of them, and no change can make a preferred form into a variant while it has variants.
+- **A text is sought by just what the rule for apostrophes says,** on either side of a NEAR too, and a second reading never takes away a form that the first stands for. Working out the two readings of a text is only tested.
 - **A confirmed RETRACT ends a cross-reference.** It's then neither approved nor waiting.
-- **In ASCII, case and punctuation don't count.** The words of a text that's all ASCII are its runs of letters and digits, in lower case. For any other text, it's only proved that no word is empty or has a space.
+- **In ASCII, case and punctuation aren't part of a word.** The words of a text that's all ASCII are its runs of letters and digits, in lower case. For any other text, it's only proved that no word is empty or has a space.
 - **No set lists a record twice.** COMBINE gives exactly the records that its operator says, NARROW exactly the members that match, and SORT the same members. A page is the run of members at its position. Each works on the sets whose numbers it's given, and a new set holds the answer.
 - **A set keeps its members.** Its number gives the same members in the same order after any command but its own DROP. A refused command leaves the session as it was.
 - **RECALL gives the members that SAVE was given,** in their order. No change edits a saved set. SAVE and FORGET each touch just the one set, and a set is only forgotten by its owner's FORGET of that name. That a SAVE within the quotas is accepted is only tested.
-- **Only its owner sees a saved set.** SAVE, RECALL, SAVED and FORGET act for the cataloger who has signed in, and what another cataloger saves or forgets changes none of their answers or refusals. A session holds no sets when it passes from one cataloger to another. That another's records and steps don't count toward your quotas is only tested, and so is that no other command gives a set away. Nothing covers timing, or a server that's short of memory or disk.
+- **Only its owner sees a saved set.** SAVE, RECALL, SAVED and FORGET act for the cataloger who has signed in, and what another cataloger saves or forgets changes none of their answers or refusals, so another's steps never count toward your quota. A session holds no sets when it passes from one cataloger to another. It's only tested that another's records don't count toward your quota, that your own steps are added up correctly, and that no other command gives a set away. Nothing covers timing, or a server that's short of memory or disk.
 - **A session only changes anything for the cataloger whom LOGIN signed in,** and only approves or retracts for one who's marked as an approver. Checking the token, and who gets that mark, are only tested.
 
 ## What's checked as it runs
@@ -98,6 +113,7 @@ Every change is checked before it's saved, so that no record is removed and no e
 - **Reading commands, passing each to the right function, and writing replies,** along with browsing, explanations, and the order after COMBINE, NARROW and SORT. Random dialogues in four sessions are compared with a plain model, which gives each explanation word for word, even after a restart.
 - **That SELECT, ADD, REPLACE, WITHDRAW, PROPOSE and APPROVE do what they're asked,** and that a search is given the current records and cross-references. The same dialogues cover these.
 - **Case, accents, punctuation and where words end, outside ASCII.** Every character below U+20000 is tried against Unicode's tables.
+- **A text's two readings, and that what's written back gives the same search.** The dialogues have apostrophes in searches, records and names, and every short text of some awkward characters is tried.
 - **That a confirmed change is never lost.** Simulations add races, crashes and a failing disk.
 - **Refiling an earlier build's cross-references,** and explaining the sets that it saved.
 - **The limits.** test/run.py tries the largest inputs and the quotas on the built server, and that a query's time isn't multiplied by its terms.
