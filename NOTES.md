@@ -5,14 +5,16 @@ There are none.
 
 ## Rules that must always hold
 1. A set keeps the same members when the catalog changes.
-2. A phrase never matches across two separate fields.
+2. A phrase or a NEAR, truncated or not, never matches across two separate fields, and nor does a span of years.
 3. Searching an approved variant of a name finds the same records as its preferred form, even where either has an apostrophe, and a cross-reference that isn't approved changes no search.
 4. A set lists each record once, and sorting or paging it loses none.
 5. A search finds exactly the records that match it, in the collections that were selected.
-6. Any member of a set can be explained, by the catalog as it was when the set was made, whichever reading let it in.
+6. Any member of a set can be explained, by the records and cross-references as they were when the set was made, whichever reading let it in.
 7. Only a cataloger who has signed in can change anything, and a change that was confirmed is never lost.
 8. Only its owner sees a saved set, and only their FORGET removes it.
-9. Searches ignore case, accents and punctuation, except that an apostrophe gives a text a second reading. Apart from what a NOT excludes, that only adds to what's found.
+9. Searches ignore case, accents and punctuation, except for a `*`, a hyphen in a year, and an apostrophe, which gives a text a second reading. Apart from what a NOT excludes, that reading only adds to what's found.
+10. Apart from what a NOT excludes, a truncated search finds every record that it would find with its words completed in any way, or with the `*` left off, including those found through cross-references.
+11. A search never stops at some number of words or names. It's complete, or it's refused.
 
 ## Other rules
 ### Sessions
@@ -34,6 +36,8 @@ There are none.
 - EXPLAIN says that a NEAR matched through a cross-reference if either side needed one, whichever reading the other side needed.
 - A "nearby phrase" is either words that are next to each other, or two words or phrases within some distance of each other.
 - The two sides of a NEAR can't overlap.
+- A `*` is directly after a word even if an accent or a romanization mark is between them, as in `matʹ*`. It isn't after an apostrophe or a symbol, as in `o'*`, `C++*` or `№*`.
+- Only the ASCII `*`, space, comma and hyphen truncate a word or make a span. So `year:1876–1883`, with a dash, is a phrase, and finds nothing.
 - Headings file word by word, by their characters' codes once case and accents are gone. A leading article counts. Notes can't be browsed.
 - BROWSE leaves out a name form that would find nothing in the selected collections.
 
@@ -49,6 +53,7 @@ There are none.
 
 ### Cross-references
 - A search follows a word, phrase or heading that is the whole of a name form, in the author or subject field or with no field named. Part of a name, such as a surname, is searched as it's written.
+- A truncated text is matched against a name form as it is against a record, by the form's first reading. So `"obri* flann"` doesn't lead to the name "O'Brien, Flann", and `"o'bri* flann"` does.
 - A variant has one preferred form, which can't itself be a variant. To change a preferred form, retract its cross-references first.
 - If a new build cuts a name into other words, it refiles that name's cross-references as it starts. An approved one is dropped if its forms are now the same name anyway, and so is a proposal that now repeats an approved one. One that now conflicts with another goes back to PROPOSALS, "by an upgrade".
 
