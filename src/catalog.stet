@@ -19,12 +19,26 @@ pub spec fn Entry.is_in(self, collection: Str) -> Bool {
 
 pub data EntryIndexes {
   collection: store.Index<Text>,
-  word: store.Index<(Text, Text, Text)>,    // the collection, the word and the field's tag
+  word: store.Index<Text>,                  // a `word_key`
   heading: store.Index<(Text, Text, Key)>,  // the collection, the field's tag and its key
 }
 
+// The word comes last, so that one field's words are together and in order. It's one text because a
+// proof can't follow a walk over a range of tuples.
+fn word_key(collection: Str, tag: Tag, word: Str) -> Text {
+  claim result == filed_as(collection, tag, word)
+
+  "{collection} {tag.name} {word}"
+}
+
+spec fn filed_as(collection: [u8], tag: Tag, word: [u8]) -> [u8] {
+  collection + " " + tag.name + " " + word
+}
+
 spec fn EntryIndexes.has_words(self, collection: Text, words: [Text], tag: Tag) -> Bool {
-  every word in words { @word.has((collection, word, tag.name)) }
+  every word in words {
+    any key: Text { @word.has(key) and key == filed_as(collection, tag, word) }
+  }
 }
 
 EntryIndexes is store.Indexes<RecordId, Entry> {
@@ -43,7 +57,7 @@ EntryIndexes is store.Indexes<RecordId, Entry> {
       for at, word in words {
         invariant @has_words(collection, words[..at], field.tag)
 
-        @word.add((collection, word, field.tag.name))
+        @word.add(word_key(collection, field.tag, word))
       }
 
       if field.tag.has_headings() and not words.is_empty() {
@@ -133,12 +147,12 @@ pub fn Catalog.ids_with_word(self, collection: Label, word: Str, tag: Tag?) -> L
   }
 
   tags(tag).flat_map(each => {
-    @entries.all_with_key(it => it.word, (collection, word, each.name)).keys()
+    @entries.all_with_key(it => it.word, word_key(collection, each, word)).keys()
   })
 }
 
 pub fn Catalog.count_word(self, collection: Label, word: Str, tag: Tag?) -> Int {
-  tags(tag).sum(each => @entries.count_by(it => it.word, (collection, word, each.name)))
+  tags(tag).sum(each => @entries.count_by(it => it.word, word_key(collection, each, word)))
 }
 
 fn tags(tag: Tag?) -> List<Tag> {
