@@ -4,7 +4,7 @@ import server/store
 import ./filing { Cursor }
 import ./record { Label, Record, RecordId, Tag }
 import ./rejection { Rejection }
-import ./words { Key, key_of, key_of_words, words_of }
+import ./words { Key, WordRange, key_of, key_of_words, words_of }
 
 // The number of changes that have been made to records. It names the catalog as it was then.
 pub type Version = Size
@@ -136,23 +136,43 @@ pub fn Catalog.ids_in(self, collection: Label) -> List<RecordId> {
 
 // ## Words
 
-// With no tag, a record comes once for each kind of field that has the word.
-pub fn Catalog.ids_with_word(self, collection: Label, word: Str, tag: Tag?) -> List<RecordId> {
+// A record comes once for each of its words in the range, in each kind of field that has the word.
+pub fn Catalog.ids_with_word(
+  self,
+  collection: Label,
+  range: WordRange,
+  tag: Tag?,
+) -> List<RecordId> {
   claim every id: RecordId {
     if @entries.row(id) is some(entry)
         and entry.is_in(collection)
-        and entry.record.has_word(word, tag) {
+        and entry.record.has_word(range, tag) {
       result.has(id)
     }
   }
 
-  tags(tag).flat_map(each => {
-    @entries.all_with_key(it => it.word, word_key(collection, each, word)).keys()
-  })
+  tags(tag).flat_map(each => @rows_with_word(collection, range, each).keys())
 }
 
-pub fn Catalog.count_word(self, collection: Label, word: Str, tag: Tag?) -> Int {
-  tags(tag).sum(each => @entries.count_by(it => it.word, word_key(collection, each, word)))
+pub fn Catalog.count_word(self, collection: Label, range: WordRange, tag: Tag?) -> Int {
+  tags(tag).sum(each => @rows_with_word(collection, range, each).count())
+}
+
+inline fn Catalog.rows_with_word(
+  self,
+  collection: Label,
+  range: WordRange,
+  tag: Tag,
+) -> store.Iter<RecordId, Entry, store.InMemory, store.ByIndex<Text>> {
+  all = @entries.all_by(it => it.word)
+  match range {
+    :exactly(word) => {
+      key = word_key(collection, tag, word)
+      all.from(key).through(key)
+    }
+    :between(first, last) =>
+      all.from(word_key(collection, tag, first)).through(word_key(collection, tag, last))
+  }
 }
 
 fn tags(tag: Tag?) -> List<Tag> {

@@ -98,6 +98,7 @@ spec fn term_expands_to(names: Names, term: Term, followed: Term) -> Bool {
       (:phrase(words), :phrase(text)) => spells(names, text, words)
       (:near(a, b, gap), :near(first, second, asked_gap)) =>
         spells(names, first, a) and spells(names, second, b) and gap == asked_gap
+      (:years(span), :years(asked_span)) => span == asked_span
       else => false
     }
   }

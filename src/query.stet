@@ -1,7 +1,8 @@
 // What a cataloger searches for, and which records match it.
 import ./readings { Spelling, readings_of, try_readings_of }
 import ./record { Field, Record, Tag }
-import ./words { Folding, latest_folding, words_of }
+import ./words { Folding, WordRange, latest_folding, words_of }
+import ./years { Span }
 
 pub type Words = List<Text> where it.size >= 1
 
@@ -9,9 +10,14 @@ pub type Pattern =
   | heading(Words)                // The field has just these words.
   | phrase(Words)                 // It has them in order, with nothing between them.
   | near(Words, Words, gap: u16)  // It has both phrases, with at most `gap` words between them.
+  | years(Span)                   // It's a year in the span.
 
 // A pattern as it was typed, before its apostrophes are read. A heading has just one reading.
-pub type Asked = heading(Words) | phrase(Spelling) | near(Spelling, Spelling, gap: u16)
+pub type Asked =
+  | heading(Words)
+  | phrase(Spelling)
+  | near(Spelling, Spelling, gap: u16)
+  | years(Span)
 
 // Returns a pattern for each way to read the phrase, or each way to read both sides of a NEAR.
 pub inline fn Asked.patterns(self, ways: fn(Spelling) -> List<Words>) -> List<Pattern> {
@@ -19,6 +25,7 @@ pub inline fn Asked.patterns(self, ways: fn(Spelling) -> List<Words>) -> List<Pa
     :heading(words) => [:heading(words)]
     :phrase(spelling) => ways(spelling).map(words => Pattern.phrase(words))
     :near(first, second, gap) => pairs(ways(first), ways(second), gap)
+    :years(span) => [:years(span)]
   }
 }
 
@@ -52,6 +59,7 @@ pub fn Term.new(tag: Tag?, asked: Asked) -> Term {
       (:phrase(words), :phrase(text)) => is_read_as(text, words)
       (:near(a, b, gap), :near(first, second, asked_gap)) =>
         is_read_as(first, a) and is_read_as(second, b) and gap == asked_gap
+      (:years(span), :years(asked_span)) => span == asked_span
       else => false
     }
   }
@@ -139,17 +147,20 @@ fn Matcher.matches_field(edit self, term: Term, at: Size) -> Bool {
 
 fn Term.is_in(self, words: [Text]) -> Bool { @sought.any(pattern => pattern.is_in(words)) }
 
-// Returns the words that any match has.
-pub fn Pattern.words(self) -> List<Text> {
+// Any match has a word in each of these ranges.
+pub fn Pattern.words(self) -> List<WordRange> {
   claim every words: List<Text> {
     if occurs(self, words) {
-      every word in result { words.has(word) }
+      every range in result {
+        any word in words { range.has(word) }
+      }
     }
   }
 
   match self {
-    :heading(words) | :phrase(words) => words
-    :near(first, second, _) => first + second
+    :heading(words) | :phrase(words) => words.map(word => WordRange.exactly(word))
+    :near(first, second, _) => (first + second).map(word => WordRange.exactly(word))
+    :years(span) => [span.words()]
   }
 }
 
@@ -162,6 +173,7 @@ fn Pattern.is_in(self, words: [Text]) -> Bool {
     :near(first, second, gap) => {
       is_followed(first, second, gap, words) or is_followed(second, first, gap, words)
     }
+    :years(span) => words.any(word => span.words().has(word))
   }
 }
 
@@ -214,6 +226,9 @@ pub spec fn occurs(pattern: Pattern, words: [Text]) -> Bool {
     :heading(heading) => heading == words
     :phrase(phrase) => any start in 0..words.size { occurs_at(phrase, words, start) }
     :near(a, b, gap) => occurs_before(a, b, gap, words) or occurs_before(b, a, gap, words)
+    :years(span) => any word in words {
+      (span.first else "0000") <= word <= (span.last else "9999")
+    }
   }
 }
 

@@ -2,13 +2,14 @@
 //
 //     query = all { OR all }
 //     all   = one { [AND] one }
-//     one   = NOT one | ( query ) | FIELD = text | [FIELD :] text [NEAR/n text]
+//     one   = NOT one | ( query ) | year (:|=) span | FIELD = text | [FIELD :] text [NEAR/n text]
 import ./query { Query, Term, Words }
 import ./readings { spelling_of }
 import ./record { Tag }
 import ./rejection { Rejection }
 import ./tokens { Tokens, expected }
 import ./words { words_of }
+import ./years { parse_span }
 
 pub fn read_query(edit input: Tokens) -> Query {
   read_any_of(edit input) catch TooDeep(_) {
@@ -50,6 +51,13 @@ fn read_term(edit input: Tokens) -> Term {
     text = read_text(edit input)
   }
 
+  if is_meant_as_span(tag, text) {
+    span = parse_span(text)
+      else fail expected("a span such as 1876-1883, 1876- or -1883, with the earlier year first")
+    if input.eat_prefixed("NEAR/") is not none { fail span_beside_near() }
+    return Term(tag, :years(span))
+  }
+
   if is_heading {
     return Term(tag, :heading(Words.of(words_of(text)) else fail no_word()))
   }
@@ -57,8 +65,12 @@ fn read_term(edit input: Tokens) -> Term {
   spelling = spelling_of(text) else fail no_word()
   distance = input.eat_prefixed("NEAR/") else return Term(tag, :phrase(spelling))
   gap = parse_gap(distance) else fail expected("a number of words after NEAR/")
-  Term(tag, :near(spelling, spelling_of(read_text(edit input)) else fail no_word(), gap))
+  other = read_text(edit input)
+  if is_meant_as_span(tag, other) { fail span_beside_near() }
+  Term(tag, :near(spelling, spelling_of(other) else fail no_word(), gap))
 }
+
+fn is_meant_as_span(tag: Tag?, text: Str) -> Bool { tag == :year and text.has('-') }
 
 fn read_text(edit input: Tokens) -> Text {
   is_keyword = ["AND", "OR", "NOT", "NEAR"].any(keyword => input.is_at(keyword))
@@ -72,6 +84,8 @@ fn read_text(edit input: Tokens) -> Text {
 fn parse_gap(text: Str) -> u16? { u16.of(try text.parse_digits(10)) }
 
 fn no_word() -> Rejection { expected("a letter or a digit to search for") }
+
+fn span_beside_near() -> Rejection { expected("a year with no hyphen on each side of NEAR") }
 
 // Writes a query as the server understood it.
 pub fn describe(query: Query) -> Text {
@@ -94,6 +108,7 @@ pub fn describe_term(term: Term) -> Text {
     :heading(words) => "{field}{quoted(words)}"
     :phrase(spelling) => "{field}{quoted(spelling)}"
     :near(first, second, gap) => "{field}{quoted(first)} NEAR/{gap} {quoted(second)}"
+    :years(span) => "{field}{span.describe()}"
   }
 }
 

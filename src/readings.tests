@@ -1,5 +1,5 @@
 import server/scenarios { power_loss, start }
-import ./scenes { approve, dialogue, listed, send, sign_in, with_server }
+import ./scenes { approve, dialogue, listed, members, send, sign_in, with_server }
 
 with scenarios
 
@@ -21,12 +21,6 @@ fn with_books(scene: fn()) {
     expect send("ann", "SELECT books") == "OK 8 records"
     scene()
   })
-}
-
-// Has ann make a set, and returns its members.
-fn members(command: Str) -> List<Int> {
-  ["OK", number, ..] = send("ann", command).words().list() else panic("{command} failed")
-  listed("ann", number)
 }
 
 test "a typed apostrophe finds a romanization mark, and still ends a word" {

@@ -1,7 +1,7 @@
 // A bibliographic record, as a cataloger writes it.
 import json { Json }
 import ./tokens { quote }
-import ./words { words_of }
+import ./words { WordRange, words_of }
 
 // A heading has to fit in an index key of 8,192 bytes, even if normalizing makes it longer.
 pub const max_field_size = 4_000
@@ -12,6 +12,9 @@ pub type RecordId = Int where it >= 1
 // The name of a collection or of a saved set.
 pub type Label = Text
   where 1 <= it.size <= 64 and it.bytes.all(byte => byte is 'a'..='z' | '0'..='9' | '-' | '_' | '.')
+
+// It has four digits so that years sort as texts do.
+pub type Year = Text where it.size == 4 and it.bytes.all(byte => byte.is_digit())
 
 pub type Tag = author | title | subject | publisher | year | note
 
@@ -33,18 +36,14 @@ pub fn Record.first_text(self, tag: Tag) -> Str? {
 }
 
 // With no tag, the word may be in any field.
-pub spec fn Record.has_word(self, word: Str, tag: Tag?) -> Bool {
+pub spec fn Record.has_word(self, range: WordRange, tag: Tag?) -> Bool {
   opaque
   any field in @fields {
-    (tag is none or tag == field.tag) and words_of(field.text).has(word)
+    (tag is none or tag == field.tag) and any word in words_of(field.text) { range.has(word) }
   }
 }
 
 pub fn is_valid_text(tag: Tag, text: Str) -> Bool {
-  // A year has four digits so that years sort as texts do.
-  if tag is :year {
-    return text.size == 4 and text.bytes.all(byte => byte.is_digit())
-  }
-
+  if tag is :year { return Year.of(text) is not none }
   not text.is_blank() and text.size <= max_field_size
 }

@@ -29,6 +29,29 @@ pub fn with_library(scene: fn()) {
   })
 }
 
+const dated_books = """
+  1 books author="Twain, Mark, 1835-1910" title="The Adventures of Tom Sawyer" year=1876
+  2 books author="Clemens, Samuel Langhorne, 1835-1910" title="A Tramp Abroad" year=1880
+  3 books author="Snodgrass, Quintus Curtius" title="Adventure" title="Stories of the river" year=1861 year=1946
+  4 books author="Twain, Markus" title="Misadventures of M*A*S*H" year=1983
+  5 books author="Saki" title="Adventurous stories" year=1904
+  6 books author="Munro, H. H." title="The Qurʼanic world"
+  7 books author="Šakić, Ana" title="Reading the Qur'an" year=1883
+  """
+
+// Starts a server that has those records and their authors' names, which ann has selected.
+pub fn with_dated_books(scene: fn()) {
+  with_server(() => {
+    sign_in("ann")
+    for book in dated_books.lines() { expect send("ann", "ADD {book}").starts_with("OK") }
+    expect send("ann", "SELECT books") == "OK 7 records"
+    approve("Clemens, Samuel Langhorne, 1835-1910", "Twain, Mark, 1835-1910")
+    approve("Snodgrass, Quintus Curtius", "Twain, Mark, 1835-1910")
+    approve("Munro, H. H.", "Saki")
+    scene()
+  })
+}
+
 pub fn approve(variant: Str, preferred: Str) {
   for command in ["PROPOSE", "APPROVE"] {
     expect send("ann", "{command} \"{variant}\" \"{preferred}\"").starts_with("OK")
@@ -40,6 +63,12 @@ pub fn found(query: Str) -> List<Int> {
   expect send("finder", "SELECT books maps").starts_with("OK")
   ["OK", number, ..] = send("finder", "FIND {query}").words().list() else panic("{query} failed")
   listed("finder", number)
+}
+
+// Has ann make a set, and returns its members.
+pub fn members(command: Str) -> List<Int> {
+  ["OK", number, ..] = send("ann", command).words().list() else panic("{command} failed")
+  listed("ann", number)
 }
 
 // Returns the numbers of the first hundred records in a set.

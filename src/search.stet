@@ -4,7 +4,7 @@ import ./catalog { Catalog, Entry }
 import ./members { Members }
 import ./query { Pattern, Query, occurs }
 import ./record { Label, Record, RecordId, Tag }
-import ./words { latest_folding }
+import ./words { WordRange, latest_folding }
 
 // Whether the record is in a selected collection, isn't withdrawn, and matches.
 pub spec fn is_found(catalog: Catalog, collections: [Label], query: Query, id: RecordId) -> Bool {
@@ -54,8 +54,8 @@ pub fn narrow(catalog: Catalog, members: Members, query: Query) -> Members {
   members.filter(id => query.matches(catalog.member(id).record))
 }
 
-// A word to look up in the index, and how many entries it has there.
-data Lookup { word: Text, tag: Tag?, cost: Int }
+// Words to look up in the index, and how many entries they have there.
+data Lookup { words: WordRange, tag: Tag?, cost: Int }
 
 fn candidates(catalog: Catalog, collection: Label, query: Query) -> List<RecordId> {
   claim every id: RecordId {
@@ -68,7 +68,7 @@ fn candidates(catalog: Catalog, collection: Label, query: Query) -> List<RecordI
 
   lookups = plan(catalog, collection, query) else return catalog.ids_in(collection)
   if total_cost(lookups) > catalog.size_of(collection) { return catalog.ids_in(collection) }
-  lookups.flat_map(lookup => catalog.ids_with_word(collection, lookup.word, lookup.tag))
+  lookups.flat_map(lookup => catalog.ids_with_word(collection, lookup.words, lookup.tag))
 }
 
 // Returns words that lead to every matching record, or none if there are no such words.
@@ -95,7 +95,7 @@ fn plan(catalog: Catalog, collection: Label, query: Query) -> List<Lookup>? {
 spec fn covers(lookups: [Lookup], query: Query) -> Bool {
   every record: Record {
     if query.is_true_of(record) {
-      any lookup in lookups { record.has_word(lookup.word, lookup.tag) }
+      any lookup in lookups { record.has_word(lookup.words, lookup.tag) }
     }
   }
 }
@@ -105,11 +105,13 @@ fn total_cost(lookups: [Lookup]) -> Int { lookups.sum(lookup => lookup.cost) }
 fn rarest_word(catalog: Catalog, collection: Label, tag: Tag?, pattern: Pattern) -> Lookup {
   claim result.tag == tag
   claim every words: List<Text> {
-    if occurs(pattern, words) { words.has(result.word) }
+    if occurs(pattern, words) {
+      any word in words { result.words.has(word) }
+    }
   }
 
-  lookups = pattern.words().map(word => {
-    Lookup { word, tag, cost: catalog.count_word(collection, word, tag) }
+  lookups = pattern.words().map(words => {
+    Lookup { words, tag, cost: catalog.count_word(collection, words, tag) }
   })
 
   lookups.min_by(lookup => lookup.cost) else panic("a pattern has at least one word")

@@ -40,5 +40,5 @@ test found {
 
 test "the index is asked for the rarest word that a match needs" {
   lookups = plan(sample(), "books", parsed(`whale "snow white" NOT the`))
-  expect lookups == [Lookup { word: "snow", tag: none, cost: 1 }]
+  expect lookups == [Lookup { words: :exactly("snow"), tag: none, cost: 1 }]
 }

@@ -7,6 +7,16 @@ import unicode
 // they file in the order of their keys, which is word by word.
 pub type Key = Text
 
+// Words that are next to each other in alphabetical order, so that an index has them in one place.
+pub type WordRange = exactly(Text) | between(first: Text, last: Text)
+
+pub fn WordRange.has(self, word: Str) -> Bool {
+  match self {
+    :exactly(only) => word == only
+    :between(first, last) => first <= word <= last
+  }
+}
+
 // The ways that texts have been cut into words. A saved set is explained by running its query
 // again, so don't change what one of these does. Add another, and make it the latest.
 pub table Folding | folds_rare_letters: Bool | sets_signs_apart: Bool {

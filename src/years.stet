@@ -1,0 +1,22 @@
+// A span of years, such as 1876-1883, 1876- or -1883.
+import ./record { Year }
+import ./words { WordRange }
+
+// It includes both its ends, and one that's none is open.
+pub data Span { first: Year?, last: Year? }
+
+// Returns none unless the text is a span that has an end, and doesn't run backward.
+pub fn parse_span(text: Str) -> Span? {
+  match text.cut('-') {
+    (_, none) => none
+    ("", some(last)) => Span { first: none, last: try Year.of(last) }
+    (first, some("")) => Span { first: try Year.of(first), last: none }
+    (first, some(last)) if first > last => none
+    (first, some(last)) => Span { first: try Year.of(first), last: try Year.of(last) }
+  }
+}
+
+pub fn Span.describe(self) -> Text { "{@first else ""}-{@last else ""}" }
+
+// A year field is one word, so these are the words that the span matches.
+pub fn Span.words(self) -> WordRange { :between(@first else "0000", @last else "9999") }

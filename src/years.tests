@@ -1,0 +1,63 @@
+import server/scenarios
+import ./scenes { dialogue, members, send, with_dated_books }
+
+fn rewritten(text: Str) -> Text? { parse_span(text)?.describe() }
+
+test rewritten {
+  "1876-1883"  => "1876-1883"
+  "1880-1880"  => "1880-1880"
+  "0000-"      => "0000-"
+  "-0999"      => "-0999"
+  "1883-1876"  => none
+  "1876-83"    => none
+  "1876-18830" => none
+  "187*-"      => none
+  "+876-"      => none
+  "1876 -"     => none
+  "1876--1883" => none
+  "-1876-"     => none
+  "-"          => none
+}
+
+test "a span includes its ends, and needs one year field inside it" with scenarios {
+  with_dated_books(() => {
+    // Record 3 has a year on each side of this span.
+    expect members("FIND year:1876-1883") == [1, 2, 7]
+    expect members(`FIND year="1904-"`) == [3, 4, 5]
+    expect members("FIND year:-1876") == [1, 3]
+    expect members("FIND NOT year:0000-") == [6]
+    expect members("NARROW 1 year=1880-1880 OR sawyer") == [1, 2]
+    expect members("FIND year:1835-1835") == []
+  })
+}
+
+test "in any other field, or with none, a pair of years is a phrase" with scenarios {
+  with_dated_books(() => {
+    for field in ["", "author:"] { expect members("FIND {field}1835-1910") == [1, 2] }
+    expect members("FIND 1876-1883") == []
+  })
+}
+
+test "a span is written with a colon, and a bad one makes no set" with scenarios {
+  with_dated_books(() => {
+    for query in [
+      "year:1883-1876",
+      "year:1876-83",
+      "year:1876-1883 NEAR/1 1880",
+      "year=1876-1883 NEAR/1 1880",
+      "year:1880 NEAR/1 1876-1883",
+      `year:1880 NEAR/1 "a-b"`,
+    ] {
+      expect send("ann", "FIND {query}").starts_with("ERR syntax")
+    }
+
+    dialogue("""
+      ann> FIND year="1904-"
+      OK #1 3 records
+      ann> EXPLAIN 1 3
+      * #1 found in books by year:1904-
+      * #1: year:1904- matches year="1946"
+      OK record 3 in #1
+      """)
+  })
+}
