@@ -170,6 +170,7 @@ inline fn Catalog.rows_with_word(
       key = word_key(collection, tag, word)
       all.from(key).through(key)
     }
+    :starting_with(stem) => all.with_prefix(word_key(collection, tag, stem))
     :between(first, last) =>
       all.from(word_key(collection, tag, first)).through(word_key(collection, tag, last))
   }

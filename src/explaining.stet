@@ -1,12 +1,13 @@
 // Explains how a record entered a set. Nothing is kept for each member: the steps that made the set
 // are run again on that one record, each with the text that the record had at the time.
 import ./catalog { Catalog, Entry, Version }
-import ./query { Matcher, Query, Term }
+import ./query { Matcher, Pattern, Query, Term }
 import ./query_text { describe, describe_term }
-import ./readings { readings_of }
+import ./readings { Readings, Spelling, readings_of }
 import ./record { RecordId }
 import ./rejection { Rejection }
 import ./sets { Origin, SetNumber, Sets }
+import ./truncation { Choices }
 
 // Returns lines that go back from the set to the searches that found the record.
 pub fn explain(catalog: Catalog, sets: Sets, number: SetNumber, id: RecordId) -> List<Text> {
@@ -88,18 +89,34 @@ fn reasons_for_match(query: Query, edit matcher: Matcher) -> List<Text> {
 }
 
 fn reason_for_term(term: Term, edit matcher: Matcher) -> Text {
-  first = term.asked.patterns(spelling => [readings_of(spelling, term.folding).first])
+  (first, both) = own_readings(term)
   if describe_match(Term { ..term, sought: first }, edit matcher) is some(text) { return text }
-
-  // A second reading wasn't always sought, as when the first was an approved form.
-  readings = term.asked.patterns(spelling => readings_of(spelling, term.folding).all())
-  sought = readings.filter(pattern => term.sought.has(pattern))
-  if describe_match(Term { ..term, sought }, edit matcher) is some(text) {
+  if describe_match(Term { ..term, sought: both }, edit matcher) is some(text) {
     return "{text} with apostrophes left out"
   }
 
   text = describe_match(term, edit matcher) else panic("the term matches the record")
   "{text} through a cross-reference"
+}
+
+// Returns the patterns for the first reading of the term's texts, and those for either reading.
+fn own_readings(term: Term) -> (List<Pattern>, List<Pattern>) {
+  if term.sought is [:truncated(truncated)] {
+    first = truncated.map(choices => Choices { readings: choices.readings.first_items(1) })
+    return ([:truncated(Box.of(first))], term.sought)
+  }
+
+  // A second reading wasn't always sought, as when the first was an approved form.
+  both = term.asked.patterns(text => untruncated_readings(term, text).all())
+  (
+    term.asked.patterns(text => [untruncated_readings(term, text).first]),
+    both.filter(pattern => term.sought.has(pattern)),
+  )
+}
+
+// An earlier build saved some texts as they were typed, when any `*` was punctuation.
+fn untruncated_readings(term: Term, text: Spelling) -> Readings {
+  readings_of(Spelling(text.map(part => part.replace("*", " "))), term.folding)
 }
 
 fn describe_match(term: Term, edit matcher: Matcher) -> Text? {

@@ -88,3 +88,18 @@ test "a set that an earlier build saved is explained by the words that its searc
   expect explain(catalog, sets, number, 1)[1..]
     == ["#1: \"t\u{fe20}s\u{fe21}ar\" matches title=\"{tied}\"", "#1: it doesn't match \"tsar\""]
 }
+
+test "a set that an earlier build saved keeps the meaning that its `*` had then" {
+  var catalog = Catalog(), sets = Sets()
+  catalog.add(1, Record { collection: "books", fields: [Field { tag: :title, text: "Мой дом" }] })
+  term = Term {
+    tag: none,
+    asked: :phrase(["Мои'\u{306}", "дом*"]),
+    sought: [:phrase(["мои", "дом"]), :phrase(["мой", "дом"])],
+    folding: :signs_apart,
+  }
+
+  number = sets.add(:search(["books"], :term(term), 1), Members.of([1]))
+  expect explain(catalog, sets, number, 1)[1]
+    == "#1: \"Мои'\u{306} дом*\" matches title=\"Мой дом\" with apostrophes left out"
+}

@@ -20,6 +20,7 @@ fn follow_term(names: Names, term: Term) -> Term {
   claim if names.has_no_chain() { term_expands_to(names, term, result) }
 
   if term.tag is some(tag) and not tag.holds_names() { return term }
+  if term.sought is [:truncated(_)] { return term }
   sought: List<Pattern> = if term.asked is :heading(words) {
     forms_of(names, words).map(form => Pattern.heading(form))
   } else {

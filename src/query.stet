@@ -1,7 +1,9 @@
 // What a cataloger searches for, and which records match it.
 import ./readings { Spelling, readings_of, try_readings_of }
 import ./record { Field, Record, Tag }
-import ./words { Folding, WordRange, latest_folding, words_of }
+import ./stars { has_star }
+import ./truncation { Choices, Truncated }
+import ./words { Folding, latest_folding, words_of }
 import ./years { Span }
 
 pub type Words = List<Text> where it.size >= 1
@@ -11,6 +13,7 @@ pub type Pattern =
   | phrase(Words)                 // It has them in order, with nothing between them.
   | near(Words, Words, gap: u16)  // It has both phrases, with at most `gap` words between them.
   | years(Span)                   // It's a year in the span.
+  | truncated(Box<Truncated>)     // It's in a box so that other patterns take no more memory.
 
 // A pattern as it was typed, before its apostrophes are read. A heading has just one reading.
 pub type Asked =
@@ -26,6 +29,17 @@ pub inline fn Asked.patterns(self, ways: fn(Spelling) -> List<Words>) -> List<Pa
     :phrase(spelling) => ways(spelling).map(words => Pattern.phrase(words))
     :near(first, second, gap) => pairs(ways(first), ways(second), gap)
     :years(span) => [:years(span)]
+  }
+}
+
+// Returns none unless a word is truncated.
+pub inline fn Asked.truncated(self, choices: fn(Spelling) -> Choices) -> Truncated? {
+  match self {
+    :heading(words) if has_star(words) => :heading(choices(words))
+    :phrase(text) if has_star(text) => :phrase(choices(text))
+    :near(first, second, gap) if has_star(first) or has_star(second) =>
+      :near(choices(first), choices(second), gap)
+    else => none
   }
 }
 
@@ -64,7 +78,13 @@ pub fn Term.new(tag: Tag?, asked: Asked) -> Term {
     }
   }
 
-  sought = asked.patterns(spelling => readings_of(spelling).all())
+  sought: List<Pattern> = match asked.truncated(text => Choices {
+    readings: readings_of(text).all(),
+  }) {
+    some(truncated) => [:truncated(Box.of(truncated))]
+    none => asked.patterns(text => readings_of(text).all())
+  }
+
   Term { tag, asked, sought, folding: latest_folding }
 }
 
@@ -147,23 +167,6 @@ fn Matcher.matches_field(edit self, term: Term, at: Size) -> Bool {
 
 fn Term.is_in(self, words: [Text]) -> Bool { @sought.any(pattern => pattern.is_in(words)) }
 
-// Any match has a word in each of these ranges.
-pub fn Pattern.words(self) -> List<WordRange> {
-  claim every words: List<Text> {
-    if occurs(self, words) {
-      every range in result {
-        any word in words { range.has(word) }
-      }
-    }
-  }
-
-  match self {
-    :heading(words) | :phrase(words) => words.map(word => WordRange.exactly(word))
-    :near(first, second, _) => (first + second).map(word => WordRange.exactly(word))
-    :years(span) => [span.words()]
-  }
-}
-
 fn Pattern.is_in(self, words: [Text]) -> Bool {
   claim result == occurs(self, words)
 
@@ -174,6 +177,7 @@ fn Pattern.is_in(self, words: [Text]) -> Bool {
       is_followed(first, second, gap, words) or is_followed(second, first, gap, words)
     }
     :years(span) => words.any(word => span.words().has(word))
+    :truncated(truncated) => truncated.is_in(words)
   }
 }
 
@@ -226,6 +230,7 @@ pub spec fn occurs(pattern: Pattern, words: [Text]) -> Bool {
     :heading(heading) => heading == words
     :phrase(phrase) => any start in 0..words.size { occurs_at(phrase, words, start) }
     :near(a, b, gap) => occurs_before(a, b, gap, words) or occurs_before(b, a, gap, words)
+    :truncated(truncated) => truncated.occurs(words)
     :years(span) => any word in words {
       (span.first else "0000") <= word <= (span.last else "9999")
     }

@@ -33,6 +33,10 @@ test "a phrase doesn't run from one field into the next, even if they have the s
   expect finds("{end} AND {start}")
   expect not finds("\"{end} {start}\"")
   expect not finds("{end} NEAR/65535 {start}")
+  expect finds("{end}* AND {start}*")
+  expect not finds("\"{end}* {start}*\"")
+  expect not finds("{end}* NEAR/65535 {start}*")
+  expect not finds(`subject="whaling ships s*"`)
   expect not finds(`subject="whaling ships sea stories"`)
 }
 

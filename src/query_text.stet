@@ -7,8 +7,8 @@ import ./query { Query, Term, Words }
 import ./readings { spelling_of }
 import ./record { Tag }
 import ./rejection { Rejection }
+import ./stars { starred_words, without_stray_stars }
 import ./tokens { Tokens, expected }
-import ./words { words_of }
 import ./years { parse_span }
 
 pub fn read_query(edit input: Tokens) -> Query {
@@ -59,7 +59,7 @@ fn read_term(edit input: Tokens) -> Term {
   }
 
   if is_heading {
-    return Term(tag, :heading(Words.of(words_of(text)) else fail no_word()))
+    return Term(tag, :heading(Words.of(starred_words(text)) else fail no_word()))
   }
 
   spelling = spelling_of(text) else fail no_word()
@@ -72,13 +72,21 @@ fn read_term(edit input: Tokens) -> Term {
 
 fn is_meant_as_span(tag: Tag?, text: Str) -> Bool { tag == :year and text.has('-') }
 
+// Every `*` that's left in the text truncates a word.
 fn read_text(edit input: Tokens) -> Text {
   is_keyword = ["AND", "OR", "NOT", "NEAR"].any(keyword => input.is_at(keyword))
   if is_keyword or input.eat_prefixed("NEAR/") is not none {
     fail expected("a word or a phrase, with quotes around AND, OR, NOT or NEAR")
   }
 
-  input.text("a word or a phrase")
+  is_quoted = input.is_at_quoted()
+  typed = input.text("a word or a phrase")
+  text = without_stray_stars(typed)
+  if text != typed and not is_quoted {
+    fail expected("a * only directly after a word, and before a space, a comma or the text's end")
+  }
+
+  text
 }
 
 fn parse_gap(text: Str) -> u16? { u16.of(try text.parse_digits(10)) }

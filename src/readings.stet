@@ -2,10 +2,11 @@
 // nearest key to a romanization mark, as in "qur'an" for "Qurʼan". So such a text is read both
 // ways.
 import ./query { Words }
+import ./stars { starred_words }
 import ./words { Folding, latest_folding, words_of }
 
 // A word or a phrase as the server writes it back, cut at its spaces. Unless it has an apostrophe,
-// it's just the words.
+// it's just the words, with a `*` on each that's truncated.
 pub type Spelling = List<Text> where it.size >= 1
 
 // In the first, an apostrophe ends a word, as it does in a record. The second leaves them all out.
@@ -25,22 +26,24 @@ pub fn readings_of(spelling: Spelling, folding: Folding = latest_folding) -> Rea
 pub fn try_readings_of(spelling: Spelling, folding: Folding = latest_folding) -> Readings? {
   if not spelling.any(part => part.has('\'')) { return Readings { first: spelling, second: none } }
   text = spelling.join(" ")
-  Readings { first: try Words.of(words_of(text, folding)), second: second_reading(text, folding) }
+  Readings {
+    first: try Words.of(starred_words(text, folding)),
+    second: Words.of(starred_words(text.replace("'", ""), folding)),
+  }
 }
 
-pub fn second_reading(text: Str, folding: Folding = latest_folding) -> Words? {
-  plain = with_plain_apostrophes(text)
-  if plain.has('\'') { Words.of(words_of(plain.replace("'", ""), folding)) } else { none }
-}
+// This is for a name form, where a `*` is only punctuation.
+pub fn second_reading(text: Str) -> Words? { Words.of(words_of(try without_apostrophes(text))) }
 
-// Returns none if the text has no word.
+// Returns none if the text has no word. Its stray stars have to be gone.
 pub fn spelling_of(text: Str) -> Spelling? {
-  first = try Words.of(words_of(text))
-  second = second_reading(text) else return first
+  first = try Words.of(starred_words(text))
+  left_out = without_apostrophes(text) else return first
+  second = Words.of(starred_words(left_out)) else return first
   tidy = mark_joins(first, second)
 
   // That can't show a letter that leaving an apostrophe out has made, as of и and its breve.
-  reads_the_same = words_of(tidy) == first and words_of(tidy.replace("'", "")) == second
+  reads_the_same = starred_words(tidy) == first and starred_words(tidy.replace("'", "")) == second
   written = if reads_the_same { tidy } else { with_plain_apostrophes(text) }
   Spelling(written.split(' ').map(part => Text(part)))
 }
@@ -59,6 +62,12 @@ fn mark_joins(first: Words, second: Words) -> Text {
   }
 
   text
+}
+
+// Returns none if the text has no apostrophe.
+fn without_apostrophes(text: Str) -> Text? {
+  plain = with_plain_apostrophes(text)
+  if plain.has('\'') { plain.replace("'", "") } else { none }
 }
 
 fn with_plain_apostrophes(text: Str) -> Text { text.replace("‘", "'").replace("’", "'") }

@@ -4,6 +4,8 @@ import ./catalog { Catalog, Entry }
 import ./members { Members }
 import ./query { Pattern, Query, occurs }
 import ./record { Label, Record, RecordId, Tag }
+import ./stars { range_of }
+import ./truncation { Choices }
 import ./words { WordRange, latest_folding }
 
 // Whether the record is in a selected collection, isn't withdrawn, and matches.
@@ -77,7 +79,10 @@ fn plan(catalog: Catalog, collection: Label, query: Query) -> List<Lookup>? {
 
   match query {
     :term(term) if term.folding != latest_folding => none  // The index has other words.
-    :term(term) => term.sought.map(pattern => rarest_word(catalog, collection, term.tag, pattern))
+    :term(term) => {
+      index = FieldIndex { catalog, collection, tag: term.tag }
+      term.sought.flat_map(pattern => index.plan_pattern(pattern))
+    }
     :all_of(parts) => {
       plans = parts.filter_map(part => plan(catalog, collection, part))
       try plans.min_by(lookups => total_cost(lookups))
@@ -102,17 +107,49 @@ spec fn covers(lookups: [Lookup], query: Query) -> Bool {
 
 fn total_cost(lookups: [Lookup]) -> Int { lookups.sum(lookup => lookup.cost) }
 
-fn rarest_word(catalog: Catalog, collection: Label, tag: Tag?, pattern: Pattern) -> Lookup {
-  claim result.tag == tag
+// The part of the index that a term looks in.
+data FieldIndex { catalog: read Catalog, collection: read Label, tag: Tag? }
+
+fn FieldIndex.plan_pattern(self, pattern: Pattern) -> List<Lookup> {
   claim every words: List<Text> {
     if occurs(pattern, words) {
-      any word in words { result.words.has(word) }
+      any lookup in result { @leads_to(lookup, words) }
     }
   }
 
-  lookups = pattern.words().map(words => {
-    Lookup { words, tag, cost: catalog.count_word(collection, words, tag) }
+  match pattern {
+    :heading(words) | :phrase(words) => [@rarest_word(words)]
+    :near(first, second, _) => [@rarest_word(first + second)]
+    :years(span) => [@rarest([span.words()])]
+    :truncated(truncated) => match truncated.value {
+      :heading(choices) | :phrase(choices) => @plan_choices(choices)
+      :near(first, second, _) => {
+        (a, b) = (@plan_choices(first), @plan_choices(second))
+        if total_cost(a) <= total_cost(b) { a } else { b }
+      }
+    }
+  }
+}
+
+fn FieldIndex.plan_choices(self, choices: Choices) -> List<Lookup> {
+  choices.readings.map(reading => @rarest(reading.map(word => range_of(word))))
+}
+
+fn FieldIndex.rarest_word(self, words: [Text]) -> Lookup {
+  @rarest(words.map(word => WordRange.exactly(word)))
+}
+
+fn FieldIndex.rarest(self, ranges: [WordRange]) -> Lookup {
+  claim result.tag == @tag and ranges.has(result.words)
+
+  lookups = ranges.map(words => {
+    Lookup { words, tag: @tag, cost: @catalog.count_word(@collection, words, @tag) }
   })
 
   lookups.min_by(lookup => lookup.cost) else panic("a pattern has at least one word")
+}
+
+// Whether the lookup finds a field that has these words.
+spec fn FieldIndex.leads_to(self, lookup: Lookup, words: [Text]) -> Bool {
+  lookup.tag == @tag and any word in words { lookup.words.has(word) }
 }

@@ -42,3 +42,8 @@ test "the index is asked for the rarest word that a match needs" {
   lookups = plan(sample(), "books", parsed(`whale "snow white" NOT the`))
   expect lookups == [Lookup { words: :exactly("snow"), tag: none, cost: 1 }]
 }
+
+test "a stem is looked up in just its own field, and a NEAR by its rarer side" {
+  lookups = plan(sample(), "books", parsed(`subject:wh* NEAR/1 whi*`))
+  expect lookups == [Lookup { words: :starting_with("whi"), tag: :subject, cost: 1 }]
+}

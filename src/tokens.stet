@@ -65,6 +65,8 @@ pub fn Tokens.is_at(self, expected: Str) -> Bool {
   @rest.first() is some(:word(text) | :symbol(text)) and text.equals_no_case_ascii(expected)
 }
 
+pub fn Tokens.is_at_quoted(self) -> Bool { @rest.first() is some(:quoted(_)) }
+
 // Takes the next token if it's this symbol or keyword.
 pub fn Tokens.eat(edit self, expected: Str) -> Bool {
   is_there = @is_at(expected)

@@ -8,11 +8,12 @@ import unicode
 pub type Key = Text
 
 // Words that are next to each other in alphabetical order, so that an index has them in one place.
-pub type WordRange = exactly(Text) | between(first: Text, last: Text)
+pub type WordRange = exactly(Text) | starting_with(Text) | between(first: Text, last: Text)
 
 pub fn WordRange.has(self, word: Str) -> Bool {
   match self {
     :exactly(only) => word == only
+    :starting_with(stem) => word.starts_with(stem)
     :between(first, last) => first <= word <= last
   }
 }
@@ -38,6 +39,12 @@ pub fn words_of(text: Str, folding: Folding = latest_folding) -> List<Text> {
   claim if text.is_ascii() { result == ascii_words(text.lower_ascii()) }
 
   split(folded(text, folding), folding)
+}
+
+// Whether the text's last word reaches its end, apart from any marks that are ignored.
+pub fn ends_in_word(text: Str) -> Bool {
+  folded(text, latest_folding).chars.last() is some(char)
+    and role_of(char, latest_folding) is not :separator
 }
 
 fn split(text: Str, folding: Folding) -> List<Text> {
