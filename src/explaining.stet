@@ -103,7 +103,8 @@ fn reason_for_term(term: Term, edit matcher: Matcher) -> Text {
 fn own_readings(term: Term) -> (List<Pattern>, List<Pattern>) {
   if term.sought is [:truncated(truncated)] {
     first = truncated.map(choices => Choices { readings: choices.readings.first_items(1) })
-    return ([:truncated(Box.of(first))], term.sought)
+    either = truncated.map(choices => Choices { readings: choices.readings })
+    return ([:truncated(Box.of(first))], [:truncated(Box.of(either))])
   }
 
   // A second reading wasn't always sought, as when the first was an approved form.

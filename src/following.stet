@@ -3,6 +3,8 @@
 import ./names { Names }
 import ./query { Pattern, Query, Term, Words }
 import ./readings { Readings, Spelling, readings_of, second_reading, try_readings_of }
+import ./stars { fit_start, has_star }
+import ./truncation { Choices, fits_heading }
 import ./words { Key, key_of_words }
 
 pub fn follow(names: Names, query: Query) -> Query {
@@ -20,7 +22,11 @@ fn follow_term(names: Names, term: Term) -> Term {
   claim if names.has_no_chain() { term_expands_to(names, term, result) }
 
   if term.tag is some(tag) and not tag.holds_names() { return term }
-  if term.sought is [:truncated(_)] { return term }
+  is_heading = term.asked is :heading(_)
+  if term.asked.truncated(text => follow_choices(names, text, is_heading)) is some(truncated) {
+    return Term { ..term, sought: [:truncated(Box.of(truncated))] }
+  }
+
   sought: List<Pattern> = if term.asked is :heading(words) {
     forms_of(names, words).map(form => Pattern.heading(form))
   } else {
@@ -69,10 +75,55 @@ fn forms_of(names: Names, words: Words) -> List<Words> {
   names.all_forms(key_of_words(words)).map(key => words_in(key))
 }
 
-fn words_in(key: Key) -> Words {
+pub fn words_in(key: Key) -> Words {
   claim result == key.parts(' ')
 
   Words(key.split(' ').map(word => Text(word)))
+}
+
+// ## Terms that have a truncated word
+
+fn follow_choices(names: Names, text: Spelling, is_heading: Bool) -> Choices {
+  readings = readings_of(text)
+  if not has_star(text) {
+    // This is the other side of a NEAR, which stands for what it would in any other.
+    sought = follow_readings(names, readings)
+    return Choices {
+      readings: readings.all().filter(reading => sought.has(reading)),
+      forms: sought.map(words => key_of_words(words)).sorted(),
+    }
+  }
+
+  // Each name is followed once, however many of its forms match.
+  matched = Set.of(readings.all().flat_map(reading => names_matching(names, reading, is_heading)))
+  var forms = matched.keys().flat_map(name => keys_sought_for(names, name, is_heading))
+  forms.sort()
+  forms.dedup()
+  Choices { readings: readings.all(), forms }
+}
+
+// Returns their preferred forms.
+fn names_matching(names: Names, reading: Words, is_heading: Bool) -> List<Key> {
+  names.starting_with(key_of_words(reading).cut('*').0)
+    .filter(
+      pair => fits_form(reading, pair.0, is_heading) or fits_form(reading, pair.1, is_heading)
+    )
+    .map(pair => pair.1)
+}
+
+fn fits_form(reading: Words, form: Key, is_heading: Bool) -> Bool {
+  words = words_in(form)
+  if is_heading {
+    fits_heading(reading, words)
+  } else {
+    words.size == reading.size and fit_start(reading, words)
+  }
+}
+
+// Returns what would be sought if one of the name's approved forms were typed in full.
+fn keys_sought_for(names: Names, name: Key, is_heading: Bool) -> List<Key> {
+  if is_heading { return names.all_forms(name) }
+  readings_of_name(names, words_in(name)).map(words => key_of_words(words))
 }
 
 // ## What the claims mean by following

@@ -98,8 +98,10 @@ pub fn Names.all_forms(self, form: Key) -> List<Key> {
     }
   }
 
-  @with_variants(@approved.get(form)?.preferred.key else form)
+  @with_variants(@preferred_key(form))
 }
+
+fn Names.preferred_key(self, form: Key) -> Key { @approved.get(form)?.preferred.key else form }
 
 fn Names.with_variants(self, preferred: Key) -> List<Key> {
   [preferred] + @approved.all_with_key(it => it.preferred, preferred).keys()
@@ -120,6 +122,21 @@ pub fn Names.written_forms(self, form: Key) -> List<Text> {
 
   references = @all_forms(form).filter_map(key => @approved.get(key))
   references.flat_map(reference => [reference.variant.text, reference.preferred.text])
+}
+
+// Returns the variant and the preferred form of each approved cross-reference in which either
+// begins with `start`.
+pub fn Names.starting_with(self, start: Key) -> List<(Key, Key)> {
+  claim every pair in result { @leads_to(pair.0, pair.1) }
+  claim every variant: Key {
+    if @approved.row(variant) is some(reference)
+        and (variant.starts_with(start) or reference.preferred.key.starts_with(start)) {
+      result.has((variant, reference.preferred.key))
+    }
+  }
+
+  variants = @approved.all_by(it => it.either_form).with_prefix(start).keys()
+  variants.map(variant => (variant, @preferred_key(variant)))
 }
 
 // Returns the next variant or preferred form that's in an approved cross-reference.

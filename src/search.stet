@@ -1,6 +1,7 @@
 // Finds the records that match a query. The index only proposes candidates, and the query itself
 // decides on each one.
 import ./catalog { Catalog, Entry }
+import ./following { words_in }
 import ./members { Members }
 import ./query { Pattern, Query, occurs }
 import ./record { Label, Record, RecordId, Tag }
@@ -132,7 +133,11 @@ fn FieldIndex.plan_pattern(self, pattern: Pattern) -> List<Lookup> {
 }
 
 fn FieldIndex.plan_choices(self, choices: Choices) -> List<Lookup> {
+  // Reading all of a small collection is quicker than looking up each form in it.
+  if choices.forms.size > @catalog.size_of(@collection) { return [@rarest([:starting_with("")])] }
+
   choices.readings.map(reading => @rarest(reading.map(word => range_of(word))))
+    + choices.forms.map(form => @rarest_word(words_in(form)))
 }
 
 fn FieldIndex.rarest_word(self, words: [Text]) -> Lookup {

@@ -1,9 +1,12 @@
 // What a term matches if it has a truncated word.
 import ./query { Words }
 import ./stars { all_fit, fit_start }
+import ./words { Key }
 
-// All that one of the term's texts stands for.
-pub data Choices { readings: List<Words> }
+// All that one of the term's texts stands for: its own readings, and the forms of the names that
+// they lead to. A stem may lead to thousands of those, so they're sorted, and aren't tried one by
+// one.
+pub data Choices { readings: List<Words>, forms: List<Key> = [] } where forms.is_sorted()
 
 pub type Truncated = heading(Choices) | phrase(Choices) | near(Choices, Choices, gap: u16)
 
@@ -20,6 +23,7 @@ pub fn Truncated.is_in(self, words: [Text]) -> Bool {
 
   match self {
     :heading(choices) => choices.readings.any(reading => fits_heading(reading, words))
+      or choices.form_sizes(words).has(words.size)
     :phrase(choices) => not choices.starts(words).is_empty()
     :near(first, second, gap) => {
       is_followed(first, second, gap, words) or is_followed(second, first, gap, words)
@@ -52,9 +56,23 @@ fn Choices.starts(self, words: [Text]) -> List<Size> {
 
 // Returns the number of words in each choice that these words begin with.
 fn Choices.sizes(self, words: [Text]) -> List<Size> {
-  var sizes = List<Size>()
+  var sizes = @form_sizes(words)
   for reading in @readings {
     if fit_start(reading, words) { sizes.push(reading.size) }
+  }
+
+  sizes
+}
+
+fn Choices.form_sizes(self, words: [Text]) -> List<Size> {
+  var sizes = List<Size>(), key = ""
+  if @forms.is_empty() { return sizes }
+  for at, word in words {
+    if at > 0 { key.add(" ") }
+    key.add(word)
+    next = @forms.get(@forms.partition_point(form => form < key)) else break
+    if not next.starts_with(key) { break }
+    if next == key { sizes.push(at + 1) }
   }
 
   sizes
@@ -64,7 +82,8 @@ fn Choices.sizes(self, words: [Text]) -> List<Size> {
 
 pub spec fn Truncated.occurs(self, words: [Text]) -> Bool {
   match self {
-    :heading(choices) => any reading in choices.readings { is_heading_of(reading, words) }
+    :heading(choices) => choices.has_form(words)
+      or any reading in choices.readings { is_heading_of(reading, words) }
     :phrase(choices) => any start in 0..words.size { choices.occur_at(words, start) }
     :near(a, b, gap) => occurs_before(a, b, gap, words) or occurs_before(b, a, gap, words)
   }
@@ -90,5 +109,9 @@ pub spec fn Choices.occur_at(self, words: [Text], start: Int) -> Bool {
 }
 
 pub spec fn Choices.has(self, run: [Text]) -> Bool {
-  any reading in @readings { all_fit(reading, run) }
+  @has_form(run) or any reading in @readings { all_fit(reading, run) }
+}
+
+pub spec fn Choices.has_form(self, run: [Text]) -> Bool {
+  run.size >= 1 and any form in @forms { form == run.join(" ") }
 }

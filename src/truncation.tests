@@ -1,5 +1,5 @@
-import server/scenarios
-import ./scenes { dialogue, members, send, with_dated_books }
+import server/scenarios { power_loss, start }
+import ./scenes { approve, dialogue, listed, members, send, sign_in, with_dated_books }
 
 with scenarios
 
@@ -48,5 +48,83 @@ test "any other `*` is punctuation, as every one is in a record or in BROWSE" {
     expect members("FIND title=zebr") == [8]
     expect members("FIND zebra*") == []
     expect send("ann", "BROWSE title zebr*") == "* 1 \"Zebr*\"\nOK 1 heading"
+  })
+}
+
+test "a truncated text leads to each name that has a form which it matches to the end" {
+  with_dated_books(() => {
+    expect members(`FIND author="Clem*, Sam*"`) == [1, 2, 3]
+    expect members(`FIND author:"Twain, Mark*"`) == [1, 4]
+    expect members(`FIND author:"Mun*, H. H."`) == [5, 6]
+    expect members("FIND author:munr*") == [6]
+    expect members(`FIND author="Twain*" year:1880-1880`) == [2]
+    expect members(`NARROW 1 NOT author="Snod*"`) == []
+  })
+}
+
+test "a stem doesn't follow a proposal, or any cross-reference in a title" {
+  with_dated_books(() => {
+    expect send("ann", `PROPOSE "Šakić, Ana" "Twain, Markus"`).starts_with("OK")
+    expect members(`FIND author="sak*"`) == [5, 6, 7]
+    expect members("FIND author:sak*") == [5, 6, 7]
+    expect send("ann", "EXPLAIN 2 6").lines()[1]
+      == `* #2: author:"sak*" matches author="Munro, H. H." through a cross-reference`
+    expect send("ann", `ADD 8 books title="Munro, H. H."`) == "OK added 8"
+    expect members("FIND title:sak*") == []
+  })
+}
+
+test "a name is sought as if it were typed in full, and a `*` in its forms is punctuation" {
+  with_dated_books(() => {
+    for book in [
+      `8 books author="Munro, H. H., Mrs"`,
+      "9 books author=OHara",
+      "10 books author=OHaras",
+    ] {
+      expect send("ann", "ADD {book}").starts_with("OK")
+    }
+
+    approve("O'Hara*", "Saki")
+    approve("OHara", "Twain, Markus")
+    expect members("FIND author=saki*") == [5, 6, 7]
+    expect members("FIND author:saki*") == [5, 6, 7, 8, 9]
+  })
+}
+
+test "each side of a NEAR is followed by its own rule" {
+  with_dated_books(() => {
+    expect send("ann", `ADD 8 books subject="Munro, H. H. -- Humor -- OBrien"`) == "OK added 8"
+    for query in ["sak* NEAR/0 humor", "hum* NEAR/0 saki", "sak* NEAR/1 o'brien"] {
+      expect members("FIND {query}") == [8]
+    }
+
+    expect members("FIND sak* NEAR/9 mun*") == []
+    approve("O Brien", "Myles")
+    expect members("FIND sak* NEAR/1 o'brien") == []
+  })
+}
+
+test "a set that a stem made keeps its members and its explanations" {
+  with_dated_books(() => {
+    explanation = """
+      * #1 found in books by author="twain mark*"
+      * #1: author="twain mark*" matches author="Clemens, Samuel Langhorne, 1835-1910" through a cross-reference
+      OK record 2 in #1
+      """
+    expect members(`FIND author="Twain, Mark*"`) == [1, 2, 3, 4]
+    expect send("ann", "SAVE 1 twain") == "OK saved twain"
+    expect send("ann", "EXPLAIN 1 2") == explanation
+
+    retraction = `RETRACT "Clemens, Samuel Langhorne, 1835-1910" "Twain, Mark, 1835-1910"`
+    expect send("ann", retraction).starts_with("OK")
+    expect send("ann", `ADD 8 books author="Twain, Mark"`) == "OK added 8"
+    expect members(`FIND author="Twain, Mark*"`) == [1, 3, 4, 8]
+
+    power_loss()
+    start([])
+    sign_in("later", "ann")
+    expect send("later", "RECALL twain") == "OK #1 4 records"
+    expect listed("later", "1") == [1, 2, 3, 4]
+    expect send("later", "EXPLAIN 1 2") == explanation
   })
 }
