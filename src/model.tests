@@ -7,6 +7,7 @@ import ./scenes { listed, send, sign_in, with_server }
 
 const tags = ["author", "subject", "title"]
 const collections = ["books", "maps"]
+const years = [0, 999, 1876, 1877, 1883, 9999]
 
 // `text` is how a cataloger spelled the `words`.
 data Field { tag: Text, words: Text, text: Text }
@@ -85,6 +86,12 @@ fn Model.random_typed(edit self, max_parts: Int) -> Text {
   parts.join(@pick([" ", " ", " ", "'"]))
 }
 
+// Sometimes puts a `*` on some of the words that a space or the end follows.
+fn Model.truncate_some(edit self, typed: Str) -> Text {
+  if @rng.below(2) == 0 { return typed }
+  typed.words().map(part => part + @pick(["", "*", "*"])).join(" ")
+}
+
 fn apart(typed: Str) -> Text { typed.replace("'", " ") }
 
 fn both_readings(typed: Str) -> List<Text> { [apart(typed), typed.replace("'", "")] }
@@ -92,26 +99,31 @@ fn both_readings(typed: Str) -> List<Text> { [apart(typed), typed.replace("'", "
 // Writes the words with any case, accents and punctuation.
 fn Model.spell(edit self, words: Str) -> Text {
   var text = @pick(["", "", "¿", "(", "‘"])
-  for char in words.chars {
+  for char in words.replace("* ", "_").chars {
     text.add(match char {
       'a' => @pick(["a", "a", "A", "Å", "a\u{301}", "a\u{fe20}"])
       'b' => @pick(["b", "b", "B", "Ḃ", "bʹ"])
       '\'' => @pick(["'", "’", "‘", "''", "ʹ’"])
-      else => @pick([" ", ", ", "-", " — ", "’ ", "™"])
+      '*' => return text + @pick(["*", "*", "*,", "* ."])
+      '_' => @pick(["* ", "*,", "*, ", "* *"])
+      else => @pick([" ", ", ", "-", " — ", "’ ", "™", "*", "** ", ".* "])
     })
   }
 
   text + @pick(["", "."])
 }
 
+fn Model.random_year(edit self) -> Int { years[@rng.below(years.size)] }
+
 fn Model.random_field(edit self) -> Field {
   words = @random_text(2 + @rng.below(4))
-  Field { tag: @pick(tags), words, text: @spell(words.replace(" ", @pick([" ", " ", "'"]))) }
+  typed = @truncate_some(words.replace(" ", @pick([" ", " ", "'"])))
+  Field { tag: @pick(tags), words, text: @spell(typed) }
 }
 
 fn Model.random_form(edit self) -> Form {
   typed = @random_typed(2)
-  Form { typed, text: @spell(typed) }
+  Form { typed, text: @spell(@truncate_some(typed)) }
 }
 
 fn Model.random_set(edit self) -> Int {
@@ -135,6 +147,14 @@ fn Model.readings_of_name(self, tag: Str, name: Str) -> List<Text>? {
 }
 
 fn Model.stands_for(self, tag: Str, kind: Kind, typed: Str) -> List<Text> {
+  if typed.has('*') {
+    own = kind.completed(if kind is :heading { [apart(typed)] } else { both_readings(typed) })
+    forms = (@preferred.keys() + @preferred.values()).filter(
+      form => Kind.heading.is_any_in(form, own, [""])
+    )
+    return own + forms.flat_map(form => @stands_for(tag, kind, form))
+  }
+
   (first, second) = (apart(typed), typed.replace("'", ""))
   if kind is :heading { return @forms(tag, first) }
   @readings_of_name(tag, first) else ([first] + (@readings_of_name(tag, second) else [second]))
@@ -207,9 +227,25 @@ fn joined(first: Search, operator: Str, second: Search) -> Search {
 
 type Kind = heading | phrase | near(gap: Int)
 
+// Returns every way to complete the readings' truncated words. A heading that further words may
+// follow ends in "…".
+fn Kind.completed(self, readings: [Text]) -> List<Text> {
+  readings.flat_map(reading => {
+    var texts: List<Text> = [""]
+    for word in reading.words() {
+      endings: List<Text> = if word == "a*" { ["a", "ab"] } else { [word.trim_suffix("*")] }
+      texts = texts.flat_map(text => endings.map(ending => "{text} {ending}"))
+    }
+
+    is_open = self is :heading and reading.ends_with("*")
+    texts.map(text => text.trim() + if is_open { "…" } else { "" })
+  })
+}
+
 // Only NEAR uses `second`.
 fn Kind.is_in(self, text: Str, first: Str, second: Str) -> Bool {
   match self {
+    :heading if first.ends_with("…") => "{text} ".starts_with(first.replace("…", " "))
     :heading => text == first
     :phrase => has_phrase(text, first)
     :near(gap) => has_in_order(text, first, gap, second) or has_in_order(text, second, gap, first)
@@ -220,10 +256,32 @@ fn Kind.is_any_in(self, text: Str, firsts: [Text], seconds: [Text]) -> Bool {
   firsts.any(first => seconds.any(second => @is_in(text, first, second)))
 }
 
+fn Model.random_span(edit self) -> Search {
+  (one, other) = (@random_year(), @random_year())
+  (low, high) = (min(one, other), max(one, other))
+  (span, from, to) = match @rng.below(3) {
+    0 => ("{low.zero_pad(4)}-", low, 10_000)
+    1 => ("-{high.zero_pad(4)}", -1, high)
+    else => ("{low.zero_pad(4)}-{high.zero_pad(4)}", low, high)
+  }
+
+  var matches = Map<Int, Evidence>()
+  for id, book in @books {
+    field =
+      book.field("year", text => text.to_int() is some(year) and from <= year <= to) else continue
+    matches[id] = Evidence { reasons: ["year:{span} matches {field.quoted()}"], edits: book.edits }
+  }
+
+  quote = @pick(["", "\""])
+  Search { sent: "year{@pick([":", "="])}{quote}{span}{quote}", written: "year:{span}", matches }
+}
+
 fn Model.random_term(edit self) -> Search {
+  if @rng.below(10) == 0 { return @random_span() }
   tag = @pick(["", "author", "subject", "title"])
   field = if tag == "" { "" } else { "{tag}:" }
-  (first, second, gap) = (@random_typed(2), @random_typed(2), @rng.below(3))
+  (first, second) = (@truncate_some(@random_typed(2)), @truncate_some(@random_typed(2)))
+  gap = @rng.below(3)
   (kind, template) = match @rng.below(3) {
     0 if tag != "" => (Kind.heading, "{tag}=\"$0\"")
     1 => (Kind.near(gap), "{field}\"$0\" NEAR/{gap} \"$1\"")
@@ -234,11 +292,12 @@ fn Model.random_term(edit self) -> Search {
   as_read = if kind is :heading { apart(first) } else { first }
   written = template.replace("$0", as_read).replace("$1", second)
   (firsts, seconds) = (@stands_for(tag, kind, first), @stands_for(tag, kind, second))
-  own_firsts = both_readings(as_read).filter(reading => firsts.has(reading))
-  own_seconds = both_readings(second).filter(reading => seconds.has(reading))
+  (plain_firsts, plain_seconds) = (kind.completed([apart(first)]), kind.completed([apart(second)]))
+  own_firsts = kind.completed(both_readings(as_read)).filter(reading => firsts.has(reading))
+  own_seconds = kind.completed(both_readings(second)).filter(reading => seconds.has(reading))
   var matches = Map<Int, Evidence>()
   for id, book in @books {
-    direct = book.field(tag, text => kind.is_in(text, apart(first), apart(second)))
+    direct = book.field(tag, text => kind.is_any_in(text, plain_firsts, plain_seconds))
     rejoined = book.field(tag, text => kind.is_any_in(text, own_firsts, own_seconds))
     followed = book.field(tag, text => kind.is_any_in(text, firsts, seconds))
     quoted = direct?.quoted()
@@ -351,7 +410,9 @@ fn Model.sorts_before(self, keys: [Text], first: Int, second: Int) -> Bool {
 
 fn Model.write_book(edit self, id: Int) {
   command = if @books.has(id) { "REPLACE" } else { "ADD" }
+  dates = List.filled_by(@rng.below(3), _ => @random_year().zero_pad(4))
   fields = List.filled_by(1 + @rng.below(4), _ => @random_field())
+    + dates.map(year => Field { tag: "year", words: year, text: year })
   book = Book { collection: @pick(collections), fields, edits: (@books.get(id)?.edits else 0) + 1 }
   if @change("{command} {id} {book.tagged()}", is_valid: true) { @books[id] = book }
 }
