@@ -1,7 +1,7 @@
 #!/usr/bin/env python3
 """Checks the built server, for what a simulation can't show: real sockets, large inputs and speed.
 
-The test runner sets PROGRAM and PORT. Set RECORDS to time a larger catalog.
+The test runner sets PROGRAM and PORT. Set RECORDS and NAMES to time a larger catalog.
 """
 import os
 import random
@@ -13,6 +13,7 @@ from concurrent.futures import ThreadPoolExecutor
 
 PORT = int(os.environ["PORT"])
 RECORDS = int(os.environ.get("RECORDS", 20_000))
+NAMES = int(os.environ.get("NAMES", 4_000))
 TOKEN = "secret-token-of-ann"
 OTHER_TOKEN = "secret-token-of-bo"
 MAX_LINE = 100_000
@@ -109,6 +110,13 @@ def check_largest_inputs():
     side = "a’" * (MAX_LINE // 9)
     client.timed(f"FIND b OR {side} NEAR/9 {side}", "OK #7 100 records")
     client.timed(f"EXPLAIN 7 {RECORDS + 1}")
+    client.timed("FIND " + "x" * (MAX_LINE - 6) + "*", "OK #8 0 records")
+    client.timed("FIND b*" + " OR b*" * (MAX_LINE // 6 - 2), "OK #9 100 records")
+    client.timed("FIND a* NEAR/0 b*", "OK #10 100 records")
+    client.timed('FIND "' + "a* " * 1000 + 'b*"', "OK #11 100 records")
+    client.timed("FIND " + "é'a*," * (MAX_LINE // 6 - 1), "OK #12 0 records")
+    client.timed('FIND "b' + "*" * (MAX_LINE - 8) + '"', "OK #13 100 records")
+    client.timed("FIND" + " year:0000-" * (MAX_LINE // 11), "OK #14 0 records")
     client.timed("BROWSE title BEFORE " + "x" * (MAX_LINE - 20), "OK 1 heading")
     client.timed("FIND " + "(" * (MAX_LINE - 5), "ERR limit")
     client.timed("FIND " + "x" * (MAX_LINE - 4), "ERR limit")
@@ -133,12 +141,54 @@ def check_cost_of_terms():
 
     # NOT keeps the index from ruling the records out, so every term has to be tried on each.
     for command in ("FIND", "NARROW 1"):
-        for term in ("x{}", 'title:"x{} y"', "title=x{}", "x{} NEAR/2 y", "x'{} NEAR/2 y'z"):
+        for term in (
+            *("x{}", 'title:"x{} y"', "title=x{}", "x{} NEAR/2 y", "x'{} NEAR/2 y'z"),
+            *("x{}*", "title=x{}*", "x'{}* NEAR/2 y'z"),
+        ):
             terms = [term.format(number) for number in range(100)]
             one = seconds(command, f"NOT {terms[0]}")
             for query in (f"NOT ({' OR '.join(terms)})", "NOT " + " NOT ".join(terms)):
                 ratio = seconds(command, query) / one
                 assert ratio < 25, f"{command} {query[:30]}… took {ratio:.0f} times one term's time"
+
+
+def approve_names(numbers):
+    client = Client()
+    for number in numbers:
+        for command in ("PROPOSE", "APPROVE"):
+            # Half are variants of one name, and the others each have a name of their own.
+            preferred = "writer3" if number % 2 else f"real{number}"
+            client.ask(f"{command} s{number}x {preferred}")
+
+
+def check_stems_and_spans():
+    with ThreadPoolExecutor(16) as pool:
+        list(pool.map(approve_names, [range(first, NAMES, 16) for first in range(16)]))
+
+    client = Client("SELECT books")
+    for command in ("PROPOSE", "APPROVE"):
+        client.ask(f'{command} szz "Writer4, Émile"')  # This is the last form that s* comes to.
+    client.timed("FIND s*", f"OK #1 {RECORDS // 500} records")
+    client.timed('FIND author="s*"', f"OK #2 {RECORDS // 1000} records")
+    client.timed("FIND s* NEAR/0 e*", f"OK #3 {RECORDS // 1000} records")
+    client.timed("FIND s* NEAR/9 s*", "OK #4 0 records")
+    client.timed("FIND title:w*", f"OK #5 {RECORDS} records")
+    client.timed("FIND year:0000-", f"OK #6 {RECORDS} records")
+    client.timed("NARROW 6 s*", f"OK #7 {RECORDS // 500} records")
+    client.timed("EXPLAIN 7 4")
+
+    def seconds(query):
+        return min(timeit.repeat(lambda: client.ask(f"FIND {query}"), number=1, repeat=5))
+
+    # What few records have is found without reading them all, even if another field has it often.
+    reading_all = seconds("NOT narwhal")
+    for query in ("writer999*", 'author="writer999*"', "author:the*", "year:-1500"):
+        assert seconds(query) < reading_all / 4, f"{query} seems to read every record"
+
+    # Nor is each record tried against each of the forms that a stem leads to.
+    for query in ("NOT s*", 'NOT author="s*"', "NOT s* NEAR/1 the"):
+        ratio = seconds(query) / reading_all
+        assert ratio < 40, f"{query} took {ratio:.0f} times one word's time"
 
 
 def check_longest_session():
@@ -199,6 +249,7 @@ def main():
         last_page = check_large_catalog()
         check_largest_inputs()
         check_cost_of_terms()
+        check_stems_and_spans()
         check_longest_session()
         check_quotas()
 
