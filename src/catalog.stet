@@ -151,29 +151,77 @@ pub fn Catalog.ids_with_word(
     }
   }
 
-  tags(tag).flat_map(each => @rows_with_word(collection, range, each).keys())
+  tags(tag).flat_map(each => @ids_in_field(collection, range, each))
+}
+
+fn Catalog.ids_in_field(self, collection: Label, range: WordRange, tag: Tag) -> List<RecordId> {
+  claim every id: RecordId {
+    if @entries.row(id) is some(entry)
+        and entry.is_in(collection)
+        and entry.record.has_word(range, tag) {
+      result.has(id)
+    }
+  }
+
+  @ids_filed_in(word_keys(collection, tag, range))
+}
+
+fn Catalog.ids_filed_in(self, keys: WordRange) -> List<RecordId> {
+  claim every id: RecordId {
+    every key: Text {
+      if keys.has(key) and @entries.rows_with(it => it.word, key).get(id) is not none {
+        result.has(id)
+      }
+    }
+  }
+
+  @rows_filed_in(keys).keys()
 }
 
 pub fn Catalog.count_word(self, collection: Label, range: WordRange, tag: Tag?) -> Int {
-  tags(tag).sum(each => @rows_with_word(collection, range, each).count())
+  tags(tag).sum(each => @rows_filed_in(word_keys(collection, each, range)).count())
 }
 
-inline fn Catalog.rows_with_word(
+inline fn Catalog.rows_filed_in(
   self,
-  collection: Label,
-  range: WordRange,
-  tag: Tag,
+  keys: WordRange,
 ) -> store.Iter<RecordId, Entry, store.InMemory, store.ByIndex<Text>> {
   all = @entries.all_by(it => it.word)
-  match range {
-    :exactly(word) => {
-      key = word_key(collection, tag, word)
-      all.from(key).through(key)
-    }
-    :starting_with(stem) => all.with_prefix(word_key(collection, tag, stem))
-    :between(first, last) =>
-      all.from(word_key(collection, tag, first)).through(word_key(collection, tag, last))
+  match keys {
+    :exactly(key) => all.from(key).through(key)
+    :starting_with(start) => all.with_prefix(start)
+    :between(first, last) => all.from(first).through(last)
   }
+}
+
+fn word_keys(collection: Label, tag: Tag, range: WordRange) -> WordRange {
+  claim every word: Text {
+    every key: Text {
+      if range.has(word) and key == filed_as(collection, tag, word) { result.has(key) }
+    }
+  } by {
+    if range is :between(first, last) {
+      filing_keeps_order(collection, tag, first, word)
+      filing_keeps_order(collection, tag, word, last)
+    }
+  }
+
+  match range {
+    :exactly(word) => :exactly(word_key(collection, tag, word))
+    :starting_with(stem) => :starting_with(word_key(collection, tag, stem))
+    :between(first, last) =>
+      :between(word_key(collection, tag, first), word_key(collection, tag, last))
+  }
+}
+
+proof fn filing_keeps_order(collection: Label, tag: Tag, a: Str, b: Str) {
+  claim (filed_as(collection, tag, a) <= filed_as(collection, tag, b)) == (a <= b)
+
+  less_past(
+    filed_as(collection, tag, b),
+    filed_as(collection, tag, a),
+    filed_as(collection, tag, "").size,
+  )
 }
 
 fn tags(tag: Tag?) -> List<Tag> {

@@ -1,10 +1,10 @@
 // Follows the approved cross-references, so that a search for one form of a name is for all of
 // them.
 import ./names { Names }
-import ./query { Pattern, Query, Term, Words }
+import ./query { Pattern, Query, Term, Words, is_read_as }
 import ./readings { Readings, Spelling, readings_of, second_reading, try_readings_of }
-import ./stars { fit_start, has_star }
-import ./truncation { Choices, fits_heading }
+import ./stars { all_fit, fit_start, fits, has_star }
+import ./truncation { Choices, fits_heading, is_heading_of }
 import ./words { Key, key_of_words }
 
 pub fn follow(names: Names, query: Query) -> Query {
@@ -61,10 +61,14 @@ fn readings_of_name(names: Names, name: Words) -> List<Words> {
     every words: Words { result.has(words) == is_reading_of(names, words, name) }
   }
 
-  seconds = names.written_forms(key_of_words(name)).filter_map(text => second_reading(text))
+  seconds = second_readings(names, key_of_words(name))
 
   // The preferred form is in every cross-reference, and a NEAR would multiply its repeats.
   Set.of(forms_of(names, name) + seconds).keys()
+}
+
+fn second_readings(names: Names, name: Key) -> List<Words> {
+  names.written_forms(name).filter_map(text => second_reading(text))
 }
 
 fn forms_of(names: Names, words: Words) -> List<Words> {
@@ -84,26 +88,69 @@ pub fn words_in(key: Key) -> Words {
 // ## Terms that have a truncated word
 
 fn follow_choices(names: Names, text: Spelling, is_heading: Bool) -> Choices {
+  claim if names.has_no_chain() { are_choices_for(names, text, is_heading, result) }
+
   readings = readings_of(text)
-  if not has_star(text) {
-    // This is the other side of a NEAR, which stands for what it would in any other.
-    sought = follow_readings(names, readings)
-    return Choices {
-      readings: readings.all().filter(reading => sought.has(reading)),
-      forms: sought.map(words => key_of_words(words)).sorted(),
+  if not has_star(text) { return follow_other_side(names, readings) }
+  Choices { readings: readings.all(), forms: forms_reached(names, readings.all(), is_heading) }
+}
+
+// A side of a NEAR that isn't truncated stands for what it would in any other NEAR.
+fn follow_other_side(names: Names, readings: Readings) -> Choices {
+  claim if names.has_no_chain() { are_plain_choices(names, readings, result) }
+
+  sought = follow_readings(names, readings)
+  keys = sought.map(words => key_of_words(words))
+  prove every key: Key {
+    keys.has(key) == any words in sought { key == words.join(" ") }
+  }
+
+  Choices { readings: readings.all().filter(reading => sought.has(reading)), forms: keys.sorted() }
+}
+
+fn forms_reached(names: Names, readings: [Words], is_heading: Bool) -> List<Key> {
+  claim if names.has_no_chain() {
+    every key: Key {
+      result.has(key) == any reading in readings { leads_to(names, reading, is_heading, key) }
     }
   }
 
   // Each name is followed once, however many of its forms match.
-  matched = Set.of(readings.all().flat_map(reading => names_matching(names, reading, is_heading)))
+  matched = Set.of(readings.flat_map(reading => names_matching(names, reading, is_heading)))
   var forms = matched.keys().flat_map(name => keys_sought_for(names, name, is_heading))
+  prove if names.has_no_chain() {
+    every key: Key {
+      forms.has(key) == any name in matched { is_sought_for(names, key, name, is_heading) }
+    }
+  }
+
+  prove if names.has_no_chain() {
+    every name: Key {
+      matched.has(name)
+        == any reading in readings { matches_name(names, reading, name, is_heading) }
+    }
+  }
+
   forms.sort()
   forms.dedup()
-  Choices { readings: readings.all(), forms }
+  forms
 }
 
 // Returns their preferred forms.
 fn names_matching(names: Names, reading: Words, is_heading: Bool) -> List<Key> {
+  claim if names.has_no_chain() {
+    every name: Key {
+      result.has(name) == matches_name(names, reading, name, is_heading)
+    }
+  }
+
+  prove every form: Key {
+    if matches_form(reading, form, is_heading) { form.starts_with(before_star(reading.join(" "))) }
+  } by {
+    matches_start_alike(reading, form.parts(' '))
+    parts_rejoin(form, form.parts(' '), " ")
+  }
+
   names.starting_with(key_of_words(reading).cut('*').0)
     .filter(
       pair => fits_form(reading, pair.0, is_heading) or fits_form(reading, pair.1, is_heading)
@@ -112,6 +159,8 @@ fn names_matching(names: Names, reading: Words, is_heading: Bool) -> List<Key> {
 }
 
 fn fits_form(reading: Words, form: Key, is_heading: Bool) -> Bool {
+  claim result == matches_form(reading, form, is_heading)
+
   words = words_in(form)
   if is_heading {
     fits_heading(reading, words)
@@ -122,8 +171,14 @@ fn fits_form(reading: Words, form: Key, is_heading: Bool) -> Bool {
 
 // Returns what would be sought if one of the name's approved forms were typed in full.
 fn keys_sought_for(names: Names, name: Key, is_heading: Bool) -> List<Key> {
+  claim if names.has_no_chain() {
+    every key: Key {
+      result.has(key) == is_sought_for(names, key, name, is_heading)
+    }
+  }
+
   if is_heading { return names.all_forms(name) }
-  readings_of_name(names, words_in(name)).map(words => key_of_words(words))
+  names.all_forms(name) + second_readings(names, name).map(words => key_of_words(words))
 }
 
 // ## What the claims mean by following
@@ -142,9 +197,17 @@ pub spec fn expands_to(names: Names, query: Query, followed: Query) -> Bool {
   }
 }
 
-spec fn term_expands_to(names: Names, term: Term, followed: Term) -> Bool {
+pub spec fn term_expands_to(names: Names, term: Term, followed: Term) -> Bool {
   if term.tag is not none | some(:author | :subject) { return followed == term }
-  followed == Term { ..term, sought: followed.sought } and every pattern: Pattern {
+  if followed != (Term { ..term, sought: followed.sought }) { return false }
+  if term.asked.has_star() {
+    return term.asked.is_sought_by(
+      followed.sought,
+      (text, choices) => are_choices_for(names, text, term.asked is :heading(_), choices),
+    )
+  }
+
+  every pattern: Pattern {
     followed.sought.has(pattern) == match (pattern, term.asked) {
       (:heading(form), :heading(name)) => is_form_of(names, form, name)
       (:phrase(words), :phrase(text)) => spells(names, text, words)
@@ -156,7 +219,73 @@ spec fn term_expands_to(names: Names, term: Term, followed: Term) -> Bool {
   }
 }
 
-spec fn spells(names: Names, spelling: Spelling, words: Words) -> Bool {
+pub spec fn are_choices_for(
+  names: Names,
+  text: Spelling,
+  is_heading: Bool,
+  choices: Choices,
+) -> Bool {
+  opaque
+  if has_star(text) {
+    every words: Words { choices.readings.has(words) == is_read_as(text, words) }
+      and every key: Key {
+        choices.forms.has(key)
+          == any reading in choices.readings { leads_to(names, reading, is_heading, key) }
+      }
+  } else {
+    try_readings_of(text) is some(readings) and are_plain_choices(names, readings, choices)
+  }
+}
+
+pub spec fn are_plain_choices(names: Names, text: Readings, choices: Choices) -> Bool {
+  opaque
+  (every reading in choices.readings { choices.has_form(reading) })
+    and every words: Words {
+      choices.readings.has(words)
+        == ((text.first == words or text.second == words) and stands_for(names, text, words))
+    }
+    and every key: Key {
+      choices.forms.has(key)
+        == any words: Words { stands_for(names, text, words) and key == words.join(" ") }
+    }
+}
+
+// The key is sought for a name that the truncated reading matches.
+pub spec fn leads_to(names: Names, reading: Words, is_heading: Bool, key: Key) -> Bool {
+  any name: Key {
+    matches_name(names, reading, name, is_heading) and is_sought_for(names, key, name, is_heading)
+  }
+}
+
+pub spec fn matches_name(names: Names, reading: Words, preferred: Key, is_heading: Bool) -> Bool {
+  opaque
+  any form: Key {
+    names.mentions(form)
+      and matches_form(reading, form, is_heading)
+      and names.preferred_form(form) == preferred
+  }
+}
+
+pub spec fn matches_form(reading: Words, form: Key, is_heading: Bool) -> Bool {
+  opaque
+  if is_heading {
+    is_heading_of(reading, form.parts(' '))
+  } else {
+    all_fit(reading, form.parts(' '))
+  }
+}
+
+pub spec fn is_sought_for(names: Names, key: Key, form: Key, is_heading: Bool) -> Bool {
+  opaque
+  names.preferred_form(key) == names.preferred_form(form)
+    or (not is_heading and any text: Text {
+      names.is_written_as(form, text)
+        and second_reading(text) is some(words)
+        and key == words.join(" ")
+    })
+}
+
+pub spec fn spells(names: Names, spelling: Spelling, words: Words) -> Bool {
   try_readings_of(spelling) is some(text) and stands_for(names, text, words)
 }
 
@@ -189,9 +318,44 @@ pub proof fn name_is_own_form(names: Names, name: Words) {
   joined_words_split(name)
 }
 
-proof fn joined_words_split(words: [Text]) {
+pub proof fn joined_words_split(words: [Text]) {
   require words.size >= 1, every word in words { not word.has(' ') }
   claim words.join(" ").parts(' ') == words
 
   if words.size > 1 { joined_words_split(words[..words.size - 1]) }
+}
+
+spec fn before_star(text: [u8]) -> [u8] { text[..text.find('*') else text.size] }
+
+proof fn matches_start_alike(reading: [Text], words: [[u8]]) {
+  require 1 <= reading.size <= words.size, all_fit(reading, words[..reading.size])
+  claim words.join(" ").starts_with(before_star(reading.join(" ")))
+  claim words.size > reading.size
+    or reading.join(" ").has('*')
+    or words.join(" ") == reading.join(" ")
+
+  last = words.size - 1
+  if words.size > reading.size {
+    matches_start_alike(reading, words[..last])
+    prove words.join(" ") == words[..last].join(" ") + " " + words[last]
+  } else if last == 0 {
+    one_more_word("", reading[0], words[0])
+  } else {
+    matches_start_alike(reading[..last], words[..last])
+    prove words.join(" ") == words[..last].join(" ") + " " + words[last]
+    prove reading.join(" ") == reading[..last].join(" ") + " " + reading[last]
+    if reading[..last].join(" ").has('*') {
+      prove before_star(reading.join(" ")) == before_star(reading[..last].join(" "))
+    } else {
+      one_more_word(words[..last].join(" ") + " ", reading[last], words[last])
+    }
+  }
+}
+
+proof fn one_more_word(start: [u8], sought: [u8], word: [u8]) {
+  require fits(sought, word)
+  claim (start + word).starts_with(before_star(start + sought))
+  claim (start + sought).has('*') or word == sought
+
+  if sought.ends_with("*") { prove (start + sought)[start.size + sought.size - 1] == '*' }
 }

@@ -67,7 +67,7 @@ pub data Term {
 
 pub fn Term.new(tag: Tag?, asked: Asked) -> Term {
   // Where no name is followed, a text is sought by each of its readings, and by nothing else.
-  claim every pattern: Pattern {
+  claim asked.has_star() or every pattern: Pattern {
     result.sought.has(pattern) == match (pattern, asked) {
       (:heading(words), :heading(heading)) => words == heading
       (:phrase(words), :phrase(text)) => is_read_as(text, words)
@@ -76,6 +76,13 @@ pub fn Term.new(tag: Tag?, asked: Asked) -> Term {
       (:years(span), :years(asked_span)) => span == asked_span
       else => false
     }
+  }
+
+  claim if asked.has_star() {
+    asked.is_sought_by(result.sought, (text, choices) => {
+      choices.forms.is_empty()
+        and every words: Words { choices.readings.has(words) == is_read_as(text, words) }
+    })
   }
 
   sought: List<Pattern> = match asked.truncated(text => Choices {
@@ -216,7 +223,32 @@ pub spec fn Query.is_true_of(self, record: Record) -> Bool {
   }
 }
 
-spec fn is_read_as(spelling: Spelling, words: Words) -> Bool {
+pub spec fn Asked.has_star(self) -> Bool {
+  match self {
+    :heading(words) => has_star(words)
+    :phrase(text) => has_star(text)
+    :near(first, second, _) => has_star(first) or has_star(second)
+    :years(_) => false
+  }
+}
+
+// Whether there's one truncated pattern, of the kind that was asked for and with the right choices
+// for each text.
+pub spec fn Asked.is_sought_by(
+  self,
+  sought: [Pattern],
+  is_right: fn(Spelling, Choices) -> Bool,
+) -> Bool {
+  sought is [:truncated(truncated)] and match (self, truncated.value) {
+    (:heading(words), :heading(choices)) => is_right(words, choices)
+    (:phrase(text), :phrase(choices)) => is_right(text, choices)
+    (:near(first, second, asked_gap), :near(a, b, gap)) =>
+      is_right(first, a) and is_right(second, b) and gap == asked_gap
+    else => false
+  }
+}
+
+pub spec fn is_read_as(spelling: Spelling, words: Words) -> Bool {
   try_readings_of(spelling) is some(text) and (text.first == words or text.second == words)
 }
 

@@ -2,7 +2,7 @@
 // nearest key to a romanization mark, as in "qur'an" for "Qurʼan". So such a text is read both
 // ways.
 import ./query { Words }
-import ./stars { starred_words }
+import ./stars { has_star, starred_words }
 import ./words { Folding, latest_folding, words_of }
 
 // A word or a phrase as the server writes it back, cut at its spaces. Unless it has an apostrophe,
@@ -24,6 +24,11 @@ pub fn readings_of(spelling: Spelling, folding: Folding = latest_folding) -> Rea
 
 // Claims use this, since they can't rely on a call that may panic.
 pub fn try_readings_of(spelling: Spelling, folding: Folding = latest_folding) -> Readings? {
+  // No word is truncated unless a `*` was typed.
+  claim if result is some(readings) and not has_star(spelling) {
+    not has_star(readings.first) and not (readings.second is some(second) and has_star(second))
+  }
+
   if not spelling.any(part => part.has('\'')) { return Readings { first: spelling, second: none } }
   text = spelling.join(" ")
   Readings {

@@ -1,13 +1,13 @@
 // Finds the records that match a query. The index only proposes candidates, and the query itself
 // decides on each one.
 import ./catalog { Catalog, Entry }
-import ./following { words_in }
+import ./following { joined_words_split, words_in }
 import ./members { Members }
-import ./query { Pattern, Query, occurs }
+import ./query { Pattern, Query, Words, occurs }
 import ./record { Label, Record, RecordId, Tag }
-import ./stars { range_of }
-import ./truncation { Choices }
-import ./words { WordRange, latest_folding }
+import ./stars { all_fit, range_of }
+import ./truncation { Choices, Truncated }
+import ./words { Key, WordRange, latest_folding }
 
 // Whether the record is in a selected collection, isn't withdrawn, and matches.
 pub spec fn is_found(catalog: Catalog, collections: [Label], query: Query, id: RecordId) -> Bool {
@@ -113,7 +113,7 @@ data FieldIndex { catalog: read Catalog, collection: read Label, tag: Tag? }
 
 fn FieldIndex.plan_pattern(self, pattern: Pattern) -> List<Lookup> {
   claim every words: List<Text> {
-    if occurs(pattern, words) {
+    if have_no_space(words) and occurs(pattern, words) {
       any lookup in result { @leads_to(lookup, words) }
     }
   }
@@ -122,25 +122,63 @@ fn FieldIndex.plan_pattern(self, pattern: Pattern) -> List<Lookup> {
     :heading(words) | :phrase(words) => [@rarest_word(words)]
     :near(first, second, _) => [@rarest_word(first + second)]
     :years(span) => [@rarest([span.words()])]
-    :truncated(truncated) => match truncated.value {
-      :heading(choices) | :phrase(choices) => @plan_choices(choices)
-      :near(first, second, _) => {
-        (a, b) = (@plan_choices(first), @plan_choices(second))
-        if total_cost(a) <= total_cost(b) { a } else { b }
-      }
+    :truncated(truncated) => @plan_truncated(truncated.value)
+  }
+}
+
+fn FieldIndex.plan_truncated(self, truncated: Truncated) -> List<Lookup> {
+  claim every words: List<Text> {
+    if have_no_space(words) and truncated.occurs(words) {
+      any lookup in result { @leads_to(lookup, words) }
+    }
+  } by {
+    truncation.each_side_occurs(truncated, words)
+  }
+
+  match truncated {
+    :heading(choices) | :phrase(choices) => @plan_choices(choices)
+    :near(first, second, _) => {
+      (a, b) = (@plan_choices(first), @plan_choices(second))
+      if total_cost(a) <= total_cost(b) { a } else { b }
     }
   }
 }
 
 fn FieldIndex.plan_choices(self, choices: Choices) -> List<Lookup> {
+  claim every words: List<Text> {
+    if have_no_space(words) and any start in 0..words.size { choices.occur_at(words, start) } {
+      any lookup in result { @leads_to(lookup, words) }
+    }
+  }
+
   // Reading all of a small collection is quicker than looking up each form in it.
   if choices.forms.size > @catalog.size_of(@collection) { return [@rarest([:starting_with("")])] }
 
-  choices.readings.map(reading => @rarest(reading.map(word => range_of(word))))
-    + choices.forms.map(form => @rarest_word(words_in(form)))
+  choices.readings.map(reading => @plan_reading(reading))
+    + choices.forms.map(form => @plan_form(form))
+}
+
+fn FieldIndex.plan_reading(self, reading: Words) -> Lookup {
+  claim every run: List<Text> {
+    if all_fit(reading, run) { @leads_to(result, run) }
+  }
+
+  @rarest(reading.map(word => range_of(word)))
+}
+
+fn FieldIndex.plan_form(self, form: Key) -> Lookup {
+  claim every run: List<Text> {
+    if run.size >= 1 and have_no_space(run) and form == run.join(" ") { @leads_to(result, run) }
+  } by {
+    joined_words_split(run)
+  }
+
+  @rarest_word(words_in(form))
 }
 
 fn FieldIndex.rarest_word(self, words: [Text]) -> Lookup {
+  claim result.tag == @tag and result.words is :exactly(word) and words.has(word)
+
   @rarest(words.map(word => WordRange.exactly(word)))
 }
 
@@ -157,4 +195,8 @@ fn FieldIndex.rarest(self, ranges: [WordRange]) -> Lookup {
 // Whether the lookup finds a field that has these words.
 spec fn FieldIndex.leads_to(self, lookup: Lookup, words: [Text]) -> Bool {
   lookup.tag == @tag and any word in words { lookup.words.has(word) }
+}
+
+spec fn have_no_space(words: [Text]) -> Bool {
+  every word in words { not word.has(' ') }
 }

@@ -19,8 +19,12 @@ pub fn without_stray_stars(text: Str) -> Text {
 
 // Cuts a search's text into words, once its stray stars are gone.
 pub fn starred_words(text: Str, folding: Folding = latest_folding) -> List<Text> {
+  claim text.has('*') or result == words_of(text, folding)
+
   var words = List<Text>(), rest = text
   loop {
+    invariant text.has('*') or (words.is_empty() and rest == text)
+
     (piece, after) = rest.cut('*')
     words.append(words_of(piece, folding))
     rest = after else return words
@@ -61,6 +65,6 @@ pub spec fn fits(sought: [u8], word: [u8]) -> Bool {
   if sought.ends_with("*") { word.starts_with(sought[..sought.size - 1]) } else { word == sought }
 }
 
-pub spec fn all_fit(sought: [Text], words: [Text]) -> Bool {
+pub spec fn all_fit(sought: [Text], words: [[u8]]) -> Bool {
   sought.size == words.size and every at in 0..sought.size { fits(sought[at], words[at]) }
 }

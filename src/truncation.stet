@@ -33,44 +33,80 @@ pub fn Truncated.is_in(self, words: [Text]) -> Bool {
 
 // Further words may follow a last one that's truncated.
 pub fn fits_heading(reading: Words, words: [Text]) -> Bool {
+  claim result == is_heading_of(reading, words)
+
   fit_start(reading, words)
     and (words.size == reading.size or reading[reading.size - 1].ends_with("*"))
 }
 
 fn is_followed(first: Choices, second: Choices, gap: u16, words: [Text]) -> Bool {
+  claim result == occurs_before(first, second, gap, words)
+
   later_starts = second.starts(words)
   not later_starts.is_empty() and first.starts(words).any(start => {
-    first.sizes(words[start..])
+    first.sizes(words, start)
       .any(size => later_starts.any(later => 0 <= later - (start + size) <= gap))
   })
 }
 
 fn Choices.starts(self, words: [Text]) -> List<Size> {
+  claim every start: Size { result.has(start) == @occur_at(words, start) }
+
   var starts = List<Size>()
   for start in 0..words.size {
-    if not @sizes(words[start..]).is_empty() { starts.push(start) }
+    invariant every each: Size {
+      starts.has(each) == (each < start and @occur_at(words, each))
+    }
+
+    if not @sizes(words, start).is_empty() { starts.push(start) }
   }
 
   starts
 }
 
-// Returns the number of words in each choice that these words begin with.
-fn Choices.sizes(self, words: [Text]) -> List<Size> {
-  var sizes = @form_sizes(words)
+// Returns the number of words in each choice that's at this position.
+fn Choices.sizes(self, words: [Text], start: Size) -> List<Size> {
+  require start < words.size
+  claim every size: Size { result.has(size) == @has_at(words, start, size) }
+
+  var sizes = @form_sizes(words[start..])
   for reading in @readings {
-    if fit_start(reading, words) { sizes.push(reading.size) }
+    if fit_start(reading, words[start..]) { sizes.push(reading.size) }
   }
 
   sizes
 }
 
+// Returns the number of words in each form that these words begin with.
 fn Choices.form_sizes(self, words: [Text]) -> List<Size> {
+  claim every size: Size {
+    result.has(size) == (size <= words.size and @has_form(words[..size]))
+  }
+
   var sizes = List<Size>(), key = ""
   if @forms.is_empty() { return sizes }
   for at, word in words {
+    invariant key == words[..at].join(" ")
+    invariant every size: Size { sizes.has(size) == (size <= at and @has_form(words[..size])) }
+
     if at > 0 { key.add(" ") }
     key.add(word)
+    prove key == words[..at + 1].join(" ")
+    prove every size in at + 1..words.size + 1 { words[..size].join(" ").starts_with(key) } by {
+      longer_run_starts_alike(words, at + 1, size)
+    }
+
+    prove every form in @forms {
+      if form.starts_with(key) { key <= form }
+    }
+
     next = @forms.get(@forms.partition_point(form => form < key)) else break
+    prove every form in @forms {
+      if form.starts_with(key) { next.starts_with(key) }
+    } by {
+      between_starts_alike(key, next, form)
+    }
+
     if not next.starts_with(key) { break }
     if next == key { sizes.push(at + 1) }
   }
@@ -89,29 +125,63 @@ pub spec fn Truncated.occurs(self, words: [Text]) -> Bool {
   }
 }
 
-pub spec fn is_heading_of(reading: Words, words: [Text]) -> Bool {
+pub spec fn is_heading_of(reading: Words, words: [[u8]]) -> Bool {
   reading.size <= words.size
     and all_fit(reading, words[..reading.size])
     and (words.size == reading.size or reading[reading.size - 1].ends_with("*"))
 }
 
 spec fn occurs_before(first: Choices, second: Choices, gap: Int, words: [Text]) -> Bool {
-  any start in 0..words.size {
-    any end in start + 1..words.size {
-      first.has(words[start..end])
-        and any later in end..words.size { later <= end + gap and second.occur_at(words, later) }
+  any start: Size {
+    any size: Size {
+      first.has_at(words, start, size) and any later: Size {
+        second.occur_at(words, later) and 0 <= later - (start + size) <= gap
+      }
     }
   }
 }
 
 pub spec fn Choices.occur_at(self, words: [Text], start: Int) -> Bool {
-  0 <= start and any end in start + 1..words.size + 1 { @has(words[start..end]) }
+  0 <= start < words.size and any size: Size { @has_at(words, start, size) }
+}
+
+pub spec fn Choices.has_at(self, words: [Text], start: Int, size: Int) -> Bool {
+  0 <= start < start + size <= words.size and @has(words[start..start + size])
 }
 
 pub spec fn Choices.has(self, run: [Text]) -> Bool {
+  opaque
   @has_form(run) or any reading in @readings { all_fit(reading, run) }
 }
 
 pub spec fn Choices.has_form(self, run: [Text]) -> Bool {
   run.size >= 1 and any form in @forms { form == run.join(" ") }
+}
+
+proof fn longer_run_starts_alike(words: [Text], shorter: Int, longer: Int) {
+  require 1 <= shorter <= longer <= words.size
+  claim words[..longer].join(" ").starts_with(words[..shorter].join(" "))
+
+  if longer > shorter { longer_run_starts_alike(words, shorter, longer - 1) }
+}
+
+proof fn between_starts_alike(start: Text, between: Text, last: Text) {
+  claim if start <= between <= last and last.starts_with(start) { between.starts_with(start) }
+}
+
+pub proof fn each_side_occurs(truncated: Truncated, words: List<Text>) {
+  require truncated.occurs(words)
+  claim match truncated {
+    :heading(choices) => choices.occur_at(words, 0)
+    :phrase(_) => true
+    :near(a, b, _) => (any start in 0..words.size { a.occur_at(words, start) })
+      and any start in 0..words.size { b.occur_at(words, start) }
+  }
+
+  if truncated is :heading(choices) {
+    prove if choices.has_form(words) { choices.has_at(words, 0, words.size) }
+    prove every reading in choices.readings {
+      if is_heading_of(reading, words) { choices.has_at(words, 0, reading.size) }
+    }
+  }
 }

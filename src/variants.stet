@@ -1,12 +1,14 @@
 // Proves that it makes no difference which form of a name is searched for. Nothing calls this code.
 import ./catalog { Catalog }
-import ./following { expands_to, follow }
+import ./following { are_choices_for, expands_to, follow }
 import ./members { Members }
 import ./names { Names }
 import ./query { Query, Term, Words }
 import ./readings { Spelling, try_readings_of }
 import ./record { Label, Record, RecordId }
 import ./search
+import ./stars { all_fit, has_star }
+import ./truncation { Choices }
 import ./words { Key, key_of_words }
 
 // Whether two queries differ only in the forms that they give for names, at any depth.
@@ -25,7 +27,7 @@ spec fn terms_ask_the_same(names: Names, first: Term, second: Term) -> Bool {
   if first.tag != second.tag or first.folding != second.folding { return false }
   if first.tag is not none | some(:author | :subject) { return false }
   match (first.asked, second.asked) {
-    (:heading(a), :heading(b)) => is_same_name(names, a, b)
+    (:heading(a), :heading(b)) => not has_star(a) and not has_star(b) and is_same_name(names, a, b)
     (:phrase(a), :phrase(b)) => spell_the_same_name(names, a, b)
     (:near(a, c, gap), :near(b, d, other_gap)) =>
       spell_the_same_name(names, a, b) and spell_the_same_name(names, c, d) and gap == other_gap
@@ -33,8 +35,10 @@ spec fn terms_ask_the_same(names: Names, first: Term, second: Term) -> Bool {
   }
 }
 
-// Apostrophes only tell two spellings of a form apart if no approved cross-reference has it.
+// Apostrophes only tell two spellings of a form apart if no approved cross-reference has it. A
+// truncated text isn't a form.
 spec fn spell_the_same_name(names: Names, first: Spelling, second: Spelling) -> Bool {
+  if has_star(first) or has_star(second) { return first == second }
   try_readings_of(first) is some(a)
     and try_readings_of(second) is some(b)
     and is_same_name(names, a.first, b.first)
@@ -116,10 +120,77 @@ proof fn same_matches(
       }
     }
     (:without(p), :without(q), :without(r), :without(s)) => same_matches(names, p, q, r, s, record)
+    (:term(p), :term(q), :term(r), :term(s)) if p.asked.has_star() =>
+      same_truncated_matches(names, p, q, r, s)
     (_, _, :term(r), :term(s)) => {
       prove r.tag == s.tag
         and every pattern: query.Pattern { r.sought.has(pattern) == s.sought.has(pattern) }
     }
     else => {}
+  }
+}
+
+proof fn same_truncated_matches(names: Names, first: Term, second: Term, a: Term, b: Term) {
+  require names.has_no_chain(),
+    first.asked.has_star(),
+    first == second or terms_ask_the_same(names, first, second)
+  require following.term_expands_to(names, first, a), following.term_expands_to(names, second, b)
+  claim a == b
+    or (a.sought is [:truncated(x)]
+      and b.sought is [:truncated(y)]
+      and every words: List<Text> { x.occurs(words) == y.occurs(words) })
+
+  if a != b and (a.sought, b.sought) is ([:truncated(x)], [:truncated(y)]) {
+    match (first.asked, second.asked, x.value, y.value) {
+      (:heading(p), :heading(q), :heading(c), :heading(d)) => same_choices(names, p, q, true, c, d)
+      (:phrase(p), :phrase(q), :phrase(c), :phrase(d)) => same_choices(names, p, q, false, c, d)
+      (:near(p, r, _), :near(q, s, _), :near(c, e, _), :near(d, f, _)) => {
+        same_choices(names, p, q, false, c, d)
+        same_choices(names, r, s, false, e, f)
+      }
+      else => {}
+    }
+  }
+}
+
+proof fn same_choices(
+  names: Names,
+  first: Spelling,
+  second: Spelling,
+  is_heading: Bool,
+  a: Choices,
+  b: Choices,
+) {
+  require names.has_no_chain(), first == second or spell_the_same_name(names, first, second)
+  require are_choices_for(names, first, is_heading, a),
+    are_choices_for(names, second, is_heading, b)
+  claim every key: Key { a.forms.has(key) == b.forms.has(key) }
+  claim if has_star(first) {
+    every words: Words { a.readings.has(words) == b.readings.has(words) }
+  }
+
+  claim every run: List<Text> { a.has(run) == b.has(run) }
+
+  if not has_star(first) {
+    prove every key: Key { a.forms.has(key) == b.forms.has(key) }
+    forms_have_plain_readings(names, first, is_heading, a)
+    forms_have_plain_readings(names, second, is_heading, b)
+  }
+}
+
+proof fn forms_have_plain_readings(
+  names: Names,
+  text: Spelling,
+  is_heading: Bool,
+  choices: Choices,
+) {
+  require not has_star(text), are_choices_for(names, text, is_heading, choices)
+  claim every run: List<Text> { choices.has(run) == choices.has_form(run) } by {
+    prove every reading in choices.readings { not has_star(reading) }
+    prove every reading in choices.readings {
+      if all_fit(reading, run) { reading == run }
+    }
+
+    prove every reading in choices.readings { choices.has_form(reading) }
   }
 }

@@ -33,7 +33,7 @@ pub fn key_of(text: Str) -> Key { key_of_words(words_of(text)) }
 pub fn key_of_words(words: [Text]) -> Key { words.join(" ") }
 
 pub fn words_of(text: Str, folding: Folding = latest_folding) -> List<Text> {
-  claim every word in result { not word.is_empty() and not word.has(' ') }
+  claim every word in result { is_word(word) }
 
   // In ASCII, the words are the runs of letters and digits, whatever their case or what's between.
   claim if text.is_ascii() { result == ascii_words(text.lower_ascii()) }
@@ -48,13 +48,12 @@ pub fn ends_in_word(text: Str) -> Bool {
 }
 
 fn split(text: Str, folding: Folding) -> List<Text> {
-  claim every word in result { not word.is_empty() and not word.has(' ') }
+  claim every word in result { is_word(word) }
   claim if text.is_ascii() { result == ascii_words(text) }
 
   var words = List<Text>(), word = ""
   for char in text.chars {
-    invariant not word.has(' ')
-      and every each in words { not each.is_empty() and not each.has(' ') }
+    invariant not word.has(' ') and not word.has('*') and every each in words { is_word(each) }
     invariant if text.is_ascii() {
       _rest.is_ascii() and every byte in word.bytes { byte is 'a'..='z' | '0'..='9' }
     }
@@ -158,6 +157,10 @@ fn is_shared_by_unspaced_scripts(char: Char) -> Bool {
 }
 
 // ## What the claims mean by a word
+
+spec fn is_word(word: Str) -> Bool {
+  not word.is_empty() and not word.has(' ') and not word.has('*')
+}
 
 // The runs of small letters and digits.
 spec fn ascii_words(text: [u8]) -> [[u8]] {
