@@ -4,7 +4,7 @@ import ./names { Names }
 import ./query { Pattern, Query, Term, Words, is_read_as }
 import ./readings { Readings, Spelling, readings_of, second_reading, try_readings_of }
 import ./stars { all_fit, fit_start, fits, has_star }
-import ./truncation { Choices, fits_heading, is_heading_of }
+import ./truncation { Choices, fits_heading, has_key_of, is_heading_of }
 import ./words { Key, key_of_words }
 
 pub fn follow(names: Names, query: Query) -> Query {
@@ -101,8 +101,8 @@ fn follow_other_side(names: Names, readings: Readings) -> Choices {
 
   sought = follow_readings(names, readings)
   keys = sought.map(words => key_of_words(words))
-  prove every key: Key {
-    keys.has(key) == any words in sought { key == words.join(" ") }
+  prove every run: Words {
+    has_key_of(keys, run) == any words in sought { run.join(" ") == words.join(" ") }
   }
 
   Choices { readings: readings.all().filter(reading => sought.has(reading)), forms: keys.sorted() }
@@ -110,8 +110,9 @@ fn follow_other_side(names: Names, readings: Readings) -> Choices {
 
 fn forms_reached(names: Names, readings: [Words], is_heading: Bool) -> List<Key> {
   claim if names.has_no_chain() {
-    every key: Key {
-      result.has(key) == any reading in readings { leads_to(names, reading, is_heading, key) }
+    every run: Words {
+      has_key_of(result, run)
+        == any reading in readings { leads_to(names, reading, is_heading, run) }
     }
   }
 
@@ -119,8 +120,8 @@ fn forms_reached(names: Names, readings: [Words], is_heading: Bool) -> List<Key>
   matched = Set.of(readings.flat_map(reading => names_matching(names, reading, is_heading)))
   var forms = matched.keys().flat_map(name => keys_sought_for(names, name, is_heading))
   prove if names.has_no_chain() {
-    every key: Key {
-      forms.has(key) == any name in matched { is_sought_for(names, key, name, is_heading) }
+    every run: Words {
+      has_key_of(forms, run) == any name in matched { is_sought_for(names, run, name, is_heading) }
     }
   }
 
@@ -172,8 +173,8 @@ fn fits_form(reading: Words, form: Key, is_heading: Bool) -> Bool {
 // Returns what would be sought if one of the name's approved forms were typed in full.
 fn keys_sought_for(names: Names, name: Key, is_heading: Bool) -> List<Key> {
   claim if names.has_no_chain() {
-    every key: Key {
-      result.has(key) == is_sought_for(names, key, name, is_heading)
+    every run: Words {
+      has_key_of(result, run) == is_sought_for(names, run, name, is_heading)
     }
   }
 
@@ -228,9 +229,9 @@ pub spec fn are_choices_for(
   opaque
   if has_star(text) {
     every words: Words { choices.readings.has(words) == is_read_as(text, words) }
-      and every key: Key {
-        choices.forms.has(key)
-          == any reading in choices.readings { leads_to(names, reading, is_heading, key) }
+      and every run: Words {
+        choices.has_form(run)
+          == any reading in choices.readings { leads_to(names, reading, is_heading, run) }
       }
   } else {
     try_readings_of(text) is some(readings) and are_plain_choices(names, readings, choices)
@@ -239,21 +240,21 @@ pub spec fn are_choices_for(
 
 pub spec fn are_plain_choices(names: Names, text: Readings, choices: Choices) -> Bool {
   opaque
-  (every reading in choices.readings { choices.has_form(reading) })
-    and every words: Words {
-      choices.readings.has(words)
-        == ((text.first == words or text.second == words) and stands_for(names, text, words))
-    }
-    and every key: Key {
-      choices.forms.has(key)
-        == any words: Words { stands_for(names, text, words) and key == words.join(" ") }
+  every words: Words {
+    choices.readings.has(words)
+      == ((text.first == words or text.second == words) and stands_for(names, text, words))
+  }
+    and every run: Words {
+      choices.has_form(run) == any words: Words {
+        stands_for(names, text, words) and run.join(" ") == words.join(" ")
+      }
     }
 }
 
-// The key is sought for a name that the truncated reading matches.
-pub spec fn leads_to(names: Names, reading: Words, is_heading: Bool, key: Key) -> Bool {
+// The run of words is sought for a name that the truncated reading matches.
+pub spec fn leads_to(names: Names, reading: Words, is_heading: Bool, run: Words) -> Bool {
   any name: Key {
-    matches_name(names, reading, name, is_heading) and is_sought_for(names, key, name, is_heading)
+    matches_name(names, reading, name, is_heading) and is_sought_for(names, run, name, is_heading)
   }
 }
 
@@ -275,13 +276,15 @@ pub spec fn matches_form(reading: Words, form: Key, is_heading: Bool) -> Bool {
   }
 }
 
-pub spec fn is_sought_for(names: Names, key: Key, form: Key, is_heading: Bool) -> Bool {
+pub spec fn is_sought_for(names: Names, run: Words, form: Key, is_heading: Bool) -> Bool {
   opaque
-  names.preferred_form(key) == names.preferred_form(form)
+  (any key: Key {
+    key == run.join(" ") and names.preferred_form(key) == names.preferred_form(form)
+  })
     or (not is_heading and any text: Text {
       names.is_written_as(form, text)
         and second_reading(text) is some(words)
-        and key == words.join(" ")
+        and run.join(" ") == words.join(" ")
     })
 }
 
@@ -289,7 +292,7 @@ pub spec fn spells(names: Names, spelling: Spelling, words: Words) -> Bool {
   try_readings_of(spelling) is some(text) and stands_for(names, text, words)
 }
 
-spec fn stands_for(names: Names, text: Readings, words: Words) -> Bool {
+pub spec fn stands_for(names: Names, text: Readings, words: Words) -> Bool {
   opaque
   is_reading_of(names, words, text.first)
     or (not names.mentions(key_of_words(text.first))
@@ -298,13 +301,13 @@ spec fn stands_for(names: Names, text: Readings, words: Words) -> Bool {
 }
 
 // The words are a form of the name, or the second reading of one as an approver wrote it.
-spec fn is_reading_of(names: Names, words: Words, name: Words) -> Bool {
+pub spec fn is_reading_of(names: Names, words: Words, name: Words) -> Bool {
   is_form_of(names, words, name) or any text: Text {
     names.is_written_as(key_of_words(name), text) and second_reading(text) == words
   }
 }
 
-spec fn is_form_of(names: Names, form: Words, name: Words) -> Bool {
+pub spec fn is_form_of(names: Names, form: Words, name: Words) -> Bool {
   any key: Key {
     form == key.parts(' ') and names.preferred_form(key) == names.preferred_form(key_of_words(name))
   }

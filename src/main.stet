@@ -7,6 +7,7 @@ import system
 import tasks
 import server/listener
 import server/saved_state
+import ./completions
 import ./privacy
 import ./session { Session }
 import ./staff { Staff }

@@ -66,24 +66,7 @@ pub data Term {
 }
 
 pub fn Term.new(tag: Tag?, asked: Asked) -> Term {
-  // Where no name is followed, a text is sought by each of its readings, and by nothing else.
-  claim asked.has_star() or every pattern: Pattern {
-    result.sought.has(pattern) == match (pattern, asked) {
-      (:heading(words), :heading(heading)) => words == heading
-      (:phrase(words), :phrase(text)) => is_read_as(text, words)
-      (:near(a, b, gap), :near(first, second, asked_gap)) =>
-        is_read_as(first, a) and is_read_as(second, b) and gap == asked_gap
-      (:years(span), :years(asked_span)) => span == asked_span
-      else => false
-    }
-  }
-
-  claim if asked.has_star() {
-    asked.is_sought_by(result.sought, (text, choices) => {
-      choices.forms.is_empty()
-        and every words: Words { choices.readings.has(words) == is_read_as(text, words) }
-    })
-  }
+  claim result.tag == tag and result.asked == asked and result.seeks_own_readings()
 
   sought: List<Pattern> = match asked.truncated(text => Choices {
     readings: readings_of(text).all(),
@@ -223,6 +206,27 @@ pub spec fn Query.is_true_of(self, record: Record) -> Bool {
   }
 }
 
+// Where no name is followed, a text is sought by each of its readings, and by nothing else.
+pub spec fn Term.seeks_own_readings(self) -> Bool {
+  if @asked.has_star() {
+    return @asked.is_sought_by(@sought, (text, choices) => {
+      choices.forms.is_empty()
+        and every words: Words { choices.readings.has(words) == is_read_as(text, words) }
+    })
+  }
+
+  every pattern: Pattern {
+    @sought.has(pattern) == match (pattern, @asked) {
+      (:heading(words), :heading(heading)) => words == heading
+      (:phrase(words), :phrase(text)) => is_read_as(text, words)
+      (:near(a, b, gap), :near(first, second, asked_gap)) =>
+        is_read_as(first, a) and is_read_as(second, b) and gap == asked_gap
+      (:years(span), :years(asked_span)) => span == asked_span
+      else => false
+    }
+  }
+}
+
 pub spec fn Asked.has_star(self) -> Bool {
   match self {
     :heading(words) => has_star(words)
@@ -279,6 +283,6 @@ spec fn occurs_before(first: [Text], second: [Text], gap: Int, words: [Text]) ->
   }
 }
 
-spec fn occurs_at(phrase: [Text], words: [Text], start: Int) -> Bool {
+pub spec fn occurs_at(phrase: [Text], words: [Text], start: Int) -> Bool {
   0 <= start and start + phrase.size <= words.size and words[start..start + phrase.size] == phrase
 }

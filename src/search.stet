@@ -197,6 +197,6 @@ spec fn FieldIndex.leads_to(self, lookup: Lookup, words: [Text]) -> Bool {
   lookup.tag == @tag and any word in words { lookup.words.has(word) }
 }
 
-spec fn have_no_space(words: [Text]) -> Bool {
+pub spec fn have_no_space(words: [Text]) -> Bool {
   every word in words { not word.has(' ') }
 }

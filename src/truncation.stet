@@ -155,7 +155,11 @@ pub spec fn Choices.has(self, run: [Text]) -> Bool {
 }
 
 pub spec fn Choices.has_form(self, run: [Text]) -> Bool {
-  run.size >= 1 and any form in @forms { form == run.join(" ") }
+  run.size >= 1 and has_key_of(@forms, run)
+}
+
+pub spec fn has_key_of(keys: [Key], run: [Text]) -> Bool {
+  any key in keys { key == run.join(" ") }
 }
 
 proof fn longer_run_starts_alike(words: [Text], shorter: Int, longer: Int) {

@@ -1,10 +1,12 @@
 // Proves that it makes no difference which form of a name is searched for. Nothing calls this code.
 import ./catalog { Catalog }
-import ./following { are_choices_for, expands_to, follow }
+import ./following {
+  are_choices_for, are_plain_choices, expands_to, follow, spells, stands_for, term_expands_to,
+}
 import ./members { Members }
 import ./names { Names }
 import ./query { Query, Term, Words }
-import ./readings { Spelling, try_readings_of }
+import ./readings { Readings, Spelling, try_readings_of }
 import ./record { Label, Record, RecordId }
 import ./search
 import ./stars { all_fit, has_star }
@@ -12,7 +14,7 @@ import ./truncation { Choices }
 import ./words { Key, key_of_words }
 
 // Whether two queries differ only in the forms that they give for names, at any depth.
-spec fn ask_the_same(names: Names, first: Query, second: Query) -> Bool {
+pub spec fn ask_the_same(names: Names, first: Query, second: Query) -> Bool {
   match (first, second) {
     (:term(a), :term(b)) => a == b or terms_ask_the_same(names, a, b)
     (:all_of(parts), :all_of(others)) | (:any_of(parts), :any_of(others)) => parts.size
@@ -100,7 +102,7 @@ fn follow_both(names: Names, first: Query, second: Query) -> (Query, Query) {
 }
 
 // `a` and `b` are what `follow` makes of the two queries.
-proof fn same_matches(
+pub proof fn same_matches(
   names: Names,
   first: Query,
   second: Query,
@@ -134,7 +136,7 @@ proof fn same_truncated_matches(names: Names, first: Term, second: Term, a: Term
   require names.has_no_chain(),
     first.asked.has_star(),
     first == second or terms_ask_the_same(names, first, second)
-  require following.term_expands_to(names, first, a), following.term_expands_to(names, second, b)
+  require term_expands_to(names, first, a), term_expands_to(names, second, b)
   claim a == b
     or (a.sought is [:truncated(x)]
       and b.sought is [:truncated(y)]
@@ -164,17 +166,47 @@ proof fn same_choices(
   require names.has_no_chain(), first == second or spell_the_same_name(names, first, second)
   require are_choices_for(names, first, is_heading, a),
     are_choices_for(names, second, is_heading, b)
-  claim every key: Key { a.forms.has(key) == b.forms.has(key) }
+  claim every run: List<Text> { a.has_form(run) == b.has_form(run) }
   claim if has_star(first) {
     every words: Words { a.readings.has(words) == b.readings.has(words) }
   }
 
   claim every run: List<Text> { a.has(run) == b.has(run) }
 
-  if not has_star(first) {
-    prove every key: Key { a.forms.has(key) == b.forms.has(key) }
+  if has_star(first) {
+    prove every words: Words { a.readings.has(words) == b.readings.has(words) }
+    prove every run: Words { a.has_form(run) == b.has_form(run) }
+  } else {
+    prove every words: Words { spells(names, first, words) == spells(names, second, words) }
+    if (try_readings_of(first), try_readings_of(second)) is (some(p), some(q)) {
+      prove every run: Words { a.has_form(run) == b.has_form(run) } by {
+        form_is_shared(names, p, q, a, b, run)
+        form_is_shared(names, q, p, b, a, run)
+      }
+    }
+
     forms_have_plain_readings(names, first, is_heading, a)
     forms_have_plain_readings(names, second, is_heading, b)
+  }
+}
+
+proof fn form_is_shared(
+  names: Names,
+  first: Readings,
+  second: Readings,
+  a: Choices,
+  b: Choices,
+  run: Words,
+) {
+  require are_plain_choices(names, first, a), are_plain_choices(names, second, b)
+  require every words: Words {
+    stands_for(names, first, words) == stands_for(names, second, words)
+  }
+
+  claim if a.has_form(run) { b.has_form(run) }
+
+  prove every words: Words {
+    if stands_for(names, first, words) and run.join(" ") == words.join(" ") { b.has_form(run) }
   }
 }
 
