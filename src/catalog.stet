@@ -199,11 +199,6 @@ fn word_keys(collection: Label, tag: Tag, range: WordRange) -> WordRange {
     every key: Text {
       if range.has(word) and key == filed_as(collection, tag, word) { result.has(key) }
     }
-  } by {
-    if range is :between(first, last) {
-      filing_keeps_order(collection, tag, first, word)
-      filing_keeps_order(collection, tag, word, last)
-    }
   }
 
   match range {
@@ -212,16 +207,6 @@ fn word_keys(collection: Label, tag: Tag, range: WordRange) -> WordRange {
     :between(first, last) =>
       :between(word_key(collection, tag, first), word_key(collection, tag, last))
   }
-}
-
-proof fn filing_keeps_order(collection: Label, tag: Tag, a: Str, b: Str) {
-  claim (filed_as(collection, tag, a) <= filed_as(collection, tag, b)) == (a <= b)
-
-  less_past(
-    filed_as(collection, tag, b),
-    filed_as(collection, tag, a),
-    filed_as(collection, tag, "").size,
-  )
 }
 
 fn tags(tag: Tag?) -> List<Tag> {

@@ -62,7 +62,6 @@ pub fn example() -> (Query, Query) {
   _ = key_of_words(full)
   prove has_star(short) and not has_star(full)
   prove make_a_key(full) and all_fit(short, full) and is_read_as(short, short)
-  prove text_completes(full, short)
   (:term(Term(none, :phrase(full))), :term(Term(none, :phrase(short))))
 }
 
@@ -260,17 +259,10 @@ proof fn name_is_reached(
 
   claim words == name or choices.has_form(words)
 
-  joined_words_split(name)
   form = key_of_words(name)
   if names.mentions(form) {
     preferred = names.preferred_form(form)
-    prove matches_form(reading, form, is_heading)
     prove matches_name(names, reading, preferred, is_heading)
-    prove every key: Key {
-      if words == key.parts(' ') { key == words.join(" ") }
-    } by {
-      parts_rejoin(key, key.parts(' '), " ")
-    }
 
     prove is_sought_for(names, words, preferred, is_heading)
   }

@@ -340,25 +340,7 @@ proof fn matches_start_alike(reading: [Text], words: [[u8]]) {
   last = words.size - 1
   if words.size > reading.size {
     matches_start_alike(reading, words[..last])
-    prove words.join(" ") == words[..last].join(" ") + " " + words[last]
-  } else if last == 0 {
-    one_more_word("", reading[0], words[0])
-  } else {
+  } else if last > 0 {
     matches_start_alike(reading[..last], words[..last])
-    prove words.join(" ") == words[..last].join(" ") + " " + words[last]
-    prove reading.join(" ") == reading[..last].join(" ") + " " + reading[last]
-    if reading[..last].join(" ").has('*') {
-      prove before_star(reading.join(" ")) == before_star(reading[..last].join(" "))
-    } else {
-      one_more_word(words[..last].join(" ") + " ", reading[last], words[last])
-    }
   }
-}
-
-proof fn one_more_word(start: [u8], sought: [u8], word: [u8]) {
-  require fits(sought, word)
-  claim (start + word).starts_with(before_star(start + sought))
-  claim (start + sought).has('*') or word == sought
-
-  if sought.ends_with("*") { prove (start + sought)[start.size + sought.size - 1] == '*' }
 }

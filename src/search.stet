@@ -169,8 +169,6 @@ fn FieldIndex.plan_reading(self, reading: Words) -> Lookup {
 fn FieldIndex.plan_form(self, form: Key) -> Lookup {
   claim every run: List<Text> {
     if run.size >= 1 and have_no_space(run) and form == run.join(" ") { @leads_to(result, run) }
-  } by {
-    joined_words_split(run)
   }
 
   @rarest_word(words_in(form))

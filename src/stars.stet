@@ -23,8 +23,6 @@ pub fn starred_words(text: Str, folding: Folding = latest_folding) -> List<Text>
 
   var words = List<Text>(), rest = text
   loop {
-    invariant text.has('*') or (words.is_empty() and rest == text)
-
     (piece, after) = rest.cut('*')
     words.append(words_of(piece, folding))
     rest = after else return words

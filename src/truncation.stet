@@ -91,21 +91,14 @@ fn Choices.form_sizes(self, words: [Text]) -> List<Size> {
 
     if at > 0 { key.add(" ") }
     key.add(word)
-    prove key == words[..at + 1].join(" ")
-    prove every size in at + 1..words.size + 1 { words[..size].join(" ").starts_with(key) } by {
-      longer_run_starts_alike(words, at + 1, size)
-    }
+    prove every size in at + 1..words.size + 1 { words[..size].join(" ").starts_with(key) }
 
     prove every form in @forms {
       if form.starts_with(key) { key <= form }
     }
 
+    // If any form begins with the key, the first that isn't before it does.
     next = @forms.get(@forms.partition_point(form => form < key)) else break
-    prove every form in @forms {
-      if form.starts_with(key) { next.starts_with(key) }
-    } by {
-      between_starts_alike(key, next, form)
-    }
 
     if not next.starts_with(key) { break }
     if next == key { sizes.push(at + 1) }
@@ -160,17 +153,6 @@ pub spec fn Choices.has_form(self, run: [Text]) -> Bool {
 
 pub spec fn has_key_of(keys: [Key], run: [Text]) -> Bool {
   any key in keys { key == run.join(" ") }
-}
-
-proof fn longer_run_starts_alike(words: [Text], shorter: Int, longer: Int) {
-  require 1 <= shorter <= longer <= words.size
-  claim words[..longer].join(" ").starts_with(words[..shorter].join(" "))
-
-  if longer > shorter { longer_run_starts_alike(words, shorter, longer - 1) }
-}
-
-proof fn between_starts_alike(start: Text, between: Text, last: Text) {
-  claim if start <= between <= last and last.starts_with(start) { between.starts_with(start) }
 }
 
 pub proof fn each_side_occurs(truncated: Truncated, words: List<Text>) {

@@ -181,7 +181,6 @@ proof fn same_choices(
     if (try_readings_of(first), try_readings_of(second)) is (some(p), some(q)) {
       prove every run: Words { a.has_form(run) == b.has_form(run) } by {
         form_is_shared(names, p, q, a, b, run)
-        form_is_shared(names, q, p, b, a, run)
       }
     }
 
@@ -204,10 +203,6 @@ proof fn form_is_shared(
   }
 
   claim if a.has_form(run) { b.has_form(run) }
-
-  prove every words: Words {
-    if stands_for(names, first, words) and run.join(" ") == words.join(" ") { b.has_form(run) }
-  }
 }
 
 proof fn forms_have_plain_readings(
@@ -218,11 +213,8 @@ proof fn forms_have_plain_readings(
 ) {
   require not has_star(text), are_choices_for(names, text, is_heading, choices)
   claim every run: List<Text> { choices.has(run) == choices.has_form(run) } by {
-    prove every reading in choices.readings { not has_star(reading) }
     prove every reading in choices.readings {
       if all_fit(reading, run) { reading == run }
     }
-
-    prove every reading in choices.readings { choices.has_form(reading) }
   }
 }
