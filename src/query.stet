@@ -8,19 +8,20 @@ import ./years { Span }
 
 pub type Words = List<Text> where it.size >= 1
 
+// The boxes keep every pattern small, since their memory counts toward a cataloger's quota.
 pub type Pattern =
   | heading(Words)                // The field has just these words.
   | phrase(Words)                 // It has them in order, with nothing between them.
   | near(Words, Words, gap: u16)  // It has both phrases, with at most `gap` words between them.
-  | years(Span)                   // It's a year in the span.
-  | truncated(Box<Truncated>)     // It's in a box so that other patterns take no more memory.
+  | years(Box<Span>)              // It's a year in the span.
+  | truncated(Box<Truncated>)     // It matches a term that has a truncated word.
 
 // A pattern as it was typed, before its apostrophes are read. A heading has just one reading.
 pub type Asked =
   | heading(Words)
   | phrase(Spelling)
   | near(Spelling, Spelling, gap: u16)
-  | years(Span)
+  | years(Box<Span>)
 
 // Returns a pattern for each way to read the phrase, or each way to read both sides of a NEAR.
 pub inline fn Asked.patterns(self, ways: fn(Spelling) -> List<Words>) -> List<Pattern> {

@@ -55,7 +55,7 @@ fn read_term(edit input: Tokens) -> Term {
     span = parse_span(text)
       else fail expected("a span such as 1876-1883, 1876- or -1883, with the earlier year first")
     if input.eat_prefixed("NEAR/") is not none { fail span_beside_near() }
-    return Term(tag, :years(span))
+    return Term(tag, :years(Box.of(span)))
   }
 
   if is_heading {
