@@ -52,7 +52,7 @@ There are none.
 - RECALL gives numbers to the earlier steps that made the set too, so that EXPLAIN can name them. Those have no members.
 
 ### Cross-references
-- A search follows a word, phrase or heading that is the whole of a name form, in the author or subject field or with no field named. Part of a name, such as a surname, is searched as it's written.
+- A search follows a word, phrase or heading that is the whole of a name form, in the author or subject field or with no field named. Part of a name, such as a surname, is searched as it's written, unless it's the start of a heading and ends in `*`.
 - A truncated text is matched against a name form as it is against a record, by the form's first reading. So `"obri* flann"` doesn't lead to the name "O'Brien, Flann", and `"o'bri* flann"` does.
 - A variant has one preferred form, which can't itself be a variant. To change a preferred form, retract its cross-references first.
 - If a new build cuts a name into other words, it refiles that name's cross-references as it starts. An approved one is dropped if its forms are now the same name anyway, and so is a proposal that now repeats an approved one. One that now conflicts with another goes back to PROPOSALS, "by an upgrade".
@@ -63,6 +63,6 @@ There are none.
 - A session may make 10,000 sets, and those that it hasn't dropped may list 10 million records in all.
 - A cataloger may save 1,000 sets, with 20 million records in all. The steps that made them may take 100 MB of memory, which is some 400,000 search terms. Up to 10,000 proposals may wait.
 - A command that takes over 30 s of processor time or 256 MiB is refused, and its session goes on.
-- A NEAR between two names tries every pair of their forms, and may be refused for its time. That happened with 150 variants on each side, on 20,000 records.
+- Unless a side is truncated, a NEAR between two names tries every pair of their forms, and may be refused for its time. That happened with 150 variants on each side, on 20,000 records.
 - Visitors aren't rationed, since the server is for a trusted network. All searches share one core, so costly ones delay the others.
-- A session keeps its queries even after DROP, and is cut off if it passes 512 MiB, as by saving a set that 60 queries of the longest kind made. If the whole server runs short of memory, it may be cut off sooner.
+- A session keeps its queries even after DROP, and is cut off if it passes 512 MiB, as by saving a set that 60 queries of the longest kind made. After some 270 searches that each lead to 40,000 name forms, the next is refused for memory. If the whole server runs short of memory, a session may be cut off sooner.

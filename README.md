@@ -1,6 +1,6 @@
 # Catalog Search Sets
 
-A TCP server for searching a library's catalog. Catalogers browse headings, search for words and phrases, and refine the numbered sets that their searches make. The server follows approved cross-references between the forms of an author's name, and can explain how any record entered a set.
+A TCP server for searching a library's catalog. Catalogers browse headings, search for words, phrases, their beginnings and spans of years, and refine the numbered sets that their searches make. The server follows approved cross-references between the forms of an author's name, and can explain how any record entered a set.
 
 ## Running it
     stet release
@@ -66,7 +66,7 @@ A command is one line of UTF-8, in any case. Put quotes around a text that has s
 | `PROPOSE variant preferred` | Proposes a cross-reference |
 | `APPROVE variant preferred`, `RETRACT variant preferred` | Approves one, or removes or turns down one. Only for approvers |
 
-The fields are `author`, `title`, `subject`, `publisher`, `year` and `note`, and any may be repeated. Searches ignore case, accents and punctuation, with one exception for [apostrophes](#apostrophes).
+The fields are `author`, `title`, `subject`, `publisher`, `year` and `note`, and any may be repeated. Searches ignore case, accents and punctuation, except for [truncation](#truncation), [spans of years](#spans-of-years) and [apostrophes](#apostrophes).
 
 | A query | Matches a record that has |
 |-|-|
@@ -74,12 +74,38 @@ The fields are `author`, `title`, `subject`, `publisher`, `year` and `note`, and
 | `title:"white whale"` | those words in order, with none between them |
 | `title:moby NEAR/3 "white whale"` | both in one field, in either order, with at most 3 words between them |
 | `author="Twain, Mark"` | exactly that heading |
+| `adventur*`, `title:"adventur* stor*"` | a word that begins so, in each truncated word's place |
+| `author="Twain, Mark*"` | a heading that begins so |
+| `year:1876-1883`, `year:1876-`, `year:-1883` | a year in that span, which includes its ends |
 | `a b`, `a AND b`, `a OR b`, `a NOT b`, `NOT a`, `(…)` | the combination, where AND and NOT come before OR |
 
-### Apostrophes
-An apostrophe ends a word, so `amour` finds "L'amour". But the romanization marks in "Qurʼan" and "Gorʹkiĭ" are ignored, and keyboards have nothing closer to them. So a word, a phrase or a side of a NEAR that has `'`, `‘` or `’` has two readings. In the first, its apostrophes end words, and in the second they're all left out. It matches where either does, so `qur'an` finds both "Qur'an" and "Qurʼan".
+### Truncation
+A `*` truncates the word directly before it, if a space, a comma or the text's end follows. That word then matches itself and any word that begins with it, and one character is enough. Any words of a phrase, a side of a NEAR or a heading may be truncated, in any field. If a heading's last word is, further words may follow it.
 
-Where cross-references are followed, and the first reading is a form in an approved one, the text stands for that name. That's both readings of each form in the name's cross-references, as the approver wrote them, and nothing further. Otherwise it stands for its own two readings, and for the name of the second if that's an approved form.
+So to find an author without knowing the dates, end the heading with `*`:
+
+    > FIND author="Twain, Mark*"
+
+That finds "Twain, Mark, 1835-1910", and "Clemens, Samuel Langhorne, 1835-1910" if a cross-reference joins them. It finds "Twain, Markus" too, which `author="Twain, Mark, 1*"` leaves out.
+
+A truncated text always stands for its own readings. Where cross-references are followed, it also stands for every name that has an approved form which one of them matches from first word to last, or with `=`, as it would a heading. Each is sought as if that form had been typed in full, and nothing is followed further. SETS and EXPLAIN write such a text as `"adventur*"` or `author="twain mark*"`.
+
+The limits are these:
+- Only a word's end can be left open. `wom*n`, `*ology` and `"Twain, Mark"*` get `ERR syntax`. Inside quotes such a `*` is punctuation, so `"M*A*S*H"` works. So is every `*` in a record, a cross-reference or BROWSE.
+- A phrase has to match all of a form. `author:"Twain, Mark*"`, with a colon, stops short of the dates, and so doesn't lead to Clemens.
+- A truncated text isn't a name form, and may find more than the name does.
+- A search never stops at some number of words or names. It's complete, or it's refused for its time or memory, as hundreds of one-letter stems in one query may be.
+- A set keeps the name forms that its stems led to, at some 50 bytes each. They count toward the session's memory, even after DROP, and toward the quota for saved steps.
+
+### Spans of years
+A span comes after `year:` or `year=`, with or without quotes, and each end has four digits. One of a record's year fields has to lie in it. SETS and EXPLAIN write it with `:`, and an open end stays open.
+
+Any other text with a hyphen there gets `ERR syntax`. So does a span that runs backward, or is on either side of a NEAR. In another field, or with none named, `1835-1910` is a phrase.
+
+### Apostrophes
+An apostrophe ends a word, so `amour` finds "L'amour". But the romanization marks in "Qurʼan" and "Gorʹkiĭ" are ignored, and keyboards have nothing closer to them. So a word, a phrase or a side of a NEAR that has `'`, `‘` or `’` has two readings. In the first, its apostrophes end words, and in the second they're all left out. It matches where either does, so `qur'an` finds both "Qur'an" and "Qurʼan". A `*` truncates both readings.
+
+Where cross-references are followed, and the first reading of a text that isn't truncated is a form in an approved one, the text stands for that name. That's both readings of each form in the name's cross-references, as the approver wrote them, and nothing further. Otherwise it stands for its own two readings, and for the name of the second if that's an approved form.
 
 SETS and EXPLAIN write such a text with plain apostrophes, as `"qur'an"`, which gives the same search if it's typed again. EXPLAIN prefers the first reading, then the second, whose line ends `with apostrophes left out`, and then a cross-reference.
 
@@ -92,14 +118,20 @@ The limits are these:
 ## Size and speed
 The catalog is kept in memory and saved in the data folder. A million short records took about 500 MB and 11 s to start. A search for an author then took 4 ms, and one for a word that's in every record took 1 s. With six fields, two of them outside ASCII, they took 800 MB and 31 s to start, and that search took 4 s.
 
+On 300,000 records with 20,000 approved cross-references, a rare stem or span took under 1 ms. `s*`, which led to 20,000 name forms, took 0.5 s, and `author="s*"`, which led to 40,000, took 0.3 s.
+
+A build from before truncation and spans may refuse to start once a set that used them has been saved, even after its FORGET.
+
 ## What's proved
 The proofs begin once a line has been read as a command, and end before the reply is written as text. They take the store's tables, indexes and saving on trust, and don't say that a command finishes within its limits.
-- **FIND gives exactly the records that match,** of those that are in a selected collection and not withdrawn, in the order of their numbers. That holds for any query, with its AND, OR and NOT.
-- **A phrase never matches across two fields.** A word, a phrase, a NEAR or a heading matches a record exactly when one field holds all of it.
+- **FIND gives exactly the records that match,** of those that are in a selected collection and not withdrawn, in the order of their numbers. That holds for any query, with its AND, OR and NOT, its stems and its spans.
+- **A phrase never matches across two fields.** A word, a phrase, a NEAR or a heading, truncated or not, matches a record exactly when one field holds all of it. A span needs one field that lies in it.
 - **A variant finds the same records as its preferred form,** by FIND or NARROW, as a heading, as a phrase or on either side of a NEAR, and anywhere inside AND, OR and NOT. That's for a name in the author or subject field, or with no field named. It stands for exactly the forms that approved cross-references join, and except in a heading, their second readings. A proposal changes none of them, and no change can make a preferred form into a variant while it has variants.
 - **A text is sought by just what the rule for apostrophes says,** on either side of a NEAR too, and a second reading never takes away a form that the first stands for. Working out the two readings of a text is only tested.
+- **A truncated text stands for exactly its readings and the names that they match,** however many those are.
+- **Truncating loses no record.** Outside a NOT, a truncated term finds all that it would with its words completed in any way or its stars left off, by FIND or NARROW, and through cross-references too. That starts from the words of each text's readings. It's only tested for a term that keeps some of its stars.
 - **A confirmed RETRACT ends a cross-reference.** It's then neither approved nor waiting.
-- **In ASCII, case and punctuation aren't part of a word.** The words of a text that's all ASCII are its runs of letters and digits, in lower case. For any other text, it's only proved that no word is empty or has a space.
+- **In ASCII, case and punctuation aren't part of a word.** The words of a text that's all ASCII are its runs of letters and digits, in lower case. For any other text, it's only proved that no word is empty or has a space or a `*`.
 - **No set lists a record twice.** COMBINE gives exactly the records that its operator says, NARROW exactly the members that match, and SORT the same members. A page is the run of members at its position. Each works on the sets whose numbers it's given, and a new set holds the answer.
 - **A set keeps its members.** Its number gives the same members in the same order after any command but its own DROP. A refused command leaves the session as it was.
 - **RECALL gives the members that SAVE was given,** in their order. No change edits a saved set. SAVE and FORGET each touch just the one set, and a set is only forgotten by its owner's FORGET of that name. That a SAVE within the quotas is accepted is only tested.
@@ -114,6 +146,7 @@ Every change is checked before it's saved, so that no record is removed and no e
 - **That SELECT, ADD, REPLACE, WITHDRAW, PROPOSE and APPROVE do what they're asked,** and that a search is given the current records and cross-references. The same dialogues cover these.
 - **Case, accents, punctuation and where words end, outside ASCII.** Every character below U+20000 is tried against Unicode's tables.
 - **A text's two readings, and that what's written back gives the same search.** The dialogues have apostrophes in searches, records and names, and every short text of some awkward characters is tried.
+- **Which `*` truncates, and how a span is read.** The dialogues have stems and spans, and their model completes each stem in every way. Every short text of stars and awkward characters is tried, and written back.
 - **That a confirmed change is never lost.** Simulations add races, crashes and a failing disk.
 - **Refiling an earlier build's cross-references,** and explaining the sets that it saved.
-- **The limits.** test/run.py tries the largest inputs and the quotas on the built server, and that a query's time isn't multiplied by its terms.
+- **The limits.** test/run.py tries the largest inputs and the quotas on the built server, that a query's time isn't multiplied by its terms or by the names that a stem leads to, and that a rare stem or span is quick.
