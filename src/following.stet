@@ -3,7 +3,7 @@
 import ./names { Names }
 import ./query { Pattern, Query, Term, Words, is_read_as }
 import ./readings { Readings, Spelling, readings_of, second_reading, try_readings_of }
-import ./stars { all_fit, fit_start, fits, has_star }
+import ./stars { all_fit, fit_start, has_star }
 import ./truncation { Choices, fits_heading, has_key_of, is_heading_of }
 import ./words { Key, key_of_words }
 

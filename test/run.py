@@ -178,7 +178,8 @@ def check_stems_and_spans():
     client.timed("EXPLAIN 7 4")
 
     def seconds(query):
-        return min(timeit.repeat(lambda: client.ask(f"FIND {query}"), number=1, repeat=5))
+        fresh = Client("SELECT books")
+        return min(timeit.repeat(lambda: fresh.ask(f"FIND {query}"), number=1, repeat=5))
 
     # What few records have is found without reading them all, even if another field has it often.
     reading_all = seconds("NOT narwhal")
