@@ -1,7 +1,7 @@
 # Notes
 
 ## Open questions about the spec
-There are none.
+- Should SHOW say that a member has been merged? It sends the kept record's text under the member's own number, since the kept number would change a set's members or list one twice (rules 1 and 4). The ticket gives no mark for such a line, so only GET names the kept record, and a cataloger who REPLACEs a number from an older set may undo a merge without knowing.
 
 ## Rules that must always hold
 1. A set keeps the same members when the catalog changes.
@@ -12,9 +12,11 @@ There are none.
 6. Any member of a set can be explained, by the records and cross-references as they were when the set was made, whichever reading let it in.
 7. Only a cataloger who has signed in can change anything, and a change that was confirmed is never lost.
 8. Only its owner sees a saved set, and only their FORGET removes it.
-9. Searches ignore case, accents and punctuation, except for a `*`, a hyphen in a year, and an apostrophe, which gives a text a second reading. Apart from what a NOT excludes, that reading only adds to what's found.
+9. Searches ignore case, accents and punctuation, except for a `*`, a hyphen or an en dash in a year, and an apostrophe, which gives a text a second reading. Apart from what a NOT excludes, that reading only adds to what's found.
 10. Apart from what a NOT excludes, a truncated search finds every record that it would find with its words completed in any way, or with the `*` left off, including those found through cross-references.
 11. A search never stops at some number of words or names. It's complete, or it's refused.
+12. A merged number always leads to exactly one record, which isn't itself merged.
+13. A confirmed merge survives a restart, and a refused one changes nothing.
 
 ## Other rules
 ### Sessions
@@ -25,8 +27,8 @@ There are none.
 
 ### Records
 - The names of collections and saved sets have up to 64 letters, digits and `-_.`, and are kept in lower case. A year has four digits. No text may have a control character.
-- A collection exists while it has a record that isn't withdrawn.
-- A record's number is never freed. REPLACE brings back a withdrawn record, and the last REPLACE wins.
+- A collection exists while it has a record that isn't withdrawn or merged.
+- A record's number is never freed. REPLACE brings back a record that's withdrawn, merged or both, and the last REPLACE wins.
 
 ### Searching and browsing
 - Any punctuation ends a word, so a record's `O'Brien` is the phrase "o brien". The romanization marks ʹ ʺ ʻ ʼ are ignored. Each character is a word in Chinese, Japanese, Thai, Lao, Khmer, Myanmar, Tai Tham, Javanese, Balinese, Yi, Tangut, Nüshu and Khitan, which have no spaces.
@@ -37,13 +39,15 @@ There are none.
 - A "nearby phrase" is either words that are next to each other, or two words or phrases within some distance of each other.
 - The two sides of a NEAR can't overlap.
 - A `*` is directly after a word even if an accent or a romanization mark is between them, as in `matʹ*`. It isn't after an apostrophe or a symbol, as in `o'*`, `C++*` or `№*`.
-- Only the ASCII `*`, space, comma and hyphen truncate a word or make a span. So `year:1876–1883`, with a dash, is a phrase, and finds nothing.
+- Only the ASCII `*`, space and comma truncate a word, and only the ASCII hyphen and the en dash make a span. So `year:1876—1883`, with an em dash, is a phrase, and finds nothing.
 - Headings file word by word, by their characters' codes once case and accents are gone. A leading article counts. Notes can't be browsed.
 - BROWSE leaves out a name form that would find nothing in the selected collections.
 
 ### Sets
 - Both kinds of set count as "saved". A numbered set is fixed for its session, and SAVE keeps one under a name for later sessions.
 - A set shows a record's latest text, and says so if the record is withdrawn. EXPLAIN quotes the text that the search saw.
+- A merged member keeps its own number and its place, so a set may list both it and the kept record, and COMBINE and EXPLAIN tell them apart. SHOW, NARROW and SORT take the kept record's latest text for it, and it's marked as withdrawn only if that record is.
+- EXPLAIN says that a record has changed since a step if it has been merged or brought back since. For a merged member, it also says so if any record on the way to the kept one has changed, or that one has.
 - FIND and COMBINE list records by number, and NARROW keeps its set's order.
 - NARROW and SORT go by each member's latest text, even if it's withdrawn or outside the selected collections.
 - SORT uses a record's first field of that kind. Records without one come last in either direction, and ties keep their order.
