@@ -98,7 +98,7 @@ The limits are these:
 - A set keeps the name forms that its stems led to, at some 50 bytes each. They count toward the session's memory, even after DROP, and toward the quota for saved steps.
 
 ### Spans of years
-A span comes after `year:` or `year=`, with or without quotes, and each end has four digits. One of a record's year fields has to lie in it. SETS and EXPLAIN write it with `:`, and an open end stays open.
+A span comes after `year:` or `year=`, with or without quotes, and each end has four digits. One of a record's year fields has to lie in it. SETS and EXPLAIN write it with `:`, and an open end stays open. An en dash there counts as a hyphen, and is written back as one.
 
 Any other text with a hyphen there gets `ERR syntax`. So does a span that runs backward, or is on either side of a NEAR. In another field, or with none named, `1835-1910` is a phrase.
 

@@ -272,8 +272,8 @@ fn Model.random_span(edit self) -> Search {
     matches[id] = Evidence { reasons: ["year:{span} matches {field.quoted()}"], edits: book.edits }
   }
 
-  quote = @pick(["", "\""])
-  Search { sent: "year{@pick([":", "="])}{quote}{span}{quote}", written: "year:{span}", matches }
+  (quote, typed) = (@pick(["", "\""]), span.replace("-", @pick(["-", "–"])))
+  Search { sent: "year{@pick([":", "="])}{quote}{typed}{quote}", written: "year:{span}", matches }
 }
 
 fn Model.random_term(edit self) -> Search {

@@ -9,7 +9,7 @@ import ./record { Tag }
 import ./rejection { Rejection }
 import ./stars { starred_words, without_stray_stars }
 import ./tokens { Tokens, expected }
-import ./years { parse_span }
+import ./years { parse_span, with_hyphens }
 
 pub fn read_query(edit input: Tokens) -> Query {
   read_any_of(edit input) catch TooDeep(_) {
@@ -70,7 +70,7 @@ fn read_term(edit input: Tokens) -> Term {
   Term(tag, :near(spelling, spelling_of(other) else fail no_word(), gap))
 }
 
-fn is_meant_as_span(tag: Tag?, text: Str) -> Bool { tag == :year and text.has('-') }
+fn is_meant_as_span(tag: Tag?, text: Str) -> Bool { tag == :year and with_hyphens(text).has('-') }
 
 // Every `*` that's left in the text truncates a word.
 fn read_text(edit input: Tokens) -> Text {

@@ -5,9 +5,12 @@ import ./words { WordRange }
 // It includes both its ends, and one that's none is open.
 pub data Span { first: Year?, last: Year? }
 
+// A span that's pasted from a bibliography has an en dash, which counts as a hyphen.
+pub fn with_hyphens(text: Str) -> Text { text.replace("\u{2013}", "-") }
+
 // Returns none unless the text is a span that has an end, and doesn't run backward.
 pub fn parse_span(text: Str) -> Span? {
-  match text.cut('-') {
+  match with_hyphens(text).cut('-') {
     (_, none) => none
     ("", some(last)) => Span { first: none, last: try Year.of(last) }
     (first, some("")) => Span { first: try Year.of(first), last: none }

@@ -8,6 +8,11 @@ test rewritten {
   "1880-1880"  => "1880-1880"
   "0000-"      => "0000-"
   "-0999"      => "-0999"
+  "1876–1883"  => "1876-1883"
+  "1876–"      => "1876-"
+  "–1883"      => "-1883"
+  "1883–1876"  => none
+  "1876–-1883" => none
   "1883-1876"  => none
   "1876-83"    => none
   "1876-18830" => none
@@ -31,6 +36,21 @@ test "a span includes its ends, and needs one year field inside it" with scenari
   })
 }
 
+test "an en dash counts as a hyphen in a year, and no other dash does" with scenarios {
+  with_dated_books(() => {
+    expect members("FIND year:1876–1883") == [1, 2, 7]
+    expect members(`NARROW 1 year="–1880"`) == [1, 2]
+    dialogue("""
+      ann> SETS
+      * #1 3 records found in books by year:1876-1883
+      * #2 2 records narrowed from #1 by year:-1880
+      OK 2 sets
+      """)
+    expect members("FIND author:1835–1910") == [1, 2]
+    expect members("FIND year:1876\u{2014}1883") == []
+  })
+}
+
 test "in any other field, or with none, a pair of years is a phrase" with scenarios {
   with_dated_books(() => {
     for field in ["", "author:"] { expect members("FIND {field}1835-1910") == [1, 2] }
@@ -47,6 +67,9 @@ test "a span is written with a colon, and a bad one makes no set" with scenarios
       "year=1876-1883 NEAR/1 1880",
       "year:1880 NEAR/1 1876-1883",
       `year:1880 NEAR/1 "a-b"`,
+      "year:1876–83",
+      "year:1876–1883 NEAR/1 1880",
+      "year:1880 NEAR/1 1876–1883",
     ] {
       expect send("ann", "FIND {query}").starts_with("ERR syntax")
     }
