@@ -10,8 +10,13 @@ import ./words { Key, WordRange, key_of, key_of_words, words_of }
 pub type Version = Size
 
 // A record as the change numbered `version` left it. A withdrawn one keeps its last text, since
-// sets may still list it.
-pub data Entry { record: Record, version: Version, is_withdrawn: Bool }
+// sets may still list it. A merged one counts as withdrawn, which keeps it out of searches.
+pub data Entry {
+  record: Record,
+  version: Version,
+  is_withdrawn: Bool,
+  merged_into: RecordId? = none,  // as MERGE named it, even if that record has been merged since
+} where merged_into is none or is_withdrawn
 
 pub spec fn Entry.is_in(self, collection: Str) -> Bool {
   not @is_withdrawn and @record.collection == collection
@@ -92,13 +97,28 @@ pub fn rules(before: Catalog, after: Catalog, edit tx: saved_state.Tx) {
 
 // ## Reading
 
-pub fn Catalog.get(self, id: RecordId) -> Entry {
+fn Catalog.get(self, id: RecordId) -> Entry {
   @entries.get(id) else fail Rejection(:missing, "there is no record {id}")
 }
 
-// Returns a record that a set or an index lists.
+// Returns the record that a client's number stands for.
+pub fn Catalog.look_up(self, id: RecordId) -> (RecordId, Entry) {
+  _ = @get(id)
+  @kept(id)
+}
+
+// Returns a record that a set, an index or a merge lists.
 pub fn Catalog.member(self, id: RecordId) -> Entry {
   @entries.get(id) else panic("a record is never removed")
+}
+
+// Returns the record that a number stands for, which is its own unless it has been merged.
+pub fn Catalog.kept(self, id: RecordId) -> (RecordId, Entry) {
+  var number = id
+  loop {
+    entry = @member(number)
+    number = entry.merged_into else return (number, entry)
+  }
 }
 
 // Returns the record as it was in an earlier catalog, or none if it hadn't been added yet.
@@ -240,7 +260,7 @@ pub fn Catalog.add(edit self, id: RecordId, record: Record) {
   @write(id, record, is_withdrawn: false)
 }
 
-// This also brings back a record that was withdrawn.
+// This also brings back a record that was withdrawn or merged.
 pub fn Catalog.replace(edit self, id: RecordId, record: Record) {
   _ = @get(id)
   @write(id, record, is_withdrawn: false)
@@ -248,11 +268,33 @@ pub fn Catalog.replace(edit self, id: RecordId, record: Record) {
 
 pub fn Catalog.withdraw(edit self, id: RecordId) {
   entry = @get(id)
+  check_unmerged(id, entry)
   if not entry.is_withdrawn { @write(id, entry.record, is_withdrawn: true) }
 }
 
-fn Catalog.write(edit self, id: RecordId, record: Record, is_withdrawn: Bool) {
+pub fn Catalog.merge(edit self, duplicate: RecordId, kept: RecordId) {
+  (entry, kept_entry) = (@get(duplicate), @get(kept))
+  if duplicate == kept { fail Rejection(:conflict, "those are the same record") }
+  check_unmerged(duplicate, entry)
+  check_unmerged(kept, kept_entry)
+  if kept_entry.is_withdrawn { fail Rejection(:conflict, "record {kept} is withdrawn") }
+  @write(duplicate, entry.record, is_withdrawn: true, merged_into: kept)
+}
+
+fn check_unmerged(id: RecordId, entry: Entry) {
+  if entry.merged_into is some(other) {
+    fail Rejection(:conflict, "record {id} has been merged into {other}")
+  }
+}
+
+fn Catalog.write(
+  edit self,
+  id: RecordId,
+  record: Record,
+  is_withdrawn: Bool,
+  merged_into: RecordId? = none,
+) {
   if @entries.get(id) is some(earlier) { @superseded.insert((id, earlier.version), earlier) }
   @version += 1
-  @entries.put(id, Entry { record, version: @version, is_withdrawn })
+  @entries.put(id, Entry { record, version: @version, is_withdrawn, merged_into })
 }

@@ -39,6 +39,7 @@ pub type Command =
   | add(RecordId, Record)
   | replace(RecordId, Record)
   | withdraw(RecordId)
+  | merge(duplicate: RecordId, kept: RecordId)
   | propose(Reference)
   | proposals
   | approve(Reference)
@@ -76,6 +77,7 @@ fn read_command(edit input: Tokens) -> Command {
     "ADD" => :add(read_id(edit input), read_record(edit input))
     "REPLACE" => :replace(read_id(edit input), read_record(edit input))
     "WITHDRAW" => :withdraw(read_id(edit input))
+    "MERGE" => :merge(read_id(edit input), read_id(edit input))
     "PROPOSE" => :propose(read_reference(edit input))
     "PROPOSALS" => :proposals
     "APPROVE" => :approve(read_reference(edit input))

@@ -8,7 +8,7 @@ pub type Code =
   | format    // No record format has been agreed on.
   | missing   // Something that the command names doesn't exist.
   | exists    // The number or the name is already in use.
-  | conflict  // The cross-reference doesn't fit with those that are approved.
+  | conflict  // The change doesn't fit with the records or the approved cross-references.
   | limit     // The command is over one of the server's sizes or quotas.
   | down      // The server couldn't do it just now, and nothing has changed.
   | unsure    // The server couldn't tell whether the change was saved.

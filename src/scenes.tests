@@ -52,6 +52,29 @@ pub fn with_dated_books(scene: fn()) {
   })
 }
 
+const duplicates = """
+  ADD 1 books author="Twain, Mark" title="Roughing It" year=1872
+  ADD 2 books author="Twain, M." title="Roughing it" year=1872
+  ADD 3 gifts author="Twain, Mark" title="Ruffing It" year=1872
+  ADD 4 books author="Saki" title="Reginald" year=1940
+  ADD 5 books author="Saki" title="Reginold"
+  WITHDRAW 5
+  """
+
+// Starts a server that has two books under five numbers, with ann ready to search.
+pub fn with_duplicates(scene: fn()) {
+  with_server(() => {
+    sign_in("ann")
+    run_all(duplicates.lines() + ["FORMAT brief", "SELECT books"])
+    scene()
+  })
+}
+
+// Has ann send commands that must be accepted.
+pub fn run_all(commands: [Str]) {
+  for command in commands { expect send("ann", command).starts_with("OK") }
+}
+
 pub fn approve(variant: Str, preferred: Str) {
   for command in ["PROPOSE", "APPROVE"] {
     expect send("ann", "{command} \"{variant}\" \"{preferred}\"").starts_with("OK")

@@ -9,7 +9,7 @@ import ./members { Members, Operator, combine }
 import ./names { Names }
 import ./protocol { Command, PageSize, Position }
 import ./query { Query }
-import ./record { Label, Tag }
+import ./record { Label, RecordId, Tag }
 import ./rejection { Rejection }
 import ./reply { Reply, counted, listing }
 import ./saved_sets { SavedSets }
@@ -109,10 +109,7 @@ pub fn Session.run(edit self, command: Command, staff: Staff, socket: net.Conn) 
       forget_set(@signed_in(), name)
       Reply { summary: "forgot {name}" }
     }
-    :get(id) => {
-      line = @agreed_format().line(id, read(state => state.catalog.get(id)))
-      Reply { lines: [line], summary: "record {id}" }
-    }
+    :get(id) => @get(id)
     :add(id, record) => {
       change(@signed_in(), state => state.catalog.add(id, record))
       Reply { summary: "added {id}" }
@@ -124,6 +121,10 @@ pub fn Session.run(edit self, command: Command, staff: Staff, socket: net.Conn) 
     :withdraw(id) => {
       change(@signed_in(), state => state.catalog.withdraw(id))
       Reply { summary: "withdrew {id}" }
+    }
+    :merge(duplicate, kept) => {
+      change(@signed_in(), state => state.catalog.merge(duplicate, kept))
+      Reply { summary: "merged {duplicate} into {kept}" }
     }
     :propose(reference) => {
       cataloger = @signed_in()
@@ -165,6 +166,13 @@ fn Session.browse(self, tag: Tag, cursor: Cursor, count: PageSize) -> Reply {
   })
 
   listing("heading", lines)
+}
+
+fn Session.get(self, id: RecordId) -> Reply {
+  format = @agreed_format()
+  (kept, entry) = read(state => state.catalog.look_up(id))
+  summary = if kept == id { "record {id}" } else { "record {kept} replaces {id}" }
+  Reply { lines: [format.line(kept, entry)], summary }
 }
 
 // ## Numbered sets

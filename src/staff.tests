@@ -17,6 +17,7 @@ test "only a cataloger who has signed in can change anything" {
       "ADD 1 books title=Emma",
       "REPLACE 1 books title=Emma",
       "WITHDRAW 1",
+      "MERGE 1 9",
       "PROPOSE Saki Munro",
       "APPROVE Saki Munro",
       "RETRACT Saki Munro",
