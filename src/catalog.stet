@@ -22,6 +22,9 @@ pub spec fn Entry.is_in(self, collection: Str) -> Bool {
   not @is_withdrawn and @record.collection == collection
 }
 
+// The record that a number stands for, which is its own unless it has been merged.
+pub data Kept { id: RecordId, entry: Entry }
+
 pub data EntryIndexes {
   collection: store.Index<Text>,
   word: store.Index<Text>,                  // a `word_key`
@@ -102,7 +105,7 @@ fn Catalog.get(self, id: RecordId) -> Entry {
 }
 
 // Returns the record that a client's number stands for.
-pub fn Catalog.look_up(self, id: RecordId) -> (RecordId, Entry) {
+pub fn Catalog.look_up(self, id: RecordId) -> Kept {
   _ = @get(id)
   @kept(id)
 }
@@ -112,12 +115,12 @@ pub fn Catalog.member(self, id: RecordId) -> Entry {
   @entries.get(id) else panic("a record is never removed")
 }
 
-// Returns the record that a number stands for, which is its own unless it has been merged.
-pub fn Catalog.kept(self, id: RecordId) -> (RecordId, Entry) {
+// Returns the record that a set's member stands for.
+pub fn Catalog.kept(self, id: RecordId) -> Kept {
   var number = id
   loop {
     entry = @member(number)
-    number = entry.merged_into else return (number, entry)
+    number = entry.merged_into else return Kept { id: number, entry }
   }
 }
 
@@ -127,6 +130,25 @@ pub fn Catalog.as_of(self, id: RecordId, version: Version) -> Entry? {
   if latest.version <= version { return latest }
   var earlier = @superseded.all().under(id).through((id, version)).reversed()
   (try earlier.next()).value()
+}
+
+// Returns the record that a set's member stood for in an earlier catalog, as it was then.
+pub fn Catalog.kept_as_of(self, id: RecordId, version: Version) -> Entry {
+  var number = id
+  loop {
+    entry = @as_of(number, version) else panic("a record is added before a set or a merge lists it")
+    number = entry.merged_into else return entry
+  }
+}
+
+// Whether a later change touched the record, or any that its number leads to.
+pub fn Catalog.has_changed_since(self, id: RecordId, version: Version) -> Bool {
+  var number = id
+  loop {
+    entry = @member(number)
+    if entry.version > version { return true }
+    number = entry.merged_into else return false
+  }
 }
 
 // ## Collections

@@ -1,6 +1,6 @@
 // Explains how a record entered a set. Nothing is kept for each member: the steps that made the set
 // are run again on that one record, each with the text that the record had at the time.
-import ./catalog { Catalog, Entry, Version }
+import ./catalog { Catalog }
 import ./query { Matcher, Pattern, Query, Term }
 import ./query_text { describe, describe_term }
 import ./readings { Readings, Spelling, readings_of }
@@ -51,7 +51,7 @@ fn admitted(catalog: Catalog, origin: Origin, id: RecordId, holders: Set<SetNumb
         and query.matches(entry.record)
     }
     :narrowing(of, query, version) =>
-      holders.has(of) and query.matches(seen(catalog, id, version).record)
+      holders.has(of) and query.matches(catalog.kept_as_of(id, version).record)
     :combination(first, :both, second) => holders.has(first) and holders.has(second)
     :combination(first, :either, second) => holders.has(first) or holders.has(second)
     :combination(first, :first_only, second) => holders.has(first) and not holders.has(second)
@@ -59,16 +59,12 @@ fn admitted(catalog: Catalog, origin: Origin, id: RecordId, holders: Set<SetNumb
   }
 }
 
-fn seen(catalog: Catalog, id: RecordId, version: Version) -> Entry {
-  catalog.as_of(id, version) else panic("a record was in the catalog before it was in a set")
-}
-
 fn reasons_for_step(catalog: Catalog, origin: Origin, id: RecordId) -> List<Text> {
   (:search(_, query, version) | :narrowing(_, query, version)) = origin else return []
-  entry = seen(catalog, id, version)
+  entry = catalog.kept_as_of(id, version)
   var matcher = Matcher(entry.record)
   var reasons = reasons_for_match(query, edit matcher)
-  if catalog.member(id).version > version { reasons.push("the record has changed since then") }
+  if catalog.has_changed_since(id, version) { reasons.push("the record has changed since then") }
   reasons
 }
 

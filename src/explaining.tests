@@ -1,7 +1,7 @@
 import server/scenarios
 import ./members { Members }
 import ./record { Field, Record }
-import ./scenes { approve, dialogue, send, with_library }
+import ./scenes { approve, dialogue, run_all, send, with_duplicates, with_library }
 
 test "an explanation follows the record's own route, even through dropped sets" with scenarios {
   with_library(() => {
@@ -60,6 +60,29 @@ test "an explanation quotes the record and the names as the search saw them" wit
       * #1: the record has changed since then
       OK record 1 in #2
       """)
+  })
+}
+
+test "a merged member is explained by the record that it stood for at each step" with scenarios {
+  later = each("REPLACE 3 books title=x", "REPLACE 2 books title=x", "WITHDRAW 1", "MERGE 1 4")
+  with_duplicates(() => {
+    run_all(["SELECT gifts", "FIND ruffing", "MERGE 3 2", "MERGE 2 1", "NARROW 1 roughing"])
+    narrowed = """
+      * #2 narrowed from #1 by "roughing"
+      * #2: "roughing" matches title="Roughing It"
+      """
+    found = """
+      * #1 found in gifts by "ruffing"
+      * #1: "ruffing" matches title="Ruffing It"
+      * #1: the record has changed since then
+      OK record 3 in #2
+      """
+    expect send("ann", "EXPLAIN 2 3") == "{narrowed}\n{found}"
+    expect send("ann", "EXPLAIN 2 1") == "ERR missing record 1 isn't in #2"
+
+    run_all([later])
+    expect send("ann", "EXPLAIN 2 3")
+      == "{narrowed}\n* #2: the record has changed since then\n{found}"
   })
 }
 

@@ -45,7 +45,7 @@ fn confirm(catalog: Catalog, collections: [Label], query: Query, proposed: Membe
 }
 
 // Keeps the members whose latest text matches, whatever their collection and even if they're
-// withdrawn, since the set still lists those.
+// withdrawn, since the set still lists those. A merged one has the kept record's text.
 pub fn narrow(catalog: Catalog, members: Members, query: Query) -> Members {
   claim every id: RecordId {
     result.ids.has(id)
@@ -54,7 +54,7 @@ pub fn narrow(catalog: Catalog, members: Members, query: Query) -> Members {
         and query.is_true_of(entry.record))
   }
 
-  members.filter(id => query.matches(catalog.member(id).record))
+  members.filter(id => query.matches(catalog.kept(id).entry.record))
 }
 
 // Words to look up in the index, and how many entries they have there.

@@ -170,9 +170,9 @@ fn Session.browse(self, tag: Tag, cursor: Cursor, count: PageSize) -> Reply {
 
 fn Session.get(self, id: RecordId) -> Reply {
   format = @agreed_format()
-  (kept, entry) = read(state => state.catalog.look_up(id))
-  summary = if kept == id { "record {id}" } else { "record {kept} replaces {id}" }
-  Reply { lines: [format.line(kept, entry)], summary }
+  kept = read(state => state.catalog.look_up(id))
+  summary = if kept.id == id { "record {id}" } else { "record {kept.id} replaces {id}" }
+  Reply { lines: [format.line(kept.id, kept.entry)], summary }
 }
 
 // ## Numbered sets
@@ -262,7 +262,7 @@ fn Session.show(self, number: SetNumber, start: Position, count: PageSize) -> Re
   format = @agreed_format()
   members = @sets.members(number)
   page = members.page(start - 1, count)
-  lines = read(state => page.map(id => format.line(id, state.catalog.member(id))))
+  lines = read(state => page.map(id => format.line(id, state.catalog.kept(id).entry)))
   range = if page.is_empty() { "none" } else { "{start}-{start + page.size - 1}" }
   Reply { lines, summary: "{range} of {members.size()}" }
 }

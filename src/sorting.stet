@@ -18,7 +18,7 @@ pub fn sort(catalog: Catalog, members: Members, keys: [SortKey]) -> Members {
   var sorted = members
   for key in reverse keys {
     sorted = sorted.sorted_by(
-      id => filing_key(catalog.member(id).record, key.tag),
+      id => filing_key(catalog.kept(id).entry.record, key.tag),
       (a, b) => files_before(a, b, key.is_descending),
     )
   }
