@@ -20,15 +20,27 @@ data Form { typed: Text, text: Text }
 data Reference { variant: Form, preferred: Form }
 
 // `edits` counts the changes that have been made to it.
-data Book { collection: Text, fields: List<Field>, edits: Int, is_withdrawn: Bool = false }
+data Book {
+  collection: Text,
+  fields: List<Field>,
+  edits: Int,
+  is_withdrawn: Bool = false,
+  merged_into: Int? = none,
+}
+
+fn Book.is_searchable(self) -> Bool { not @is_withdrawn and @merged_into is none }
 
 fn Book.tagged(self) -> Text {
   "{@collection} {@fields.map(field => field.quoted()).join(" ")}"
 }
 
+fn Book.line(self, id: Int) -> Text {
+  "* {id}{if @is_withdrawn { " (withdrawn)" } else { "" }} {@tagged()}\n"
+}
+
 // Why a book matched a query, and its `edits` at the time. The server works this out when it's
 // asked, and the model notes it as it searches.
-data Evidence { reasons: List<Text>, edits: Int }
+data Evidence { reasons: List<Text>, edits: List<Int> }
 
 // A query as it's sent and as the server writes it back, with every book that matches it.
 data Search { sent: Text, written: Text, is_compound: Bool = false, matches: Map<Int, Evidence> }
@@ -133,6 +145,17 @@ fn Model.random_set(edit self) -> Int {
 
 // ## What matches
 
+fn Model.kept(self, id: Int) -> Int { @kept(@books[id].merged_into else return id) }
+
+// The book that a number stands for.
+fn Model.book(self, id: Int) -> read Book { @books[@kept(id)] }
+
+// Those of the number's own book, and of each that it leads to.
+fn Model.edits(self, id: Int) -> List<Int> {
+  book = @books[id]
+  [book.edits] + @edits(book.merged_into else return [book.edits])
+}
+
 fn Model.forms(self, tag: Str, name: Str) -> List<Text> {
   if tag == "title" { return [name] }
   main_form: Text = @preferred.get(name) else name
@@ -179,7 +202,7 @@ fn Model.with_heading(self, tag: Str, heading: Text) -> List<Int> {
 }
 
 fn Model.searchable(self, ids: [Int]) -> List<Int> {
-  ids.filter(id => not @books[id].is_withdrawn and @session.selected.has(@books[id].collection))
+  ids.filter(id => @books[id].is_searchable() and @session.selected.has(@books[id].collection))
 }
 
 fn Model.random_query(edit self, depth: Int) -> Search {
@@ -202,9 +225,9 @@ fn Search.as_part(self) -> Text {
 
 fn Model.negated(self, search: Search) -> Search {
   var matches = Map<Int, Evidence>()
-  for id, book in @books {
+  for id in @books.keys() {
     if search.matches.has(id) { continue }
-    matches[id] = Evidence { reasons: ["it doesn't match {search.written}"], edits: book.edits }
+    matches[id] = Evidence { reasons: ["it doesn't match {search.written}"], edits: @edits(id) }
   }
 
   Search { sent: "NOT {search.sent}", written: "NOT {search.as_part()}", matches }
@@ -266,10 +289,10 @@ fn Model.random_span(edit self) -> Search {
   }
 
   var matches = Map<Int, Evidence>()
-  for id, book in @books {
-    field =
-      book.field("year", text => text.to_int() is some(year) and from <= year <= to) else continue
-    matches[id] = Evidence { reasons: ["year:{span} matches {field.quoted()}"], edits: book.edits }
+  for id in @books.keys() {
+    field = @book(id).field("year", text => text.to_int() is some(year) and from <= year <= to)
+      else continue
+    matches[id] = Evidence { reasons: ["year:{span} matches {field.quoted()}"], edits: @edits(id) }
   }
 
   (quote, typed) = (@pick(["", "\""]), span.replace("-", @pick(["-", "–"])))
@@ -296,7 +319,8 @@ fn Model.random_term(edit self) -> Search {
   own_firsts = kind.completed(both_readings(as_read)).filter(reading => firsts.has(reading))
   own_seconds = kind.completed(both_readings(second)).filter(reading => seconds.has(reading))
   var matches = Map<Int, Evidence>()
-  for id, book in @books {
+  for id in @books.keys() {
+    book = @book(id)
     direct = book.field(tag, text => kind.is_any_in(text, plain_firsts, plain_seconds))
     rejoined = book.field(tag, text => kind.is_any_in(text, own_firsts, own_seconds))
     followed = book.field(tag, text => kind.is_any_in(text, firsts, seconds))
@@ -304,7 +328,7 @@ fn Model.random_term(edit self) -> Search {
       else rejoined.map(found => "{found.quoted()} with apostrophes left out")
       else followed.map(found => "{found.quoted()} through a cross-reference")
       else continue
-    matches[id] = Evidence { reasons: ["{written} matches {quoted}"], edits: book.edits }
+    matches[id] = Evidence { reasons: ["{written} matches {quoted}"], edits: @edits(id) }
   }
 
   Search { sent, written, matches }
@@ -367,9 +391,7 @@ fn Model.story(self, number: Int, id: Int) -> Text {
     text.add("* #{step} {set.describe()}\n")
     if set.evidence.get(id) is some(evidence) {
       for reason in evidence.reasons { text.add("* #{step}: {reason}\n") }
-      if evidence.edits != @books[id].edits {
-        text.add("* #{step}: the record has changed since then\n")
-      }
+      if evidence.edits != @edits(id) { text.add("* #{step}: the record has changed since then\n") }
     }
 
     for source in set.sources {
@@ -395,7 +417,7 @@ fn Model.expect_set(self, number: Int) {
 fn Model.sorts_before(self, keys: [Text], first: Int, second: Int) -> Bool {
   for key in keys {
     texts = [first, second].map(id => {
-      Text(@books[id].fields.first_where(field => field.tag == key.trim_prefix("-"))?.words else "")
+      Text(@book(id).fields.first_where(field => field.tag == key.trim_prefix("-"))?.words else "")
     })
 
     if texts[0] == texts[1] { continue }
@@ -418,10 +440,29 @@ fn Model.write_book(edit self, id: Int) {
 }
 
 fn Model.withdraw(edit self, id: Int) {
-  if not @change("WITHDRAW {id}", @books.has(id)) { return }
+  if not @change("WITHDRAW {id}", @books.has(id) and @kept(id) == id) { return }
   edit book = @books[id]
   if not book.is_withdrawn { book.edits += 1 }
   book.is_withdrawn = true
+}
+
+fn Model.merge(edit self, duplicate: Int, kept: Int) {
+  fits = [duplicate, kept].all(id => @books.has(id) and @kept(id) == id)
+    and duplicate != kept
+    and not @books[kept].is_withdrawn
+  if not @change("MERGE {duplicate} {kept}", fits) { return }
+  edit book = @books[duplicate]
+  book.edits += 1
+  book.merged_into = kept
+}
+
+fn Model.expect_books(self) {
+  expect @ask("FORMAT tagged") == "OK tagged"
+  for id in @books.keys() {
+    kept = @kept(id)
+    ending = if kept == id { "" } else { " replaces {id}" }
+    expect @ask("GET {id}") == "{@book(id).line(kept)}OK record {kept}{ending}"
+  }
 }
 
 fn Model.change_names(edit self) {
@@ -449,7 +490,7 @@ fn Model.change_names(edit self) {
 fn Model.select(edit self) {
   names = @pick(["books", "maps", "books maps"]).words().map(name => Text(name))
   exist =
-    names.all(name => @books.any((_, book) => book.collection == name and not book.is_withdrawn))
+    names.all(name => @books.any((_, book) => book.collection == name and book.is_searchable()))
   expect @ask("SELECT {names.join(" ")}").starts_with("OK") == exist
   if exist { @session.selected = names }
 }
@@ -506,11 +547,7 @@ fn Model.show(edit self) {
   (number, skipped, count) = (@random_set(), @rng.below(5), 1 + @rng.below(4))
   members = @session.sets[number - 1].members
   page = members[min(skipped, members.size)..].first_items(count)
-  lines = page.map(id => {
-    book = @books[id]
-    "* {id}{if book.is_withdrawn { " (withdrawn)" } else { "" }} {book.tagged()}\n"
-  })
-
+  lines = page.map(id => @book(id).line(id))
   range = if page.is_empty() { "none" } else { "{skipped + 1}-{skipped + page.size}" }
   expect @ask("FORMAT tagged") == "OK tagged"
   expect @ask("SHOW {number} {skipped + 1} {count}")
@@ -576,7 +613,7 @@ fn Model.take_step(edit self) {
   if @session.selected.is_empty() { return @select() }
   if live_numbers(@session.sets).is_empty() { return @find() }
   id = 1 + @rng.below(10)
-  match @rng.below(22) {
+  match @rng.below(25) {
     0..=2 => @write_book(id)
     3 => @withdraw(id)
     4..=6 => @change_names()
@@ -588,6 +625,8 @@ fn Model.take_step(edit self) {
     15 | 16 => @combine()
     17 => @drop()
     18 => @show()
+    19 | 20 => @merge(id, 1 + @rng.below(10))
+    21 => @expect_books()
     else => @use_saved_sets()
   }
 }
@@ -640,7 +679,7 @@ test "the server agrees with a plain model" (seed: u32) with scenarios {
     }
 
     for id in 1..=8 { model.write_book(id) }
-    for _ in 0..200 { model.take_step() }
+    for _ in 0..230 { model.take_step() }
     for session in model.others + [model.session] {
       model.session = session
       model.expect_session()
@@ -649,5 +688,6 @@ test "the server agrees with a plain model" (seed: u32) with scenarios {
     power_loss()
     start([])
     for cataloger in ["ann", "bo"] { model.expect_saved_sets(cataloger) }
+    model.expect_books()
   })
 }
