@@ -3,7 +3,9 @@ import tasks
 import server/scenarios {
   checkpoint, power_loss, send_sigterm, set_disk_fault, start, wait, write_bytes,
 }
-import ./scenes { dialogue, found, listed, send, sign_in, with_library, with_server }
+import ./scenes {
+  dialogue, found, listed, run_all, send, sign_in, with_duplicates, with_library, with_server,
+}
 
 with scenarios
 
@@ -27,6 +29,22 @@ test "when several clients add the same number at once, only one succeeds" {
 
     expect replies.count(reply => reply == "OK added 7") == 1
     expect replies.count(reply => reply.starts_with("ERR exists")) == 2
+  })
+}
+
+test "when merges race to close a circle, one is refused and one record is kept" {
+  with_duplicates(() => {
+    for i in 0..3 { sign_in("client-{i}", "ann") }
+    replies = simulate(only: [], () => {
+      tasks.map_index(3, i => send("client-{i}", "MERGE {i + 1} {(i + 1) % 3 + 1}"))
+    })
+
+    expect replies.count(reply => reply.starts_with("OK merged")) == 2
+    refused =
+      replies.find_where(reply => reply.starts_with("ERR conflict")) else panic("none was refused")
+    for id in 1..=3 {
+      expect send("ann", "GET {id}").starts_with("* {refused + 1} Twain")
+    }
   })
 }
 
@@ -133,6 +151,21 @@ test "whatever fails, a confirmed change is kept, a refused one isn't, and a sav
     sign_in("later", "ann")
     expect send("later", "RECALL whales") == "OK #1 1 record"
     expect send("later", "EXPLAIN 1 4").contains(`matches title="Moby-Dick; or, The White Whale"`)
+  })
+}
+
+test "whatever fails, a confirmed merge is kept, and a refused one changes nothing" {
+  with_duplicates(() => {
+    run_all(["MERGE 3 2"])
+    reply = simulate(() => send("ann", "MERGE 2 1"))
+    seen = ["FORMAT brief", "GET 3", "SELECT books"]
+      .map(command => send("later", command))[1..]
+      .join("\n")
+    before = "* 2 Twain, M. / Roughing it / 1872\nOK record 2 replaces 3\nOK 3 records"
+    after = "* 1 Twain, Mark / Roughing It / 1872\nOK record 1 replaces 3\nOK 2 records"
+    expect seen == before or seen == after
+    if reply.starts_with("OK") { expect seen == after }
+    if reply.starts_with("ERR down") { expect seen == before }
   })
 }
 
