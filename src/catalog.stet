@@ -22,9 +22,6 @@ pub spec fn Entry.is_in(self, collection: Str) -> Bool {
   not @is_withdrawn and @record.collection == collection
 }
 
-// The record that a number stands for, which is its own unless it has been merged.
-pub data Kept { id: RecordId, entry: Entry }
-
 pub data EntryIndexes {
   collection: store.Index<Text>,
   word: store.Index<Text>,                  // a `word_key`
@@ -100,28 +97,13 @@ pub fn rules(before: Catalog, after: Catalog, edit tx: saved_state.Tx) {
 
 // ## Reading
 
-fn Catalog.get(self, id: RecordId) -> Entry {
+pub fn Catalog.get(self, id: RecordId) -> Entry {
   @entries.get(id) else fail Rejection(:missing, "there is no record {id}")
-}
-
-// Returns the record that a client's number stands for.
-pub fn Catalog.look_up(self, id: RecordId) -> Kept {
-  _ = @get(id)
-  @kept(id)
 }
 
 // Returns a record that a set, an index or a merge lists.
 pub fn Catalog.member(self, id: RecordId) -> Entry {
   @entries.get(id) else panic("a record is never removed")
-}
-
-// Returns the record that a set's member stands for.
-pub fn Catalog.kept(self, id: RecordId) -> Kept {
-  var number = id
-  loop {
-    entry = @member(number)
-    number = entry.merged_into else return Kept { id: number, entry }
-  }
 }
 
 // Returns the record as it was in an earlier catalog, or none if it hadn't been added yet.
@@ -130,25 +112,6 @@ pub fn Catalog.as_of(self, id: RecordId, version: Version) -> Entry? {
   if latest.version <= version { return latest }
   var earlier = @superseded.all().under(id).through((id, version)).reversed()
   (try earlier.next()).value()
-}
-
-// Returns the record that a set's member stood for in an earlier catalog, as it was then.
-pub fn Catalog.kept_as_of(self, id: RecordId, version: Version) -> Entry {
-  var number = id
-  loop {
-    entry = @as_of(number, version) else panic("a record is added before a set or a merge lists it")
-    number = entry.merged_into else return entry
-  }
-}
-
-// Whether a later change touched the record, or any that its number leads to.
-pub fn Catalog.has_changed_since(self, id: RecordId, version: Version) -> Bool {
-  var number = id
-  loop {
-    entry = @member(number)
-    if entry.version > version { return true }
-    number = entry.merged_into else return false
-  }
 }
 
 // ## Collections

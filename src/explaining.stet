@@ -1,6 +1,7 @@
 // Explains how a record entered a set. Nothing is kept for each member: the steps that made the set
 // are run again on that one record, each with the text that the record had at the time.
 import ./catalog { Catalog }
+import ./merges { has_changed_since, kept_as_of }
 import ./query { Matcher, Pattern, Query, Term }
 import ./query_text { describe, describe_term }
 import ./readings { Readings, Spelling, readings_of }
@@ -51,7 +52,7 @@ fn admitted(catalog: Catalog, origin: Origin, id: RecordId, holders: Set<SetNumb
         and query.matches(entry.record)
     }
     :narrowing(of, query, version) =>
-      holders.has(of) and query.matches(catalog.kept_as_of(id, version).record)
+      holders.has(of) and query.matches(kept_as_of(catalog, id, version).record)
     :combination(first, :both, second) => holders.has(first) and holders.has(second)
     :combination(first, :either, second) => holders.has(first) or holders.has(second)
     :combination(first, :first_only, second) => holders.has(first) and not holders.has(second)
@@ -61,10 +62,10 @@ fn admitted(catalog: Catalog, origin: Origin, id: RecordId, holders: Set<SetNumb
 
 fn reasons_for_step(catalog: Catalog, origin: Origin, id: RecordId) -> List<Text> {
   (:search(_, query, version) | :narrowing(_, query, version)) = origin else return []
-  entry = catalog.kept_as_of(id, version)
+  entry = kept_as_of(catalog, id, version)
   var matcher = Matcher(entry.record)
   var reasons = reasons_for_match(query, edit matcher)
-  if catalog.has_changed_since(id, version) { reasons.push("the record has changed since then") }
+  if has_changed_since(catalog, id, version) { reasons.push("the record has changed since then") }
   reasons
 }
 

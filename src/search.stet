@@ -3,6 +3,7 @@
 import ./catalog { Catalog, Entry }
 import ./following { joined_words_split, words_in }
 import ./members { Members }
+import ./merges { Resolver }
 import ./query { Pattern, Query, Words, occurs }
 import ./record { Label, Record, RecordId, Tag }
 import ./stars { all_fit, range_of }
@@ -54,7 +55,8 @@ pub fn narrow(catalog: Catalog, members: Members, query: Query) -> Members {
         and query.is_true_of(entry.record))
   }
 
-  members.filter(id => query.matches(catalog.kept(id).entry.record))
+  var resolver = Resolver(catalog)
+  members.filter(id => query.matches(resolver.kept(id).entry.record))
 }
 
 // Words to look up in the index, and how many entries they have there.

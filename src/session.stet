@@ -6,6 +6,7 @@ import ./filing { Cursor }
 import ./following { follow }
 import ./formats { Format }
 import ./members { Members, Operator, combine }
+import ./merges { Resolver, look_up }
 import ./names { Names }
 import ./protocol { Command, PageSize, Position }
 import ./query { Query }
@@ -170,7 +171,7 @@ fn Session.browse(self, tag: Tag, cursor: Cursor, count: PageSize) -> Reply {
 
 fn Session.get(self, id: RecordId) -> Reply {
   format = @agreed_format()
-  kept = read(state => state.catalog.look_up(id))
+  kept = read(state => look_up(state.catalog, id))
   summary = if kept.id == id { "record {id}" } else { "record {kept.id} replaces {id}" }
   Reply { lines: [format.line(kept.id, kept.entry)], summary }
 }
@@ -262,7 +263,11 @@ fn Session.show(self, number: SetNumber, start: Position, count: PageSize) -> Re
   format = @agreed_format()
   members = @sets.members(number)
   page = members.page(start - 1, count)
-  lines = read(state => page.map(id => format.line(id, state.catalog.kept(id).entry)))
+  lines = read(state => {
+    var resolver = Resolver(state.catalog)
+    page.map(id => format.line(id, resolver.kept(id).entry))
+  })
+
   range = if page.is_empty() { "none" } else { "{start}-{start + page.size - 1}" }
   Reply { lines, summary: "{range} of {members.size()}" }
 }

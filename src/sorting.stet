@@ -1,6 +1,7 @@
 // Puts a set's members in the order of their fields.
 import ./catalog { Catalog }
 import ./members { Members }
+import ./merges { Resolver }
 import ./record { Record, Tag }
 import ./words { Key, key_of }
 
@@ -15,10 +16,10 @@ pub fn SortKey.describe(self) -> Text {
 pub fn sort(catalog: Catalog, members: Members, keys: [SortKey]) -> Members {
   claim is_permutation(result.ids, members.ids)
 
-  var sorted = members
+  var sorted = members, resolver = Resolver(catalog)
   for key in reverse keys {
     sorted = sorted.sorted_by(
-      id => filing_key(catalog.kept(id).entry.record, key.tag),
+      id => filing_key(resolver.kept(id).entry.record, key.tag),
       (a, b) => files_before(a, b, key.is_descending),
     )
   }

@@ -244,6 +244,28 @@ def check_quotas():
     client.ask("SHOW 1")
 
 
+def check_longest_chain_of_merges():
+    client = Client("SELECT books", "FIND the")
+
+    def seconds(command):
+        return min(timeit.repeat(lambda: client.ask(command), number=1, repeat=3))
+
+    unmerged = {command: seconds(command) for command in ("NARROW 1 the", "SORT 1 author")}
+    for number in range(1, RECORDS):
+        client.ask(f"MERGE {number} {number + 1}")
+    client.ask(f"MERGE {RECORDS} 1", "ERR conflict")
+    client.timed("GET 1", f"OK record {RECORDS} replaces 1")
+    client.timed("FIND the", "OK #8 1 record")
+    client.timed(f"NARROW 1 writer{RECORDS % 1000}", f"OK #9 {RECORDS} records")
+    client.timed("SHOW 9 1 100")
+    client.timed("EXPLAIN 9 1")
+
+    # The chain isn't walked again for each member.
+    for command, before in unmerged.items():
+        ratio = seconds(command) / before
+        assert ratio < 25, f"{command} took {ratio:.0f} times as long once its members were merged"
+
+
 def main():
     server = start_server()
     try:
@@ -259,6 +281,7 @@ def main():
         server = start_server()
         client = Client("RECALL everything")
         assert client.ask(f"SHOW 2 {RECORDS - 99} 100") == last_page
+        check_longest_chain_of_merges()
 
         server.terminate()
         assert server.wait(20) == 0, "the server didn't stop cleanly"
