@@ -80,7 +80,26 @@ pub type Catalog {
 
 pub Catalog is store.Tables
 
-pub fn Catalog.new() -> Catalog { Catalog {} }
+pub spec fn Catalog.merged_into(self, id: RecordId) -> RecordId? {
+  (try @entries.row(id)).merged_into
+}
+
+// Each merge names a record, which if it's merged too was merged later. So no merges form a circle.
+pub spec fn Catalog.merges_are_in_order(self) -> Bool {
+  every id: RecordId {
+    if @entries.row(id) is some(entry) and entry.merged_into is some(kept) {
+      entry.version <= @version
+        and @entries.row(kept) is some(next)
+        and (next.merged_into is none or entry.version < next.version)
+    }
+  }
+}
+
+pub fn Catalog.new() -> Catalog {
+  claim result.merges_are_in_order()
+
+  Catalog {}
+}
 
 // These let a set be shown and explained, however old it is.
 pub fn rules(before: Catalog, after: Catalog, edit tx: saved_state.Tx) {
@@ -241,23 +260,57 @@ pub fn Catalog.next_heading(self, collection: Label, tag: Tag, cursor: Cursor) -
 // ## Changing
 
 pub fn Catalog.add(edit self, id: RecordId, record: Record) {
+  claim if (old self).merges_are_in_order() { @merges_are_in_order() }
+  claim every other: RecordId { @merged_into(other) == (old self).merged_into(other) }
+
   if @entries.has(id) { fail Rejection(:exists, "there is already a record {id}") }
   @write(id, record, is_withdrawn: false)
 }
 
 // This also brings back a record that was withdrawn or merged.
 pub fn Catalog.replace(edit self, id: RecordId, record: Record) {
+  claim if (old self).merges_are_in_order() { @merges_are_in_order() }
+
+  // Any merge can be undone, and that leaves the others as they were.
+  claim @entries.differs_only_at(old @entries, id)
+  claim if (old @entries).row(id) is not none {
+    succeeds
+      and @entries.row(id) is some(entry)
+      and entry.record == record
+      and not entry.is_withdrawn
+      and entry.merged_into is none
+  }
+
   _ = @get(id)
   @write(id, record, is_withdrawn: false)
 }
 
 pub fn Catalog.withdraw(edit self, id: RecordId) {
+  claim if (old self).merges_are_in_order() { @merges_are_in_order() }
+  claim every other: RecordId { @merged_into(other) == (old self).merged_into(other) }
+
   entry = @get(id)
   check_unmerged(id, entry)
   if not entry.is_withdrawn { @write(id, entry.record, is_withdrawn: true) }
 }
 
 pub fn Catalog.merge(edit self, duplicate: RecordId, kept: RecordId) {
+  claim if (old self).merges_are_in_order() { @merges_are_in_order() }
+  claim succeeds
+    == (duplicate != kept
+      and (old @entries).row(duplicate) is some(first)
+      and (old @entries).row(kept) is some(second)
+      and first.merged_into is none
+      and second.merged_into is none
+      and not second.is_withdrawn)
+
+  // A merge changes only the duplicate, and a refused one changes nothing.
+  claim if succeeds {
+    @merged_into(duplicate) == kept and @entries.differs_only_at(old @entries, duplicate)
+  } else {
+    identical(self, old self)
+  }
+
   (entry, kept_entry) = (@get(duplicate), @get(kept))
   if duplicate == kept { fail Rejection(:conflict, "those are the same record") }
   check_unmerged(duplicate, entry)

@@ -48,7 +48,14 @@ pub inline fn Members.sorted_by<K: Owned>(
 ) -> Members {
   claim is_permutation(result.ids, @ids)
 
-  var keyed = @ids.map(id => (id, key(id)))
+  var keyed = List<(RecordId, K)>()
+  keyed.reserve(@ids.size)
+  for at, id in @ids {
+    invariant keyed.map(pair => pair.0) == @ids[..at]
+
+    keyed.push((id, key(id)))
+  }
+
   keyed.sort_with((a, b) => is_before(a.1, b.1))
   Members { ids: keyed.map(pair => pair.0) }
 }

@@ -3,18 +3,19 @@
 import ./catalog { Catalog, Entry }
 import ./following { joined_words_split, words_in }
 import ./members { Members }
-import ./merges { Resolver }
+import ./merges { Resolver, leads_to }
 import ./query { Pattern, Query, Words, occurs }
 import ./record { Label, Record, RecordId, Tag }
 import ./stars { all_fit, range_of }
 import ./truncation { Choices, Truncated }
 import ./words { Key, WordRange, latest_folding }
 
-// Whether the record is in a selected collection, isn't withdrawn, and matches.
+// Whether the record is in a selected collection, isn't withdrawn or merged, and matches.
 pub spec fn is_found(catalog: Catalog, collections: [Label], query: Query, id: RecordId) -> Bool {
   catalog.entries.row(id) is some(entry)
     and collections.has(entry.record.collection)
     and not entry.is_withdrawn
+    and entry.merged_into is none
     and query.is_true_of(entry.record)
 }
 
@@ -50,9 +51,11 @@ fn confirm(catalog: Catalog, collections: [Label], query: Query, proposed: Membe
 pub fn narrow(catalog: Catalog, members: Members, query: Query) -> Members {
   claim every id: RecordId {
     result.ids.has(id)
-      == (members.ids.has(id)
-        and catalog.entries.row(id) is some(entry)
-        and query.is_true_of(entry.record))
+      == (members.ids.has(id) and any kept: RecordId {
+        leads_to(catalog, id, kept)
+          and catalog.entries.row(kept) is some(entry)
+          and query.is_true_of(entry.record)
+      })
   }
 
   var resolver = Resolver(catalog)

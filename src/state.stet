@@ -30,6 +30,7 @@ pub State is saved_state.Stored {
     saved_sets.rules(before.saved_sets, after.saved_sets, edit tx)
     if not tx.skips_proof {
       proved require if before.names.has_no_chain() { after.names.has_no_chain() }
+      proved require if before.catalog.merges_are_in_order() { after.catalog.merges_are_in_order() }
     }
   }
 }
