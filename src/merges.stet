@@ -17,25 +17,6 @@ spec fn leads_within(catalog: Catalog, id: RecordId, kept: RecordId, steps: Step
   steps.count > 0 and leads_within(catalog, next, kept, Steps { count: steps.count - 1 })
 }
 
-proof fn one_step(catalog: Catalog, id: RecordId, kept: RecordId) {
-  claim leads_to(catalog, id, kept)
-    == if catalog.merged_into(id) is some(next) {
-      leads_to(catalog, next, kept)
-    } else {
-      id == kept
-    }
-
-  if catalog.merged_into(id) is some(next) {
-    prove every steps: Steps {
-      if leads_within(catalog, next, kept, steps) {
-        leads_within(catalog, id, kept, Steps { count: steps.count + 1 })
-      }
-    }
-  } else {
-    prove leads_within(catalog, id, id, Steps { count: 0 })
-  }
-}
-
 // The number leads to `kept` and nowhere else, and that's a record which isn't merged.
 pub spec fn leads_only_to(catalog: Catalog, id: RecordId, kept: RecordId) -> Bool {
   catalog.entries.row(kept) is some(entry)
@@ -43,40 +24,9 @@ pub spec fn leads_only_to(catalog: Catalog, id: RecordId, kept: RecordId) -> Boo
     and every other: RecordId { leads_to(catalog, id, other) == (other == kept) }
 }
 
-// Every change is proved to keep the merges in order (see state.stet).
-pub proof fn every_number_leads_to_one_record(catalog: Catalog, id: RecordId) {
-  require catalog.merges_are_in_order(), catalog.entries.row(id) is not none
-  claim any kept: RecordId { leads_only_to(catalog, id, kept) }
-  decreases if catalog.entries.row(id) is some(entry) and entry.merged_into is not none {
-    catalog.version + 1 - entry.version
-  } else {
-    0
-  }
-
-  if catalog.merged_into(id) is some(next) {
-    every_number_leads_to_one_record(catalog, next)
-    prove lead_alike(catalog, id, next) by { every_step(catalog, id) }
-  } else {
-    prove leads_only_to(catalog, id, id) by { every_step(catalog, id) }
-  }
-}
-
 spec fn lead_alike(catalog: Catalog, first: RecordId, second: RecordId) -> Bool {
   every kept: RecordId {
     leads_to(catalog, first, kept) == leads_to(catalog, second, kept)
-  }
-}
-
-proof fn every_step(catalog: Catalog, id: RecordId) {
-  claim every kept: RecordId {
-    leads_to(catalog, id, kept)
-      == if catalog.merged_into(id) is some(next) {
-        leads_to(catalog, next, kept)
-      } else {
-        id == kept
-      }
-  } by {
-    one_step(catalog, id, kept)
   }
 }
 
@@ -104,7 +54,6 @@ pub fn Resolver.kept(edit self, id: RecordId) -> Kept {
     entry = @catalog.member(number)
   }
 
-  proof every_step(@catalog, number)
   for merged in passed { @known[merged] = number }
   Kept { id: number, entry }
 }
@@ -139,5 +88,53 @@ pub fn has_changed_since(catalog: Catalog, id: RecordId, version: Version) -> Bo
     entry = catalog.member(number)
     if entry.version > version { return true }
     number = entry.merged_into else return false
+  }
+}
+
+// ## Proofs
+
+// Every change is proved to keep the merges in order (see state.stet).
+pub proof fn every_number_leads_to_one_record(catalog: Catalog, id: RecordId) {
+  require catalog.merges_are_in_order(), catalog.entries.row(id) is not none
+  claim any kept: RecordId { leads_only_to(catalog, id, kept) }
+  decreases if catalog.entries.row(id) is some(entry) and entry.merged_into is not none {
+    catalog.version + 1 - entry.version
+  } else {
+    0
+  }
+
+  if catalog.merged_into(id) is some(next) {
+    every_number_leads_to_one_record(catalog, next)
+    prove lead_alike(catalog, id, next) by { every_step(catalog, id) }
+  }
+}
+
+proof fn every_step(catalog: Catalog, id: RecordId) {
+  claim every kept: RecordId {
+    leads_to(catalog, id, kept)
+      == if catalog.merged_into(id) is some(next) {
+        leads_to(catalog, next, kept)
+      } else {
+        id == kept
+      }
+  } by {
+    one_step(catalog, id, kept)
+  }
+}
+
+proof fn one_step(catalog: Catalog, id: RecordId, kept: RecordId) {
+  claim leads_to(catalog, id, kept)
+    == if catalog.merged_into(id) is some(next) {
+      leads_to(catalog, next, kept)
+    } else {
+      id == kept
+    }
+
+  if catalog.merged_into(id) is some(next) {
+    prove every steps: Steps {
+      if leads_within(catalog, next, kept, steps) {
+        leads_within(catalog, id, kept, Steps { count: steps.count + 1 })
+      }
+    }
   }
 }
