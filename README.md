@@ -63,6 +63,7 @@ A command is one line of UTF-8, in any case. Put quotes around a text that has s
 | `SAVE set name`, `RECALL name`, `SAVED`, `FORGET name` | Keeps a set for your later sessions, brings it back, lists yours, and deletes one |
 | `ADD record collection field=text…` | Adds a record, under a number that you choose |
 | `REPLACE record collection field=text…`, `WITHDRAW record` | Gives a record a new text, or takes it out of searches |
+| `MERGE duplicate kept` | Makes a duplicate's number stand for the kept record, until a REPLACE [undoes it](#merging-duplicates) |
 | `PROPOSE variant preferred` | Proposes a cross-reference |
 | `APPROVE variant preferred`, `RETRACT variant preferred` | Approves one, or removes or turns down one. Only for approvers |
 
@@ -115,22 +116,43 @@ The limits are these:
 - A phrase that needs one apostrophe kept and another left out isn't found. `"l'islam et le qur'an"` misses "L'islam et le Qurʼan", which `l'islam qur'an` finds.
 - A name whose forms were approved without their apostrophes has no second readings. Once "O Brien, Flann" is approved, `"O'Brien, Flann"` no longer finds "OBrien, Flann".
 
+### Merging duplicates
+Any cataloger may merge a record that was entered twice, from any collection. The duplicate leaves FIND, BROWSE and the collections' counts, and its number leads to the kept record's latest text. If that record is merged in turn, the number leads on to the last one kept.
+
+    > ADD 3 gifts author="Twain, M." title="Life on the Misissippi"
+    OK added 3
+    > MERGE 3 1
+    OK merged 3 into 1
+    > GET 3
+    * 1 Twain, Mark / Life on the Mississippi / 1883
+    OK record 1 replaces 3
+
+A set that listed 3 still lists it under that number, even beside 1. SHOW, NARROW and SORT use record 1's text for it.
+
+An unknown number gets `ERR missing`. Otherwise it's `ERR conflict` if the two are the same, if either is already merged, or if the kept one is withdrawn. The duplicate may be withdrawn, but WITHDRAW of a merged number gets `ERR conflict`.
+
+**To undo a merge,** REPLACE the merged number, as in `REPLACE 3 gifts title="Life on the Mississippi"`. The record comes back with the text that you give, and any numbers that were merged into it lead to it again. So to correct the kept record, REPLACE its own number.
+
 ## Size and speed
 The catalog is kept in memory and saved in the data folder. A million short records took about 500 MB and 11 s to start. A search for an author then took 4 ms, and one for a word that's in every record took 1 s. With six fields, two of them outside ASCII, they took 800 MB and 31 s to start, and that search took 4 s.
 
 On 300,000 records with 20,000 approved cross-references, a rare stem or span took under 1 ms. `s*`, which led to 20,000 name forms, took 0.5 s, and `author="s*"`, which led to 40,000, took 0.3 s.
 
-A build from before truncation and spans may refuse to start once a set that used them has been saved, even after its FORGET.
+With 200,000 records merged in one chain, a GET of the first took 0.06 s, and a NARROW of them all 0.2 s.
+
+A build from before truncation and spans may refuse to start once a set that used them has been saved, even after its FORGET. One from before MERGE refuses once a record has been merged, even after that's undone.
 
 ## What's proved
 The proofs begin once a line has been read as a command, and end before the reply is written as text. They take the store's tables, indexes and saving on trust, and don't say that a command finishes within its limits.
-- **FIND gives exactly the records that match,** of those that are in a selected collection and not withdrawn, in the order of their numbers. That holds for any query, with its AND, OR and NOT, its stems and its spans.
+- **FIND gives exactly the records that match,** of those that are in a selected collection and not withdrawn or merged, in the order of their numbers. That holds for any query, with its AND, OR and NOT, its stems and its spans.
 - **A phrase never matches across two fields.** A word, a phrase, a NEAR or a heading, truncated or not, matches a record exactly when one field holds all of it. A span needs one field that lies in it.
 - **A variant finds the same records as its preferred form,** by FIND or NARROW, as a heading, as a phrase or on either side of a NEAR, and anywhere inside AND, OR and NOT. That's for a name in the author or subject field, or with no field named. It stands for exactly the forms that approved cross-references join, and except in a heading, their second readings. A proposal changes none of them, and no change can make a preferred form into a variant while it has variants.
 - **A text is sought by just what the rule for apostrophes says,** on either side of a NEAR too, and a second reading never takes away a form that the first stands for. Working out the two readings of a text is only tested.
 - **A truncated text stands for exactly its readings and the names that they match,** however many those are.
 - **Truncating loses no record.** Outside a NOT, a truncated term finds all that it would with its words completed in any way or its stars left off, by FIND or NARROW, and through cross-references too. That starts from the words of each text's readings. It's only tested for a term that keeps some of its stars.
 - **A confirmed RETRACT ends a cross-reference.** It's then neither approved nor waiting.
+- **A merged number always leads to exactly one record, which isn't itself merged.** No change can make merges form a circle. Looking a number up gives that record as it is now, and NARROW goes by its text. That GET, SHOW and SORT use that record is only tested.
+- **A merge is allowed exactly when [its rules](#merging-duplicates) say,** and changes no record but the duplicate. One that they refuse changes nothing. REPLACE undoes just its own number's merge, and ADD and WITHDRAW change none. Which error a refusal gets is only tested.
 - **In ASCII, case and punctuation aren't part of a word.** The words of a text that's all ASCII are its runs of letters and digits, in lower case. For any other text, it's only proved that no word is empty or has a space or a `*`.
 - **No set lists a record twice.** COMBINE gives exactly the records that its operator says, NARROW exactly the members that match, and SORT the same members. A page is the run of members at its position. Each works on the sets whose numbers it's given, and a new set holds the answer.
 - **A set keeps its members.** Its number gives the same members in the same order after any command but its own DROP. A refused command leaves the session as it was.
@@ -147,6 +169,6 @@ Every change is checked before it's saved, so that no record is removed and no e
 - **Case, accents, punctuation and where words end, outside ASCII.** Every character below U+20000 is tried against Unicode's tables.
 - **A text's two readings, and that what's written back gives the same search.** The dialogues have apostrophes in searches, records and names, and every short text of some awkward characters is tried.
 - **Which `*` truncates, and how a span is read.** The dialogues have stems and spans, and their model completes each stem in every way. Every short text of stars and awkward characters is tried, and written back.
-- **That a confirmed change is never lost.** Simulations add races, crashes and a failing disk.
+- **That a confirmed change, such as a merge, is never lost.** Simulations add races, crashes and a failing disk.
 - **Refiling an earlier build's cross-references,** and explaining the sets that it saved.
-- **The limits.** test/run.py tries the largest inputs and the quotas on the built server, that a query's time isn't multiplied by its terms or by the names that a stem leads to, and that a rare stem or span is quick.
+- **The limits.** test/run.py tries the largest inputs and the quotas on the built server, that a query's time isn't multiplied by its terms or by the names that a stem leads to, that a rare stem or span is quick, and that a long chain of merges isn't walked again for each member of a set.
