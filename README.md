@@ -143,19 +143,21 @@ With 200,000 records merged in one chain, a GET of the first took 0.06 s, and a 
 A build from before truncation and spans may refuse to start once a set that used them has been saved, even after its FORGET. One from before MERGE refuses once a record has been merged, even after that's undone.
 
 ## What's proved
-The proofs begin once a line has been read as a command, and end before the reply is written as text. They take the store's tables, indexes and saving on trust, and don't say that a command finishes within its limits.
+The proofs cover the functions that search, make sets and change what's stored. It's only tested that a line is read correctly, that its command reaches the right function with the right numbers and names, and that the reply says what happened. So is working out a typed text's words, with and without its apostrophes. The proofs take the store's tables, indexes and saving on trust, and don't say that a command finishes within its limits.
 - **FIND gives exactly the records that match,** of those that are in a selected collection and not withdrawn or merged, in the order of their numbers. That holds for any query, with its AND, OR and NOT, its stems and its spans.
 - **A phrase never matches across two fields.** A word, a phrase, a NEAR or a heading, truncated or not, matches a record exactly when one field holds all of it. A span needs one field that lies in it.
-- **A variant finds the same records as its preferred form,** by FIND or NARROW, as a heading, as a phrase or on either side of a NEAR, and anywhere inside AND, OR and NOT. That's for a name in the author or subject field, or with no field named. It stands for exactly the forms that approved cross-references join, and except in a heading, their second readings. A proposal changes none of them, and no change can make a preferred form into a variant while it has variants.
-- **A text is sought by just what the rule for apostrophes says,** on either side of a NEAR too, and a second reading never takes away a form that the first stands for. Working out the two readings of a text is only tested.
-- **A truncated text stands for exactly its readings and the names that they match,** however many those are.
-- **Truncating loses no record.** Outside a NOT, a truncated term finds all that it would with its words completed in any way or its stars left off, by FIND or NARROW, and through cross-references too. That starts from the words of each text's readings. It's only tested for a term that keeps some of its stars.
+- **A variant finds the same records as its preferred form,** by FIND or NARROW, as a heading, as a phrase or on either side of a NEAR, and anywhere inside AND, OR and NOT. That's for a whole name with no `*`, in the author or subject field or with no field named.
+- **Only approved cross-references join names.** A proposal changes no search, and a preferred form can't become a variant while it has variants.
+- **A search looks for just what [the rule for apostrophes](#apostrophes) says,** on either side of a NEAR too. Trying a text without its apostrophes only adds to what's looked for.
+- **A text with a `*` looks for just what [the rule for truncation](#truncation) says,** however many names it leads to.
+- **Truncating loses no record.** Outside a NOT, a truncated term finds all that it would with all its words completed in any way, or all its stars left off. That holds for FIND and NARROW, and through cross-references. Completing just some of a term's truncated words is only tested.
 - **A confirmed RETRACT ends a cross-reference.** It's then neither approved nor waiting.
 - **A merged number always leads to exactly one record, which isn't itself merged.** No change can make merges form a circle. Looking a number up gives that record as it is now, and NARROW goes by its text. That GET, SHOW and SORT use that record is only tested.
 - **A merge is allowed exactly when [its rules](#merging-duplicates) say,** and changes no record but the duplicate. One that they refuse changes nothing. REPLACE undoes just its own number's merge, and ADD and WITHDRAW change none. Which error a refusal gets is only tested.
-- **In ASCII, case and punctuation aren't part of a word.** The words of a text that's all ASCII are its runs of letters and digits, in lower case. For any other text, it's only proved that no word is empty or has a space or a `*`.
-- **No set lists a record twice.** COMBINE gives exactly the records that its operator says, NARROW exactly the members that match, and SORT the same members. A page is the run of members at its position. Each works on the sets whose numbers it's given, and a new set holds the answer.
-- **A set keeps its members.** Its number gives the same members in the same order after any command but its own DROP. A refused command leaves the session as it was.
+- **In ASCII, case and punctuation aren't part of a word.** The words of a field that's all ASCII are its runs of letters and digits, in lower case. For any other field, it's only proved that no word is empty or has a space or a `*`.
+- **No set lists a record's number twice.** But a merged number and the kept record's count as different members, so a set that has both shows the same text twice, and COMBINE doesn't match one with the other.
+- **A new set holds what its command asks for.** COMBINE gives exactly the numbers that its operator says, NARROW exactly the members that match, and SORT the same members. A page is the run of members at its position. Each works on the sets that the command names.
+- **A set keeps its members.** It lists the same record numbers in the same order after any command but its own DROP, though a REPLACE or a MERGE changes the text that's shown for them. A refused command leaves the session as it was.
 - **RECALL gives the members that SAVE was given,** in their order. No change edits a saved set. SAVE and FORGET each touch just the one set, and a set is only forgotten by its owner's FORGET of that name. That a SAVE within the quotas is accepted is only tested.
 - **Only its owner sees a saved set.** SAVE, RECALL, SAVED and FORGET act for the cataloger who has signed in, and what another cataloger saves or forgets changes none of their answers or refusals, so another's steps never count toward your quota. A session holds no sets when it passes from one cataloger to another. It's only tested that another's records don't count toward your quota, that your own steps are added up correctly, and that no other command gives a set away. Nothing covers timing, or a server that's short of memory or disk.
 - **A session only changes anything for the cataloger whom LOGIN signed in,** and only approves or retracts for one who's marked as an approver. Checking the token, and who gets that mark, are only tested.
