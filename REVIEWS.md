@@ -30,3 +30,37 @@ These follow the rules as they're written, but could hurt a user. I saw each one
 8. **A NEAR between two names with many variants is slow.** On 20,000 records that had both names, it took 3 s with 30 variants each, and was refused after 30 s with 150. With a `*` on one side it took under 0.1 s.
 9. **A mistyped token ends the session,** with all its sets. That can cost a cataloger a long search just as they sign in to SAVE it.
 10. **A killed server's log that's then cut short is taken as whole.** With half of it gone, as after a broken copy, the server started without those changes, and logged only that it had removed one torn byte. After a clean stop, the same cut made it refuse to start. This is the store library's way of recovering.
+
+## 2027-01-08, at 8a80cd3
+I looked where the review above didn't, and found one bug, in RECALL. I found no lost data, and no answer that the rules forbid. The code hasn't changed since that review, so its bug is still open.
+
+**Tried on the built server:** sets that are saved, recalled and combined over many sessions; opening the data of four earlier builds, whose saved sets kept their members and gave the same 12,000 explanations word for word; kills while the log was being rewritten, and writes that the system refused and then allowed again; filling and emptying the quota for saved steps 12 times; saving the deepest query across a kill; records with 7,000 fields or 20,000 different words, and the largest numbers; 5,000 commands piped in at once; some 40 spellings, and pasted queries; and, on a million records with 100,000 cross-references, lists of 2,000 authors, 300 sessions at once, abandoned searches, and a stop during a search.
+
+### Bugs
+1. **After 11 rounds of keeping a saved list up to date, two small saved sets can't be recalled in one session.**
+   - **Input:** a cataloger keeps a list of books already seen, looks each week for new ones, and adds them to the list in a later session. For each Y from 2000 to 2012, send `ADD Y books title=Whales year=Y`. Then send `SELECT books`, `FIND year:2000` and `SAVE 1 seen`. For each Y from 2001 to 2012, sign in on two new connections in turn, where A, B and C are the set numbers in the replies:
+
+         SELECT books
+         RECALL seen          gives A
+         FIND year:-Y         gives B
+         COMBINE B NOT A      gives C
+         SAVE C new
+
+         RECALL seen          gives A
+         RECALL new           gives B
+         COMBINE A OR B       gives C
+         FORGET seen
+         FORGET new
+         SAVE C seen
+
+   - **Right answer:** for 2012, both RECALLs succeed, with 12 records and 1, and the COMBINE gives 13. SPEC.md has catalogers refine a search over many steps and combine their sets. NOTES.md gives numbers to "the earlier steps that made the set", and allows a session 10,000. Only 36 FINDs and COMBINEs have been sent, in all the sessions together.
+   - **What it did:** the number that `RECALL seen` gave about doubled each round: #1, #5, #13, #29 and so on. For 2012 it gave `OK #8189 12 records`, and `RECALL new` then got `ERR limit a session may make 10000 sets`, in a session that had made one set. A DROP didn't help, and nor did a new connection or the other order. Each set can still be recalled alone, but the two can never be combined.
+
+### For the owner to decide
+These follow the rules as they're written, but could hurt a user. I saw each one.
+
+1. **A few truncated headings make FIND slow when many collections are selected.** I used 600,000 records in 60 collections, by 100,000 authors spread over the alphabet, each with dates and one approved variant. `FIND year:1900 (author="a*" OR … OR author="m*")` took 14 s. `FIND year:1900` and then a NARROW by those 13 stems took 0.1 s. All 26 letters took 29 s, and were refused on a million records in 40 collections. README.md warns only of "hundreds of one-letter stems".
+2. **Curly quotes don't make a phrase, and nothing says so.** A pasted `FIND “white whale”` is read as `"white" AND "whale"`. It found a record with `title="White ships" subject=Whale`, which looks like a phrase matching across two fields. `author=“Twain, Mark”` finds nothing, and nor does `author=Twain, Mark`.
+3. **Other catalogs' operators are taken as punctuation.** `whale -ships` finds just the records that do have "ships". `year:>1876` is read as `year:"1876"`, and `wom?n` as `"wom n"`.
+4. **Some pasted characters change a search or hide a word.** With no-break spaces around its OR, `whale OR ships` is a three-word phrase. A zero-width space between a record's words joins them, so `whale` misses "white whale". An accent that's a character of its own, as in "Dvoˇrák" or "Garc´ıa" from a PDF, hides the name from `dvorak` or `garcia`.
+5. **A line that's left unfinished ends the session,** with its sets, well before the two idle hours. One was gone 75 s later, with `BYE the session was idle for too long`. That matters for a client that sends each key as it's typed, and neither README.md nor NOTES.md gives this limit.
