@@ -1,7 +1,7 @@
 import bytes
 import server/scenarios { power_loss, set_disk_fault, start }
 import ./query { Query, Term }
-import ./scenes { dialogue, send, sign_in, with_library }
+import ./scenes { dialogue, run_all, send, sign_in, with_library, with_server }
 import ./sets { Origin }
 import ./sorting { SortKey }
 import ./staff { cataloger_named }
@@ -93,6 +93,52 @@ test "the deepest query that's allowed can be saved and read back" with scenario
     start([])
     sign_in("later", "ann")
     expect send("later", "RECALL deep") == "OK #1 1 record"
+  })
+}
+
+fn connect_as_ann(client: Str) {
+  sign_in(client, "ann")
+  expect send(client, "SELECT books").starts_with("OK")
+}
+
+// Sends a command that has to make a set of this size, and returns the set's number.
+fn make_set(client: Str, command: Str, size: Int) -> Text {
+  reply = send(client, command)
+  number: Text = reply.words().get(1) else ""
+  expect reply == "OK {number} {size.with_noun("record", "records")}"
+  number
+}
+
+// Saves what's new against the list in one session, and adds it to the list in another.
+fn update_list(year: Int) {
+  (finder, adder, size) = ("finder-{year}", "adder-{year}", year - 2000)
+  connect_as_ann(finder)
+  seen = make_set(finder, "RECALL seen", size)
+  all = make_set(finder, "FIND year:-{year}", size + 1)
+  expect send(finder, "SAVE {make_set(finder, "COMBINE {all} NOT {seen}", 1)} new")
+    == "OK saved new"
+
+  connect_as_ann(adder)
+  (first, second) = (make_set(adder, "RECALL seen", size), make_set(adder, "RECALL new", 1))
+  both = make_set(adder, "COMBINE {first} OR {second}", size + 1)
+  for command in ["FORGET seen", "FORGET new", "SAVE {both} seen"] {
+    expect send(adder, command).starts_with("OK")
+  }
+}
+
+test "a saved list can be brought up to date week after week" with scenarios {
+  with_server(() => {
+    sign_in("ann")
+    for year in 2000..=2012 { run_all(["ADD {year} books title=Whales year={year}"]) }
+    run_all(["SELECT books", "FIND year:2000", "SAVE 1 seen"])
+    for year in 2001..=2012 { update_list(year) }
+
+    power_loss()
+    start([])
+    connect_as_ann("later")
+    expect send("later", "RECALL seen") == "OK #37 13 records"
+    expect send("later", "EXPLAIN 37 2000").contains(`year:"2000" matches year="2000"`)
+    expect send("later", "EXPLAIN 37 2012").contains(`year:-2012 matches year="2012"`)
   })
 }
 
