@@ -43,12 +43,19 @@ fn Book.line(self, id: Int) -> Text {
 data Evidence { reasons: List<Text>, edits: List<Int> }
 
 // A query as it's sent and as the server writes it back, with every book that matches it.
-data Search { sent: Text, written: Text, is_compound: Bool = false, matches: Map<Int, Evidence> }
+data Search {
+  sent: Text,
+  written: Text,
+  is_compound: Bool = false,
+  sought: List<Text> = [],
+  matches: Map<Int, Evidence>,
+}
 
 // `origin` has $0 and $1 in place of the numbers in `sources`, which RECALL changes.
 data ModelSet {
   origin: Text,
   sources: List<Int> = [],
+  basis: Text = "",  // what else a search went by
   members: List<Int>,
   evidence: Map<Int, Evidence> = Map(),
   is_dropped: Bool = false,
@@ -230,7 +237,12 @@ fn Model.negated(self, search: Search) -> Search {
     matches[id] = Evidence { reasons: ["it doesn't match {search.written}"], edits: @edits(id) }
   }
 
-  Search { sent: "NOT {search.sent}", written: "NOT {search.as_part()}", matches }
+  Search {
+    sent: "NOT {search.sent}",
+    written: "NOT {search.as_part()}",
+    sought: search.sought,
+    matches,
+  }
 }
 
 fn joined(first: Search, operator: Str, second: Search) -> Search {
@@ -244,6 +256,7 @@ fn joined(first: Search, operator: Str, second: Search) -> Search {
     sent: "({first.sent} {operator} {second.sent})",
     written: "{first.as_part()} {operator} {second.as_part()}",
     is_compound: true,
+    sought: first.sought + second.sought,
     matches,
   }
 }
@@ -331,7 +344,8 @@ fn Model.random_term(edit self) -> Search {
     matches[id] = Evidence { reasons: ["{written} matches {quoted}"], edits: @edits(id) }
   }
 
-  Search { sent, written, matches }
+  sought = if kind is :near(_) { firsts + seconds } else { firsts }
+  Search { sent, written, sought: sought.sorted(), matches }
 }
 
 fn combined(first: [Int], operator: Str, second: [Int]) -> List<Int> {
@@ -370,15 +384,29 @@ fn lineage(sets: [ModelSet], number: Int, passes: fn(ModelSet) -> Bool) -> List<
   numbers.sorted()
 }
 
-// Returns the sets that RECALL would add after `earlier` others.
+fn is_same_step(sets: [ModelSet], first: Int, second: Int) -> Bool {
+  (a, b) = (sets[first - 1], sets[second - 1])
+  if a.origin != b.origin or a.basis != b.basis { return false }
+  for at, source in a.sources {
+    if not is_same_step(sets, source, b.sources[at]) { return false }
+  }
+
+  true
+}
+
+// Returns the sets that RECALL would add after `earlier` others, which are each step just once.
 fn recalled(sets: [ModelSet], number: Int, earlier: Int) -> List<ModelSet> {
-  numbers = lineage(sets, number, _ => true)
-  renumbered = Map.of(numbers, each => (each, earlier + numbers.count(other => other <= each)))
+  behind = lineage(sets, number, _ => true)
+  numbers =
+    behind.filter(each => not behind.any(other => other < each and is_same_step(sets, other, each)))
   numbers.map(each => {
     set = sets[each - 1]
     ModelSet {
       ..set,
-      sources: set.sources.map(source => renumbered[source]),
+      sources: set.sources.map(source => {
+        at = numbers.find_where(other => is_same_step(sets, other, source))
+        earlier + 1 + (at else panic("every step is kept once"))
+      }),
       is_dropped: each != number,
     }
   })
@@ -502,11 +530,16 @@ fn Model.make_sets(edit self, command: Str, made: [ModelSet]) {
   expect listed(@session.connection, "{@session.sets.size}") == members
 }
 
+fn Model.basis(self, search: Search) -> Text {
+  "{search.sought} after {@books.values().sum(book => book.edits)} changes"
+}
+
 fn Model.find(edit self) {
   search = @random_query(2)
   origin = "found in {@session.selected.join(" ")} by {search.written}"
   members = @searchable(search.matches.keys().sorted())
-  @make_sets("FIND {search.sent}", [ModelSet { origin, members, evidence: search.matches }])
+  set = ModelSet { origin, basis: @basis(search), members, evidence: search.matches }
+  @make_sets("FIND {search.sent}", [set])
 }
 
 fn Model.narrow(edit self) {
@@ -514,6 +547,7 @@ fn Model.narrow(edit self) {
   set = ModelSet {
     origin: "narrowed from $0 by {search.written}",
     sources: [number],
+    basis: @basis(search),
     members: @session.sets[number - 1].members.filter(id => search.matches.has(id)),
     evidence: search.matches,
   }

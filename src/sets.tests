@@ -1,4 +1,6 @@
+import random
 import server/scenarios
+import ./query { Term }
 import ./scenes { dialogue, members, run_all, with_duplicates, with_library }
 
 test "each search becomes a numbered set, which can be paged through" with scenarios {
@@ -163,4 +165,57 @@ test "a session that has made all the sets that it may still has them" {
   expect sets.add(origin, Members.of([7])) == max_sets
   expect sets.add(origin, Members.of([8])) fails Rejection { code: :limit, .. }
   expect sets.members(max_sets).ids == [7]
+}
+
+// ## Recalling sets that share their steps
+
+// Writes all that led to a set, with no set numbers.
+fn Sets.story(self, number: SetNumber) -> Text {
+  origin = @origin(number)
+  sources = origin.sources().map(source => @story(source))
+  version = if origin is :search(_, _, at) | :narrowing(_, _, at) { " at {at}" } else { "" }
+  "{origin.renumbered(_ => 1).describe()}{version} ({sources.join(", ")})"
+}
+
+// Adds a set's steps once for each route to them, which is the most that any build has saved.
+fn Sets.unfold(self, number: SetNumber, edit origins: List<Origin>) -> SetNumber {
+  origin = @origin(number).renumbered(source => @unfold(source, edit origins))
+  origins.push(origin)
+  origins.size
+}
+
+// `commands` are those behind the set, in any session.
+data SavedWork { snapshot: Snapshot, story: Text, commands: Set<Int> }
+
+test "RECALL takes no more numbers than there were commands, however the set was made or saved" (
+  seed: u32,
+) {
+  var rng = random.new(seed), saved = List<SavedWork>()
+  for command in 1..=24 {
+    var sets = Sets(), sources = List<SetNumber>(), commands = Set.of([command])
+    for _ in 0..min(saved.size, [0, 1, 2, 2][rng.below(4)]) {
+      work = saved[max(0, saved.size - 1 - rng.below(4))]
+      used = sets.list.size
+      number = sets.restore(work.snapshot)
+      expect number - used <= work.commands.size
+      expect sets.story(number) == work.story and sets.members(number).ids == work.snapshot.ids
+      sources.push(number)
+      commands.add_all(work.commands)
+    }
+
+    query = Query.term(Term(none, :phrase(["word{rng.below(2)}"])))
+    origin: Origin = match sources {
+      [first, second] => :combination(first, Operator.all[rng.below(3)], second)
+      [of] if rng.below(2) == 0 => :narrowing(of, query, rng.below(2))
+      [of] => :sorting(of, [SortKey { tag: :year, is_descending: rng.below(2) == 0 }])
+      else => :search(["books"], query, rng.below(2))
+    }
+
+    number = sets.add(origin, Members.restore([command + 1, command]))
+    var snapshot = sets.snapshot(number), unfolded = List<Origin>()
+    expect snapshot.origins.size <= commands.size
+    _ = sets.unfold(number, edit unfolded)
+    if rng.below(2) == 0 { snapshot.origins = unfolded }
+    saved.push(SavedWork { snapshot, story: sets.story(number), commands })
+  }
 }
