@@ -4,7 +4,7 @@
 - Should SHOW say that a member has been merged? It sends the kept record's text under the member's own number, since the kept number would change a set's members or list one twice (rules 1 and 4). The ticket gives no mark for such a line, so only GET names the kept record, and a cataloger who REPLACEs a number from an older set may undo a merge without knowing.
 
 ## Rules that must always hold
-1. A set keeps the same members when the catalog changes.
+1. A set keeps the same members when the catalog changes. A saved one is recalled with them in the same order, even if an earlier build saved it, or its search would now be refused.
 2. A phrase or a NEAR, truncated or not, never matches across two separate fields, and nor does a span of years.
 3. Searching an approved variant of a name finds the same records as its preferred form, even where either has an apostrophe, and a cross-reference that isn't approved changes no search.
 4. A set lists each record once, and sorting or paging it loses none.
@@ -53,7 +53,7 @@
 - SORT uses a record's first field of that kind. Records without one come last in either direction, and ties keep their order.
 - SAVE never overwrites a name.
 - Numbered sets stay through a LOGIN. But once one cataloger has signed in, another's LOGIN is refused until every set has been dropped.
-- RECALL gives numbers to the earlier steps that made the set too, so that EXPLAIN can name them. Those have no members.
+- RECALL gives numbers to the earlier steps that made the set too, so that EXPLAIN can name them. Those have no members. It takes at most one number for each FIND, NARROW, COMBINE and SORT behind the set, however often it was saved and recalled, and steps that are exactly alike share one.
 
 ### Cross-references
 - A search follows a word, phrase or heading that is the whole of a name form, in the author or subject field or with no field named. Part of a name, such as a surname, is searched as it's written, unless it's the start of a heading and ends in `*`.

@@ -87,22 +87,43 @@ pub fn Sets.snapshot(self, number: SetNumber) -> Snapshot {
     @origin(step).renumbered(source => ancestry.partition_point(each => each < source) + 1)
   })
 
-  Snapshot { origins, ids }
+  Snapshot { origins: without_repeats(origins), ids }
 }
 
 // The earlier steps get numbers too, as sets that have been dropped.
 pub fn Sets.restore(edit self, snapshot: Snapshot) -> SetNumber {
   claim if succeeds { result == @list.size and @ids_of(result) == snapshot.ids }
 
-  @check_room(snapshot.origins.size, snapshot.ids.size)
+  origins = without_repeats(snapshot.origins)  // An earlier build saved them with their repeats.
+  @check_room(origins.size, snapshot.ids.size)
   offset = @list.size
-  var restored = snapshot.origins.map(origin => {
-    NumberedSet { origin: origin.renumbered(source => source + offset), members: none }
-  })
+  var restored = List<NumberedSet>()
+  for origin in take origins {
+    restored.push(NumberedSet {
+      origin: origin.renumbered(source => source + offset),
+      members: none,
+    })
+  }
 
   restored[restored.size - 1].members = Members.restore(snapshot.ids)
   @list.append(restored)
   @list.size
+}
+
+// Two recalled sets may share their past, so one that's made from both has those steps twice. Equal
+// steps admit the same records, so this keeps the first of each. The last is made from all the
+// others, so it equals none of them and stays last.
+fn without_repeats(take origins: List<Origin>) -> List<Origin> {
+  var distinct = Map<Origin, SetNumber>(), new_numbers = List<SetNumber>()
+  for origin in take origins {
+    step = origin.renumbered(source => new_numbers[source - 1])
+    new_numbers.push(distinct.get_or_insert(step, distinct.size + 1))
+  }
+
+  // Steps may take 100 MB, so they're moved out and not copied.
+  var kept = List<Origin>()
+  for (step, _) in take distinct.into_list() { kept.push(step) }
+  kept
 }
 
 fn Sets.check_room(self, new_sets: Size, new_members: Size) {

@@ -203,6 +203,30 @@ def check_longest_session():
     Client().timed("RECALL longest", f"OK #{MAX_SETS} {RECORDS // 1000} records")
 
 
+def check_list_kept_for_years():
+    def make(client, command):
+        return client.ask(command)[-1].split()[1]
+
+    client = Client()
+    for year in range(2000, 2201):
+        client.ask(f"ADD {2 * RECORDS + year} weekly title=Whales year={year}")
+    Client("SELECT weekly", "FIND year:2000", "SAVE 1 seen")
+    for year in range(2001, 2201):
+        client = Client("SELECT weekly")
+        seen, found = make(client, "RECALL seen"), make(client, f"FIND year:-{year}")
+        client.ask(f"SAVE {make(client, f'COMBINE {found} NOT {seen}')} new")
+
+        client = Client()
+        both = make(client, f"COMBINE {make(client, 'RECALL seen')} OR {make(client, 'RECALL new')}")
+        for command in ("FORGET seen", "FORGET new", f"SAVE {both} seen"):
+            client.ask(command)
+
+    client = Client()
+    client.timed("RECALL seen", "OK #601 201 records")
+    client.timed(f"EXPLAIN 601 {2 * RECORDS + 2000}")
+    client.ask("FORGET seen")
+
+
 def check_quotas():
     client = Client("SELECT books", "FIND the")
     for _ in range(MAX_MEMBERS // RECORDS - 1):
@@ -274,6 +298,7 @@ def main():
         check_cost_of_terms()
         check_stems_and_spans()
         check_longest_session()
+        check_list_kept_for_years()
         check_quotas()
 
         server.kill()
