@@ -1,7 +1,7 @@
 import random
 import server/scenarios
 import ./query { Term }
-import ./scenes { dialogue, members, run_all, with_duplicates, with_library }
+import ./scenes { dialogue, members, run_all, send, with_duplicates, with_library }
 
 test "each search becomes a numbered set, which can be paged through" with scenarios {
   with_library(() => dialogue("""
@@ -147,6 +147,45 @@ test "a merged member keeps its number and its place, and has the kept record's 
       OK 3-3 of 3
       """)
     expect members("RECALL twain") == [1, 2, 3]
+  })
+}
+
+test "SHOW names the last record kept, and REPLACE says that it undid a merge" with scenarios {
+  with_duplicates(() => {
+    run_all(["SELECT gifts", "FIND ruffing", "MERGE 3 2"])
+    dialogue("""
+      ann> SHOW 1
+      * 3 (merged into 2) Twain, M. / Roughing it / 1872
+      OK 1-1 of 1
+      ann> MERGE 2 1
+      OK merged 2 into 1
+      ann> SHOW 1
+      * 3 (merged into 1) Twain, Mark / Roughing It / 1872
+      OK 1-1 of 1
+      ann> FORMAT tagged
+      OK tagged
+      ann> SHOW 1
+      * 3 (merged into 1) books author="Twain, Mark" title="Roughing It" year="1872"
+      OK 1-1 of 1
+      """)
+    run_all(["FORMAT json"])
+    expect send("ann", "SHOW 1")
+      .starts_with(`* {"id":3,"withdrawn":false,"merged_into":1,"collection":"books",`)
+    expect send("ann", "GET 3").starts_with(`* {"id":1,"withdrawn":false,"collection":"books",`)
+
+    run_all(["FORMAT brief", "WITHDRAW 1"])
+    dialogue("""
+      ann> SHOW 1
+      * 3 (merged into 1) (withdrawn) Twain, Mark / Roughing It / 1872
+      OK 1-1 of 1
+      ann> REPLACE 3 books title=Sketches
+      OK replaced 3, no longer merged into 1
+      ann> SHOW 1
+      * 3 - / Sketches / -
+      OK 1-1 of 1
+      ann> REPLACE 3 books title=Sketches
+      OK replaced 3
+      """)
   })
 }
 
