@@ -34,8 +34,19 @@ fn Book.tagged(self) -> Text {
   "{@collection} {@fields.map(field => field.quoted()).join(" ")}"
 }
 
-fn Book.line(self, id: Int) -> Text {
-  "* {id}{if @is_withdrawn { " (withdrawn)" } else { "" }} {@tagged()}\n"
+// The line that sends this book, whose number is `own`, under the number `id`.
+fn Book.line(self, format: Str, id: Int, own: Int) -> Text {
+  if format == "json" {
+    merged = if id == own { "" } else { ",\"merged_into\":{own}" }
+    fields = @fields.map(field => "\{\"tag\":\"{field.tag}\",\"text\":\"{field.text}\"}")
+    return "* \{\"id\":{id},\"withdrawn\":{@is_withdrawn}{merged},"
+      + "\"collection\":\"{@collection}\",\"fields\":[{fields.join(",")}]}\n"
+  }
+
+  merged = if id == own { "" } else { " (merged into {own})" }
+  withdrawn = if @is_withdrawn { " (withdrawn)" } else { "" }
+  brief = ["author", "title", "year"].map(tag => Text(@field(tag, _ => true)?.text else "-"))
+  "* {id}{merged}{withdrawn} {if format == "brief" { brief.join(" / ") } else { @tagged() }}\n"
 }
 
 // Why a book matched a query, and its `edits` at the time. The server works this out when it's
@@ -82,7 +93,7 @@ type Model {
 fn Model.ask(self, command: Str) -> Text { send(@session.connection, command) }
 
 // Returns whether the change was made, which it has to be if it's valid and a cataloger asks.
-fn Model.change(self, command: Str, is_valid: Bool) -> Bool {
+fn Model.change(self, command: Str, is_valid: Bool, confirmation: Str? = none) -> Bool {
   reply = @ask(command)
   if @session.cataloger is none {
     expect reply == "ERR denied sign in with LOGIN first"
@@ -90,6 +101,7 @@ fn Model.change(self, command: Str, is_valid: Bool) -> Bool {
   }
 
   expect reply.starts_with(if is_valid { "OK" } else { "ERR" })
+  if confirmation is some(whole) { expect reply == whole }
   is_valid
 }
 
@@ -459,12 +471,20 @@ fn Model.sorts_before(self, keys: [Text], first: Int, second: Int) -> Bool {
 // ## The steps
 
 fn Model.write_book(edit self, id: Int) {
-  command = if @books.has(id) { "REPLACE" } else { "ADD" }
+  (command, done) = if @books.has(id) { ("REPLACE", "replaced") } else { ("ADD", "added") }
+  undone = if @books.has(id) and @kept(id) != id {
+    ", no longer merged into {@kept(id)}"
+  } else {
+    ""
+  }
+
   dates = List.filled_by(@rng.below(3), _ => @random_year().zero_pad(4))
   fields = List.filled_by(1 + @rng.below(4), _ => @random_field())
     + dates.map(year => Field { tag: "year", words: year, text: year })
   book = Book { collection: @pick(collections), fields, edits: (@books.get(id)?.edits else 0) + 1 }
-  if @change("{command} {id} {book.tagged()}", is_valid: true) { @books[id] = book }
+  if @change("{command} {id} {book.tagged()}", is_valid: true, "OK {done} {id}{undone}") {
+    @books[id] = book
+  }
 }
 
 fn Model.withdraw(edit self, id: Int) {
@@ -484,12 +504,18 @@ fn Model.merge(edit self, duplicate: Int, kept: Int) {
   book.merged_into = kept
 }
 
-fn Model.expect_books(self) {
-  expect @ask("FORMAT tagged") == "OK tagged"
+fn Model.agree_on_format(edit self) -> Text {
+  format = @pick(["brief", "tagged", "json"])
+  expect @ask("FORMAT {format}") == "OK {format}"
+  format
+}
+
+fn Model.expect_books(edit self) {
+  format = @agree_on_format()
   for id in @books.keys() {
     kept = @kept(id)
     ending = if kept == id { "" } else { " replaces {id}" }
-    expect @ask("GET {id}") == "{@book(id).line(kept)}OK record {kept}{ending}"
+    expect @ask("GET {id}") == "{@book(id).line(format, kept, kept)}OK record {kept}{ending}"
   }
 }
 
@@ -578,12 +604,15 @@ fn Model.drop(edit self) {
 }
 
 fn Model.show(edit self) {
-  (number, skipped, count) = (@random_set(), @rng.below(5), 1 + @rng.below(4))
+  @expect_page(@random_set(), @rng.below(5), 1 + @rng.below(4))
+}
+
+fn Model.expect_page(edit self, number: Int, skipped: Int, count: Int) {
+  format = @agree_on_format()
   members = @session.sets[number - 1].members
   page = members[min(skipped, members.size)..].first_items(count)
-  lines = page.map(id => @book(id).line(id))
+  lines = page.map(id => @book(id).line(format, id, @kept(id)))
   range = if page.is_empty() { "none" } else { "{skipped + 1}-{skipped + page.size}" }
-  expect @ask("FORMAT tagged") == "OK tagged"
   expect @ask("SHOW {number} {skipped + 1} {count}")
     == "{lines.join("")}OK {range} of {members.size}"
 }
@@ -666,10 +695,11 @@ fn Model.take_step(edit self) {
 }
 
 // However the catalog has changed, the session has just its own sets, and can explain them.
-fn Model.expect_session(self) {
+fn Model.expect_session(edit self) {
   var lines = List<Text>()
   for number in live_numbers(@session.sets) {
     @expect_set(number)
+    @expect_page(number, 0, 100)
     set = @session.sets[number - 1]
     lines.push("* #{number} {set.count()} {set.describe()}\n")
   }
