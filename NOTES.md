@@ -1,7 +1,7 @@
 # Notes
 
 ## Open questions about the spec
-- Should SHOW say that a member has been merged? It sends the kept record's text under the member's own number, since the kept number would change a set's members or list one twice (rules 1 and 4). The ticket gives no mark for such a line, so only GET names the kept record, and a cataloger who REPLACEs a number from an older set may undo a merge without knowing.
+None.
 
 ## Rules that must always hold
 1. A set keeps the same members when the catalog changes. A saved one is recalled with them in the same order, even if an earlier build saved it, or its search would now be refused.
@@ -17,6 +17,7 @@
 11. A search never stops at some number of words or names. It's complete, or it's refused.
 12. A merged number always leads to exactly one record, which isn't itself merged.
 13. A confirmed merge survives a restart, and a refused one changes nothing.
+14. SHOW never sends one record's text under another's number without saying so.
 
 ## Other rules
 ### Sessions

@@ -127,11 +127,11 @@ Any cataloger may merge a record that was entered twice, from any collection. Th
     * 1 Twain, Mark / Life on the Mississippi / 1883
     OK record 1 replaces 3
 
-A set that listed 3 still lists it under that number, even beside 1. SHOW, NARROW and SORT use record 1's text for it.
+A set that listed 3 still lists it under that number, even beside 1. SHOW, NARROW and SORT use record 1's text for it, and SHOW names the last record kept. In brief and tagged, the line begins `* 3 (merged into 1)`, before any `(withdrawn)`. In json, `"merged_into":1` follows `"withdrawn"`, for merged members only.
 
 An unknown number gets `ERR missing`. Otherwise it's `ERR conflict` if the two are the same, if either is already merged, or if the kept one is withdrawn. The duplicate may be withdrawn, but WITHDRAW of a merged number gets `ERR conflict`.
 
-**To undo a merge,** REPLACE the merged number, as in `REPLACE 3 gifts title="Life on the Mississippi"`. The record comes back with the text that you give, and any numbers that were merged into it lead to it again. So to correct the kept record, REPLACE its own number.
+**To undo a merge,** REPLACE the merged number, as in `REPLACE 3 gifts title="Life on the Mississippi"`. That answers `OK replaced 3, no longer merged into 1`, naming the record that the number led to. The record comes back with the text that you give, and any numbers that were merged into it lead to it again. So to correct the kept record, REPLACE its own number.
 
 ## Size and speed
 The catalog is kept in memory and saved in the data folder. A million short records took about 500 MB and 11 s to start. A search for an author then took 4 ms, and one for a word that's in every record took 1 s. With six fields, two of them outside ASCII, they took 800 MB and 31 s to start, and that search took 4 s.

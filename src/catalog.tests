@@ -215,7 +215,7 @@ test "merges outlast a restart, and REPLACE undoes just one of them" with scenar
       * 1 Twain, Mark / Roughing It / 1872
       OK record 1 replaces 3
       later> REPLACE 2 books author="Twain, Mark" title="Roughing It" year=1913
-      OK replaced 2
+      OK replaced 2, no longer merged into 1
       later> FIND roughing
       OK #1 2 records
       later> SHOW 1

@@ -1,6 +1,6 @@
 // The formats in which a session may get its records. Each writes a record as one line.
 import json
-import ./catalog { Entry }
+import ./merges { Kept }
 import ./record { Record, RecordId, Tag }
 import ./rejection { Rejection }
 
@@ -16,12 +16,15 @@ pub fn agree(offered: [Text]) -> Format {
   fail Rejection(:format, "the formats are {names}")
 }
 
-pub fn Format.line(self, id: RecordId, entry: Entry) -> Text {
-  number = if entry.is_withdrawn { "{id} (withdrawn)" } else { "{id}" }
+// Writes the kept record under the number `id`, and names that record if the number isn't its own.
+pub fn Format.line(self, id: RecordId, kept: Kept) -> Text {
+  var number = "{id}"
+  if kept.id != id { number.add(" (merged into {kept.id})") }
+  if kept.entry.is_withdrawn { number.add(" (withdrawn)") }
   match self {
-    :brief => "{number} {brief_text(entry.record)}"
-    :tagged => "{number} {tagged_text(entry.record)}"
-    :json => json_text(id, entry)
+    :brief => "{number} {brief_text(kept.entry.record)}"
+    :tagged => "{number} {tagged_text(kept.entry.record)}"
+    :json => json_text(id, kept)
   }
 }
 
@@ -34,11 +37,11 @@ fn tagged_text(record: Record) -> Text {
   "{record.collection} {record.fields.map(field => field.describe()).join(" ")}"
 }
 
-fn json_text(id: RecordId, entry: Entry) -> Text {
-  json.object()
-    .put("id", id)
-    .put("withdrawn", entry.is_withdrawn)
-    .put("collection", entry.record.collection)
-    .put("fields", entry.record.fields)
+fn json_text(id: RecordId, kept: Kept) -> Text {
+  var object = json.object().put("id", id).put("withdrawn", kept.entry.is_withdrawn)
+  if kept.id != id { object = object.put("merged_into", kept.id) }
+  object
+    .put("collection", kept.entry.record.collection)
+    .put("fields", kept.entry.record.fields)
     .finish()
 }

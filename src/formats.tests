@@ -1,4 +1,5 @@
 import server/scenarios
+import ./catalog { Entry }
 import ./scenes { dialogue, sign_in, with_server }
 
 test "a record is sent in the first format that both sides know" with scenarios {
@@ -33,6 +34,6 @@ test "JSON keeps the fields apart and in order" {
     record.Field { tag: :year, text: "1999" },
   ]
   entry = Entry { record: Record { collection: "books", fields }, version: 1, is_withdrawn: false }
-  expect Format.json.line(7, entry)
+  expect Format.json.line(7, Kept { id: 7, entry })
     == `{"id":7,"withdrawn":false,"collection":"books","fields":[{"tag":"title","text":"\"Ça\""},{"tag":"year","text":"1999"}]}`
 }

@@ -116,8 +116,14 @@ pub fn Session.run(edit self, command: Command, staff: Staff, socket: net.Conn) 
       Reply { summary: "added {id}" }
     }
     :replace(id, record) => {
-      change(@signed_in(), state => state.catalog.replace(id, record))
-      Reply { summary: "replaced {id}" }
+      led_to = change(@signed_in(), state => {
+        kept = look_up(state.catalog, id)
+        state.catalog.replace(id, record)
+        kept.id
+      })
+
+      undone = if led_to == id { "" } else { ", no longer merged into {led_to}" }
+      Reply { summary: "replaced {id}{undone}" }
     }
     :withdraw(id) => {
       change(@signed_in(), state => state.catalog.withdraw(id))
@@ -173,7 +179,7 @@ fn Session.get(self, id: RecordId) -> Reply {
   format = @agreed_format()
   kept = read(state => look_up(state.catalog, id))
   summary = if kept.id == id { "record {id}" } else { "record {kept.id} replaces {id}" }
-  Reply { lines: [format.line(kept.id, kept.entry)], summary }
+  Reply { lines: [format.line(kept.id, kept)], summary }
 }
 
 // ## Numbered sets
@@ -265,7 +271,7 @@ fn Session.show(self, number: SetNumber, start: Position, count: PageSize) -> Re
   page = members.page(start - 1, count)
   lines = read(state => {
     var resolver = Resolver(state.catalog)
-    page.map(id => format.line(id, resolver.kept(id).entry))
+    page.map(id => format.line(id, resolver.kept(id)))
   })
 
   range = if page.is_empty() { "none" } else { "{start}-{start + page.size - 1}" }

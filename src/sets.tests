@@ -129,21 +129,21 @@ test "a merged member keeps its number and its place, and has the kept record's 
       ann> SHOW 1
       * 1 Twain, Mark / Roughing It / 1872
       * 2 Twain, M. / Roughing it / 1872
-      * 3 Twain, M. / Roughing it / 1872
+      * 3 (merged into 2) Twain, M. / Roughing it / 1872
       OK 1-3 of 3
       ann> REPLACE 2 rare title=Roughing
       OK replaced 2
       ann> FORMAT json
       OK json
       ann> SHOW 1 3
-      * \{"id":3,"withdrawn":false,"collection":"rare","fields":[\{"tag":"title","text":"Roughing"}]}
+      * \{"id":3,"withdrawn":false,"merged_into":2,"collection":"rare","fields":[\{"tag":"title","text":"Roughing"}]}
       OK 3-3 of 3
       ann> WITHDRAW 2
       OK withdrew 2
       ann> FORMAT tagged
       OK tagged
       ann> SHOW 1 3
-      * 3 (withdrawn) rare title="Roughing"
+      * 3 (merged into 2) (withdrawn) rare title="Roughing"
       OK 3-3 of 3
       """)
     expect members("RECALL twain") == [1, 2, 3]

@@ -58,7 +58,10 @@ pub fn read<T: Copy + Owned>(query: pure fn(State) -> T fails Rejection uses not
 
 // Runs `apply` on a draft of the State, and waits until its edits are on disk. If it fails, they're
 // discarded.
-pub fn change(by: Cataloger, apply: pure fn(edit State) fails Rejection uses nothing) {
+pub fn change<T: Copy + Owned>(
+  by: Cataloger,
+  apply: pure fn(edit State) -> T fails Rejection uses nothing,
+) -> T {
   database.change(rules.no_caller(), (state, _) => apply(edit state)) catch error.Error(failure) {
     Log.line("can't save a change by {by.name}: {failure}")
     if failure.was_rejected() { fail Rejection(:limit, "the change can't be stored") }
