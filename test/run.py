@@ -290,6 +290,39 @@ def check_longest_chain_of_merges():
         assert ratio < 25, f"{command} took {ratio:.0f} times as long once its members were merged"
 
 
+def add_authors(numbers):
+    client = Client()
+    for number in numbers:
+        name = f'"Author{number}, Emile"'
+        client.ask(f"ADD {3 * RECORDS + number} c{number % 60} author={name} subject=Zoology")
+        for command in ("PROPOSE", "APPROVE"):
+            client.ask(f'{command} "Pen{number}, E." {name}')
+
+
+def check_browsing_past_names():
+    """Name forms that have no records are passed over, at a cost that no collection multiplies."""
+    with ThreadPoolExecutor(16) as pool:
+        list(pool.map(add_authors, [range(first, NAMES, 16) for first in range(16)]))
+    client = Client()
+    for number in range(40):
+        client.ask(f'ADD {3 * RECORDS + NAMES + number} z{number} author="Zola, Emile"')
+    many, small = (" ".join(f"{c}{n}" for n in range(count)) for c, count in (("c", 60), ("z", 40)))
+
+    client.ask(f"SELECT {many}")
+    reading_all = min(timeit.repeat(lambda: client.ask("FIND NOT narwhal"), number=1, repeat=3))
+
+    def browse(collections, arguments):
+        client.ask(f"SELECT {collections}")
+        command = f"BROWSE {arguments}"
+        ratio = min(timeit.repeat(lambda: client.ask(command), number=1, repeat=3)) / reading_all
+        assert ratio < 40, f"{command} took {ratio:.0f} times as long as reading every record"
+        return client.timed(command)
+
+    assert browse(many, "subject") == [f'* {NAMES} "Zoology"\n', "OK 1 heading\n"]
+    assert browse(many, "subject BEFORE zoology") == ["OK 0 headings\n"]
+    assert browse(small, "author") == ['* 40 "Zola, Emile"\n', "OK 1 heading\n"]
+
+
 def main():
     server = start_server()
     try:
@@ -307,6 +340,7 @@ def main():
         client = Client("RECALL everything")
         assert client.ask(f"SHOW 2 {RECORDS - 99} 100") == last_page
         check_longest_chain_of_merges()
+        check_browsing_past_names()
 
         server.terminate()
         assert server.wait(20) == 0, "the server didn't stop cleanly"
