@@ -3,6 +3,7 @@
 
 The test runner sets PROGRAM and PORT. Set RECORDS and NAMES to time a larger catalog.
 """
+import itertools
 import os
 import random
 import socket
@@ -316,11 +317,21 @@ def check_browsing_past_names():
         command = f"BROWSE {arguments}"
         ratio = min(timeit.repeat(lambda: client.ask(command), number=1, repeat=3)) / reading_all
         assert ratio < 40, f"{command} took {ratio:.0f} times as long as reading every record"
-        return client.timed(command)
+        return client.ask(command)
 
     assert browse(many, "subject") == [f'* {NAMES} "Zoology"\n', "OK 1 heading\n"]
     assert browse(many, "subject BEFORE zoology") == ["OK 0 headings\n"]
     assert browse(small, "author") == ['* 40 "Zola, Emile"\n', "OK 1 heading\n"]
+
+    # Half the forms that begin with s are of one name, which has a record the second time round.
+    for fields in ("title=Nameless", "author=writer3 subject=writer3"):
+        client.ask(f"REPLACE {3 * RECORDS} c0 {fields}")
+        for collections, field, place in itertools.product(
+            (many, small, f"{small} c0", f"{many} {small}"),
+            ("author", "subject", "title"),
+            ("a", "AFTER pen", "s", "BEFORE pen2", "BEFORE zz"),
+        ):
+            browse(collections, f"{field} {place} 100")
 
 
 def main():
