@@ -138,6 +138,8 @@ The catalog is kept in memory and saved in the data folder. A million short reco
 
 On 300,000 records with 20,000 approved cross-references, a rare stem or span took under 1 ms. `s*`, which led to 20,000 name forms, took 0.5 s, and `author="s*"`, which led to 40,000, took 0.3 s.
 
+With 100,000 cross-references and 60 collections, a BROWSE that passed over every name form, since none had a record in that field, took 0.3 s on 100,000 records and 1.3 s on a million.
+
 With 200,000 records merged in one chain, a GET of the first took 0.06 s, and a NARROW of them all 0.2 s.
 
 A build from before truncation and spans may refuse to start once a set that used them has been saved, even after its FORGET. One from before MERGE refuses once a record has been merged, even after that's undone.
@@ -173,4 +175,4 @@ Every change is checked before it's saved, so that no record is removed and no e
 - **Which `*` truncates, and how a span is read.** The dialogues have stems and spans, and their model completes each stem in every way. Every short text of stars and awkward characters is tried, and written back.
 - **That a confirmed change, such as a merge, is never lost.** Simulations add races, crashes and a failing disk.
 - **Refiling an earlier build's cross-references,** and explaining the sets that it saved.
-- **The limits.** test/run.py tries the largest inputs and the quotas on the built server, that a query's time isn't multiplied by its terms or by the names that a stem leads to, that a rare stem or span is quick, and that a long chain of merges isn't walked again for each member of a set.
+- **The limits.** test/run.py tries the largest inputs and the quotas on the built server, that a query's time isn't multiplied by its terms or by the names that a stem leads to, that a rare stem or span is quick, that BROWSE is quick among names that have no records, that a saved list can be kept up for 200 rounds, and that a long chain of merges isn't walked again for each member of a set.

@@ -243,6 +243,17 @@ pub fn Catalog.ids_with_heading(self, collection: Label, tag: Tag, key: Key) -> 
   @entries.all_with_key(it => it.heading, (collection, tag.name, key)).keys()
 }
 
+// A heading counts once for each record that has it.
+pub fn Catalog.count_headings(self, collection: Label, tag: Tag) -> Size {
+  @entries.all_by(it => it.heading).under((collection, tag.name)).count()
+}
+
+pub fn Catalog.each_heading(self, collection: Label, tag: Tag, visit: fn(Key, RecordId)) {
+  for row in @entries.all_by(it => it.heading).under((collection, tag.name)) {
+    visit(row.walk_key().2, row.key())
+  }
+}
+
 pub fn Catalog.next_heading(self, collection: Label, tag: Tag, cursor: Cursor) -> Key? {
   all = @entries.all_by(it => it.heading).under((collection, tag.name))
   place: (Text, Text, Key) = (collection, tag.name, cursor.key)

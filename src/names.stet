@@ -101,7 +101,7 @@ pub fn Names.all_forms(self, form: Key) -> List<Key> {
   @with_variants(@preferred_key(form))
 }
 
-fn Names.preferred_key(self, form: Key) -> Key { @approved.get(form)?.preferred.key else form }
+pub fn Names.preferred_key(self, form: Key) -> Key { @approved.get(form)?.preferred.key else form }
 
 fn Names.with_variants(self, preferred: Key) -> List<Key> {
   [preferred] + @approved.all_with_key(it => it.preferred, preferred).keys()
