@@ -1,3 +1,6 @@
+import server/scenarios
+import ./scenes { members, run_all, send, sign_in, with_server }
+
 test "a line is split at blanks, symbols and quotes" {
   expect Tokens("a  b=\"c (d)\"\t(é)").rest.map(token => token) == [
     :word("a"),
@@ -24,4 +27,28 @@ test "a quoted text reads back the same" (text: Text) {
   _ = plain_text(text) catch _ { return }
   var tokens = Tokens(quote(text))
   expect tokens.text("a text") == text and tokens.is_at_end()
+}
+
+test "pasted quotes are refused, and are punctuation inside straight ones" with scenarios {
+  with_server(() => {
+    sign_in("ann")
+    run_all([
+      `ADD 1 books title="White ships" subject=Whale`,
+      `ADD 2 books title="The “white” whale"`,
+      "SELECT books",
+    ])
+    for command in [
+      "FIND “white whale”",
+      "FIND title:«white whale»",
+      "PROPOSE “Twain, Mark”",
+      "ADD 3 books title=“Moby”",
+    ] {
+      expect send("ann", command) == `ERR syntax use straight quotes ("), not curly or angled ones`
+    }
+
+    expect send("ann", "PROPOSALS") == "OK 0 proposals"
+    expect send("ann", "SELECT books") == "OK 2 records"
+    expect members(`FIND "the “white” whale"`) == [2]
+    expect send("ann", "SETS").starts_with("* #1 1 record")
+  })
 }
