@@ -52,3 +52,24 @@ test "pasted quotes are refused, and are punctuation inside straight ones" with 
     expect send("ann", "SETS").starts_with("* #1 1 record")
   })
 }
+
+test "in any short line, a pasted quote is refused exactly when it's outside straight ones" {
+  mark = each("“", "”", "„", "«", "»")
+
+  // Each piece is whole, so only the first has the mark outside straight quotes.
+  pieces: List<Text> = [mark, "\"{mark}\"", "\"\\\"{mark}\\\\\"", "a", "’", " ", "=", "("]
+  var lines: List<(Text, Bool)> = [("", false)]
+  for _ in 0..4 {
+    lines = lines.flat_map(((line, is_outside)) => {
+      pieces.map(piece => (line + piece, is_outside or piece == mark))
+    })
+  }
+
+  for (line, is_outside) in lines {
+    if is_outside {
+      expect Tokens(line) fails Rejection { code: :syntax, .. }
+    } else {
+      expect Tokens(line) succeeds
+    }
+  }
+}
