@@ -23,7 +23,7 @@ pub fn Tokens.new(line: Str) -> Tokens {
       rest.push_back(:symbol("{Char(byte)}"))
       _ = input.next()
     } else {
-      rest.push_back(:word(plain_text(input.eat_until_one_of(word_ends))))
+      rest.push_back(:word(unquoted_text(input.eat_until_one_of(word_ends))))
     }
   }
 }
@@ -42,6 +42,15 @@ fn read_quoted(edit input: scan.Scanner) -> Text {
       fail Rejection(:syntax, `a quoted text must end, and only \" and \\ are escapes in it`)
     }
   }
+}
+
+// A pasted quote looks as if it held words together, so ignoring it would make another command.
+fn unquoted_text(text: Str) -> Text {
+  if text.chars.any(char => char is '“' | '”' | '„' | '«' | '»') {
+    fail Rejection(:syntax, `use straight quotes ("), not curly or angled ones`)
+  }
+
+  plain_text(text)
 }
 
 // Text from one client is shown to others, so it must not break a line or control a terminal.
