@@ -1,4 +1,6 @@
 import server/scenarios
+import ./query_text { parsed }
+import ./rejection { Rejection }
 import ./scenes { dialogue, members, run_all, send, sign_in, with_dated_books, with_server }
 
 fn rewritten(text: Str) -> Text? { parse_span(text)?.describe() }
@@ -108,4 +110,38 @@ test "a miswritten span is refused" with scenarios {
     expect members("FIND year:187*") == [1, 2]
     expect members("FIND note:1872—1904") == [3]
   })
+}
+
+// Writes a text's digits as 9 and its en dashes as hyphens.
+fn shape_of(text: Str) -> Text {
+  text.char_list()
+    .map(char => Text(if char is '0'..='9' { "9" } else if char is '–' { "-" } else { "{char}" }))
+    .join("")
+}
+
+test "any short text in a year's place is digits, a stem or a span, or is told how a span is written" {
+  pieces: List<Text> = ["1876", "5", "-", "–", "—", "*", ",", ">", "c", "'", "１", "\u{301}", " "]
+  var texts: List<Text> = [""], longest: List<Text> = [""]
+  for _ in 0..3 {
+    longest = longest.flat_map(text => pieces.map(piece => text + piece))
+    texts.extend(longest)
+  }
+
+  (before, may_span) = each(("year:", true), ("Year=", true), ("year:1876 NEAR/1 ", false))
+  for text in texts + ["AND", "near/1"] {
+    digits = shape_of(text).trim_suffix("*")
+    is_plain = not digits.is_empty() and digits.replace("9", "").is_empty()
+    is_span = ["9999-9999", "9999-", "-9999"].has(shape_of(text))
+    for quote in ["\"", ""] {
+      if quote == "" and text.has(' ') { continue }  // That's more than one text.
+      query = "{before}{quote}{text}{quote}"
+      if is_plain or (is_span and may_span) {
+        expect parsed(query) succeeds
+      } else if is_span {
+        expect parsed(query) fails Rejection { code: :syntax, .. }
+      } else {
+        expect parsed(query) fails Rejection { code: :syntax, detail: how_to_write_a_span }
+      }
+    }
+  }
 }
