@@ -12,7 +12,7 @@
 6. Any member of a set can be explained, by the records and cross-references as they were when the set was made, whichever reading let it in.
 7. Only a cataloger who has signed in can change anything, and a change that was confirmed is never lost.
 8. Only its owner sees a saved set, and only their FORGET removes it.
-9. Searches ignore case, accents and punctuation, except for a `*`, a hyphen or an en dash in a year, and an apostrophe, which gives a text a second reading. Apart from what a NOT excludes, that reading only adds to what's found.
+9. Searches ignore case, accents and punctuation, except for a `*`, a hyphen or an en dash in a year, and an apostrophe, which gives a text a second reading. Apart from what a NOT excludes, that reading only adds to what's found. A pasted quote outside straight ones is refused, and so is a year's text that isn't digits, a stem or a span.
 10. Apart from what a NOT excludes, a truncated search finds every record that it would find with its words completed in any way, or with the `*` left off, including those found through cross-references.
 11. A search never stops at some number of words or names. It's complete, or it's refused.
 12. A merged number always leads to exactly one record, which isn't itself merged.
@@ -40,7 +40,8 @@
 - A "nearby phrase" is either words that are next to each other, or two words or phrases within some distance of each other.
 - The two sides of a NEAR can't overlap.
 - A `*` is directly after a word even if an accent or a romanization mark is between them, as in `matʹ*`. It isn't after an apostrophe or a symbol, as in `o'*`, `C++*` or `№*`.
-- Only the ASCII `*`, space and comma truncate a word, and only the ASCII hyphen and the en dash make a span. So `year:1876—1883`, with an em dash, is a phrase, and finds nothing.
+- Only the ASCII `*`, space and comma truncate a word, and only the ASCII hyphen and the en dash make a span.
+- In a NEAR after `year:`, both sides have to be digits, with or without a closing `*`.
 - Headings file word by word, by their characters' codes once case and accents are gone. A leading article counts. Notes can't be browsed.
 - BROWSE leaves out a name form that would find nothing in the selected collections.
 

@@ -101,7 +101,9 @@ The limits are these:
 ### Spans of years
 A span comes after `year:` or `year=`, with or without quotes, and each end has four digits. One of a record's year fields has to lie in it. SETS and EXPLAIN write it with `:`, and an open end stays open. An en dash there counts as a hyphen, and is written back as one.
 
-Any other text with a hyphen there gets `ERR syntax`. So does a span that runs backward, or is on either side of a NEAR. In another field, or with none named, `1835-1910` is a phrase.
+Any other text there has to be ASCII digits, with or without a closing `*`. So `year:>1876`, `year:c1876` and a span with an em dash get `ERR syntax`. So does a span that runs backward, or is on either side of a NEAR. In another field, or with none named, `1835-1910` is a phrase.
+
+**A space ends a span.** `year:1872- 1904` is read as `year:1872- AND 1904`, with no warning, and misses the years between.
 
 ### Apostrophes
 An apostrophe ends a word, so `amour` finds "L'amour". But the romanization marks in "Qurʼan" and "Gorʹkiĭ" are ignored, and keyboards have nothing closer to them. So a word, a phrase or a side of a NEAR that has `'`, `‘` or `’` has two readings. In the first, its apostrophes end words, and in the second they're all left out. It matches where either does, so `qur'an` finds both "Qur'an" and "Qurʼan". A `*` truncates both readings.
@@ -172,7 +174,7 @@ Every change is checked before it's saved, so that no record is removed and no e
 - **That SELECT, ADD, REPLACE, WITHDRAW, PROPOSE and APPROVE do what they're asked,** and that a search is given the current records and cross-references. The same dialogues cover these.
 - **Case, accents, punctuation and where words end, outside ASCII.** Every character below U+20000 is tried against Unicode's tables.
 - **A text's two readings, and that what's written back gives the same search.** The dialogues have apostrophes in searches, records and names, and every short text of some awkward characters is tried.
-- **Which `*` truncates, and how a span is read.** The dialogues have stems and spans, and their model completes each stem in every way. Every short text of stars and awkward characters is tried, and written back.
+- **Which `*` truncates, and how a span is read.** The dialogues have stems and spans, and their model completes each stem in every way. Every short text of stars and awkward characters is tried, and written back. So is every short text in a year's place, and every short line with a pasted quote, to see which are refused.
 - **That a confirmed change, such as a merge, is never lost.** Simulations add races, crashes and a failing disk.
 - **Refiling an earlier build's cross-references,** and explaining the sets that it saved.
 - **The limits.** test/run.py tries the largest inputs and the quotas on the built server, that a query's time isn't multiplied by its terms or by the names that a stem leads to, that a rare stem or span is quick, that BROWSE is quick among names that have no records, that a saved list can be kept up for 200 rounds, and that a long chain of merges isn't walked again for each member of a set.

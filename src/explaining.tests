@@ -126,3 +126,16 @@ test "a set that an earlier build saved keeps the meaning that its `*` had then"
   expect explain(catalog, sets, number, 1)[1]
     == "#1: \"Мои'\u{306} дом*\" matches title=\"Мой дом\" with apostrophes left out"
 }
+
+test "a set that an earlier build saved is explained, even if its search is now refused" {
+  var catalog = Catalog(), sets = Sets()
+  catalog.add(1, Record { collection: "books", fields: [Field { tag: :year, text: "1876" }] })
+  terms = [Term(:year, :phrase(["1876"])), Term(:year, :phrase(["1872", "1904"]))].map(
+    term => Query.term(Term { ..term, folding: :signs_apart })
+  )
+
+  // This was FIND year:>1876 NOT year:1872—1904.
+  number = sets.add(:search(["books"], :all_of([terms[0], :without(terms[1])]), 1), Members.of([1]))
+  expect explain(catalog, sets, number, 1)[1..]
+    == [`#1: year:"1876" matches year="1876"`, `#1: it doesn't match year:"1872 1904"`]
+}

@@ -9,7 +9,7 @@ import ./record { Tag }
 import ./rejection { Rejection }
 import ./stars { starred_words, without_stray_stars }
 import ./tokens { Tokens, expected }
-import ./years { parse_span, with_hyphens }
+import ./years { Span, is_year_text, parse_span }
 
 pub fn read_query(edit input: Tokens) -> Query {
   read_any_of(edit input) catch TooDeep(_) {
@@ -48,12 +48,10 @@ fn read_term(edit input: Tokens) -> Term {
   is_heading = input.eat("=")
   if is_heading or input.eat(":") {
     tag = Tag.from_name(text.lower_ascii()) else fail expected("a field's name")
-    text = read_text(edit input)
+    text = read_text_for(tag, edit input)
   }
 
-  if is_meant_as_span(tag, text) {
-    span = parse_span(text)
-      else fail expected("a span such as 1876-1883, 1876- or -1883, with the earlier year first")
+  if span_in(tag, text) is some(span) {
     if input.eat_prefixed("NEAR/") is not none { fail span_beside_near() }
     return Term(tag, :years(Box.of(span)))
   }
@@ -65,12 +63,23 @@ fn read_term(edit input: Tokens) -> Term {
   spelling = spelling_of(text) else fail no_word()
   distance = input.eat_prefixed("NEAR/") else return Term(tag, :phrase(spelling))
   gap = parse_gap(distance) else fail expected("a number of words after NEAR/")
-  other = read_text(edit input)
-  if is_meant_as_span(tag, other) { fail span_beside_near() }
+  other = read_text_for(tag, edit input)
+  if span_in(tag, other) is not none { fail span_beside_near() }
   Term(tag, :near(spelling, spelling_of(other) else fail no_word(), gap))
 }
 
-fn is_meant_as_span(tag: Tag?, text: Str) -> Bool { tag == :year and with_hyphens(text).has('-') }
+fn span_in(tag: Tag?, text: Str) -> Span? {
+  if tag == :year { parse_span(text) } else { none }
+}
+
+// A year's text is checked as it was typed, since ignoring its punctuation would give other years.
+fn read_text_for(tag: Tag?, edit input: Tokens) -> Text {
+  if tag != :year { return read_text(edit input) }
+  input.value(
+    "a year's digits, or a span such as 1876-1883, 1876- or -1883, with the earlier year first",
+    text => if is_year_text(text) { Text(text) } else { none },
+  )
+}
 
 // Every `*` that's left in the text truncates a word.
 fn read_text(edit input: Tokens) -> Text {

@@ -6,7 +6,7 @@ import ./words { WordRange }
 pub data Span { first: Year?, last: Year? }
 
 // A span that's pasted from a bibliography has an en dash, which counts as a hyphen.
-pub fn with_hyphens(text: Str) -> Text { text.replace("\u{2013}", "-") }
+fn with_hyphens(text: Str) -> Text { text.replace("\u{2013}", "-") }
 
 // Returns none unless the text is a span that has an end, and doesn't run backward.
 pub fn parse_span(text: Str) -> Span? {
@@ -17,6 +17,13 @@ pub fn parse_span(text: Str) -> Span? {
     (first, some(last)) if first > last => none
     (first, some(last)) => Span { first: try Year.of(first), last: try Year.of(last) }
   }
+}
+
+// Whether a query may seek this in a year: digits, with or without a closing `*`, or a span.
+pub fn is_year_text(text: Str) -> Bool {
+  digits = text.trim_suffix("*")
+  (not digits.is_empty() and digits.bytes.all(byte => byte.is_digit()))
+    or parse_span(text) is not none
 }
 
 pub fn Span.describe(self) -> Text { "{@first else ""}-{@last else ""}" }

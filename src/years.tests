@@ -49,7 +49,7 @@ test "an en dash counts as a hyphen in a year, and no other dash does" with scen
       OK 2 sets
       """)
     expect members("FIND author:1835–1910") == [1, 2]
-    expect members("FIND year:1876\u{2014}1883") == []
+    expect send("ann", "FIND year:1876\u{2014}1883").starts_with("ERR syntax")
   })
 }
 
