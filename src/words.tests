@@ -165,6 +165,34 @@ test "it makes no difference whether a character is composed" {
   }) == ""
 }
 
+test "an accent or an ignored mark never counts, even between the parts of one character" {
+  // A breve only makes a short i if it's the first accent above the letter.
+  (mark, expected) = each(
+    ("\u{301}", "Йй"),
+    ("\u{fe20}", "Йй"),
+    ("\u{20dd}", "Йй"),
+    ("\u{323}", ""),
+    ("\u{5b4}", ""),
+    ("\u{34f}", ""),
+    ("ʹ", ""),
+  )
+
+  exceptions = breaking(char => {
+    parts = unicode.nfd("{char}").char_list().map(part => "{part}")
+    if parts.size == 1 or not is_of(char, "L") { return true }
+    key = key_of(parts.join(mark))
+    key == key_of("{char}") and key_of(key) == key
+  })
+
+  expect exceptions == expected
+}
+
+test "every letter of Latin-1 can be typed in ASCII" {
+  exceptions =
+    breaking(char => Int(char) > 0xff or not is_of(char, "L") or key_of("{char}").is_ascii())
+  expect exceptions == "µ"  // It's the Greek letter.
+}
+
 // Unicode also counts modifiers, invisible fillers and some forms of accents as letters.
 test "no letter or digit is lost" {
   expect breaking(char => {
