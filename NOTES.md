@@ -33,7 +33,7 @@
 
 ### Searching and browsing
 - Any punctuation ends a word, so a record's `O'Brien` is the phrase "o brien". The romanization marks ʹ ʺ ʻ ʼ are ignored. Each character is a word in Chinese, Japanese, Thai, Lao, Khmer, Myanmar, Tai Tham, Javanese, Balinese, Yi, Tangut, Nüshu and Khitan, which have no spaces.
-- Hebrew and Arabic vowel marks count as accents, and so do a romanization's ties and the Greek iota subscript. `й` and a voiced kana are letters of their own, so `мой` doesn't find `мои`, though `ё`, `ї` and `ў` lose their marks. A character such as `ﬁ` or `²` is read as the letters or digits that it stands for.
+- Hebrew and Arabic vowel marks count as accents, and so do a romanization's ties and the Greek iota subscript. `й` and a voiced kana are letters of their own, so `мой` doesn't find `мои`, though `ё`, `ї` and `ў` lose their marks. `Þ` and `þ` count as `th`. An accent is ignored even between the parts of a letter, such as two Hangul jamo. A character such as `ﬁ` or `²` is read as the letters or digits that it stands for.
 - A symbol ends a word too, so `C++` and `C#` are both "c". One that stands for letters or digits adds them as words of their own, so `№5` is "no 5" and `8½` is "8 1 2". `™` and `℠` add none.
 - SETS and EXPLAIN drop an apostrophe that makes no difference, so `dogs'` is written `"dogs"`. A text whose apostrophe splits a letter, as from its accent, may be written as it was typed.
 - EXPLAIN says that a NEAR matched through a cross-reference if either side needed one, whichever reading the other side needed.

@@ -144,7 +144,7 @@ With 100,000 cross-references and 60 collections, a BROWSE that passed over ever
 
 With 200,000 records merged in one chain, a GET of the first took 0.06 s, and a NARROW of them all 0.2 s.
 
-A build from before truncation and spans may refuse to start once a set that used them has been saved, even after its FORGET. One from before MERGE refuses once a record has been merged, even after that's undone.
+A build from before truncation and spans may refuse to start once a set that used them has been saved, even after its FORGET. One from before MERGE refuses once a record has been merged, even after that's undone. One from before `þ` counted as `th` may refuse once this build has saved any set.
 
 ## What's proved
 The proofs cover the functions that search, make sets and change what's stored. It's only tested that a line is read correctly, that its command reaches the right function with the right numbers and names, and that the reply says what happened. So is working out a typed text's words, with and without its apostrophes. The proofs take the store's tables, indexes and saving on trust, and don't say that a command finishes within its limits.

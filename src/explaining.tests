@@ -139,3 +139,18 @@ test "a set that an earlier build saved is explained, even if its search is now 
   expect explain(catalog, sets, number, 1)[1..]
     == [`#1: year:"1876" matches year="1876"`, `#1: it doesn't match year:"1872 1904"`]
 }
+
+test "a set that an earlier build saved keeps its thorn and its jamo apart" {
+  (text, word, other) =
+    each(("Þór", "þor", "thor"), ("\u{1100}\u{301}\u{1161}", "\u{1100}\u{1161}", "\u{ac00}"))
+  var catalog = Catalog(), sets = Sets()
+  catalog.add(1, Record { collection: "books", fields: [Field { tag: :title, text }] })
+  terms = [word, other].map(each => Query.term(Term {
+    ..Term(none, :phrase([each])),
+    folding: :signs_apart,
+  }))
+
+  number = sets.add(:search(["books"], :all_of([terms[0], :without(terms[1])]), 1), Members.of([1]))
+  expect explain(catalog, sets, number, 1)[1..]
+    == ["#1: \"{word}\" matches title=\"{text}\"", "#1: it doesn't match \"{other}\""]
+}

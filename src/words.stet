@@ -20,13 +20,14 @@ pub fn WordRange.has(self, word: Str) -> Bool {
 
 // The ways that texts have been cut into words. A saved set is explained by running its query
 // again, so don't change what one of these does. Add another, and make it the latest.
-pub table Folding | folds_rare_letters: Bool | sets_signs_apart: Bool {
-  common_letters  | false                    | false
-  all_letters     | true                     | false
-  signs_apart     | true                     | true
+pub table Folding | folds_rare_letters: Bool | sets_signs_apart: Bool | respells: Bool {
+  common_letters  | false                    | false                  | false
+  all_letters     | true                     | false                  | false
+  signs_apart     | true                     | true                   | false
+  respelled       | true                     | true                   | true
 }
 
-pub const latest_folding: Folding = :signs_apart
+pub const latest_folding: Folding = :respelled
 
 pub fn key_of(text: Str) -> Key { key_of_words(words_of(text)) }
 
@@ -89,7 +90,10 @@ fn folded(text: Str, folding: Folding) -> Text {
 
   by_library = text_search.fold(unicode.nfkc(kept))
   if by_library.is_ascii() or not folding.folds_rare_letters { return by_library }
-  fold_the_rest(by_library)
+  plain = fold_the_rest(by_library, folding)
+
+  // An accent that's now gone may have kept a letter's parts from joining, as two Hangul jamo.
+  if folding.respells { unicode.nfc(plain) } else { plain }
 }
 
 // Fractions and circled numbers count, but a raised or lowered digit is part of its word.
@@ -106,13 +110,13 @@ fn is_symbol(char: Char) -> Bool {
 fn is_trademark(char: Char) -> Bool { char is '™' | '℠' | '\u{1f16a}'..='\u{1f16c}' }
 
 // The library leaves the case of rarer letters, and accents such as the halves of the tie in T︠S︡.
-fn fold_the_rest(text: Str) -> Text {
+fn fold_the_rest(text: Str, folding: Folding) -> Text {
   var kept = ""
   for char in text.chars {
     // Normalizing can bring out a sign that was part of another character.
-    if not is_accent(char) and not is_romanized_sign(char) {
-      kept.push_char(unicode.fold_char(char))
-    }
+    if is_accent(char) or is_romanized_sign(char) { continue }
+    letter = unicode.fold_char(char)
+    if letter == 'þ' and folding.respells { kept.add("th") } else { kept.push_char(letter) }
   }
 
   kept

@@ -10,6 +10,7 @@ test key_of {
   "  O'Brien’s  "           => "o brien s"
   "Émile ZOLA"              => "emile zola"
   "E\u{301}mile"            => "emile"
+  "Þór Guðrún"              => "thor gudrun"
   "Łódź Straße Søren"       => "lodz strasse soren"
   "ﬁn de siè\u{ad}cle"      => "fin de siecle"
   "Толстой, Лев"            => "толстой лев"
@@ -166,11 +167,13 @@ test "it makes no difference whether a character is composed" {
 }
 
 test "an accent or an ignored mark never counts, even between the parts of one character" {
-  // A breve only makes a short i if it's the first accent above the letter.
+  // Short i and two Todhri letters are spelled with an accent, which has to be the first above
+  // them.
+  own_letters = "Йй\u{105c9}\u{105e4}"
   (mark, expected) = each(
-    ("\u{301}", "Йй"),
-    ("\u{fe20}", "Йй"),
-    ("\u{20dd}", "Йй"),
+    ("\u{301}", own_letters),
+    ("\u{fe20}", own_letters),
+    ("\u{20dd}", own_letters),
     ("\u{323}", ""),
     ("\u{5b4}", ""),
     ("\u{34f}", ""),
@@ -214,6 +217,11 @@ test "a text's words don't depend on what's beyond the punctuation" (first: Text
   }
 }
 
+test "spelling out a thorn moves no other character's headings" {
+  expect breaking(char => words_of("a{char}b", :respelled) == words_of("a{char}b", :signs_apart))
+    == "Þþ"
+}
+
 // If this fails, even after an upgrade of Stet, a saved set may no longer be explained.
 test "each folding still gives the words that sets were saved with" {
   var text = ""
@@ -223,5 +231,5 @@ test "each folding still gives the words that sets were saved with" {
 
   digests =
     Folding.all.map(folding => codec.hex(sha256.sha256(words_of(text, folding).join(" "))[..8]))
-  expect digests == ["f3a0222137fb599e", "500b973ef90aac6d", "c151df94884bf63f"]
+  expect digests == ["f3a0222137fb599e", "500b973ef90aac6d", "c151df94884bf63f", "81ddff328e9613b5"]
 }
