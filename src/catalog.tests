@@ -228,3 +228,15 @@ test "merges outlast a restart, and REPLACE undoes just one of them" with scenar
       """)
   })
 }
+
+const too_long_to_file = "ERR limit once spelled out, a heading or a word may have 8192 bytes, "
+  + "less up to 100 for its record's number, collection and field"
+
+test "a text that's too long once it's spelled out is refused with that limit" with scenarios {
+  with_server(() => {
+    sign_in("ann")
+    expect send("ann", "ADD 1 books title={"ﷺ".repeat(each(500, 1333))}") == too_long_to_file
+    expect send("ann", "PROPOSE {"ﷺ".repeat(20)} x")
+      == "ERR syntax expected a name of up to 500 bytes once it's spelled out"
+  })
+}
