@@ -240,3 +240,31 @@ test "a text that's too long once it's spelled out is refused with that limit" w
       == "ERR syntax expected a name of up to 500 bytes once it's spelled out"
   })
 }
+
+// Returns a text that has `size` bytes once it's spelled out.
+fn spelled_out_to(size: Int, ligature: Str) -> Text {
+  each_size = key_of(ligature).size
+  ligature.repeat(size / each_size) + "a".repeat(size % each_size)
+}
+
+test "in any field of any record, the limit that a refusal gives is the real one" with scenarios {
+  // The first is four words, and the second joins its neighbors in one.
+  ligature = each("ﷺ", "ﷲ")
+  (id, collection) = each((1, "b"), (Int.max_value(), "b".repeat(64)))
+  (fits, too_long) = (spelled_out_to(8_192 - 100, ligature), spelled_out_to(8_192 + 1, ligature))
+  with_server(() => {
+    sign_in("ann")
+    expect send("ann", "ADD {id} {collection} title={too_long}") == too_long_to_file
+    run_all(["ADD {id} {collection} title=x", "SELECT {collection}"])
+    for tag in Tag.all.filter(tag => tag != :year) {
+      run_all(["REPLACE {id} {collection} {tag.name}={fits}"])
+      expect members("FIND {tag.name}={fits}") == [id]
+
+      // A note has no heading, so only its words count.
+      is_stored = tag == :note and ligature == "ﷺ"
+      expect send("ann", "REPLACE {id} {collection} {tag.name}={too_long}")
+        == if is_stored { "OK replaced {id}" } else { too_long_to_file }
+      expect members("FIND {tag.name}={if is_stored { too_long } else { fits }}") == [id]
+    }
+  })
+}
