@@ -136,6 +136,8 @@ An unknown number gets `ERR missing`. Otherwise it's `ERR conflict` if the two a
 **To undo a merge,** REPLACE the merged number, as in `REPLACE 3 gifts title="Life on the Mississippi"`. That answers `OK replaced 3, no longer merged into 1`, naming the record that the number led to. The record comes back with the text that you give, and any numbers that were merged into it lead to it again. So to correct the kept record, REPLACE its own number.
 
 ## Size and speed
+A field may have 4,000 bytes as it's typed. Once spelled out, a heading or a word may have 8192 bytes, less up to 100 for its record's number, collection and field, and a longer one gets `ERR limit` with those figures. That only matters for the few characters that stand for several. `ﷺ` is spelled out in 33 bytes, so a title of 245 always fits, and one of 249 never does. A note has no heading, so only its words count. A name form may have 500 bytes, both as it's typed and once it's spelled out.
+
 The catalog is kept in memory and saved in the data folder. A million short records took about 500 MB and 11 s to start. A search for an author then took 4 ms, and one for a word that's in every record took 1 s. With six fields, two of them outside ASCII, they took 800 MB and 31 s to start, and that search took 4 s.
 
 On 300,000 records with 20,000 approved cross-references, a rare stem or span took under 1 ms. `s*`, which led to 20,000 name forms, took 0.5 s, and `author="s*"`, which led to 40,000, took 0.3 s.

@@ -2,18 +2,25 @@
 import server/store
 import ./filing { Cursor }
 import ./rejection { Rejection }
-import ./tokens { quote }
+import ./tokens { Tokens, expected, quote }
 import ./words { Key, key_of }
 
-pub const max_form_size = 500
+const max_form_size = 500
 const max_proposals = 10_000
 
 // One way of writing a name. Two forms with the same key are the same form.
 pub data Form { text: Text, key: Key }
 
-pub fn parse_form(text: Str) -> Form? {
+pub fn read_form(edit input: Tokens) -> Form {
+  what = "a name of up to {max_form_size} bytes, with a letter or a digit"
+  text = input.text(what)
   key = key_of(text)
-  if key.is_empty() or max(text.size, key.size) > max_form_size { none } else { Form { text, key } }
+  if key.is_empty() or text.size > max_form_size { fail expected(what) }
+  if key.size > max_form_size {
+    fail expected("a name of up to {max_form_size} bytes once it's spelled out")
+  }
+
+  Form { text, key }
 }
 
 pub data Reference { variant: Form, preferred: Form }

@@ -1,7 +1,7 @@
 // The commands, and how a line is read as one. README.md describes them.
 import ./filing { Cursor, Direction }
 import ./members { Operator }
-import ./names { Reference }
+import ./names { Reference, read_form }
 import ./query { Query }
 import ./query_text { read_query }
 import ./record { Field, Label, Record, RecordId, Tag }
@@ -170,9 +170,7 @@ fn read_field(edit input: Tokens) -> Field {
 }
 
 fn read_reference(edit input: Tokens) -> Reference {
-  what = "a name of up to {names.max_form_size} bytes, with a letter or a digit"
-  variant = input.value(what, names.parse_form)
-  Reference { variant, preferred: input.value(what, names.parse_form) }
+  Reference { variant: read_form(edit input), preferred: read_form(edit input) }
 }
 
 // Reads one or more items, up to the end of the line.

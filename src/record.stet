@@ -3,7 +3,8 @@ import json { Json }
 import ./tokens { quote }
 import ./words { WordRange, words_of }
 
-// A heading has to fit in an index key of 8,192 bytes, even if normalizing makes it longer.
+// A heading has to fit in an index key of 8,192 bytes. This leaves room for normalizing to double
+// it, and the store refuses the rare text that grows further.
 pub const max_field_size = 4_000
 
 // A record's control number, which the cataloger who adds it chooses.

@@ -56,6 +56,10 @@ pub fn read<T: Copy + Owned>(query: pure fn(State) -> T fails Rejection uses not
   answer else fail Rejection(:down, "the server is too busy")
 }
 
+// This is the store's limit on an index's key, which only a record's text can reach.
+const too_long_to_index = "once spelled out, a heading or a word may have 8192 bytes, "
+  + "less up to 100 for its record's number, collection and field"
+
 // Runs `apply` on a draft of the State, and waits until its edits are on disk. If it fails, they're
 // discarded.
 pub fn change<T: Copy + Owned>(
@@ -64,6 +68,7 @@ pub fn change<T: Copy + Owned>(
 ) -> T {
   database.change(rules.no_caller(), (state, _) => apply(edit state)) catch error.Error(failure) {
     Log.line("can't save a change by {by.name}: {failure}")
+    if failure.server_kind() is :long_key { fail Rejection(:limit, too_long_to_index) }
     if failure.was_rejected() { fail Rejection(:limit, "the change can't be stored") }
     if failure.had_no_effect() { fail Rejection(:down, "nothing was saved") }
     fail Rejection(:unsure, "the change may or may not have been saved")

@@ -123,7 +123,7 @@ def check_largest_inputs():
     client.timed("FIND " + "x" * (MAX_LINE - 4), "ERR limit")
 
     # This ligature is 18 characters once it's normalized, which makes too long a heading to index.
-    client.timed(f'REPLACE {RECORDS + 1} large title="{"ﷺ" * 1333}"', "ERR limit")
+    client.timed(f'REPLACE {RECORDS + 1} large title="{"ﷺ" * 1333}"', "ERR limit once spelled")
     client.timed(f'PROPOSE {"ﷺ" * 166} {"ﷺ" * 165}', "ERR syntax")
     for command in ("PROPOSE", "APPROVE"):
         client.timed(f'{command} {"x" * 500} {"y" * 500}')
