@@ -64,7 +64,7 @@
 - If a new build cuts a name into other words, it refiles that name's cross-references as it starts. An approved one is dropped if its forms are now the same name anyway, and so is a proposal that now repeats an approved one. One that now conflicts with another goes back to PROPOSALS, "by an upgrade".
 
 ### Limits
-- A line has up to 100,000 bytes, a field 4,000 and a name form 500. A query nests 15 deep, and NEAR allows up to 65,535 words.
+- A line has up to 100,000 bytes, a field 4,000 and a name form 500. README.md gives their limits once they're spelled out. A query nests 15 deep, and NEAR allows up to 65,535 words.
 - A page has 20 lines unless it asks for another number, up to 100.
 - A session may make 10,000 sets, and those that it hasn't dropped may list 10 million records in all.
 - A cataloger may save 1,000 sets, with 20 million records in all. The steps that made them may take 100 MB of memory, which is some 400,000 search terms. Up to 10,000 proposals may wait.

@@ -92,7 +92,7 @@ That finds "Twain, Mark, 1835-1910", and "Clemens, Samuel Langhorne, 1835-1910" 
 A truncated text always stands for its own readings. Where cross-references are followed, it also stands for every name that has an approved form which one of them matches from first word to last, or with `=`, as it would a heading. Each is sought as if that form had been typed in full, and nothing is followed further. SETS and EXPLAIN write such a text as `"adventur*"` or `author="twain mark*"`.
 
 The limits are these:
-- Only a word's end can be left open. `wom*n`, `*ology` and `"Twain, Mark"*` get `ERR syntax`. Inside quotes such a `*` is punctuation, so `"M*A*S*H"` works. So is every `*` in a record, a cross-reference or BROWSE.
+- Only a word's end can be left open. `wom*n`, `*ology` and `"Twain, Mark"*` get `ERR syntax`. Inside quotes such a `*` is punctuation, except in a year, so `"M*A*S*H"` works. So is every `*` in a record, a cross-reference or BROWSE.
 - A phrase has to match all of a form. `author:"Twain, Mark*"`, with a colon, stops short of the dates, and so doesn't lead to Clemens.
 - A truncated text isn't a name form, and may find more than the name does.
 - A search never stops at some number of words or names. It's complete, or it's refused for its time or memory, as hundreds of one-letter stems in one query may be.
@@ -158,7 +158,7 @@ The proofs cover the functions that search, make sets and change what's stored. 
 - **A text with a `*` looks for just what [the rule for truncation](#truncation) says,** however many names it leads to.
 - **Truncating loses no record.** Outside a NOT, a truncated term finds all that it would with all its words completed in any way, or all its stars left off. That holds for FIND and NARROW, and through cross-references. Completing just some of a term's truncated words is only tested.
 - **A confirmed RETRACT ends a cross-reference.** It's then neither approved nor waiting.
-- **A merged number always leads to exactly one record, which isn't itself merged.** No change can make merges form a circle. Looking a number up gives that record as it is now, and NARROW goes by its text. That GET, SHOW and SORT use that record is only tested.
+- **A merged number always leads to exactly one record, which isn't itself merged.** No change can make merges form a circle. Looking a number up gives that record as it is now, and NARROW goes by its text. That GET, SHOW and SORT use that record, and that SHOW and REPLACE name it, is only tested.
 - **A merge is allowed exactly when [its rules](#merging-duplicates) say,** and changes no record but the duplicate. One that they refuse changes nothing. REPLACE undoes just its own number's merge, and ADD and WITHDRAW change none. Which error a refusal gets is only tested.
 - **In ASCII, case and punctuation aren't part of a word.** The words of a field that's all ASCII are its runs of letters and digits, in lower case. For any other field, it's only proved that no word is empty or has a space or a `*`.
 - **No set lists a record's number twice.** But a merged number and the kept record's count as different members, so a set that has both shows the same text twice, and COMBINE doesn't match one with the other.
@@ -174,9 +174,10 @@ Every change is checked before it's saved, so that no record is removed and no e
 ## What's only tested
 - **Reading commands, passing each to the right function, and writing replies,** along with browsing, explanations, and the order after COMBINE, NARROW and SORT. Random dialogues in four sessions are compared with a plain model, which gives each explanation word for word, even after a restart.
 - **That SELECT, ADD, REPLACE, WITHDRAW, PROPOSE and APPROVE do what they're asked,** and that a search is given the current records and cross-references. The same dialogues cover these.
-- **Case, accents, punctuation and where words end, outside ASCII.** Every character below U+20000 is tried against Unicode's tables.
+- **Case, accents, punctuation and where words end, outside ASCII.** Every character below U+20000 is tried against Unicode's tables, and each composed letter with an accent between its parts.
 - **A text's two readings, and that what's written back gives the same search.** The dialogues have apostrophes in searches, records and names, and every short text of some awkward characters is tried.
 - **Which `*` truncates, and how a span is read.** The dialogues have stems and spans, and their model completes each stem in every way. Every short text of stars and awkward characters is tried, and written back. So is every short text in a year's place, and every short line with a pasted quote, to see which are refused.
 - **That a confirmed change, such as a merge, is never lost.** Simulations add races, crashes and a failing disk.
+- **That RECALL numbers each step once, and keeps all that led to the set.** The dialogues cover this, and so do random sets that are built from recalled ones, some saved with their repeats as earlier builds did.
 - **Refiling an earlier build's cross-references,** and explaining the sets that it saved.
 - **The limits.** test/run.py tries the largest inputs and the quotas on the built server, that a query's time isn't multiplied by its terms or by the names that a stem leads to, that a rare stem or span is quick, that BROWSE is quick among names that have no records, that a saved list can be kept up for 200 rounds, and that a long chain of merges isn't walked again for each member of a set.
