@@ -1,8 +1,5 @@
 # Notes
 
-## Open questions about the spec
-- Should other pasted quotes be refused too? Only `“”„«»` are. `‘white whale’` is still two words, since those marks are also apostrophes, and so are `‹white whale›` and `「white whale」`.
-
 ## Rules that must always hold
 1. A set keeps the same members when the catalog changes. A saved one is recalled with them in the same order, even if an earlier build saved it, or its search would now be refused.
 2. A phrase or a NEAR, truncated or not, never matches across two separate fields, and nor does a span of years.

@@ -43,7 +43,7 @@ Connect with any line-based client, and send the lines that begin with `>`:
     OK record 2 in #2
 
 ## The protocol
-A command is one line of UTF-8, in any case. Put quotes around a text that has spaces or `():=`, and write `\"` and `\\` inside them. They have to be straight quotes: `“`, `”`, `„`, `«` or `»` gets `ERR syntax` outside those, and is punctuation inside them. A reply is any number of lines that begin with `* `, and then `OK …`. Or it's the one line `ERR code detail`, whose codes are in src/rejection.stet. A server that ends a session first says `BYE …` if it can.
+A command is one line of UTF-8, in any case. Put quotes around a text that has spaces or `():=`, and write `\"` and `\\` inside them. They have to be straight quotes: `“`, `”`, `„`, `«` or `»` gets `ERR syntax` outside those, and is punctuation inside them. Only those five are refused. Other pasted quotes don't make a phrase, so `‘white whale’`, `‹white whale›` and `「white whale」` each search for two separate words. A reply is any number of lines that begin with `* `, and then `OK …`. Or it's the one line `ERR code detail`, whose codes are in src/rejection.stet. A server that ends a session first says `BYE …` if it can. A line that's left unfinished for a minute ends the session.
 
 | Command | What it does |
 |-|-|
