@@ -6,7 +6,7 @@ import ./scenes { approve, dialogue, run_all, send, with_duplicates, with_librar
 test "an explanation follows the record's own route, even through dropped sets" with scenarios {
   with_library(() => {
     approve("Clemens, Samuel", "Twain, Mark")
-    for command in [
+    run_all([
       "SELECT books",
       `FIND author="Twain, Mark" (huckleberry OR tom NEAR/0 sawyer)`,
       "FIND whale",
@@ -15,9 +15,7 @@ test "an explanation follows the record's own route, even through dropped sets" 
       "SORT 4 -year",
       "COMBINE 5 NOT 2",
       "DROP 1",
-    ] {
-      expect send("ann", command).starts_with("OK")
-    }
+    ])
 
     dialogue("""
       ann> EXPLAIN 6 2
@@ -41,15 +39,13 @@ test "an explanation follows the record's own route, even through dropped sets" 
 test "an explanation quotes the record and the names as the search saw them" with scenarios {
   with_library(() => {
     approve("Clemens, Samuel", "Twain, Mark")
-    for command in [
+    run_all([
       "SELECT books",
       `FIND author="Clemens, Samuel"`,
       `REPLACE 1 maps author="Smith, Jo" title=Rivers`,
       "NARROW 1 rivers",
       `RETRACT "Clemens, Samuel" "Twain, Mark"`,
-    ] {
-      expect send("ann", command).starts_with("OK")
-    }
+    ])
 
     dialogue("""
       ann> EXPLAIN 2 1
@@ -88,11 +84,8 @@ test "a merged member is explained by the record that it stood for at each step"
 
 test "a set that was reached by many routes is explained once" with scenarios {
   with_library(() => {
-    for command in ["SELECT books", "FIND whale"] { expect send("ann", command).starts_with("OK") }
-    for last in 1..=50 {
-      expect send("ann", "COMBINE {last} OR {last}").starts_with("OK")
-    }
-
+    run_all(["SELECT books", "FIND whale"])
+    for last in 1..=50 { run_all(["COMBINE {last} OR {last}"]) }
     expect send("ann", "EXPLAIN 51 4").lines().size == 53
   })
 }

@@ -1,5 +1,5 @@
 import server/scenarios
-import ./scenes { approve, dialogue, found, send, with_library }
+import ./scenes { approve, dialogue, found, run_all, send, with_library }
 
 test "every form of a name finds the same records, each listed once" with scenarios {
   with_library(() => {
@@ -20,7 +20,7 @@ test "a cross-reference is only followed while it's approved" with scenarios {
       ("APPROVE", "1 2 3 5", "1 2 3 5"),
       ("RETRACT", "2 5", "1 3 5"),
     ] {
-      expect send("ann", "{command} {reference}").starts_with("OK")
+      run_all(["{command} {reference}"])
       expect found(`author="Clemens, Samuel"`).map(id => "{id}").join(" ") == as_variant
       expect found(`author="Twain, Mark"`).map(id => "{id}").join(" ") == as_preferred
     }

@@ -105,7 +105,7 @@ test "an idle session is told why it's closed" {
 
 test "a change that can't be saved isn't seen, and the session keeps its sets" {
   with_library(() => {
-    for command in ["SELECT books", "FIND whale"] { expect send("ann", command).starts_with("OK") }
+    run_all(["SELECT books", "FIND whale"])
     set_disk_fault(:full)
     expect send("ann", "REPLACE 4 books title=Typee") == "ERR down nothing was saved"
     expect found("typee") == []
@@ -138,9 +138,7 @@ test "a search that races with a change sees all of it or none, and can explain 
 // This runs many times, with a crash, a power loss, a full disk or a failed sync at each write.
 test "whatever fails, a confirmed change is kept, a refused one isn't, and a saved set is unharmed" {
   with_library(() => {
-    for command in ["SELECT books", "FIND whale", "SAVE 1 whales"] {
-      expect send("ann", command).starts_with("OK")
-    }
+    run_all(["SELECT books", "FIND whale", "SAVE 1 whales"])
 
     reply = simulate(() => send("ann", "REPLACE 4 books title=Typee"))
     was_saved = found("typee") == [4]
@@ -183,14 +181,7 @@ test "whatever fails, a saved set or a cross-reference is changed wholly or not 
   )
 
   with_library(() => {
-    for command in [
-      "SELECT books",
-      "FIND whale",
-      "SAVE 1 whales",
-      `PROPOSE Tommo "Melville, Herman"`,
-    ] {
-      expect send("ann", command).starts_with("OK")
-    }
+    run_all(["SELECT books", "FIND whale", "SAVE 1 whales", `PROPOSE Tommo "Melville, Herman"`])
 
     reply = simulate(() => send("ann", change))
     sign_in("later", "ann")

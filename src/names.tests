@@ -1,6 +1,6 @@
 import tasks
 import server/scenarios
-import ./scenes { dialogue, send, sign_in, with_server }
+import ./scenes { dialogue, run_all, send, sign_in, with_server }
 
 test "any cataloger may propose a cross-reference, and only an approver decides" with scenarios {
   with_server(() => {
@@ -46,7 +46,7 @@ test "of two approvals at once that would make a loop, only one succeeds" with s
     pairs = ["Saki Munro", "Munro Saki"]
     for pair in pairs {
       sign_in(pair, "ann")
-      expect send(pair, "PROPOSE {pair}").starts_with("OK")
+      run_all(["PROPOSE {pair}"], pair)
     }
 
     replies = simulate(only: [], () => tasks.map(pairs, pair => send(pair, "APPROVE {pair}")))

@@ -1,7 +1,7 @@
 import tasks
 import server/scenarios { power_loss, start }
 import ./saved_sets
-import ./scenes { dialogue, listed, send, sign_in, with_library }
+import ./scenes { dialogue, listed, run_all, send, sign_in, with_library }
 import ./sets { Origin }
 import ./staff { cataloger_named }
 
@@ -38,9 +38,7 @@ test "nobody else can tell that a set has been saved, or harm it" with scenarios
   outsider: Str? = each(some("bo"), none)
   with_library(() => {
     before = heard_by(outsider, "before")
-    for command in ["SELECT books", "FIND mississippi", "SAVE 1 river", "SAVE 1 secret"] {
-      expect send("ann", command).starts_with("OK")
-    }
+    run_all(["SELECT books", "FIND mississippi", "SAVE 1 river", "SAVE 1 secret"])
 
     expect heard_by(outsider, "after") == before
     power_loss()
@@ -54,9 +52,7 @@ test "nobody else can tell that a set has been saved, or harm it" with scenarios
 
 test "a second LOGIN on a connection gives up the first cataloger's saved sets" with scenarios {
   with_library(() => {
-    for command in ["SELECT books", "FIND whale", "SAVE 1 whales", "DROP 1"] {
-      expect send("ann", command).starts_with("OK")
-    }
+    run_all(["SELECT books", "FIND whale", "SAVE 1 whales", "DROP 1"])
 
     sign_in("ann", "bo")
     expect send("ann", "SAVED") == "OK 0 sets"
@@ -66,9 +62,7 @@ test "a second LOGIN on a connection gives up the first cataloger's saved sets" 
 
 test "a set that was recalled isn't shown to the next cataloger on the connection" with scenarios {
   with_library(() => {
-    for command in ["SELECT books", "FIND whale", "SAVE 1 whales", "DROP 1", "RECALL whales"] {
-      expect send("ann", command).starts_with("OK")
-    }
+    run_all(["SELECT books", "FIND whale", "SAVE 1 whales", "DROP 1", "RECALL whales"])
 
     dialogue("""
       ann> LOGIN secret-token-of-bo
@@ -89,7 +83,7 @@ test "a set that was recalled isn't shown to the next cataloger on the connectio
 
 test "a visitor who signs in keeps the sets that they made" with scenarios {
   with_library(() => {
-    for command in ["SELECT books", "FIND whale"] { expect send("bo", command).starts_with("OK") }
+    run_all(["SELECT books", "FIND whale"], "bo")
     sign_in("bo")
     expect listed("bo", "1") == [4]
   })
@@ -101,9 +95,7 @@ test "when sessions save under one name at once, each cataloger keeps a confirme
     sessions = [("sawyer", "ann"), ("finn", "ann"), ("whale", "bo")]
     for (word, name) in sessions {
       sign_in(word, name)
-      for command in ["SELECT books", "FIND {word}"] {
-        expect send(word, command).starts_with("OK")
-      }
+      run_all(["SELECT books", "FIND {word}"], word)
     }
 
     replies =

@@ -1,5 +1,5 @@
 import server/scenarios { power_loss, start }
-import ./scenes { approve, dialogue, listed, members, send, sign_in, with_server }
+import ./scenes { approve, dialogue, listed, members, send, sign_in, with_books }
 
 with scenarios
 
@@ -14,17 +14,8 @@ const books = """
   8 books author="O'Nolan, Brian" title="Columns"
   """
 
-fn with_books(scene: fn()) {
-  with_server(() => {
-    sign_in("ann")
-    for book in books.lines() { expect send("ann", "ADD {book}").starts_with("OK") }
-    expect send("ann", "SELECT books") == "OK 8 records"
-    scene()
-  })
-}
-
 test "a typed apostrophe finds a romanization mark, and still ends a word" {
-  with_books(() => {
+  with_books(books.lines(), () => {
     for word in ["qur'an", "qur’an", "qur‘an"] { expect members("FIND {word}") == [4, 5] }
     expect members("FIND quran") == [4]
     expect members(`FIND "qur an"`) == [5]
@@ -38,7 +29,7 @@ test "a typed apostrophe finds a romanization mark, and still ends a word" {
 }
 
 test "a phrase keeps all its apostrophes or none, but each side of a NEAR is read on its own" {
-  with_books(() => {
+  with_books(books.lines(), () => {
     expect send("ann", `ADD 9 books title="L'islam et le Qurʼan"`) == "OK added 9"
     expect members(`FIND "l'islam et le qur'an"`) == []
     expect members("FIND l'islam qur'an") == [9]
@@ -47,7 +38,7 @@ test "a phrase keeps all its apostrophes or none, but each side of a NEAR is rea
 }
 
 test "an explanation says which reading let a record in" {
-  with_books(() => dialogue("""
+  with_books(books.lines(), () => dialogue("""
     ann> FIND Qur’an
     OK #1 2 records
     ann> SETS
@@ -65,7 +56,7 @@ test "an explanation says which reading let a record in" {
 }
 
 test "a second reading that's an approved form stands for its name, except in a heading" {
-  with_books(() => {
+  with_books(books.lines(), () => {
     approve("Peshkov, Alekseĭ", "Gorʹkiĭ, Maksim")
     expect members(`FIND author:"Gor'kii, Maksim"`) == [1, 2, 3]
     expect send("ann", "EXPLAIN 1 3").lines()[1]
@@ -76,7 +67,7 @@ test "a second reading that's an approved form stands for its name, except in a 
 }
 
 test "a name is read as its approver wrote it, and no further" {
-  with_books(() => {
+  with_books(books.lines(), () => {
     approve("O Brien, Flann", "Peshkov, Alekseĭ")
     expect members(`FIND author:"O'Brien, Flann"`) == [3, 6]
 
@@ -89,7 +80,7 @@ test "a name is read as its approver wrote it, and no further" {
 }
 
 test "an explanation doesn't give a second reading that wasn't sought" {
-  with_books(() => {
+  with_books(books.lines(), () => {
     approve("O Brien, Flann", "Myles")
     expect send("ann", `ADD 9 books author="OBrien, Flann" author=Myles`) == "OK added 9"
     expect members(`FIND author:"O'Brien, Flann"`) == [6, 9]
@@ -98,7 +89,7 @@ test "an explanation doesn't give a second reading that wasn't sought" {
 }
 
 test "every form of a name finds both readings of them all, and a saved set stays as it was" {
-  with_books(() => {
+  with_books(books.lines(), () => {
     expect members(`FIND author:"O'Brien, Flann"`) == [6, 7]
     expect send("ann", "SAVE 1 flann") == "OK saved flann"
     approve("O'Brien, Flann", "O'Nolan, Brian")

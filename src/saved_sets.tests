@@ -1,7 +1,7 @@
 import bytes
 import server/scenarios { power_loss, set_disk_fault, start }
 import ./query { Query, Term }
-import ./scenes { dialogue, run_all, send, sign_in, with_library, with_server }
+import ./scenes { dialogue, make_set, run_all, send, sign_in, with_books, with_library }
 import ./sets { Origin }
 import ./sorting { SortKey }
 import ./staff { cataloger_named }
@@ -9,7 +9,7 @@ import ./staff { cataloger_named }
 test "a saved set outlasts a restart and changes to the catalog, with its order and its story"
     with scenarios {
   with_library(() => {
-    for command in [
+    run_all([
       "SELECT books",
       "FIND whale",
       "FIND title:adventures",
@@ -18,9 +18,7 @@ test "a saved set outlasts a restart and changes to the catalog, with its order 
       "WITHDRAW 3",
       "REPLACE 2 books title=Sawyer",
       "ADD 9 books title=Adventures",
-    ] {
-      expect send("ann", command).starts_with("OK")
-    }
+    ])
 
     power_loss()
     start([])
@@ -85,9 +83,7 @@ test "a saved set belongs to its cataloger, and isn't overwritten" with scenario
 test "the deepest query that's allowed can be saved and read back" with scenarios {
   with_library(() => {
     query = "(a OR whale ".repeat(15) + "whale" + ")".repeat(15)
-    for command in ["SELECT books", "FIND b OR whale {query}", "SAVE 1 deep"] {
-      expect send("ann", command).starts_with("OK")
-    }
+    run_all(["SELECT books", "FIND b OR whale {query}", "SAVE 1 deep"])
 
     power_loss()
     start([])
@@ -98,15 +94,7 @@ test "the deepest query that's allowed can be saved and read back" with scenario
 
 fn connect_as_ann(client: Str) {
   sign_in(client, "ann")
-  expect send(client, "SELECT books").starts_with("OK")
-}
-
-// Sends a command that has to make a set of this size, and returns the set's number.
-fn make_set(client: Str, command: Str, size: Int) -> Text {
-  reply = send(client, command)
-  number: Text = reply.words().get(1) else ""
-  expect reply == "OK {number} {size.with_noun("record", "records")}"
-  number
+  run_all(["SELECT books"], client)
 }
 
 // Saves what's new against the list in one session, and adds it to the list in another.
@@ -121,16 +109,13 @@ fn update_list(year: Int) {
   connect_as_ann(adder)
   (first, second) = (make_set(adder, "RECALL seen", size), make_set(adder, "RECALL new", 1))
   both = make_set(adder, "COMBINE {first} OR {second}", size + 1)
-  for command in ["FORGET seen", "FORGET new", "SAVE {both} seen"] {
-    expect send(adder, command).starts_with("OK")
-  }
+  run_all(["FORGET seen", "FORGET new", "SAVE {both} seen"], adder)
 }
 
 test "a saved list can be brought up to date week after week" with scenarios {
-  with_server(() => {
-    sign_in("ann")
-    for year in 2000..=2012 { run_all(["ADD {year} books title=Whales year={year}"]) }
-    run_all(["SELECT books", "FIND year:2000", "SAVE 1 seen"])
+  books = List.filled_by(13, at => "{2000 + at} books title=Whales year={2000 + at}")
+  with_books(books, () => {
+    run_all(["FIND year:2000", "SAVE 1 seen"])
     for year in 2001..=2012 { update_list(year) }
 
     power_loss()
@@ -179,7 +164,7 @@ test "the quota for steps counts just the sets that were saved, before and after
   set_time_limit(120s)
   wordy = "FIND narwhal" + " b".repeat(20_000)  // Its steps take some 6 MB.
   with_library(() => {
-    for command in ["SELECT books", wordy] { expect send("ann", command).starts_with("OK") }
+    run_all(["SELECT books", wordy])
     set_disk_fault(:full)
     for _ in 0..20 {
       expect send("ann", "SAVE 1 lost") == "ERR down nothing was saved"

@@ -11,6 +11,25 @@ pub fn with_server(scene: fn()) {
   )
 }
 
+// Starts a server that has these records, each written as ADD takes it, with ann signed in.
+pub fn with_records(records: [Str], scene: fn()) {
+  with_server(() => {
+    sign_in("ann")
+    for record in records { run_all(["ADD {record}"]) }
+    scene()
+  })
+}
+
+// The same, once ann has selected the collection `books`, which all the records have to be in.
+pub fn with_books(books: [Str], scene: fn()) {
+  with_records(books, () => {
+    expect send("ann", "SELECT books") == "OK {books.size.with_noun("record", "records")}"
+    scene()
+  })
+}
+
+// ## Catalogs that several modules' tests use
+
 const library = """
   1 books author="Twain, Mark" title="Life on the Mississippi" subject="Mississippi River" year=1883
   2 books author="Clemens, Samuel" title="The Adventures of Tom Sawyer" subject=Mississippi year=1876
@@ -20,14 +39,8 @@ const library = """
   6 maps author="Éon, Louis" title="The Mississippi Delta" year=1851
   """
 
-// Starts a server that has the records above, with ann signed in.
-pub fn with_library(scene: fn()) {
-  with_server(() => {
-    sign_in("ann")
-    for record in library.lines() { expect send("ann", "ADD {record}").starts_with("OK") }
-    scene()
-  })
-}
+// No collection is selected.
+pub fn with_library(scene: fn()) { with_records(library.lines(), scene) }
 
 const dated_books = """
   1 books author="Twain, Mark, 1835-1910" title="The Adventures of Tom Sawyer" year=1876
@@ -39,12 +52,9 @@ const dated_books = """
   7 books author="Šakić, Ana" title="Reading the Qur'an" year=1883
   """
 
-// Starts a server that has those records and their authors' names, which ann has selected.
+// The authors' names have cross-references.
 pub fn with_dated_books(scene: fn()) {
-  with_server(() => {
-    sign_in("ann")
-    for book in dated_books.lines() { expect send("ann", "ADD {book}").starts_with("OK") }
-    expect send("ann", "SELECT books") == "OK 7 records"
+  with_books(dated_books.lines(), () => {
     approve("Clemens, Samuel Langhorne, 1835-1910", "Twain, Mark, 1835-1910")
     approve("Snodgrass, Quintus Curtius", "Twain, Mark, 1835-1910")
     approve("Munro, H. H.", "Saki")
@@ -53,45 +63,53 @@ pub fn with_dated_books(scene: fn()) {
 }
 
 const duplicates = """
-  ADD 1 books author="Twain, Mark" title="Roughing It" year=1872
-  ADD 2 books author="Twain, M." title="Roughing it" year=1872
-  ADD 3 gifts author="Twain, Mark" title="Ruffing It" year=1872
-  ADD 4 books author="Saki" title="Reginald" year=1940
-  ADD 5 books author="Saki" title="Reginold"
-  WITHDRAW 5
+  1 books author="Twain, Mark" title="Roughing It" year=1872
+  2 books author="Twain, M." title="Roughing it" year=1872
+  3 gifts author="Twain, Mark" title="Ruffing It" year=1872
+  4 books author="Saki" title="Reginald" year=1940
+  5 books author="Saki" title="Reginold"
   """
 
-// Starts a server that has two books under five numbers, with ann ready to search.
+// These are two books under five numbers, one of them withdrawn, and ann is ready to search.
 pub fn with_duplicates(scene: fn()) {
-  with_server(() => {
-    sign_in("ann")
-    run_all(duplicates.lines() + ["FORMAT brief", "SELECT books"])
+  with_records(duplicates.lines(), () => {
+    run_all(["WITHDRAW 5", "FORMAT brief", "SELECT books"])
     scene()
   })
 }
 
-// Has ann send commands that must be accepted.
-pub fn run_all(commands: [Str]) {
-  for command in commands { expect send("ann", command).starts_with("OK") }
+// ## Sending commands
+
+// Sends commands that must be accepted.
+pub fn run_all(commands: [Str], client: Str = "ann") {
+  for command in commands { expect send(client, command).starts_with("OK") }
 }
 
 pub fn approve(variant: Str, preferred: Str) {
-  for command in ["PROPOSE", "APPROVE"] {
-    expect send("ann", "{command} \"{variant}\" \"{preferred}\"").starts_with("OK")
+  reference = "\"{variant}\" \"{preferred}\""
+  run_all(["PROPOSE {reference}", "APPROVE {reference}"])
+}
+
+// Sends a command that must make a set, of `size` records if that's given. Returns its number.
+pub fn make_set(client: Str, command: Str, size: Int? = none) -> Text {
+  reply = send(client, command)
+  ["OK", number, ..] = reply.words().list() else panic("{command} gave {reply}")
+  if size is some(count) {
+    expect reply == "OK {number} {count.with_noun("record", "records")}"
   }
+
+  number
 }
 
-// Searches the library's collections as the client "finder", and returns the records' numbers.
+// Makes a set, and returns its members.
+pub fn members(command: Str, client: Str = "ann") -> List<Int> {
+  listed(client, make_set(client, command))
+}
+
+// Searches all of the library as the client "finder", which leaves ann's session as it is.
 pub fn found(query: Str) -> List<Int> {
-  expect send("finder", "SELECT books maps").starts_with("OK")
-  ["OK", number, ..] = send("finder", "FIND {query}").words().list() else panic("{query} failed")
-  listed("finder", number)
-}
-
-// Has ann make a set, and returns its members.
-pub fn members(command: Str) -> List<Int> {
-  ["OK", number, ..] = send("ann", command).words().list() else panic("{command} failed")
-  listed("ann", number)
+  run_all(["SELECT books maps"], "finder")
+  members("FIND {query}", "finder")
 }
 
 // Returns the numbers of the first hundred records in a set.

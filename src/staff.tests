@@ -1,18 +1,14 @@
 import server/scenarios { checkpoint, write_bytes }
 import ./main
-import ./scenes { send, sign_in, with_server }
+import ./scenes { run_all, send, sign_in, with_books, with_server }
 
 with scenarios
 
 pub fn cataloger_named(name: Str) -> Cataloger { Cataloger { name, is_approver: false } }
 
 test "only a cataloger who has signed in can change anything" {
-  with_server(() => {
-    sign_in("ann")
-    for setup in ["ADD 9 books title=Emma", "SELECT books", "FIND emma"] {
-      expect send("ann", setup).starts_with("OK")
-    }
-
+  with_books(["9 books title=Emma"], () => {
+    run_all(["FIND emma"])
     for command in [
       "ADD 1 books title=Emma",
       "REPLACE 1 books title=Emma",

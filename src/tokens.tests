@@ -1,5 +1,5 @@
 import server/scenarios
-import ./scenes { members, run_all, send, sign_in, with_server }
+import ./scenes { members, send, with_books }
 
 test "a line is split at blanks, symbols and quotes" {
   expect Tokens("a  b=\"c (d)\"\t(é)").rest.map(token => token) == [
@@ -30,13 +30,8 @@ test "a quoted text reads back the same" (text: Text) {
 }
 
 test "pasted quotes are refused, and are punctuation inside straight ones" with scenarios {
-  with_server(() => {
-    sign_in("ann")
-    run_all([
-      `ADD 1 books title="White ships" subject=Whale`,
-      `ADD 2 books title="The “white” whale"`,
-      "SELECT books",
-    ])
+  books = [`1 books title="White ships" subject=Whale`, `2 books title="The “white” whale"`]
+  with_books(books, () => {
     for command in [
       "FIND “white whale”",
       "FIND title:«white whale»",

@@ -1,5 +1,5 @@
 import server/scenarios { power_loss, start }
-import ./scenes { approve, dialogue, listed, members, send, sign_in, with_dated_books }
+import ./scenes { approve, dialogue, listed, members, run_all, send, sign_in, with_dated_books }
 
 with scenarios
 
@@ -64,7 +64,7 @@ test "a truncated text leads to each name that has a form which it matches to th
 
 test "a stem doesn't follow a proposal, or any cross-reference in a title" {
   with_dated_books(() => {
-    expect send("ann", `PROPOSE "Šakić, Ana" "Twain, Markus"`).starts_with("OK")
+    run_all([`PROPOSE "Šakić, Ana" "Twain, Markus"`])
     expect members(`FIND author="sak*"`) == [5, 6, 7]
     expect members("FIND author:sak*") == [5, 6, 7]
     expect send("ann", "EXPLAIN 2 6").lines()[1]
@@ -76,14 +76,11 @@ test "a stem doesn't follow a proposal, or any cross-reference in a title" {
 
 test "a name is sought as if it were typed in full, and a `*` in its forms is punctuation" {
   with_dated_books(() => {
-    for book in [
-      `8 books author="Munro, H. H., Mrs"`,
-      "9 books author=OHara",
-      "10 books author=OHaras",
-    ] {
-      expect send("ann", "ADD {book}").starts_with("OK")
-    }
-
+    run_all([
+      `ADD 8 books author="Munro, H. H., Mrs"`,
+      "ADD 9 books author=OHara",
+      "ADD 10 books author=OHaras",
+    ])
     approve("O'Hara*", "Saki")
     approve("OHara", "Twain, Markus")
     expect members("FIND author=saki*") == [5, 6, 7]
@@ -116,7 +113,7 @@ test "a set that a stem made keeps its members and its explanations" {
     expect send("ann", "EXPLAIN 1 2") == explanation
 
     retraction = `RETRACT "Clemens, Samuel Langhorne, 1835-1910" "Twain, Mark, 1835-1910"`
-    expect send("ann", retraction).starts_with("OK")
+    run_all([retraction])
     expect send("ann", `ADD 8 books author="Twain, Mark"`) == "OK added 8"
     expect members(`FIND author="Twain, Mark*"`) == [1, 3, 4, 8]
 

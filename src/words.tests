@@ -1,9 +1,7 @@
 import codec
 import sha256
 import server/scenarios
-import ./scenes {
-  approve, dialogue, found, members, run_all, send, sign_in, with_library, with_server,
-}
+import ./scenes { approve, dialogue, found, members, send, with_books, with_library }
 
 test key_of {
   "Twain, Mark, 1835-1910." => "twain mark 1835 1910"
@@ -49,13 +47,7 @@ test "a word is found even if a sign or a Japanese word touches it" with scenari
 }
 
 test "a thorn counts as th, in searches, headings and name forms" with scenarios {
-  with_server(() => {
-    sign_in("ann")
-    run_all([
-      `ADD 1 books author="Þór Jónsson"`,
-      `ADD 2 books author="Thor Jonsson"`,
-      "SELECT books",
-    ])
+  with_books([`1 books author="Þór Jónsson"`, `2 books author="Thor Jonsson"`], () => {
     for query in ["thor", "þor", `author="Thor Jonsson"`, "Þ*"] {
       expect members("FIND {query}") == [1, 2]
     }
@@ -72,9 +64,7 @@ test "a thorn counts as th, in searches, headings and name forms" with scenarios
 
 test "an accent between two Hangul jamo is ignored" with scenarios {
   titles: List<Text> = ["\u{1100}\u{301}\u{1161}", "\u{ac00}"]
-  with_server(() => {
-    sign_in("ann")
-    run_all(["ADD 3 books title={titles[0]}", "ADD 4 books title={titles[1]}", "SELECT books"])
+  with_books(["3 books title={titles[0]}", "4 books title={titles[1]}"], () => {
     expect members("FIND {titles[each(0..2)]}") == [3, 4]
     written = send("ann", "SETS").lines()[0].cut_text(" by ").1 else panic("SETS gives the query")
     expect members("FIND {written}") == [3, 4]

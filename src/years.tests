@@ -1,7 +1,7 @@
 import server/scenarios
 import ./query_text { parsed }
 import ./rejection { Rejection }
-import ./scenes { dialogue, members, run_all, send, sign_in, with_dated_books, with_server }
+import ./scenes { dialogue, members, send, with_books, with_dated_books }
 
 fn rewritten(text: Str) -> Text? { parse_span(text)?.describe() }
 
@@ -90,14 +90,8 @@ test "a span is written with a colon, and a bad one makes no set" with scenarios
 const how_to_write_a_span = "expected a year's digits, or a span such as 1876-1883, 1876- or -1883, with the earlier year first"
 
 test "a miswritten span is refused" with scenarios {
-  with_server(() => {
-    sign_in("ann")
-    run_all([
-      "ADD 1 books year=1872",
-      "ADD 2 books year=1876",
-      `ADD 3 books year=1904 note="1872—1904"`,
-      "SELECT books",
-    ])
+  books = ["1 books year=1872", "2 books year=1876", `3 books year=1904 note="1872—1904"`]
+  with_books(books, () => {
     expect members("FIND year:1872–1904") == [1, 2, 3]
     with_dashes = ["\u{2014}", "\u{2011}", "\u{2212}"].map(dash => "year:1872{dash}1904")
     for query in with_dashes + ["year:>1876", `year="c1876"`, "year:1872—"] {
