@@ -1,10 +1,6 @@
 import server/scenarios { power_loss, start }
-import ./record { Field }
+import ./samples { titled }
 import ./scenes { dialogue, members, run_all, send, sign_in, with_duplicates, with_server }
-
-fn titled(title: Str) -> Record {
-  Record { collection: "books", fields: [Field { tag: :title, text: title }] }
-}
 
 test "a record can be read as it was in any earlier catalog" {
   var catalog = Catalog()

@@ -1,6 +1,7 @@
 import server/scenarios
 import ./members { Members }
-import ./record { Field, Record }
+import ./record { Record, Tag }
+import ./samples { book_with, titled }
 import ./scenes { approve, dialogue, run_all, send, with_duplicates, with_library }
 
 test "an explanation follows the record's own route, even through dropped sets" with scenarios {
@@ -90,24 +91,36 @@ test "a set that was reached by many routes is explained once" with scenarios {
   })
 }
 
+// ## Sets that an earlier build saved
+
+// Returns EXPLAIN's reasons for a record that was found by `wanted` NOT `unwanted`. The terms are
+// given as they were saved, since this build would make others.
+fn reasons_as_saved(record: Record, wanted: Term, unwanted: Term? = none) -> List<Text> {
+  var catalog = Catalog(), sets = Sets(), query = Query.term(wanted)
+  catalog.add(1, record)
+  if unwanted is some(term) { query = :all_of([query, :without(:term(term))]) }
+  number = sets.add(:search(["books"], query, 1), Members.of([1]))
+  copy explain(catalog, sets, number, 1)[1..]
+}
+
+// Returns a phrase as the builds with the third folding saved it.
+fn with_signs_apart(tag: Tag?, phrase: Spelling) -> Term {
+  Term { ..Term(tag, :phrase(phrase)), folding: :signs_apart }
+}
+
 test "a set that an earlier build saved is explained by the words that its search saw" {
   tied = "T\u{fe20}S\u{fe21}ar"
-  var catalog = Catalog(), sets = Sets()
-  catalog.add(1, Record { collection: "books", fields: [Field { tag: :title, text: tied }] })
 
   // That build saved no folding, and took these for different words.
   terms = ["t\u{fe20}s\u{fe21}ar", "tsar"].map(word => {
-    Query.term(Term { tag: none, asked: :phrase([word]), sought: [:phrase([word])] })
+    Term { tag: none, asked: :phrase([word]), sought: [:phrase([word])] }
   })
 
-  number = sets.add(:search(["books"], :all_of([terms[0], :without(terms[1])]), 1), Members.of([1]))
-  expect explain(catalog, sets, number, 1)[1..]
+  expect reasons_as_saved(titled(tied), terms[0], terms[1])
     == ["#1: \"t\u{fe20}s\u{fe21}ar\" matches title=\"{tied}\"", "#1: it doesn't match \"tsar\""]
 }
 
 test "a set that an earlier build saved keeps the meaning that its `*` had then" {
-  var catalog = Catalog(), sets = Sets()
-  catalog.add(1, Record { collection: "books", fields: [Field { tag: :title, text: "Мой дом" }] })
   term = Term {
     tag: none,
     asked: :phrase(["Мои'\u{306}", "дом*"]),
@@ -115,35 +128,22 @@ test "a set that an earlier build saved keeps the meaning that its `*` had then"
     folding: :signs_apart,
   }
 
-  number = sets.add(:search(["books"], :term(term), 1), Members.of([1]))
-  expect explain(catalog, sets, number, 1)[1]
-    == "#1: \"Мои'\u{306} дом*\" matches title=\"Мой дом\" with apostrophes left out"
+  expect reasons_as_saved(titled("Мой дом"), term)
+    == ["#1: \"Мои'\u{306} дом*\" matches title=\"Мой дом\" with apostrophes left out"]
 }
 
 test "a set that an earlier build saved is explained, even if its search is now refused" {
-  var catalog = Catalog(), sets = Sets()
-  catalog.add(1, Record { collection: "books", fields: [Field { tag: :year, text: "1876" }] })
-  terms = [Term(:year, :phrase(["1876"])), Term(:year, :phrase(["1872", "1904"]))].map(
-    term => Query.term(Term { ..term, folding: :signs_apart })
-  )
-
   // This was FIND year:>1876 NOT year:1872—1904.
-  number = sets.add(:search(["books"], :all_of([terms[0], :without(terms[1])]), 1), Members.of([1]))
-  expect explain(catalog, sets, number, 1)[1..]
+  wanted = with_signs_apart(:year, ["1876"])
+  unwanted = with_signs_apart(:year, ["1872", "1904"])
+  expect reasons_as_saved(book_with(:year, "1876"), wanted, unwanted)
     == [`#1: year:"1876" matches year="1876"`, `#1: it doesn't match year:"1872 1904"`]
 }
 
 test "a set that an earlier build saved keeps its thorn and its jamo apart" {
   (text, word, other) =
     each(("Þór", "þor", "thor"), ("\u{1100}\u{301}\u{1161}", "\u{1100}\u{1161}", "\u{ac00}"))
-  var catalog = Catalog(), sets = Sets()
-  catalog.add(1, Record { collection: "books", fields: [Field { tag: :title, text }] })
-  terms = [word, other].map(each => Query.term(Term {
-    ..Term(none, :phrase([each])),
-    folding: :signs_apart,
-  }))
-
-  number = sets.add(:search(["books"], :all_of([terms[0], :without(terms[1])]), 1), Members.of([1]))
-  expect explain(catalog, sets, number, 1)[1..]
+  (wanted, unwanted) = (with_signs_apart(none, [word]), with_signs_apart(none, [other]))
+  expect reasons_as_saved(titled(text), wanted, unwanted)
     == ["#1: \"{word}\" matches title=\"{text}\"", "#1: it doesn't match \"{other}\""]
 }

@@ -1,4 +1,5 @@
 import ./query_text { parsed }
+import ./samples { titled }
 
 fn finds(query: Str) -> Bool {
   fields: List<Field> = [
@@ -41,7 +42,7 @@ test "a phrase doesn't run from one field into the next, even if they have the s
 }
 
 test "terms of different foldings each see their own words of a field" {
-  record = Record { collection: "books", fields: [Field { tag: :title, text: "Java™" }] }
+  record = titled("Java™")
   earlier = Term { ..Term(none, :phrase(["javatm"])), folding: :all_letters }
   expect Query.all_of([parsed("java"), :term(earlier), parsed("NOT javatm")]).matches(record)
 }

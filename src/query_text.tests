@@ -1,5 +1,5 @@
 import ./query { Pattern }
-import ./record { Field, Record }
+import ./samples { every_text, titled }
 import ./words { words_of }
 
 pub fn parsed(text: Str) -> Query {
@@ -69,12 +69,7 @@ const pieces: List<Text> = [
 ]
 
 test "any text is sought by its readings, and one with apostrophes is written as the same search" {
-  var texts: List<Text> = ["a"]
-  for _ in 0..4 {
-    texts = texts.flat_map(text => pieces.map(piece => text + piece))
-  }
-
-  for text in texts { expect_both_readings(text) }
+  for ending in every_text(pieces, 4) { expect_both_readings("a{ending}") }
 }
 
 fn expect_both_readings(text: Str) {
@@ -87,13 +82,9 @@ fn expect_both_readings(text: Str) {
 }
 
 test "wherever a `*` is typed, a text finds both its readings, and is written as the same search" {
-  marks = ["*", "* ", ",", "'", "’", "a", "É", "ʼ", "№", "и", "\u{306}", "か", "＊"]
-  var texts: List<Text> = ["a"]
-  for _ in 0..4 {
-    texts = texts.flat_map(text => marks.map(mark => text + mark))
-  }
-
-  for text in texts {
+  marks: List<Text> = ["*", "* ", ",", "'", "’", "a", "É", "ʼ", "№", "и", "\u{306}", "か", "＊"]
+  for ending in every_text(marks, 4) {
+    text = "a{ending}"
     (phrase, heading) = (parsed(tokens.quote(text)), parsed("title={tokens.quote(text)}"))
     for query in [phrase, heading] {
       expect query.matches(titled(text)) and parsed(describe(query)) == query
@@ -101,10 +92,6 @@ test "wherever a `*` is typed, a text finds both its readings, and is written as
 
     expect phrase.matches(titled(text.replace("'", "").replace("’", "")))
   }
-}
-
-fn titled(text: Str) -> Record {
-  Record { collection: "books", fields: [Field { tag: :title, text }] }
 }
 
 test "a query may be nested 15 deep, and no more" {

@@ -1,4 +1,5 @@
 import server/scenarios
+import ./samples { every_sequence }
 import ./scenes { members, send, with_books }
 
 test "a line is split at blanks, symbols and quotes" {
@@ -53,15 +54,9 @@ test "in any short line, a pasted quote is refused exactly when it's outside str
 
   // Each piece is whole, so only the first has the mark outside straight quotes.
   pieces: List<Text> = [mark, "\"{mark}\"", "\"\\\"{mark}\\\\\"", "a", "’", " ", "=", "("]
-  var lines: List<(Text, Bool)> = [("", false)]
-  for _ in 0..4 {
-    lines = lines.flat_map(((line, is_outside)) => {
-      pieces.map(piece => (line + piece, is_outside or piece == mark))
-    })
-  }
-
-  for (line, is_outside) in lines {
-    if is_outside {
+  for sequence in every_sequence(pieces, 4) {
+    line = sequence.join("")
+    if sequence.has(mark) {
       expect Tokens(line) fails Rejection { code: :syntax, .. }
     } else {
       expect Tokens(line) succeeds

@@ -1,6 +1,7 @@
 import server/scenarios
 import ./query_text { parsed }
 import ./rejection { Rejection }
+import ./samples { every_text }
 import ./scenes { dialogue, members, send, with_books, with_dated_books }
 
 fn rewritten(text: Str) -> Text? { parse_span(text)?.describe() }
@@ -115,12 +116,7 @@ fn shape_of(text: Str) -> Text {
 
 test "any short text in a year's place is digits, a stem or a span, or is told how a span is written" {
   pieces: List<Text> = ["1876", "5", "-", "–", "—", "*", ",", ">", "c", "'", "１", "\u{301}", " "]
-  var texts: List<Text> = [""], longest: List<Text> = [""]
-  for _ in 0..3 {
-    longest = longest.flat_map(text => pieces.map(piece => text + piece))
-    texts.extend(longest)
-  }
-
+  texts = [0, 1, 2, 3].flat_map(count => every_text(pieces, count))
   (before, may_span) = each(("year:", true), ("Year=", true), ("year:1876 NEAR/1 ", false))
   for text in texts + ["AND", "near/1"] {
     digits = shape_of(text).trim_suffix("*")
