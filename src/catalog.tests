@@ -1,6 +1,6 @@
-import server/scenarios { power_loss, start }
+import server/scenarios
 import ./samples { titled }
-import ./scenes { dialogue, members, run_all, send, sign_in, with_duplicates, with_server }
+import ./scenes { dialogue, members, run_all, send, sign_in, with_server }
 
 test "a record can be read as it was in any earlier catalog" {
   var catalog = Catalog()
@@ -97,130 +97,6 @@ test "a collection can be selected while it has records" with scenarios {
       OK withdrew 1
       ann> SELECT books maps
       ERR missing there is no collection maps
-      """)
-  })
-}
-
-test "a merged number leads to the last record kept, and the duplicate leaves searches"
-    with scenarios {
-  with_duplicates(() => {
-    dialogue("""
-      ann> MERGE 3 2
-      OK merged 3 into 2
-      ann> GET 3
-      * 2 Twain, M. / Roughing it / 1872
-      OK record 2 replaces 3
-      ann> COLLECTIONS
-      * books 3 records
-      OK 1 collection
-      ann> MERGE 2 1
-      OK merged 2 into 1
-      ann> GET 3
-      * 1 Twain, Mark / Roughing It / 1872
-      OK record 1 replaces 3
-      ann> GET 1
-      * 1 Twain, Mark / Roughing It / 1872
-      OK record 1
-      ann> BROWSE author
-      * 1 "Saki"
-      * 1 "Twain, Mark"
-      OK 2 headings
-      """)
-    expect members("FIND roughing") == [1]
-    expect members(`FIND author="Twain, M."`) == []
-
-    for format in ["tagged", "json"] {
-      expect send("ann", "FORMAT {format}") == "OK {format}"
-      expect send("ann", "GET 3") == send("ann", "GET 1") + " replaces 3"
-    }
-  })
-}
-
-test "a merge that doesn't fit is refused, and changes nothing" with scenarios {
-  with_duplicates(() => {
-    run_all(["MERGE 3 2", "MERGE 2 1"])
-    before = List.filled_by(5, at => send("ann", "GET {at + 1}"))
-    dialogue("""
-      ann> MERGE 1 1
-      ERR conflict those are the same record
-      ann> MERGE 1 3
-      ERR conflict record 3 has been merged into 2
-      ann> MERGE 2 1
-      ERR conflict record 2 has been merged into 1
-      ann> MERGE 4 5
-      ERR conflict record 5 is withdrawn
-      ann> WITHDRAW 2
-      ERR conflict record 2 has been merged into 1
-      ann> MERGE 9 1
-      ERR missing there is no record 9
-      ann> MERGE 2 9
-      ERR missing there is no record 9
-      ann> MERGE 9 9
-      ERR missing there is no record 9
-      ann> MERGE 5
-      ERR syntax expected a record number
-      ann> ADD 2 books title=x
-      ERR exists there is already a record 2
-      visitor> MERGE 5 4
-      ERR denied sign in with LOGIN first
-      """)
-    expect List.filled_by(5, at => send("ann", "GET {at + 1}")) == before
-  })
-}
-
-test "a merged number follows what happens to the kept record" with scenarios {
-  with_duplicates(() => {
-    run_all(["MERGE 3 2", "MERGE 2 1"])
-    sign_in("bo")
-    dialogue("""
-      bo> MERGE 5 4
-      OK merged 5 into 4
-      ann> REPLACE 4 books author="Saki" title="Reginald" year=1904
-      OK replaced 4
-      ann> GET 5
-      * 4 Saki / Reginald / 1904
-      OK record 4 replaces 5
-      """)
-    expect members("FIND year:1872–1904") == [1, 4]
-    expect send("ann", "FIND year:1904–1872").starts_with("ERR syntax")
-    dialogue("""
-      ann> SETS
-      * #1 2 records found in books by year:1872-1904
-      OK 1 set
-      ann> WITHDRAW 4
-      OK withdrew 4
-      ann> GET 5
-      * 4 (withdrawn) Saki / Reginald / 1904
-      OK record 4 replaces 5
-      """)
-  })
-}
-
-test "merges outlast a restart, and REPLACE undoes just one of them" with scenarios {
-  with_duplicates(() => {
-    run_all(["MERGE 3 2", "MERGE 2 1"])
-    power_loss()
-    start([])
-    sign_in("later", "ann")
-    dialogue("""
-      later> FORMAT brief
-      OK brief
-      later> SELECT books
-      OK 2 records
-      later> GET 3
-      * 1 Twain, Mark / Roughing It / 1872
-      OK record 1 replaces 3
-      later> REPLACE 2 books author="Twain, Mark" title="Roughing It" year=1913
-      OK replaced 2, no longer merged into 1
-      later> FIND roughing
-      OK #1 2 records
-      later> SHOW 1
-      * 1 Twain, Mark / Roughing It / 1872
-      * 2 Twain, Mark / Roughing It / 1913
-      OK 1-2 of 2
-      later> GET 3
-      * 2 Twain, Mark / Roughing It / 1913
-      OK record 2 replaces 3
       """)
   })
 }

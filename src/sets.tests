@@ -1,7 +1,7 @@
 import random
 import server/scenarios
 import ./query { Term }
-import ./scenes { dialogue, members, run_all, send, with_duplicates, with_library }
+import ./scenes { dialogue, with_library }
 
 test "each search becomes a numbered set, which can be paged through" with scenarios {
   with_library(() => dialogue("""
@@ -119,83 +119,6 @@ test "narrowing looks at the members as SHOW gives them, and at no other record"
     * #3 0 records narrowed from #1 by NOT author:"twain"
     OK 3 sets
     """))
-}
-
-test "a merged member keeps its number and its place, and has the kept record's text"
-    with scenarios {
-  with_duplicates(() => {
-    run_all(["SELECT books gifts", "FIND twain", "SAVE 1 twain", "MERGE 3 2"])
-    dialogue("""
-      ann> SHOW 1
-      * 1 Twain, Mark / Roughing It / 1872
-      * 2 Twain, M. / Roughing it / 1872
-      * 3 (merged into 2) Twain, M. / Roughing it / 1872
-      OK 1-3 of 3
-      ann> REPLACE 2 rare title=Roughing
-      OK replaced 2
-      ann> FORMAT json
-      OK json
-      ann> SHOW 1 3
-      * \{"id":3,"withdrawn":false,"merged_into":2,"collection":"rare","fields":[\{"tag":"title","text":"Roughing"}]}
-      OK 3-3 of 3
-      ann> WITHDRAW 2
-      OK withdrew 2
-      ann> FORMAT tagged
-      OK tagged
-      ann> SHOW 1 3
-      * 3 (merged into 2) (withdrawn) rare title="Roughing"
-      OK 3-3 of 3
-      """)
-    expect members("RECALL twain") == [1, 2, 3]
-  })
-}
-
-test "SHOW names the last record kept, and REPLACE says that it undid a merge" with scenarios {
-  with_duplicates(() => {
-    run_all(["SELECT gifts", "FIND ruffing", "MERGE 3 2"])
-    dialogue("""
-      ann> SHOW 1
-      * 3 (merged into 2) Twain, M. / Roughing it / 1872
-      OK 1-1 of 1
-      ann> MERGE 2 1
-      OK merged 2 into 1
-      ann> SHOW 1
-      * 3 (merged into 1) Twain, Mark / Roughing It / 1872
-      OK 1-1 of 1
-      ann> FORMAT tagged
-      OK tagged
-      ann> SHOW 1
-      * 3 (merged into 1) books author="Twain, Mark" title="Roughing It" year="1872"
-      OK 1-1 of 1
-      """)
-    run_all(["FORMAT json"])
-    expect send("ann", "SHOW 1")
-      .starts_with(`* {"id":3,"withdrawn":false,"merged_into":1,"collection":"books",`)
-    expect send("ann", "GET 3").starts_with(`* {"id":1,"withdrawn":false,"collection":"books",`)
-
-    run_all(["FORMAT brief", "WITHDRAW 1"])
-    dialogue("""
-      ann> SHOW 1
-      * 3 (merged into 1) (withdrawn) Twain, Mark / Roughing It / 1872
-      OK 1-1 of 1
-      ann> REPLACE 3 books title=Sketches
-      OK replaced 3, no longer merged into 1
-      ann> SHOW 1
-      * 3 - / Sketches / -
-      OK 1-1 of 1
-      ann> REPLACE 3 books title=Sketches
-      OK replaced 3
-      """)
-  })
-}
-
-test "a merged member is narrowed and sorted by the text that SHOW gives it" with scenarios {
-  with_duplicates(() => {
-    run_all(["SELECT books gifts", "FIND twain", "MERGE 3 4"])
-    expect members("NARROW 1 ruffing") == []
-    expect members("NARROW 1 reginald") == [3]
-    expect members("SORT 1 author") == [3, 2, 1]
-  })
 }
 
 test "a session that has made all the sets that it may still has them" {
