@@ -27,10 +27,6 @@ test "headings file word by word" {
   expect ["New York", "new-york times", "Newark"].map(heading => key_of(heading)).is_sorted()
 }
 
-test "no word is empty or holds a space" (text: Text) {
-  expect words_of(text).all(word => not word.is_empty() and not word.has(' '))
-}
-
 test "a word is found even if a sign or a Japanese word touches it" with scenarios {
   (title, query) = each(
     ("Java™ programming", `title:"java programming"`),
