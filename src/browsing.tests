@@ -1,5 +1,5 @@
 import server/scenarios
-import ./scenes { approve, dialogue, with_library }
+import ./scenes { approve, dialogue, with_books, with_library }
 
 test "the selected collections' headings are browsed in either direction" with scenarios {
   with_library(() => dialogue("""
@@ -59,4 +59,19 @@ test "a variant points to its preferred form, unless it would find nothing" with
       OK 6 headings
       """)
   })
+}
+
+test "a heading is spelled as its first record has it" with scenarios {
+  books = [
+    `1 books publisher="Harper & Brothers" note=Signed`,
+    `2 books publisher="Chatto and Windus" publisher="HARPER, BROTHERS"`,
+    "3 books note=Foxed",
+  ]
+
+  with_books(books, () => dialogue("""
+    ann> BROWSE publisher
+    * 1 "Chatto and Windus"
+    * 2 "Harper & Brothers"
+    OK 2 headings
+    """))
 }

@@ -1,6 +1,6 @@
 import server/scenarios
 import ./samples { titled }
-import ./scenes { dialogue, members, run_all, send, sign_in, with_server }
+import ./scenes { dialogue, members, run_all, send, sign_in, with_books, with_server }
 
 test "a record can be read as it was in any earlier catalog" {
   var catalog = Catalog()
@@ -99,6 +99,27 @@ test "a collection can be selected while it has records" with scenarios {
       ERR missing there is no collection maps
       """)
   })
+}
+
+test "a collection stays selected after its last record is withdrawn" with scenarios {
+  with_books([`1 books title="Moby Dick"`], () => dialogue("""
+    ann> WITHDRAW 1
+    OK withdrew 1
+    ann> WITHDRAW 1
+    OK withdrew 1
+    ann> FIND moby
+    OK #1 0 records
+    ann> BROWSE title
+    OK 0 headings
+    ann> SELECT books
+    ERR missing there is no collection books
+    ann> ADD 2 books title="Moby Dick"
+    OK added 2
+    ann> FIND moby NEAR/65535 dick
+    OK #2 1 record
+    ann> FIND moby NEAR/65536 dick
+    ERR syntax expected a number of words after NEAR/
+    """))
 }
 
 const too_long_to_file = "ERR limit once spelled out, a heading or a word may have 8192 bytes, "

@@ -103,6 +103,17 @@ test "an idle session is told why it's closed" {
   })
 }
 
+test "a line that's left unfinished for a minute ends the session" {
+  with_server(() => {
+    sign_in("ann")
+    early = write_bytes("ann", "FIND wha", 59s)
+    expect early.bytes().is_empty() and not early.is_closed()
+
+    farewell = write_bytes("ann", "", 2s)
+    expect farewell.bytes() == "BYE the session was idle for too long\n" and farewell.is_closed()
+  })
+}
+
 test "a change that can't be saved isn't seen, and the session keeps its sets" {
   with_library(() => {
     run_all(["SELECT books", "FIND whale"])

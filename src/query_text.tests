@@ -39,6 +39,12 @@ test understood {
   `color:red`                        => "expected a field's name"
   `title:"?"`                        => "expected a letter or a digit to search for"
   `a NEAR/-1 b`                      => "expected a number of words after NEAR/"
+  `a NEAR/65536 b`                   => "expected a number of words after NEAR/"
+  `year:18* NEAR/1 1876`             => `year:"18*" NEAR/1 "1876"`
+  `year:1876 NEAR/x 1876-`           => "expected a number of words after NEAR/"
+  `year:1876 NEAR/1 1876-`           => "expected a year with no hyphen on each side of NEAR"
+  `year=1876- NEAR/x c`              => "expected a year with no hyphen on each side of NEAR"
+  `year=1876 NEAR/1 1877`            => "expected a word or a phrase, with quotes around AND, OR, NOT or NEAR"
   `a NEAR b`                         => "expected a word or a phrase, with quotes around AND, OR, NOT or NEAR"
   `a NEAR/1 b NEAR/1 c`              => "expected a word or a phrase, with quotes around AND, OR, NOT or NEAR"
 }

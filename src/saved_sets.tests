@@ -127,6 +127,31 @@ test "a saved list can be brought up to date week after week" with scenarios {
   })
 }
 
+test "searches that are alike share a number, unless the catalog changed between them"
+    with scenarios {
+  with_books(["1 books title=Whales"], () => {
+    run_all(["FIND whales", "FIND WHALES", "ADD 2 maps title=Kent", "FIND whales"])
+    run_all(["COMBINE 1 OR 2", "COMBINE 1 OR 3"])
+    sign_in("later", "ann")
+    dialogue("""
+      ann> SAVE 4 Same.Day
+      OK saved same.day
+      ann> SAVE 5 later
+      OK saved later
+      later> RECALL same.day
+      OK #2 1 record
+      later> RECALL later
+      OK #5 1 record
+      later> SETS
+      * #2 1 record combined as #1 OR #1
+      * #5 1 record combined as #3 OR #4
+      OK 2 sets
+      later> DROP 1
+      ERR missing set #1 has been dropped
+      """)
+  })
+}
+
 type Bulk = steps | terms | long_words | name_forms | collections | sort_keys
 
 // Returns the steps of a set, which take some megabytes.

@@ -1,5 +1,5 @@
 import server/scenarios
-import ./scenes { dialogue, with_library }
+import ./scenes { dialogue, members, run_all, with_books, with_library }
 
 test "sorting makes a new set, whose order a narrowing keeps" with scenarios {
   with_library(() => dialogue("""
@@ -34,4 +34,18 @@ test "sorting makes a new set, whose order a narrowing keeps" with scenarios {
     ann> SORT 1 height
     ERR syntax expected a field's name, with - before it to reverse the order
     """))
+}
+
+test "a record is sorted by its first field of the kind, or comes last" with scenarios {
+  books = [
+    `1 books publisher="Harper & Brothers" note=Signed`,
+    `2 books publisher="Chatto and Windus" publisher="HARPER, BROTHERS"`,
+    "3 books note=Foxed",
+  ]
+
+  with_books(books, () => {
+    run_all(["FIND NOT narwhal"])
+    expect members("SORT 1 note") == [3, 1, 2]
+    expect members("SORT 1 -publisher") == [1, 2, 3]
+  })
 }

@@ -1,4 +1,4 @@
-import server/scenarios { checkpoint, write_bytes }
+import server/scenarios { checkpoint, run_command, write_bytes }
 import ./main
 import ./scenes { run_all, send, sign_in, with_books, with_server }
 
@@ -42,4 +42,17 @@ test "without CATALOGERS, nobody can sign in" {
     expect send("visitor", "COLLECTIONS") == "OK 0 collections"
     expect send("visitor", "LOGIN {token}") == "ERR token nobody has that token"
   })
+}
+
+test "the server doesn't start with an approver who isn't a cataloger" {
+  scenarios.run(
+    main.main,
+    autostart: false,
+    settings: ["CATALOGERS=ann:secret-token-of-ann"],
+    () => {
+      result = run_command("--listen 127.0.0.1:8090 --approver cy")
+      expect result.exit_code == 2 and result.stdout == ""
+      expect result.stderr.contains("each --approver has to be one of the CATALOGERS")
+    },
+  )
 }

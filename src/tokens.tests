@@ -49,6 +49,15 @@ test "pasted quotes are refused, and are punctuation inside straight ones" with 
   })
 }
 
+test "other pasted quotes aren't refused, and don't make a phrase" with scenarios {
+  query = each("‘white whale’", "‹white whale›", "「white whale」")
+  books = [`1 books title="White ships" subject=Whale`, `2 books title="The white whale"`]
+  with_books(books, () => {
+    expect members("FIND {query}") == [1, 2]
+    expect send("ann", "SETS").lines()[0] == `* #1 2 records found in books by "white" AND "whale"`
+  })
+}
+
 test "in any short line, a pasted quote is refused exactly when it's outside straight ones" {
   mark = each("“", "”", "„", "«", "»")
 

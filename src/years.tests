@@ -2,7 +2,7 @@ import server/scenarios
 import ./query_text { parsed }
 import ./rejection { Rejection }
 import ./samples { every_text }
-import ./scenes { dialogue, members, send, with_books, with_dated_books }
+import ./scenes { dialogue, members, run_all, send, with_books, with_dated_books }
 
 fn rewritten(text: Str) -> Text? { parse_span(text)?.describe() }
 
@@ -104,6 +104,22 @@ test "a miswritten span is refused" with scenarios {
     expect members("FIND year:1876") == [2]
     expect members("FIND year:187*") == [1, 2]
     expect members("FIND note:1872—1904") == [3]
+  })
+}
+
+test "a space ends a span, and digits are a word like any other" with scenarios {
+  with_books(["1 books year=1872", "2 books year=1876", "3 books year=1904"], () => {
+    expect members("FIND year:1872- 1904") == [3]
+    expect members("FIND year=187*") == [1, 2]
+    run_all(["FIND year:187", "FIND year:18760"])
+    dialogue("""
+      ann> SETS
+      * #1 1 record found in books by year:1872- AND "1904"
+      * #2 2 records found in books by year="187*"
+      * #3 0 records found in books by year:"187"
+      * #4 0 records found in books by year:"18760"
+      OK 4 sets
+      """)
   })
 }
 
