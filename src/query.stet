@@ -1,4 +1,5 @@
 // What a cataloger searches for, and which records match it.
+import ./nearness { Places, are_near }
 import ./readings { Spelling, readings_of, try_readings_of }
 import ./record { Field, Record, Tag }
 import ./stars { has_star }
@@ -163,37 +164,32 @@ fn Pattern.is_in(self, words: [Text]) -> Bool {
 
   match self {
     :heading(heading) => heading == words
-    :phrase(phrase) => not starts_of(phrase, words).is_empty()
-    :near(first, second, gap) => {
-      is_followed(first, second, gap, words) or is_followed(second, first, gap, words)
-    }
+    :phrase(phrase) => any start in 0..words.size { is_at(phrase, words, start) }
+    :near(first, second, gap) => are_near(places_of(first, words), places_of(second, words), gap)
     :years(span) => words.any(word => span.words().has(word))
     :truncated(truncated) => truncated.is_in(words)
   }
 }
 
-fn is_followed(first: Words, second: Words, gap: u16, words: [Text]) -> Bool {
-  claim result == occurs_before(first, second, gap, words)
-
-  later_starts = starts_of(second, words)
-  starts_of(first, words).any(start => {
-    later_starts.any(later => 0 <= later - (start + first.size) <= gap)
-  })
-}
-
-fn starts_of(phrase: Words, words: [Text]) -> List<Size> {
-  claim every start in result { occurs_at(phrase, words, start) }
+fn places_of(phrase: Words, words: [Text]) -> Places {
+  claim every start in result.starts { occurs_at(phrase, words, start) }
   claim every start in 0..words.size {
-    if occurs_at(phrase, words, start) { result.has(start) }
+    if occurs_at(phrase, words, start) { result.starts.has(start) }
   }
+
+  claim result.ends == result.starts.map(start => start + phrase.size)
 
   var starts = List<Size>()
   for start in 0..words.size {
-    end = start + phrase.size
-    if end <= words.size and words[start..end] == phrase { starts.push(start) }
+    if is_at(phrase, words, start) { starts.push(start) }
   }
 
-  starts
+  Places { ends: starts.map(start => start + phrase.size), starts }
+}
+
+fn is_at(phrase: Words, words: [Text], start: Size) -> Bool {
+  end = start + phrase.size
+  end <= words.size and words[start..end] == phrase
 }
 
 // ## What the claims mean by a match

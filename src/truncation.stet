@@ -1,4 +1,5 @@
 // What a term matches if it has a truncated word.
+import ./nearness { Places, are_near }
 import ./query { Words }
 import ./stars { all_fit, fit_start }
 import ./words { Key }
@@ -24,10 +25,8 @@ pub fn Truncated.is_in(self, words: [Text]) -> Bool {
   match self {
     :heading(choices) => choices.readings.any(reading => fits_heading(reading, words))
       or choices.form_sizes(words).has(words.size)
-    :phrase(choices) => not choices.starts(words).is_empty()
-    :near(first, second, gap) => {
-      is_followed(first, second, gap, words) or is_followed(second, first, gap, words)
-    }
+    :phrase(choices) => any start in 0..words.size { not choices.sizes(words, start).is_empty() }
+    :near(first, second, gap) => are_near(first.places(words), second.places(words), gap)
   }
 }
 
@@ -39,29 +38,25 @@ pub fn fits_heading(reading: Words, words: [Text]) -> Bool {
     and (words.size == reading.size or reading[reading.size - 1].ends_with("*"))
 }
 
-fn is_followed(first: Choices, second: Choices, gap: u16, words: [Text]) -> Bool {
-  claim result == occurs_before(first, second, gap, words)
+fn Choices.places(self, words: [Text]) -> Places {
+  claim every start: Size { result.starts.has(start) == @occur_at(words, start) }
+  claim @have_ends(words, words.size, result.ends)
 
-  later_starts = second.starts(words)
-  not later_starts.is_empty() and first.starts(words).any(start => {
-    first.sizes(words, start)
-      .any(size => later_starts.any(later => 0 <= later - (start + size) <= gap))
-  })
-}
-
-fn Choices.starts(self, words: [Text]) -> List<Size> {
-  claim every start: Size { result.has(start) == @occur_at(words, start) }
-
-  var starts = List<Size>()
+  var places = Places {}
   for start in 0..words.size {
     invariant every each: Size {
-      starts.has(each) == (each < start and @occur_at(words, each))
+      places.starts.has(each) == (each < start and @occur_at(words, each))
     }
 
-    if not @sizes(words, start).is_empty() { starts.push(start) }
+    invariant @have_ends(words, start, places.ends)
+
+    sizes = @sizes(words, start)
+    if sizes.is_empty() { continue }
+    places.starts.push(start)
+    for size in sizes { places.ends.push(start + size) }
   }
 
-  starts
+  places
 }
 
 // Returns the number of words in each choice that's at this position.
@@ -136,6 +131,24 @@ spec fn occurs_before(first: Choices, second: Choices, gap: Int, words: [Text]) 
 
 pub spec fn Choices.occur_at(self, words: [Text], start: Int) -> Bool {
   0 <= start < words.size and any size: Size { @has_at(words, start, size) }
+}
+
+// Whether these are just the ends of the choices that start before `limit`.
+spec fn Choices.have_ends(self, words: [Text], limit: Int, ends: [Size]) -> Bool {
+  every end in ends {
+    any start: Size {
+      any size: Size {
+        start < limit and @has_at(words, start, size) and end == start + size
+      }
+    }
+  }
+    and every start: Size {
+      every size: Size {
+        if start < limit and @has_at(words, start, size) {
+          any end in ends { end == start + size }
+        }
+      }
+    }
 }
 
 pub spec fn Choices.has_at(self, words: [Text], start: Int, size: Int) -> Bool {
