@@ -7,7 +7,7 @@ import ./following {
 }
 import ./members { Members }
 import ./names { Names }
-import ./query { Pattern, Query, Term, Words, is_read_as, occurs, occurs_at }
+import ./query { Pattern, Query, Term, TextKind, Words, is_read_as, occurs, occurs_at }
 import ./readings { Spelling, try_readings_of }
 import ./record { Label, Record, RecordId }
 import ./search { have_no_space }
@@ -202,7 +202,7 @@ proof fn term_is_covered(names: Names, full: Term, short: Term, a: Term, b: Term
 }
 
 proof fn heading_is_covered(names: Names, full: Words, short: Spelling, choices: Choices) {
-  require names.has_no_chain(), has_star(short), are_choices_for(names, short, true, choices)
+  require names.has_no_chain(), has_star(short), are_choices_for(names, short, :heading, choices)
   require make_a_key(full),
     any reading: Words { is_read_as(short, reading) and is_heading_of(reading, full) }
   claim every form: Words {
@@ -211,7 +211,7 @@ proof fn heading_is_covered(names: Names, full: Words, short: Spelling, choices:
     prove every reading in choices.readings {
       if is_heading_of(reading, full) { form == full or choices.has_form(form) }
     } by {
-      name_is_reached(names, short, true, choices, reading, full, form)
+      name_is_reached(names, short, :heading, choices, reading, full, form)
     }
   }
 }
@@ -219,7 +219,7 @@ proof fn heading_is_covered(names: Names, full: Words, short: Spelling, choices:
 proof fn text_is_covered(names: Names, full: Spelling, short: Spelling, choices: Choices) {
   require names.has_no_chain(),
     text_completes(full, short),
-    are_choices_for(names, short, false, choices)
+    are_choices_for(names, short, :phrase, choices)
   claim every words: Words {
     if spells(names, full, words) { choices.has(words) }
   } by {
@@ -231,7 +231,7 @@ proof fn text_is_covered(names: Names, full: Spelling, short: Spelling, choices:
           }
         }
       } by {
-        name_is_reached(names, short, false, choices, reading, name, words)
+        name_is_reached(names, short, :phrase, choices, reading, name, words)
       }
     } else {
       prove choices.has_form(words)
@@ -243,15 +243,15 @@ proof fn text_is_covered(names: Names, full: Spelling, short: Spelling, choices:
 proof fn name_is_reached(
   names: Names,
   short: Spelling,
-  is_heading: Bool,
+  kind: TextKind,
   choices: Choices,
   reading: Words,
   name: Words,
   words: Words,
 ) {
-  require names.has_no_chain(), has_star(short), are_choices_for(names, short, is_heading, choices)
+  require names.has_no_chain(), has_star(short), are_choices_for(names, short, kind, choices)
   require choices.readings.has(reading), make_a_key(name)
-  require if is_heading {
+  require if kind is :heading {
     is_heading_of(reading, name) and is_form_of(names, words, name)
   } else {
     all_fit(reading, name) and is_reading_of(names, words, name)
@@ -262,8 +262,8 @@ proof fn name_is_reached(
   form = key_of_words(name)
   if names.mentions(form) {
     preferred = names.preferred_form(form)
-    prove matches_name(names, reading, preferred, is_heading)
+    prove matches_name(names, reading, preferred, kind)
 
-    prove is_sought_for(names, words, preferred, is_heading)
+    prove is_sought_for(names, words, preferred, kind)
   }
 }

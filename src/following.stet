@@ -1,7 +1,7 @@
 // Follows the approved cross-references, so that a search for one form of a name is for all of
 // them.
 import ./names { Names }
-import ./query { Pattern, Query, Term, Words, is_read_as }
+import ./query { Pattern, Query, Term, TextKind, Words, is_read_as }
 import ./readings { Readings, Spelling, readings_of, second_reading, try_readings_of }
 import ./stars { all_fit, fit_start, has_star }
 import ./truncation { Choices, fits_heading, has_key_of, is_heading_of }
@@ -22,8 +22,8 @@ fn follow_term(names: Names, term: Term) -> Term {
   claim if names.has_no_chain() { term_expands_to(names, term, result) }
 
   if term.tag is some(tag) and not tag.holds_names() { return term }
-  is_heading = term.asked is :heading(_)
-  if term.asked.truncated(text => follow_choices(names, text, is_heading)) is some(truncated) {
+  kind: TextKind = if term.asked is :heading(_) { :heading } else { :phrase }
+  if term.asked.truncated(text => follow_choices(names, text, kind)) is some(truncated) {
     return Term { ..term, sought: [:truncated(Box.of(truncated))] }
   }
 
@@ -87,12 +87,12 @@ pub fn words_in(key: Key) -> Words {
 
 // ## Terms that have a truncated word
 
-fn follow_choices(names: Names, text: Spelling, is_heading: Bool) -> Choices {
-  claim if names.has_no_chain() { are_choices_for(names, text, is_heading, result) }
+fn follow_choices(names: Names, text: Spelling, kind: TextKind) -> Choices {
+  claim if names.has_no_chain() { are_choices_for(names, text, kind, result) }
 
   readings = readings_of(text)
   if not has_star(text) { return follow_other_side(names, readings) }
-  Choices { readings: readings.all(), forms: forms_reached(names, readings.all(), is_heading) }
+  Choices { readings: readings.all(), forms: forms_reached(names, readings.all(), kind) }
 }
 
 // A side of a NEAR that isn't truncated stands for what it would in any other NEAR.
@@ -108,27 +108,25 @@ fn follow_other_side(names: Names, readings: Readings) -> Choices {
   Choices { readings: readings.all().filter(reading => sought.has(reading)), forms: keys.sorted() }
 }
 
-fn forms_reached(names: Names, readings: [Words], is_heading: Bool) -> List<Key> {
+fn forms_reached(names: Names, readings: [Words], kind: TextKind) -> List<Key> {
   claim if names.has_no_chain() {
     every run: Words {
-      has_key_of(result, run)
-        == any reading in readings { leads_to(names, reading, is_heading, run) }
+      has_key_of(result, run) == any reading in readings { leads_to(names, reading, kind, run) }
     }
   }
 
   // Each name is followed once, however many of its forms match.
-  matched = Set.of(readings.flat_map(reading => names_matching(names, reading, is_heading)))
-  var forms = matched.keys().flat_map(name => keys_sought_for(names, name, is_heading))
+  matched = Set.of(readings.flat_map(reading => names_matching(names, reading, kind)))
+  var forms = matched.keys().flat_map(name => keys_sought_for(names, name, kind))
   prove if names.has_no_chain() {
     every run: Words {
-      has_key_of(forms, run) == any name in matched { is_sought_for(names, run, name, is_heading) }
+      has_key_of(forms, run) == any name in matched { is_sought_for(names, run, name, kind) }
     }
   }
 
   prove if names.has_no_chain() {
     every name: Key {
-      matched.has(name)
-        == any reading in readings { matches_name(names, reading, name, is_heading) }
+      matched.has(name) == any reading in readings { matches_name(names, reading, name, kind) }
     }
   }
 
@@ -138,48 +136,46 @@ fn forms_reached(names: Names, readings: [Words], is_heading: Bool) -> List<Key>
 }
 
 // Returns their preferred forms.
-fn names_matching(names: Names, reading: Words, is_heading: Bool) -> List<Key> {
+fn names_matching(names: Names, reading: Words, kind: TextKind) -> List<Key> {
   claim if names.has_no_chain() {
-    every name: Key {
-      result.has(name) == matches_name(names, reading, name, is_heading)
-    }
+    every name: Key { result.has(name) == matches_name(names, reading, name, kind) }
   }
 
   prove every form: Key {
-    if matches_form(reading, form, is_heading) { form.starts_with(before_star(reading.join(" "))) }
+    if matches_form(reading, form, kind) { form.starts_with(before_star(reading.join(" "))) }
   } by {
     matches_start_alike(reading, form.parts(' '))
     parts_rejoin(form, form.parts(' '), " ")
   }
 
   names.starting_with(key_of_words(reading).cut('*').0)
-    .filter(
-      pair => fits_form(reading, pair.0, is_heading) or fits_form(reading, pair.1, is_heading)
-    )
+    .filter(pair => fits_form(reading, pair.0, kind) or fits_form(reading, pair.1, kind))
     .map(pair => pair.1)
 }
 
-fn fits_form(reading: Words, form: Key, is_heading: Bool) -> Bool {
-  claim result == matches_form(reading, form, is_heading)
+fn fits_form(reading: Words, form: Key, kind: TextKind) -> Bool {
+  claim result == matches_form(reading, form, kind)
 
   words = words_in(form)
-  if is_heading {
-    fits_heading(reading, words)
-  } else {
-    words.size == reading.size and fit_start(reading, words)
+  match kind {
+    :heading => fits_heading(reading, words)
+    :phrase => words.size == reading.size and fit_start(reading, words)
   }
 }
 
 // Returns what would be sought if one of the name's approved forms were typed in full.
-fn keys_sought_for(names: Names, name: Key, is_heading: Bool) -> List<Key> {
+fn keys_sought_for(names: Names, name: Key, kind: TextKind) -> List<Key> {
   claim if names.has_no_chain() {
     every run: Words {
-      has_key_of(result, run) == is_sought_for(names, run, name, is_heading)
+      has_key_of(result, run) == is_sought_for(names, run, name, kind)
     }
   }
 
-  if is_heading { return names.all_forms(name) }
-  names.all_forms(name) + second_readings(names, name).map(words => key_of_words(words))
+  match kind {
+    :heading => names.all_forms(name)
+    :phrase =>
+      names.all_forms(name) + second_readings(names, name).map(words => key_of_words(words))
+  }
 }
 
 // ## What the claims mean by following
@@ -202,9 +198,10 @@ pub spec fn term_expands_to(names: Names, term: Term, followed: Term) -> Bool {
   if term.tag is not none | some(:author | :subject) { return followed == term }
   if followed != (Term { ..term, sought: followed.sought }) { return false }
   if term.asked.has_star() {
+    kind: TextKind = if term.asked is :heading(_) { :heading } else { :phrase }
     return term.asked.is_sought_by(
       followed.sought,
-      (text, choices) => are_choices_for(names, text, term.asked is :heading(_), choices),
+      (text, choices) => are_choices_for(names, text, kind, choices),
     )
   }
 
@@ -223,7 +220,7 @@ pub spec fn term_expands_to(names: Names, term: Term, followed: Term) -> Bool {
 pub spec fn are_choices_for(
   names: Names,
   text: Spelling,
-  is_heading: Bool,
+  kind: TextKind,
   choices: Choices,
 ) -> Bool {
   opaque
@@ -231,7 +228,7 @@ pub spec fn are_choices_for(
     every words: Words { choices.readings.has(words) == is_read_as(text, words) }
       and every run: Words {
         choices.has_form(run)
-          == any reading in choices.readings { leads_to(names, reading, is_heading, run) }
+          == any reading in choices.readings { leads_to(names, reading, kind, run) }
       }
   } else {
     try_readings_of(text) is some(readings) and are_plain_choices(names, readings, choices)
@@ -252,36 +249,35 @@ pub spec fn are_plain_choices(names: Names, text: Readings, choices: Choices) ->
 }
 
 // The run of words is sought for a name that the truncated reading matches.
-pub spec fn leads_to(names: Names, reading: Words, is_heading: Bool, run: Words) -> Bool {
+pub spec fn leads_to(names: Names, reading: Words, kind: TextKind, run: Words) -> Bool {
   any name: Key {
-    matches_name(names, reading, name, is_heading) and is_sought_for(names, run, name, is_heading)
+    matches_name(names, reading, name, kind) and is_sought_for(names, run, name, kind)
   }
 }
 
-pub spec fn matches_name(names: Names, reading: Words, preferred: Key, is_heading: Bool) -> Bool {
+pub spec fn matches_name(names: Names, reading: Words, preferred: Key, kind: TextKind) -> Bool {
   opaque
   any form: Key {
     names.mentions(form)
-      and matches_form(reading, form, is_heading)
+      and matches_form(reading, form, kind)
       and names.preferred_form(form) == preferred
   }
 }
 
-pub spec fn matches_form(reading: Words, form: Key, is_heading: Bool) -> Bool {
+pub spec fn matches_form(reading: Words, form: Key, kind: TextKind) -> Bool {
   opaque
-  if is_heading {
-    is_heading_of(reading, form.parts(' '))
-  } else {
-    all_fit(reading, form.parts(' '))
+  match kind {
+    :heading => is_heading_of(reading, form.parts(' '))
+    :phrase => all_fit(reading, form.parts(' '))
   }
 }
 
-pub spec fn is_sought_for(names: Names, run: Words, form: Key, is_heading: Bool) -> Bool {
+pub spec fn is_sought_for(names: Names, run: Words, form: Key, kind: TextKind) -> Bool {
   opaque
   (any key: Key {
     key == run.join(" ") and names.preferred_form(key) == names.preferred_form(form)
   })
-    or (not is_heading and any text: Text {
+    or (kind is :phrase and any text: Text {
       names.is_written_as(form, text)
         and second_reading(text) is some(words)
         and run.join(" ") == words.join(" ")

@@ -17,6 +17,12 @@ pub type Pattern =
   | years(Box<Span>)              // It's a year in the span.
   | truncated(Box<Truncated>)     // It matches a term that has a truncated word.
 
+// How one of a term's texts is matched. They differ in just two ways: only a phrase has a second
+// reading, and only a heading whose last word is truncated may stop short of a name form's end.
+pub type TextKind =
+  | heading  // It's all of a field.
+  | phrase   // It's a run of a field's words, as each side of a NEAR is too.
+
 // A pattern as it was typed, before its apostrophes are read. A heading has just one reading.
 pub type Asked =
   | heading(Words)

@@ -5,7 +5,7 @@ import ./following {
 }
 import ./members { Members }
 import ./names { Names }
-import ./query { Query, Term, Words }
+import ./query { Query, Term, TextKind, Words }
 import ./readings { Readings, Spelling, try_readings_of }
 import ./record { Label, Record, RecordId }
 import ./search
@@ -144,11 +144,12 @@ proof fn same_truncated_matches(names: Names, first: Term, second: Term, a: Term
 
   if a != b and (a.sought, b.sought) is ([:truncated(x)], [:truncated(y)]) {
     match (first.asked, second.asked, x.value, y.value) {
-      (:heading(p), :heading(q), :heading(c), :heading(d)) => same_choices(names, p, q, true, c, d)
-      (:phrase(p), :phrase(q), :phrase(c), :phrase(d)) => same_choices(names, p, q, false, c, d)
+      (:heading(p), :heading(q), :heading(c), :heading(d)) =>
+        same_choices(names, p, q, :heading, c, d)
+      (:phrase(p), :phrase(q), :phrase(c), :phrase(d)) => same_choices(names, p, q, :phrase, c, d)
       (:near(p, r, _), :near(q, s, _), :near(c, e, _), :near(d, f, _)) => {
-        same_choices(names, p, q, false, c, d)
-        same_choices(names, r, s, false, e, f)
+        same_choices(names, p, q, :phrase, c, d)
+        same_choices(names, r, s, :phrase, e, f)
       }
       else => {}
     }
@@ -159,13 +160,12 @@ proof fn same_choices(
   names: Names,
   first: Spelling,
   second: Spelling,
-  is_heading: Bool,
+  kind: TextKind,
   a: Choices,
   b: Choices,
 ) {
   require names.has_no_chain(), first == second or spell_the_same_name(names, first, second)
-  require are_choices_for(names, first, is_heading, a),
-    are_choices_for(names, second, is_heading, b)
+  require are_choices_for(names, first, kind, a), are_choices_for(names, second, kind, b)
   claim every run: List<Text> { a.has_form(run) == b.has_form(run) }
   claim if has_star(first) {
     every words: Words { a.readings.has(words) == b.readings.has(words) }
@@ -184,8 +184,8 @@ proof fn same_choices(
       }
     }
 
-    forms_have_plain_readings(names, first, is_heading, a)
-    forms_have_plain_readings(names, second, is_heading, b)
+    forms_have_plain_readings(names, first, kind, a)
+    forms_have_plain_readings(names, second, kind, b)
   }
 }
 
@@ -205,13 +205,8 @@ proof fn form_is_shared(
   claim if a.has_form(run) { b.has_form(run) }
 }
 
-proof fn forms_have_plain_readings(
-  names: Names,
-  text: Spelling,
-  is_heading: Bool,
-  choices: Choices,
-) {
-  require not has_star(text), are_choices_for(names, text, is_heading, choices)
+proof fn forms_have_plain_readings(names: Names, text: Spelling, kind: TextKind, choices: Choices) {
+  require not has_star(text), are_choices_for(names, text, kind, choices)
   claim every run: List<Text> { choices.has(run) == choices.has_form(run) } by {
     prove every reading in choices.readings {
       if all_fit(reading, run) { reading == run }
