@@ -2,13 +2,11 @@
 // are run again on that one record, each with the text that the record had at the time.
 import ./catalog { Catalog }
 import ./merges { has_changed_since, kept_as_of }
-import ./query { Matcher, Pattern, Query, Term }
+import ./query { Matcher, Query, Term }
 import ./query_text { describe, describe_term }
-import ./readings { Readings, Spelling, readings_of }
 import ./record { RecordId }
 import ./rejection { Rejection }
 import ./sets { Origin, SetNumber, Sets }
-import ./truncation { Choices }
 
 // Returns lines that go back from the set to the searches that found the record.
 pub fn explain(catalog: Catalog, sets: Sets, number: SetNumber, id: RecordId) -> List<Text> {
@@ -86,7 +84,7 @@ fn reasons_for_match(query: Query, edit matcher: Matcher) -> List<Text> {
 }
 
 fn reason_for_term(term: Term, edit matcher: Matcher) -> Text {
-  (first, both) = own_readings(term)
+  (first, both) = term.own_readings()
   if describe_match(Term { ..term, sought: first }, edit matcher) is some(text) { return text }
   if describe_match(Term { ..term, sought: both }, edit matcher) is some(text) {
     return "{text} with apostrophes left out"
@@ -94,27 +92,6 @@ fn reason_for_term(term: Term, edit matcher: Matcher) -> Text {
 
   text = describe_match(term, edit matcher) else panic("the term matches the record")
   "{text} through a cross-reference"
-}
-
-// Returns the patterns for the first reading of the term's texts, and those for either reading.
-fn own_readings(term: Term) -> (List<Pattern>, List<Pattern>) {
-  if term.sought is [:truncated(truncated)] {
-    first = truncated.map(choices => Choices { readings: choices.readings.first_items(1) })
-    either = truncated.map(choices => Choices { readings: choices.readings })
-    return ([:truncated(Box.of(first))], [:truncated(Box.of(either))])
-  }
-
-  // A second reading wasn't always sought, as when the first was an approved form.
-  both = term.asked.patterns(text => untruncated_readings(term, text).all())
-  (
-    term.asked.patterns(text => [untruncated_readings(term, text).first]),
-    both.filter(pattern => term.sought.has(pattern)),
-  )
-}
-
-// An earlier build saved some texts as they were typed, when any `*` was punctuation.
-fn untruncated_readings(term: Term, text: Spelling) -> Readings {
-  readings_of(Spelling(text.map(part => part.replace("*", " "))), term.folding)
 }
 
 fn describe_match(term: Term, edit matcher: Matcher) -> Text? {

@@ -1,5 +1,6 @@
 import server/scenarios
 import ./members { Members }
+import ./readings { Spelling }
 import ./record { Record, Tag }
 import ./samples { book_with, titled }
 import ./scenes { approve, dialogue, run_all, send, with_duplicates, with_library }

@@ -22,18 +22,21 @@ fn follow_term(names: Names, term: Term) -> Term {
   claim if names.has_no_chain() { term_expands_to(names, term, result) }
 
   if term.tag is some(tag) and not tag.holds_names() { return term }
-  kind: TextKind = if term.asked is :heading(_) { :heading } else { :phrase }
-  if term.asked.truncated(text => follow_choices(names, text, kind)) is some(truncated) {
-    return Term { ..term, sought: [:truncated(Box.of(truncated))] }
-  }
-
-  sought: List<Pattern> = if term.asked is :heading(words) {
-    forms_of(names, words).map(form => Pattern.heading(form))
-  } else {
-    term.asked.patterns(spelling => follow_readings(names, readings_of(spelling)))
-  }
+  sought = term.asked.sought_by(
+    ways: (text, kind) => follow_text(names, text, kind),
+    choices: (text, kind) => follow_choices(names, text, kind),
+  )
 
   Term { ..term, sought }
+}
+
+// ## Terms that have no truncated word
+
+fn follow_text(names: Names, text: Spelling, kind: TextKind) -> List<Words> {
+  match kind {
+    :heading => forms_of(names, text)
+    :phrase => follow_readings(names, readings_of(text))
+  }
 }
 
 // A text whose first reading is an approved form stands for that name alone. If it kept its own

@@ -1,6 +1,6 @@
 // What a cataloger searches for, and which records match it.
 import ./nearness { Places, are_near }
-import ./readings { Spelling, readings_of, try_readings_of }
+import ./readings { Readings, Spelling, readings_of, try_readings_of }
 import ./record { Field, Record, Tag }
 import ./stars { has_star }
 import ./truncation { Choices, Truncated }
@@ -9,7 +9,16 @@ import ./years { Span }
 
 pub type Words = List<Text> where it.size >= 1
 
-// The boxes keep every pattern small, since their memory counts toward a cataloger's quota.
+// What a term looks for in a field. It has one of two shapes, which mean the same by a heading, a
+// phrase and a NEAR:
+// - A plain term has a pattern for each way to read it, and compares whole words.
+// - A term with a `*` has one `truncated` pattern, which holds all the choices for each text. A
+//   stem may lead to thousands of name forms, too many to try one by one or to pair up in a NEAR.
+//
+// Plain terms can't take the second shape too. Saved sets hold them in the first, RECALL compares
+// steps as they were saved, and their size counts toward a cataloger's quota, which is also why
+// there are boxes. So `Asked.sought_by` alone chooses a shape. After that, only matching a field,
+// `Term.own_readings` and the choice of index words in search.stet look at it.
 pub type Pattern =
   | heading(Words)                // The field has just these words.
   | phrase(Words)                 // It has them in order, with nothing between them.
@@ -30,24 +39,31 @@ pub type Asked =
   | near(Spelling, Spelling, gap: u16)
   | years(Box<Span>)
 
-// Returns a pattern for each way to read the phrase, or each way to read both sides of a NEAR.
-pub inline fn Asked.patterns(self, ways: fn(Spelling) -> List<Words>) -> List<Pattern> {
-  match self {
-    :heading(words) => [:heading(words)]
-    :phrase(spelling) => ways(spelling).map(words => Pattern.phrase(words))
-    :near(first, second, gap) => pairs(ways(first), ways(second), gap)
-    :years(span) => [:years(span)]
+// Returns the patterns for all that its texts stand for. That's given by `choices` if any of its
+// words is truncated, and otherwise by `ways`.
+pub inline fn Asked.sought_by(
+  self,
+  ways: fn(Spelling, TextKind) -> List<Words>,
+  choices: fn(Spelling, TextKind) -> Choices,
+) -> List<Pattern> {
+  truncated: Truncated = match self {
+    :heading(words) if has_star(words) => :heading(choices(words, :heading))
+    :phrase(text) if has_star(text) => :phrase(choices(text, :phrase))
+    :near(first, second, gap) if has_star(first) or has_star(second) =>
+      :near(choices(first, :phrase), choices(second, :phrase), gap)
+    else => return @plain_patterns(ways)
   }
+
+  [:truncated(Box.of(truncated))]
 }
 
-// Returns none unless a word is truncated.
-pub inline fn Asked.truncated(self, choices: fn(Spelling) -> Choices) -> Truncated? {
+// Returns a pattern for each way to read the text, or each way to read both sides of a NEAR.
+inline fn Asked.plain_patterns(self, ways: fn(Spelling, TextKind) -> List<Words>) -> List<Pattern> {
   match self {
-    :heading(words) if has_star(words) => :heading(choices(words))
-    :phrase(text) if has_star(text) => :phrase(choices(text))
-    :near(first, second, gap) if has_star(first) or has_star(second) =>
-      :near(choices(first), choices(second), gap)
-    else => none
+    :heading(heading) => ways(heading, :heading).map(words => Pattern.heading(words))
+    :phrase(text) => ways(text, :phrase).map(words => Pattern.phrase(words))
+    :near(first, second, gap) => pairs(ways(first, :phrase), ways(second, :phrase), gap)
+    :years(span) => [:years(span)]
   }
 }
 
@@ -76,14 +92,34 @@ pub data Term {
 pub fn Term.new(tag: Tag?, asked: Asked) -> Term {
   claim result.tag == tag and result.asked == asked and result.seeks_own_readings()
 
-  sought: List<Pattern> = match asked.truncated(text => Choices {
-    readings: readings_of(text).all(),
-  }) {
-    some(truncated) => [:truncated(Box.of(truncated))]
-    none => asked.patterns(text => readings_of(text).all())
-  }
+  sought = asked.sought_by(
+    ways: (text, kind) => if kind is :heading { [text] } else { readings_of(text).all() },
+    choices: (text, _) => Choices { readings: readings_of(text).all() },
+  )
 
   Term { tag, asked, sought, folding: latest_folding }
+}
+
+// Leaves out what cross-references added. Returns the patterns for the first reading of the term's
+// texts, and those for either reading.
+pub fn Term.own_readings(self) -> (List<Pattern>, List<Pattern>) {
+  if @sought is [:truncated(truncated)] {
+    first = truncated.map(choices => Choices { readings: choices.readings.first_items(1) })
+    either = truncated.map(choices => Choices { readings: choices.readings })
+    return ([:truncated(Box.of(first))], [:truncated(Box.of(either))])
+  }
+
+  // A second reading wasn't always sought, as when the first was an approved form.
+  both = @asked.plain_patterns((text, _) => @plain_readings(text).all())
+  (
+    @asked.plain_patterns((text, _) => [@plain_readings(text).first]),
+    both.filter(pattern => @sought.has(pattern)),
+  )
+}
+
+// An earlier build saved some texts as they were typed, when any `*` was punctuation.
+fn Term.plain_readings(self, text: Spelling) -> Readings {
+  readings_of(Spelling(text.map(part => part.replace("*", " "))), @folding)
 }
 
 pub type Query = term(Term) | all_of(List<Query>) | any_of(List<Query>) | without(Query)

@@ -1,4 +1,4 @@
-// What a term matches if it has a truncated word.
+// What a term matches if it has a truncated word. `Pattern` says why it has a shape of its own.
 import ./nearness { Places, are_near }
 import ./query { Words }
 import ./stars { all_fit, fit_start }
