@@ -18,14 +18,24 @@ pub fn WordRange.has(self, word: Str) -> Bool {
   }
 }
 
-// The ways that texts have been cut into words. A saved set is explained by running its query
-// again, so don't change what one of these does. Add another, and make it the latest.
-pub table Folding | folds_rare_letters: Bool | sets_signs_apart: Bool | respells: Bool {
-  common_letters  | false                    | false                  | false
-  all_letters     | true                     | false                  | false
-  signs_apart     | true                     | true                   | false
-  respelled       | true                     | true                   | true
+// The ways that texts have been cut into words, oldest first. A saved set is explained by running
+// its query again, so never change what one of these does. Add another, and make it the latest.
+pub type Folding =
+  | common_letters  // This ignored just the case and accents that the library's folding does.
+  | all_letters  // This ignored them in every script.
+  | signs_apart  // This kept signs, and more unspaced scripts, from joining their neighbors.
+  | respelled  // This read þ as th, and rejoined a letter whose parts an accent had kept apart.
+
+// Each change that a folding made, which all the later ones keep.
+table Change        | since: Folding {
+  fold_rare_letters | :all_letters
+  set_signs_apart   | :signs_apart
+  cut_rarer_scripts | :signs_apart
+  spell_out_thorn   | :respelled
+  rejoin_letters    | :respelled
 }
+
+fn Folding.has(self, change: Change) -> Bool { Int(self) >= Int(change.since) }
 
 pub const latest_folding: Folding = :respelled
 
@@ -80,7 +90,7 @@ fn folded(text: Str, folding: Folding) -> Text {
   var kept = ""
   for char in text.chars {
     if is_romanized_sign(char) or unicode.is_default_ignorable(char) { continue }
-    if folding.sets_signs_apart and is_symbol(char) {
+    if folding.has(:set_signs_apart) and is_symbol(char) {
       // Normalizing spells out a sign such as № or ½, which would then join the word beside it.
       kept.add(if is_trademark(char) { " " } else { " {char} " })
     } else {
@@ -89,11 +99,11 @@ fn folded(text: Str, folding: Folding) -> Text {
   }
 
   by_library = text_search.fold(unicode.nfkc(kept))
-  if by_library.is_ascii() or not folding.folds_rare_letters { return by_library }
+  if by_library.is_ascii() or not folding.has(:fold_rare_letters) { return by_library }
   plain = fold_the_rest(by_library, folding)
 
   // An accent that's now gone may have kept a letter's parts from joining, as two Hangul jamo.
-  if folding.respells { unicode.nfc(plain) } else { plain }
+  if folding.has(:rejoin_letters) { unicode.nfc(plain) } else { plain }
 }
 
 // Fractions and circled numbers count, but a raised or lowered digit is part of its word.
@@ -116,7 +126,11 @@ fn fold_the_rest(text: Str, folding: Folding) -> Text {
     // Normalizing can bring out a sign that was part of another character.
     if is_accent(char) or is_romanized_sign(char) { continue }
     letter = unicode.fold_char(char)
-    if letter == 'þ' and folding.respells { kept.add("th") } else { kept.push_char(letter) }
+    if letter == 'þ' and folding.has(:spell_out_thorn) {
+      kept.add("th")
+    } else {
+      kept.push_char(letter)
+    }
   }
 
   kept
@@ -148,7 +162,7 @@ fn role_of(char: Char, folding: Folding) -> Role {
   // These scripts put no spaces between words, so a word is found as a phrase of characters.
   match unicode.script(char) {
     :han | :hiragana | :katakana | :thai | :lao | :khmer | :myanmar => :whole_word
-    _ if not folding.sets_signs_apart => :part_of_word
+    _ if not folding.has(:cut_rarer_scripts) => :part_of_word
     :bopomofo | :yi | :tangut | :nushu | :khitan_small_script => :whole_word
     :tai_tham | :javanese | :balinese => :whole_word
     else => if is_shared_by_unspaced_scripts(char) { :whole_word } else { :part_of_word }
