@@ -9,17 +9,22 @@ import ./words { Key, WordRange, key_of, key_of_words, words_of }
 // The number of changes that have been made to records. It names the catalog as it was then.
 pub type Version = Size
 
-// A record as the change numbered `version` left it. A withdrawn one keeps its last text, since
-// sets may still list it. A merged one counts as withdrawn, which keeps it out of searches.
+// A record as the change numbered `version` left it. One that's withdrawn or merged is left out
+// of searches, but keeps its last text, since sets may still list it.
 pub data Entry {
   record: Record,
   version: Version,
-  is_withdrawn: Bool,
+  is_withdrawn_or_merged: Bool,
   merged_into: RecordId? = none,  // as MERGE named it, even if that record has been merged since
-} where merged_into is none or is_withdrawn
+} where merged_into is none or is_withdrawn_or_merged
+
+// The field was saved under this name before records could be merged.
+pub Entry is store.Row { is_withdrawn_or_merged as "is_withdrawn" }
+
+pub fn Entry.is_withdrawn(self) -> Bool { @is_withdrawn_or_merged and @merged_into is none }
 
 pub spec fn Entry.is_in(self, collection: Str) -> Bool {
-  not @is_withdrawn and @record.collection == collection
+  not @is_withdrawn_or_merged and @record.collection == collection
 }
 
 pub data EntryIndexes {
@@ -49,12 +54,12 @@ spec fn EntryIndexes.has_words(self, collection: Text, words: [Text], tag: Tag) 
 EntryIndexes is store.Indexes<RecordId, Entry> {
   fn add_keys(edit self, _id: RecordId, entry: Entry) {
     // A record is listed under its collection, and under every word of every field.
-    claim entry.is_withdrawn or @collection.has(entry.record.collection)
-    claim entry.is_withdrawn or every field in entry.record.fields {
+    claim entry.is_withdrawn_or_merged or @collection.has(entry.record.collection)
+    claim entry.is_withdrawn_or_merged or every field in entry.record.fields {
       @has_words(entry.record.collection, words_of(field.text), field.tag)
     }
 
-    if entry.is_withdrawn { return }
+    if entry.is_withdrawn_or_merged { return }
     collection = entry.record.collection
     @collection.add(collection)
     for field in entry.record.fields {
@@ -135,7 +140,7 @@ pub fn Catalog.as_of(self, id: RecordId, version: Version) -> Entry? {
 
 // ## Collections
 
-// A collection exists for as long as it has a record that isn't withdrawn.
+// A collection exists for as long as it has a record that isn't withdrawn or merged.
 pub fn Catalog.collections(self) -> List<Label> {
   var names = List<Label>()
   loop {
@@ -275,7 +280,7 @@ pub fn Catalog.add(edit self, id: RecordId, record: Record) {
   claim every other: RecordId { @merged_into(other) == (old self).merged_into(other) }
 
   if @entries.has(id) { fail Rejection(:exists, "there is already a record {id}") }
-  @write(id, record, is_withdrawn: false)
+  @write(id, record, is_withdrawn_or_merged: false)
 }
 
 // This also brings back a record that was withdrawn or merged.
@@ -288,12 +293,12 @@ pub fn Catalog.replace(edit self, id: RecordId, record: Record) {
     succeeds
       and @entries.row(id) is some(entry)
       and entry.record == record
-      and not entry.is_withdrawn
+      and not entry.is_withdrawn()
       and entry.merged_into is none
   }
 
   _ = @get(id)
-  @write(id, record, is_withdrawn: false)
+  @write(id, record, is_withdrawn_or_merged: false)
 }
 
 pub fn Catalog.withdraw(edit self, id: RecordId) {
@@ -302,7 +307,7 @@ pub fn Catalog.withdraw(edit self, id: RecordId) {
 
   entry = @get(id)
   check_unmerged(id, entry)
-  if not entry.is_withdrawn { @write(id, entry.record, is_withdrawn: true) }
+  if not entry.is_withdrawn() { @write(id, entry.record, is_withdrawn_or_merged: true) }
 }
 
 pub fn Catalog.merge(edit self, duplicate: RecordId, kept: RecordId) {
@@ -313,7 +318,7 @@ pub fn Catalog.merge(edit self, duplicate: RecordId, kept: RecordId) {
       and (old @entries).row(kept) is some(second)
       and first.merged_into is none
       and second.merged_into is none
-      and not second.is_withdrawn)
+      and not second.is_withdrawn())
 
   // A merge changes only the duplicate, and a refused one changes nothing.
   claim if succeeds {
@@ -326,8 +331,8 @@ pub fn Catalog.merge(edit self, duplicate: RecordId, kept: RecordId) {
   if duplicate == kept { fail Rejection(:conflict, "those are the same record") }
   check_unmerged(duplicate, entry)
   check_unmerged(kept, kept_entry)
-  if kept_entry.is_withdrawn { fail Rejection(:conflict, "record {kept} is withdrawn") }
-  @write(duplicate, entry.record, is_withdrawn: true, merged_into: kept)
+  if kept_entry.is_withdrawn() { fail Rejection(:conflict, "record {kept} is withdrawn") }
+  @write(duplicate, entry.record, is_withdrawn_or_merged: true, merged_into: kept)
 }
 
 fn check_unmerged(id: RecordId, entry: Entry) {
@@ -340,10 +345,10 @@ fn Catalog.write(
   edit self,
   id: RecordId,
   record: Record,
-  is_withdrawn: Bool,
+  is_withdrawn_or_merged: Bool,
   merged_into: RecordId? = none,
 ) {
   if @entries.get(id) is some(earlier) { @superseded.insert((id, earlier.version), earlier) }
   @version += 1
-  @entries.put(id, Entry { record, version: @version, is_withdrawn, merged_into })
+  @entries.put(id, Entry { record, version: @version, is_withdrawn_or_merged, merged_into })
 }

@@ -13,7 +13,7 @@ test "a record can be read as it was in any earlier catalog" {
 
   seen = List.filled_by(7, version => match catalog.as_of(1, version) {
     none => "absent"
-    some(entry) if entry.is_withdrawn => "withdrawn"
+    some(entry) if entry.is_withdrawn() => "withdrawn"
     some(entry) => "{entry.record.fields[0].text}"
   })
 

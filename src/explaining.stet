@@ -46,7 +46,7 @@ fn admitted(catalog: Catalog, origin: Origin, id: RecordId, holders: Set<SetNumb
     :search(collections, query, version) => {
       entry = catalog.as_of(id, version) else return false
       collections.has(entry.record.collection)
-        and not entry.is_withdrawn
+        and not entry.is_withdrawn_or_merged
         and query.matches(entry.record)
     }
     :narrowing(of, query, version) =>

@@ -20,7 +20,7 @@ pub fn agree(offered: [Text]) -> Format {
 pub fn Format.line(self, id: RecordId, kept: Kept) -> Text {
   var number = "{id}"
   if kept.id != id { number.add(" (merged into {kept.id})") }
-  if kept.entry.is_withdrawn { number.add(" (withdrawn)") }
+  if kept.entry.is_withdrawn() { number.add(" (withdrawn)") }
   match self {
     :brief => "{number} {brief_text(kept.entry.record)}"
     :tagged => "{number} {tagged_text(kept.entry.record)}"
@@ -38,7 +38,7 @@ fn tagged_text(record: Record) -> Text {
 }
 
 fn json_text(id: RecordId, kept: Kept) -> Text {
-  var object = json.object().put("id", id).put("withdrawn", kept.entry.is_withdrawn)
+  var object = json.object().put("id", id).put("withdrawn", kept.entry.is_withdrawn())
   if kept.id != id { object = object.put("merged_into", kept.id) }
   object
     .put("collection", kept.entry.record.collection)

@@ -33,7 +33,12 @@ test "JSON keeps the fields apart and in order" {
     record.Field { tag: :title, text: `"Ça"` },
     record.Field { tag: :year, text: "1999" },
   ]
-  entry = Entry { record: Record { collection: "books", fields }, version: 1, is_withdrawn: false }
+  entry = Entry {
+    record: Record { collection: "books", fields },
+    version: 1,
+    is_withdrawn_or_merged: false,
+  }
+
   expect Format.json.line(7, Kept { id: 7, entry })
     == `{"id":7,"withdrawn":false,"collection":"books","fields":[{"tag":"title","text":"\"Ça\""},{"tag":"year","text":"1999"}]}`
 }

@@ -14,7 +14,7 @@ import ./words { Key, WordRange, latest_folding }
 pub spec fn is_found(catalog: Catalog, collections: [Label], query: Query, id: RecordId) -> Bool {
   catalog.entries.row(id) is some(entry)
     and collections.has(entry.record.collection)
-    and not entry.is_withdrawn
+    and not entry.is_withdrawn()
     and entry.merged_into is none
     and query.is_true_of(entry.record)
 }
@@ -41,7 +41,7 @@ fn confirm(catalog: Catalog, collections: [Label], query: Query, proposed: Membe
   proposed.filter(id => {
     entry = catalog.member(id)
     collections.has(entry.record.collection)
-      and not entry.is_withdrawn
+      and not entry.is_withdrawn_or_merged
       and query.matches(entry.record)
   })
 }
