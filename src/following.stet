@@ -114,7 +114,7 @@ fn follow_other_side(names: Names, readings: Readings) -> Choices {
 fn forms_reached(names: Names, readings: [Words], kind: TextKind) -> List<Key> {
   claim if names.has_no_chain() {
     every run: Words {
-      has_key_of(result, run) == any reading in readings { leads_to(names, reading, kind, run) }
+      has_key_of(result, run) == any reading in readings { reaches(names, reading, kind, run) }
     }
   }
 
@@ -231,7 +231,7 @@ pub spec fn are_choices_for(
     every words: Words { choices.readings.has(words) == is_read_as(text, words) }
       and every run: Words {
         choices.has_form(run)
-          == any reading in choices.readings { leads_to(names, reading, kind, run) }
+          == any reading in choices.readings { reaches(names, reading, kind, run) }
       }
   } else {
     try_readings_of(text) is some(readings) and are_plain_choices(names, readings, choices)
@@ -252,7 +252,7 @@ pub spec fn are_plain_choices(names: Names, text: Readings, choices: Choices) ->
 }
 
 // The run of words is sought for a name that the truncated reading matches.
-pub spec fn leads_to(names: Names, reading: Words, kind: TextKind, run: Words) -> Bool {
+pub spec fn reaches(names: Names, reading: Words, kind: TextKind, run: Words) -> Bool {
   any name: Key {
     matches_name(names, reading, name, kind) and is_sought_for(names, run, name, kind)
   }

@@ -71,7 +71,7 @@ pub fn Names.new() -> Names {
   Names {}
 }
 
-pub spec fn Names.leads_to(self, variant: Key, preferred: Key) -> Bool {
+pub spec fn Names.is_variant_of(self, variant: Key, preferred: Key) -> Bool {
   @approved.row(variant) is some(reference) and reference.preferred.key == preferred
 }
 
@@ -134,7 +134,7 @@ pub fn Names.written_forms(self, form: Key) -> List<Text> {
 // Returns the variant and the preferred form of each approved cross-reference in which either
 // begins with `start`.
 pub fn Names.starting_with(self, start: Key) -> List<(Key, Key)> {
-  claim every pair in result { @leads_to(pair.0, pair.1) }
+  claim every pair in result { @is_variant_of(pair.0, pair.1) }
   claim every variant: Key {
     if @approved.row(variant) is some(reference)
         and (variant.starts_with(start) or reference.preferred.key.starts_with(start)) {
@@ -201,7 +201,7 @@ pub fn Names.retract(edit self, reference: Reference) {
 
   // Once that's confirmed, no search follows it and nobody can approve it.
   claim if succeeds {
-    not @leads_to(reference.variant.key, reference.preferred.key)
+    not @is_variant_of(reference.variant.key, reference.preferred.key)
       and @proposals.row((reference.variant.key, reference.preferred.key)) is none
   }
 

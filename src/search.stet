@@ -119,7 +119,7 @@ data FieldIndex { catalog: read Catalog, collection: read Label, tag: Tag? }
 fn FieldIndex.plan_pattern(self, pattern: Pattern) -> List<Lookup> {
   claim every words: List<Text> {
     if have_no_space(words) and occurs(pattern, words) {
-      any lookup in result { @leads_to(lookup, words) }
+      any lookup in result { @finds(lookup, words) }
     }
   }
 
@@ -134,7 +134,7 @@ fn FieldIndex.plan_pattern(self, pattern: Pattern) -> List<Lookup> {
 fn FieldIndex.plan_truncated(self, truncated: Truncated) -> List<Lookup> {
   claim every words: List<Text> {
     if have_no_space(words) and truncated.occurs(words) {
-      any lookup in result { @leads_to(lookup, words) }
+      any lookup in result { @finds(lookup, words) }
     }
   } by {
     truncation.each_side_occurs(truncated, words)
@@ -152,7 +152,7 @@ fn FieldIndex.plan_truncated(self, truncated: Truncated) -> List<Lookup> {
 fn FieldIndex.plan_choices(self, choices: Choices) -> List<Lookup> {
   claim every words: List<Text> {
     if have_no_space(words) and any start in 0..words.size { choices.occur_at(words, start) } {
-      any lookup in result { @leads_to(lookup, words) }
+      any lookup in result { @finds(lookup, words) }
     }
   }
 
@@ -165,7 +165,7 @@ fn FieldIndex.plan_choices(self, choices: Choices) -> List<Lookup> {
 
 fn FieldIndex.plan_reading(self, reading: Words) -> Lookup {
   claim every run: List<Text> {
-    if all_fit(reading, run) { @leads_to(result, run) }
+    if all_fit(reading, run) { @finds(result, run) }
   }
 
   @rarest(reading.map(word => range_of(word)))
@@ -173,7 +173,7 @@ fn FieldIndex.plan_reading(self, reading: Words) -> Lookup {
 
 fn FieldIndex.plan_form(self, form: Key) -> Lookup {
   claim every run: List<Text> {
-    if run.size >= 1 and have_no_space(run) and form == run.join(" ") { @leads_to(result, run) }
+    if run.size >= 1 and have_no_space(run) and form == run.join(" ") { @finds(result, run) }
   }
 
   @rarest_word(words_in(form))
@@ -196,7 +196,7 @@ fn FieldIndex.rarest(self, ranges: [WordRange]) -> Lookup {
 }
 
 // Whether the lookup finds a field that has these words.
-spec fn FieldIndex.leads_to(self, lookup: Lookup, words: [Text]) -> Bool {
+spec fn FieldIndex.finds(self, lookup: Lookup, words: [Text]) -> Bool {
   lookup.tag == @tag and any word in words { lookup.words.has(word) }
 }
 

@@ -50,10 +50,9 @@ spec fn spell_the_same_name(names: Names, first: Spelling, second: Spelling) -> 
 // They're the same form, or one is an approved variant of the other, or both are of a third.
 spec fn is_same_name(names: Names, first: Words, second: Words) -> Bool {
   (a, b) = (key_of_words(first), key_of_words(second))
-  a == b
-    or names.leads_to(a, b)
-    or names.leads_to(b, a)
-    or any third: Key { names.leads_to(a, third) and names.leads_to(b, third) }
+  a == b or names.is_variant_of(a, b) or names.is_variant_of(b, a) or any third: Key {
+    names.is_variant_of(a, third) and names.is_variant_of(b, third)
+  }
 }
 
 // FIND gives the same records, in the same order.
