@@ -4,7 +4,7 @@ import server/store
 import ./filing { Cursor }
 import ./record { Label, Record, RecordId, Tag }
 import ./rejection { Rejection }
-import ./words { Key, WordRange, key_of, key_of_words, words_of }
+import ./words { Key, WordRange, key_of_words, words_of }
 
 // The number of changes that have been made to records. It names the catalog as it was then.
 pub type Version = Size
@@ -268,9 +268,7 @@ pub fn Catalog.next_heading(self, collection: Label, tag: Tag, cursor: Cursor) -
     :before => all.before(place).reversed()
   }
 
-  // The index gives the record, and not which of its headings led to it.
-  fields = (try rows.next()).value().record.fields.filter(field => field.tag == tag)
-  cursor.nearest(fields.map(field => key_of(field.text)).filter(key => not key.is_empty()))
+  (try rows.next()).walk_key().2
 }
 
 // ## Changing

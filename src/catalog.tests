@@ -1,6 +1,7 @@
 import server/scenarios
 import ./samples { titled }
 import ./scenes { dialogue, members, run_all, send, sign_in, with_books, with_server }
+import ./words { key_of }
 
 test "a record can be read as it was in any earlier catalog" {
   var catalog = Catalog()
