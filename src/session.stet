@@ -7,10 +7,10 @@ import ./following { follow }
 import ./formats { Format }
 import ./members { Members, Operator, combine }
 import ./merges { Resolver, look_up }
-import ./names { Names }
+import ./names { Names, Reference }
 import ./protocol { Command, PageSize, Position }
 import ./query { Query }
-import ./record { Label, RecordId, Tag }
+import ./record { Label, Record, RecordId, Tag }
 import ./rejection { Rejection }
 import ./reply { Reply, counted, listing }
 import ./saved_sets { SavedSets }
@@ -29,6 +29,7 @@ pub type Session {
 
 pub fn Session.new() -> Session { Session {} }
 
+// Every command goes through here, so these claims hold for all of them.
 pub fn Session.run(edit self, command: Command, staff: Staff, socket: net.Conn) -> Reply {
   // A set keeps its number, its members and their order, through any command but its own DROP.
   claim every number: SetNumber {
@@ -68,25 +69,14 @@ pub fn Session.run(edit self, command: Command, staff: Staff, socket: net.Conn) 
   claim before Names.approve(_, _) { (old @cataloger)?.is_approver == true }
   claim before Names.retract(_, _) { (old @cataloger)?.is_approver == true }
 
-  match command {
-    :login(token) => {
-      cataloger = staff.sign_in(socket, token)
-      if @cataloger is some(earlier) and earlier.name != cataloger.name and not @sets.is_empty() {
-        fail Rejection(:denied, "DROP this session's sets first, or connect again")
-      }
+  @dispatch(command, staff, socket)
+}
 
-      @cataloger = cataloger
-      Reply { summary: "hello {cataloger.name}" }
-    }
-    :format(offered) => {
-      format = formats.agree(offered)
-      @format = format
-      Reply { summary: format.name }
-    }
-    :collections => listing("collection", read(state => {
-      state.catalog.collections()
-        .map(name => "{name} {counted(state.catalog.size_of(name), "record")}")
-    }))
+fn Session.dispatch(edit self, command: Command, staff: Staff, socket: net.Conn) -> Reply {
+  match command {
+    :login(token) => @login(token, staff, socket)
+    :format(offered) => @choose_format(offered)
+    :collections => list_collections()
     :select(names) => @select(names)
     :browse(tag, cursor, count) => @browse(tag, cursor, count)
     :find(query) => @find(query)
@@ -94,64 +84,51 @@ pub fn Session.run(edit self, command: Command, staff: Staff, socket: net.Conn) 
     :combine(first, operator, second) => @combine(first, operator, second)
     :sort(number, keys) => @sort(number, keys)
     :show(number, start, count) => @show(number, start, count)
-    :explain(number, id) => {
-      lines = read(state => explain(state.catalog, @sets, number, id))
-      Reply { lines, summary: "record {id} in #{number}" }
-    }
+    :explain(number, id) => @explain(number, id)
     :sets => @list_sets()
-    :drop(number) => {
-      @sets.drop(number)
-      Reply { summary: "dropped #{number}" }
-    }
+    :drop(number) => @drop(number)
     :save(number, name) => @save(number, name)
     :saved => @list_saved()
     :recall(name) => @recall(name)
-    :forget(name) => {
-      forget_set(@signed_in(), name)
-      Reply { summary: "forgot {name}" }
-    }
+    :forget(name) => @forget(name)
     :get(id) => @get(id)
-    :add(id, record) => {
-      change(@signed_in(), state => state.catalog.add(id, record))
-      Reply { summary: "added {id}" }
-    }
-    :replace(id, record) => {
-      led_to = change(@signed_in(), state => {
-        kept = look_up(state.catalog, id)
-        state.catalog.replace(id, record)
-        kept.id
-      })
-
-      undone = if led_to == id { "" } else { ", no longer merged into {led_to}" }
-      Reply { summary: "replaced {id}{undone}" }
-    }
-    :withdraw(id) => {
-      change(@signed_in(), state => state.catalog.withdraw(id))
-      Reply { summary: "withdrew {id}" }
-    }
-    :merge(duplicate, kept) => {
-      change(@signed_in(), state => state.catalog.merge(duplicate, kept))
-      Reply { summary: "merged {duplicate} into {kept}" }
-    }
-    :propose(reference) => {
-      cataloger = @signed_in()
-      change(cataloger, state => state.names.propose(reference, cataloger.name))
-      Reply { summary: "proposed {reference.describe()}" }
-    }
-    :proposals => {
-      pending = read(state => state.names.pending())
-      listing("proposal", pending.map(each => "{each.reference.describe()} by {each.by}"))
-    }
-    :approve(reference) => {
-      change(@approver(), state => state.names.approve(reference))
-      Reply { summary: "approved {reference.describe()}" }
-    }
-    :retract(reference) => {
-      change(@approver(), state => state.names.retract(reference))
-      Reply { summary: "retracted {reference.describe()}" }
-    }
+    :add(id, record) => @add(id, record)
+    :replace(id, record) => @replace(id, record)
+    :withdraw(id) => @withdraw(id)
+    :merge(duplicate, kept) => @merge(duplicate, kept)
+    :propose(reference) => @propose(reference)
+    :proposals => list_proposals()
+    :approve(reference) => @approve(reference)
+    :retract(reference) => @retract(reference)
     :quit => Reply { summary: "bye" }
   }
+}
+
+// ## Signing in, choosing and browsing
+
+fn Session.login(edit self, token: Str, staff: Staff, socket: net.Conn) -> Reply {
+  cataloger = staff.sign_in(socket, token)
+  if @cataloger is some(earlier) and earlier.name != cataloger.name and not @sets.is_empty() {
+    fail Rejection(:denied, "DROP this session's sets first, or connect again")
+  }
+
+  @cataloger = cataloger
+  Reply { summary: "hello {cataloger.name}" }
+}
+
+fn Session.choose_format(edit self, offered: [Text]) -> Reply {
+  format = formats.agree(offered)
+  @format = format
+  Reply { summary: format.name }
+}
+
+fn list_collections() -> Reply {
+  lines = read(state => {
+    state.catalog.collections()
+      .map(name => "{name} {counted(state.catalog.size_of(name), "record")}")
+  })
+
+  listing("collection", lines)
 }
 
 fn Session.select(edit self, names: [Label]) -> Reply {
@@ -173,13 +150,6 @@ fn Session.browse(self, tag: Tag, cursor: Cursor, count: PageSize) -> Reply {
   })
 
   listing("heading", lines)
-}
-
-fn Session.get(self, id: RecordId) -> Reply {
-  format = @agreed_format()
-  kept = read(state => look_up(state.catalog, id))
-  summary = if kept.id == id { "record {id}" } else { "record {kept.id} replaces {id}" }
-  Reply { lines: [format.line(kept.id, kept)], summary }
 }
 
 // ## Numbered sets
@@ -278,6 +248,11 @@ fn Session.show(self, number: SetNumber, start: Position, count: PageSize) -> Re
   Reply { lines, summary: "{range} of {members.size()}" }
 }
 
+fn Session.explain(self, number: SetNumber, id: RecordId) -> Reply {
+  lines = read(state => explain(state.catalog, @sets, number, id))
+  Reply { lines, summary: "record {id} in #{number}" }
+}
+
 fn Session.list_sets(self) -> Reply {
   var lines = List<Text>()
   for at, numbered in @sets.list {
@@ -286,6 +261,11 @@ fn Session.list_sets(self) -> Reply {
   }
 
   listing("set", lines)
+}
+
+fn Session.drop(edit self, number: SetNumber) -> Reply {
+  @sets.drop(number)
+  Reply { summary: "dropped #{number}" }
 }
 
 // ## Saved sets
@@ -318,6 +298,69 @@ fn Session.list_saved(self) -> Reply {
   owner = @signed_in()
   saved = read(state => state.saved_sets.list(owner))
   listing("set", saved.map(((name, size)) => "{name} {counted(size, "record")}"))
+}
+
+fn Session.forget(self, name: Label) -> Reply {
+  forget_set(@signed_in(), name)
+  Reply { summary: "forgot {name}" }
+}
+
+// ## Records
+
+fn Session.get(self, id: RecordId) -> Reply {
+  format = @agreed_format()
+  kept = read(state => look_up(state.catalog, id))
+  summary = if kept.id == id { "record {id}" } else { "record {kept.id} replaces {id}" }
+  Reply { lines: [format.line(kept.id, kept)], summary }
+}
+
+fn Session.add(self, id: RecordId, record: Record) -> Reply {
+  change(@signed_in(), state => state.catalog.add(id, record))
+  Reply { summary: "added {id}" }
+}
+
+fn Session.replace(self, id: RecordId, record: Record) -> Reply {
+  led_to = change(@signed_in(), state => {
+    kept = look_up(state.catalog, id)
+    state.catalog.replace(id, record)
+    kept.id
+  })
+
+  undone = if led_to == id { "" } else { ", no longer merged into {led_to}" }
+  Reply { summary: "replaced {id}{undone}" }
+}
+
+fn Session.withdraw(self, id: RecordId) -> Reply {
+  change(@signed_in(), state => state.catalog.withdraw(id))
+  Reply { summary: "withdrew {id}" }
+}
+
+fn Session.merge(self, duplicate: RecordId, kept: RecordId) -> Reply {
+  change(@signed_in(), state => state.catalog.merge(duplicate, kept))
+  Reply { summary: "merged {duplicate} into {kept}" }
+}
+
+// ## Cross-references
+
+fn Session.propose(self, reference: Reference) -> Reply {
+  cataloger = @signed_in()
+  change(cataloger, state => state.names.propose(reference, cataloger.name))
+  Reply { summary: "proposed {reference.describe()}" }
+}
+
+fn list_proposals() -> Reply {
+  pending = read(state => state.names.pending())
+  listing("proposal", pending.map(each => "{each.reference.describe()} by {each.by}"))
+}
+
+fn Session.approve(self, reference: Reference) -> Reply {
+  change(@approver(), state => state.names.approve(reference))
+  Reply { summary: "approved {reference.describe()}" }
+}
+
+fn Session.retract(self, reference: Reference) -> Reply {
+  change(@approver(), state => state.names.retract(reference))
+  Reply { summary: "retracted {reference.describe()}" }
 }
 
 // ## What a command may need first
