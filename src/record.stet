@@ -7,6 +7,10 @@ import ./words { WordRange, words_of }
 // it, and the store refuses the rare text that grows further.
 pub const max_field_size = 4_000
 
+// What the client is told of such a text.
+pub const too_long_to_index = "once spelled out, a heading or a word may have 8192 bytes, "
+  + "less up to 100 for its record's number, collection and field"
+
 // A record's control number, which the cataloger who adds it chooses.
 pub type RecordId = Int where it >= 1
 

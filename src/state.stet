@@ -7,7 +7,7 @@ import server/saved_state
 import server/store
 import ./catalog { Catalog }
 import ./names { Names }
-import ./record { Label }
+import ./record { Label, too_long_to_index }
 import ./rejection { Rejection }
 import ./saved_sets { SavedSets }
 import ./sets { Snapshot }
@@ -56,10 +56,6 @@ pub fn read<T: Copy + Owned>(query: pure fn(State) -> T fails Rejection uses not
   answer else fail Rejection(:down, "the server is too busy")
 }
 
-// This is the store's limit on an index's key, which only a record's text can reach.
-const too_long_to_index = "once spelled out, a heading or a word may have 8192 bytes, "
-  + "less up to 100 for its record's number, collection and field"
-
 // Runs `apply` on a draft of the State, and waits until its edits are on disk. If it fails, they're
 // discarded.
 pub fn change<T: Copy + Owned>(
@@ -68,6 +64,8 @@ pub fn change<T: Copy + Owned>(
 ) -> T {
   database.change(rules.no_caller(), (state, _) => apply(edit state)) catch error.Error(failure) {
     Log.line("can't save a change by {by.name}: {failure}")
+
+    // Only a record's text can make a key that's too long for an index.
     if failure.server_kind() is :long_key { fail Rejection(:limit, too_long_to_index) }
     if failure.was_rejected() { fail Rejection(:limit, "the change can't be stored") }
     if failure.had_no_effect() { fail Rejection(:down, "nothing was saved") }
