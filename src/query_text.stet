@@ -1,15 +1,21 @@
 // Reads a query from a command, and writes one back.
 //
-//     query = all { OR all }
-//     all   = one { [AND] one }
-//     one   = NOT one | ( query ) | year (:|=) span | FIELD = text | [FIELD :] text [NEAR/n text]
-import ./query { Query, Term, Words }
+//     query  = all { OR all }
+//     all    = one { [AND] one }
+//     one    = NOT one | ( query ) | term
+//     term   = [FIELD :] text [NEAR/n text] | FIELD = text
+//            | year : digits [NEAR/n digits] | year = digits | year (:|=) span
+//     digits = DIGIT { DIGIT } [*]
+//     span   = YYYY-YYYY | YYYY- | -YYYY
+//
+// FIELD is any field but `year`. A text, digits or a span is one token, with or without quotes.
+import ./query { Asked, Query, Term, Words }
 import ./readings { spelling_of }
 import ./record { Tag }
 import ./rejection { Rejection }
 import ./stars { starred_words, without_stray_stars }
 import ./tokens { Tokens, expected }
-import ./years { Span, is_year_text, parse_span }
+import ./years { YearText, parse_year_text }
 
 pub fn read_query(edit input: Tokens) -> Query {
   read_any_of(edit input) catch TooDeep(_) {
@@ -44,41 +50,33 @@ fn read_one(edit input: Tokens) -> Query {
 }
 
 fn read_term(edit input: Tokens) -> Term {
-  var text = read_text(edit input), tag: Tag? = none
+  first = read_text(edit input)
   is_heading = input.eat("=")
-  if is_heading or input.eat(":") {
-    tag = Tag.from_name(text.lower_ascii()) else fail expected("a field's name")
-    text = read_text_for(tag, edit input)
+  if not is_heading and not input.eat(":") {
+    return Term(none, read_phrase_or_near(first, edit input, read_text))
   }
 
-  if span_in(tag, text) is some(span) {
-    if input.eat_prefixed("NEAR/") is not none { fail span_beside_near() }
-    return Term(tag, :years(Box.of(span)))
-  }
-
-  if is_heading {
-    return Term(tag, :heading(Words.of(starred_words(text)) else fail no_word()))
-  }
-
-  spelling = spelling_of(text) else fail no_word()
-  distance = input.eat_prefixed("NEAR/") else return Term(tag, :phrase(spelling))
-  gap = parse_gap(distance) else fail expected("a number of words after NEAR/")
-  other = read_text_for(tag, edit input)
-  if span_in(tag, other) is not none { fail span_beside_near() }
-  Term(tag, :near(spelling, spelling_of(other) else fail no_word(), gap))
-}
-
-fn span_in(tag: Tag?, text: Str) -> Span? {
-  if tag == :year { parse_span(text) } else { none }
-}
-
-// A year's text is checked as it was typed, since ignoring its punctuation would give other years.
-fn read_text_for(tag: Tag?, edit input: Tokens) -> Text {
-  if tag != :year { return read_text(edit input) }
-  input.value(
-    "a year's digits, or a span such as 1876-1883, 1876- or -1883, with the earlier year first",
-    text => if is_year_text(text) { Text(text) } else { none },
+  tag = Tag.from_name(first.lower_ascii()) else fail expected("a field's name")
+  if tag is :year { return Term(tag, read_years(edit input, is_heading)) }
+  text = read_text(edit input)
+  Term(
+    tag,
+    if is_heading { heading_of(text) } else { read_phrase_or_near(text, edit input, read_text) },
   )
+}
+
+fn heading_of(text: Str) -> Asked { :heading(Words.of(starred_words(text)) else fail no_word()) }
+
+// `first` has been read. If NEAR follows it, `read_side` reads the other side.
+fn read_phrase_or_near(
+  first: Str,
+  edit input: Tokens,
+  read_side: fn(edit Tokens) -> Text fails Rejection,
+) -> Asked {
+  spelling = spelling_of(first) else fail no_word()
+  distance = input.eat_prefixed("NEAR/") else return :phrase(spelling)
+  gap = parse_gap(distance) else fail expected("a number of words after NEAR/")
+  :near(spelling, spelling_of(read_side(edit input)) else fail no_word(), gap)
 }
 
 // Every `*` that's left in the text truncates a word.
@@ -102,7 +100,35 @@ fn parse_gap(text: Str) -> u16? { u16.of(try text.parse_digits(10)) }
 
 fn no_word() -> Rejection { expected("a letter or a digit to search for") }
 
+// ## Years
+
+// Reads what follows `year:` or `year=`.
+fn read_years(edit input: Tokens, is_heading: Bool) -> Asked {
+  match read_year_text(edit input) {
+    :digits(digits) if is_heading => heading_of(digits)
+    :digits(digits) => read_phrase_or_near(digits, edit input, read_digits_after_near)
+    :span(span) => {
+      if input.eat_prefixed("NEAR/") is not none { fail span_beside_near() }
+      :years(Box.of(span))
+    }
+  }
+}
+
+fn read_digits_after_near(edit input: Tokens) -> Text {
+  :digits(digits) = read_year_text(edit input) else fail span_beside_near()
+  digits
+}
+
+fn read_year_text(edit input: Tokens) -> YearText {
+  input.value(
+    "a year's digits, or a span such as 1876-1883, 1876- or -1883, with the earlier year first",
+    parse_year_text,
+  )
+}
+
 fn span_beside_near() -> Rejection { expected("a year with no hyphen on each side of NEAR") }
+
+// ## Writing
 
 // Writes a query as the server understood it.
 pub fn describe(query: Query) -> Text {

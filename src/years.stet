@@ -1,4 +1,4 @@
-// A span of years, such as 1876-1883, 1876- or -1883.
+// What a query may seek in a year: digits, or a span such as 1876-1883, 1876- or -1883.
 import ./record { Year }
 import ./words { WordRange }
 
@@ -9,7 +9,7 @@ pub data Span { first: Year?, last: Year? }
 fn with_hyphens(text: Str) -> Text { text.replace("\u{2013}", "-") }
 
 // Returns none unless the text is a span that has an end, and doesn't run backward.
-pub fn parse_span(text: Str) -> Span? {
+fn parse_span(text: Str) -> Span? {
   match with_hyphens(text).cut('-') {
     (_, none) => none
     ("", some(last)) => Span { first: none, last: try Year.of(last) }
@@ -19,11 +19,13 @@ pub fn parse_span(text: Str) -> Span? {
   }
 }
 
-// Whether a query may seek this in a year: digits, with or without a closing `*`, or a span.
-pub fn is_year_text(text: Str) -> Bool {
+pub type YearText = digits(Text) | span(Span)  // The digits may have a closing `*`.
+
+// This takes the text as it was typed, since ignoring its punctuation would give other years.
+pub fn parse_year_text(text: Str) -> YearText? {
   digits = text.trim_suffix("*")
-  (not digits.is_empty() and digits.bytes.all(byte => byte.is_digit()))
-    or parse_span(text) is not none
+  if not digits.is_empty() and digits.bytes.all(byte => byte.is_digit()) { return :digits(text) }
+  :span(try parse_span(text))
 }
 
 pub fn Span.describe(self) -> Text { "{@first else ""}-{@last else ""}" }
