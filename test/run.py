@@ -40,8 +40,7 @@ class Client:
     def __init__(self, *commands):
         self.socket = socket.create_connection(("127.0.0.1", PORT), timeout=120)
         self.replies = self.socket.makefile("r", encoding="utf-8")
-        for command in (f"LOGIN {TOKEN}", "FORMAT tagged", *commands):
-            self.ask(command)
+        self.ask_all(f"LOGIN {TOKEN}", "FORMAT tagged", *commands)
 
     def ask(self, command, expected="OK"):
         """Returns the reply's lines, the last of which has to begin with `expected`."""
@@ -52,6 +51,23 @@ class Client:
         assert lines[-1].startswith(expected), f"{command[:70]} gave {lines[-1][:200]!r}"
         return lines
 
+    def ask_all(self, *commands):
+        for command in commands:
+            self.ask(command)
+
+    def make_set(self, command, size=None):
+        """Returns the new set's number. It has to have `size` records, if that's given."""
+        _, number, count, _ = self.ask(command)[-1].split()
+        assert size in (None, int(count)), f"{command[:70]} gave {count} records"
+        return number
+
+    def approve(self, variant, preferred):
+        self.ask_all(*(f'{verb} "{variant}" "{preferred}"' for verb in ("PROPOSE", "APPROVE")))
+
+    def seconds(self, command, tries=3):
+        """Returns the shortest time that the command took. Each try may use up a set's number."""
+        return min(timeit.repeat(lambda: self.ask(command), number=1, repeat=tries))
+
     def timed(self, command, expected="OK"):
         began = time.monotonic()
         lines = self.ask(command, expected)
@@ -59,26 +75,34 @@ class Client:
         return lines
 
 
-def add_books(numbers):
-    client = Client()
-    for number in numbers:
-        rng = random.Random(number)
-        words = " ".join(f"w{int(50_000 ** rng.random())}" for _ in range(6))
-        client.ask(
-            f'ADD {number} books author="Writer{number % 1000}, Émile" title="The {words}" '
-            f'subject="Topic {number % 500}" year={1500 + number % 499}'
-        )
+def in_parallel(send, numbers):
+    """Calls `send(client, number)` for each number, from many clients, which share disk writes."""
+
+    def send_share(first):
+        client = Client()
+        for number in numbers[first::16]:
+            send(client, number)
+
+    with ThreadPoolExecutor(16) as pool:
+        list(pool.map(send_share, range(16)))
+
+
+def add_book(client, number):
+    rng = random.Random(number)
+    words = " ".join(f"w{int(50_000 ** rng.random())}" for _ in range(6))
+    client.ask(
+        f'ADD {number} books author="Writer{number % 1000}, Émile" title="The {words}" '
+        f'subject="Topic {number % 500}" year={1500 + number % 499}'
+    )
 
 
 def check_large_catalog():
     began = time.monotonic()
-    with ThreadPoolExecutor(16) as pool:
-        list(pool.map(add_books, [range(first, RECORDS + 1, 16) for first in range(1, 17)]))
+    in_parallel(add_book, range(1, RECORDS + 1))
     print(f"{time.monotonic() - began:7.3f} s  adding {RECORDS} records")
 
     client = Client("SELECT books")
-    for command in ("PROPOSE", "APPROVE"):
-        client.ask(f'{command} "Writer1, Émile" "Writer2, Émile"')
+    client.approve("Writer1, Émile", "Writer2, Émile")
     client.timed('FIND author="writer1 emile"', f"OK #1 {RECORDS // 500} records")
     client.timed("FIND the", f"OK #2 {RECORDS} records")
     client.timed("NARROW 2 NOT author:writer1", f"OK #3 {RECORDS - RECORDS // 1000} records")
@@ -125,8 +149,7 @@ def check_largest_inputs():
     # This ligature is 18 characters once it's normalized, which makes too long a heading to index.
     client.timed(f'REPLACE {RECORDS + 1} large title="{"ﷺ" * 1333}"', "ERR limit once spelled")
     client.timed(f'PROPOSE {"ﷺ" * 166} {"ﷺ" * 165}', "ERR syntax")
-    for command in ("PROPOSE", "APPROVE"):
-        client.timed(f'{command} {"x" * 500} {"y" * 500}')
+    client.approve("x" * 500, "y" * 500)
 
 
 def check_cost_of_terms():
@@ -137,9 +160,6 @@ def check_cost_of_terms():
     client.ask("SELECT russian")
     client.ask("FIND NOT narwhal", "OK #1 20 records")
 
-    def seconds(command, query):
-        return min(timeit.repeat(lambda: client.ask(f"{command} {query}"), number=1, repeat=3))
-
     # NOT keeps the index from ruling the records out, so every term has to be tried on each.
     for command in ("FIND", "NARROW 1"):
         for term in (
@@ -147,28 +167,21 @@ def check_cost_of_terms():
             *("x{}*", "title=x{}*", "x'{}* NEAR/2 y'z"),
         ):
             terms = [term.format(number) for number in range(100)]
-            one = seconds(command, f"NOT {terms[0]}")
+            one = client.seconds(f"{command} NOT {terms[0]}")
             for query in (f"NOT ({' OR '.join(terms)})", "NOT " + " NOT ".join(terms)):
-                ratio = seconds(command, query) / one
+                ratio = client.seconds(f"{command} {query}") / one
                 assert ratio < 25, f"{command} {query[:30]}… took {ratio:.0f} times one term's time"
 
 
-def approve_names(numbers):
-    client = Client()
-    for number in numbers:
-        for command in ("PROPOSE", "APPROVE"):
-            # Half are variants of one name, and the others each have a name of their own.
-            preferred = "writer3" if number % 2 else f"real{number}"
-            client.ask(f"{command} s{number}x {preferred}")
+def approve_s_name(client, number):
+    """Half of these forms are variants of writer3, and the others each have a name of their own."""
+    client.approve(f"s{number}x", "writer3" if number % 2 else f"real{number}")
 
 
 def check_stems_and_spans():
-    with ThreadPoolExecutor(16) as pool:
-        list(pool.map(approve_names, [range(first, NAMES, 16) for first in range(16)]))
-
+    in_parallel(approve_s_name, range(NAMES))
     client = Client("SELECT books")
-    for command in ("PROPOSE", "APPROVE"):
-        client.ask(f'{command} szz "Writer4, Émile"')  # This is the last form that s* comes to.
+    client.approve("szz", "Writer4, Émile")  # This is the last form that s* comes to.
     client.timed("FIND s*", f"OK #1 {RECORDS // 500} records")
     client.timed('FIND author="s*"', f"OK #2 {RECORDS // 1000} records")
     client.timed("FIND s* NEAR/0 e*", f"OK #3 {RECORDS // 1000} records")
@@ -178,18 +191,18 @@ def check_stems_and_spans():
     client.timed("NARROW 6 s*", f"OK #7 {RECORDS // 500} records")
     client.timed("EXPLAIN 7 4")
 
-    def seconds(query):
-        fresh = Client("SELECT books")
-        return min(timeit.repeat(lambda: fresh.ask(f"FIND {query}"), number=1, repeat=5))
+    def time_to_find(query):
+        # Each has a session of its own, so that it isn't slowed or refused for the others' sets.
+        return Client("SELECT books").seconds(f"FIND {query}", tries=5)
 
     # What few records have is found without reading them all, even if another field has it often.
-    reading_all = seconds("NOT narwhal")
+    reading_all = time_to_find("NOT narwhal")
     for query in ("writer999*", 'author="writer999*"', "author:the*", "year:-1500"):
-        assert seconds(query) < reading_all / 4, f"{query} seems to read every record"
+        assert time_to_find(query) < reading_all / 4, f"{query} seems to read every record"
 
     # Nor is each record tried against each of the forms that a stem leads to.
     for query in ("NOT s*", 'NOT author="s*"', "NOT s* NEAR/1 the"):
-        ratio = seconds(query) / reading_all
+        ratio = time_to_find(query) / reading_all
         assert ratio < 40, f"{query} took {ratio:.0f} times one word's time"
 
 
@@ -205,22 +218,20 @@ def check_longest_session():
 
 
 def check_list_kept_for_years():
-    def make(client, command):
-        return client.ask(command)[-1].split()[1]
-
     client = Client()
     for year in range(2000, 2201):
         client.ask(f"ADD {2 * RECORDS + year} weekly title=Whales year={year}")
     Client("SELECT weekly", "FIND year:2000", "SAVE 1 seen")
     for year in range(2001, 2201):
         client = Client("SELECT weekly")
-        seen, found = make(client, "RECALL seen"), make(client, f"FIND year:-{year}")
-        client.ask(f"SAVE {make(client, f'COMBINE {found} NOT {seen}')} new")
+        seen, found = client.make_set("RECALL seen"), client.make_set(f"FIND year:-{year}")
+        new = client.make_set(f"COMBINE {found} NOT {seen}")
+        client.ask(f"SAVE {new} new")
 
         client = Client()
-        both = make(client, f"COMBINE {make(client, 'RECALL seen')} OR {make(client, 'RECALL new')}")
-        for command in ("FORGET seen", "FORGET new", f"SAVE {both} seen"):
-            client.ask(command)
+        seen, new = client.make_set("RECALL seen"), client.make_set("RECALL new")
+        both = client.make_set(f"COMBINE {seen} OR {new}")
+        client.ask_all("FORGET seen", "FORGET new", f"SAVE {both} seen")
 
     client = Client()
     client.timed("RECALL seen", "OK #601 201 records")
@@ -263,59 +274,50 @@ def check_quotas():
 
     # Each of these terms stands for 10,000 pairs of name forms. The session outlives the query.
     for number in range(99):
-        for command in ("PROPOSE", "APPROVE"):
-            client.ask(f"{command} alias{number} voltaire")
+        client.approve(f"alias{number}", "voltaire")
     client.timed("FIND" + " voltaire NEAR/1 voltaire" * 3000, "ERR limit that takes too much")
     client.ask("SHOW 1")
 
 
 def check_longest_chain_of_merges():
     client = Client("SELECT books", "FIND the")
-
-    def seconds(command):
-        return min(timeit.repeat(lambda: client.ask(command), number=1, repeat=3))
-
-    unmerged = {command: seconds(command) for command in ("NARROW 1 the", "SORT 1 author")}
+    unmerged = {command: client.seconds(command) for command in ("NARROW 1 the", "SORT 1 author")}
     for number in range(1, RECORDS):
         client.ask(f"MERGE {number} {number + 1}")
     client.ask(f"MERGE {RECORDS} 1", "ERR conflict")
     client.timed("GET 1", f"OK record {RECORDS} replaces 1")
-    client.timed("FIND the", "OK #8 1 record")
-    client.timed(f"NARROW 1 writer{RECORDS % 1000}", f"OK #9 {RECORDS} records")
-    client.timed("SHOW 9 1 100")
-    client.timed("EXPLAIN 9 1")
+    client.make_set("FIND the", size=1)
+    narrowed = client.make_set(f"NARROW 1 writer{RECORDS % 1000}", size=RECORDS)
+    client.timed(f"SHOW {narrowed} 1 100")
+    client.timed(f"EXPLAIN {narrowed} 1")
 
     # The chain isn't walked again for each member.
     for command, before in unmerged.items():
-        ratio = seconds(command) / before
+        ratio = client.seconds(command) / before
         assert ratio < 25, f"{command} took {ratio:.0f} times as long once its members were merged"
 
 
-def add_authors(numbers):
-    client = Client()
-    for number in numbers:
-        name = f'"Author{number}, Emile"'
-        client.ask(f"ADD {3 * RECORDS + number} c{number % 60} author={name} subject=Zoology")
-        for command in ("PROPOSE", "APPROVE"):
-            client.ask(f'{command} "Pen{number}, E." {name}')
+def add_author(client, number):
+    name = f"Author{number}, Emile"
+    client.ask(f'ADD {3 * RECORDS + number} c{number % 60} author="{name}" subject=Zoology')
+    client.approve(f"Pen{number}, E.", name)
 
 
 def check_browsing_past_names():
     """Name forms that have no records are passed over, at a cost that no collection multiplies."""
-    with ThreadPoolExecutor(16) as pool:
-        list(pool.map(add_authors, [range(first, NAMES, 16) for first in range(16)]))
+    in_parallel(add_author, range(NAMES))
     client = Client()
     for number in range(40):
         client.ask(f'ADD {3 * RECORDS + NAMES + number} z{number} author="Zola, Emile"')
     many, small = (" ".join(f"{c}{n}" for n in range(count)) for c, count in (("c", 60), ("z", 40)))
 
     client.ask(f"SELECT {many}")
-    reading_all = min(timeit.repeat(lambda: client.ask("FIND NOT narwhal"), number=1, repeat=3))
+    reading_all = client.seconds("FIND NOT narwhal")
 
     def browse(collections, arguments):
         client.ask(f"SELECT {collections}")
         command = f"BROWSE {arguments}"
-        ratio = min(timeit.repeat(lambda: client.ask(command), number=1, repeat=3)) / reading_all
+        ratio = client.seconds(command) / reading_all
         assert ratio < 40, f"{command} took {ratio:.0f} times as long as reading every record"
         return client.ask(command)
 
