@@ -1,13 +1,16 @@
 #!/usr/bin/env python3
 """Checks the built server, for what a simulation can't show: real sockets, large inputs and speed.
 
+Each check has a server and a data folder of its own, so it depends on no other check.
 The test runner sets PROGRAM and PORT. Set RECORDS and NAMES to time a larger catalog.
 """
 import itertools
 import os
 import random
+import shutil
 import socket
 import subprocess
+import tempfile
 import time
 import timeit
 from concurrent.futures import ThreadPoolExecutor
@@ -24,19 +27,47 @@ MAX_SAVED = 1_000
 MAX_SAVED_MEMBERS = 20_000_000
 
 
-def start_server():
-    began = time.monotonic()
-    server = subprocess.Popen(
-        [os.environ["PROGRAM"], "--listen", f"127.0.0.1:{PORT}", "--approver", "ann"],
-        env={**os.environ, "CATALOGERS": f"ann:{TOKEN},bo:{OTHER_TOKEN}"},
-        stdout=subprocess.PIPE,
-    )
-    assert server.stdout.readline().startswith(b"listening on"), "the server didn't start"
-    print(f"{time.monotonic() - began:7.3f} s  startup")
-    return server
+class Server:
+    """Runs the program on a data folder for the length of a `with`, and expects a clean stop."""
+
+    def __init__(self, folder):
+        self.folder = folder
+
+    def __enter__(self):
+        self.start()
+        return self
+
+    def __exit__(self, failure, *_):
+        try:
+            if not failure:
+                self.process.terminate()
+                assert self.process.wait(20) == 0, "the server didn't stop cleanly"
+        finally:
+            self.kill()
+
+    def start(self):
+        began = time.monotonic()
+        options = ["--listen", f"127.0.0.1:{PORT}", "--data", self.folder, "--approver", "ann"]
+        self.process = subprocess.Popen(
+            [os.environ["PROGRAM"], *options],
+            env={**os.environ, "CATALOGERS": f"ann:{TOKEN},bo:{OTHER_TOKEN}"},
+            stdout=subprocess.PIPE,
+        )
+        assert self.process.stdout.readline().startswith(b"listening on"), "the server didn't start"
+        print(f"{time.monotonic() - began:7.3f} s  startup")
+
+    def kill(self):
+        self.process.kill()
+        self.process.wait()
+
+    def kill_and_restart(self):
+        self.kill()
+        self.start()
 
 
 class Client:
+    """A session that has signed in as ann, and then sent `commands`."""
+
     def __init__(self, *commands):
         self.socket = socket.create_connection(("127.0.0.1", PORT), timeout=120)
         self.replies = self.socket.makefile("r", encoding="utf-8")
@@ -88,6 +119,7 @@ def in_parallel(send, numbers):
 
 
 def add_book(client, number):
+    """Every title begins with "The", and there are 1,000 authors, from Writer0 to Writer999."""
     rng = random.Random(number)
     words = " ".join(f"w{int(50_000 ** rng.random())}" for _ in range(6))
     client.ask(
@@ -96,11 +128,25 @@ def add_book(client, number):
     )
 
 
-def check_large_catalog():
-    began = time.monotonic()
-    in_parallel(add_book, range(1, RECORDS + 1))
-    print(f"{time.monotonic() - began:7.3f} s  adding {RECORDS} records")
+def approve_s_name(client, number):
+    """Half of these forms are variants of writer3, and the others each have a name of their own."""
+    client.approve(f"s{number}x", "writer3" if number % 2 else f"real{number}")
 
+
+CHECKS = []
+
+
+def on_empty_catalog(check):
+    CHECKS.append((check, False))
+
+
+def on_books(check):
+    """The check starts with the records 1 to RECORDS of `add_book`, in the collection `books`."""
+    CHECKS.append((check, True))
+
+
+@on_books
+def check_large_catalog(server):
     client = Client("SELECT books")
     client.approve("Writer1, Émile", "Writer2, Émile")
     client.timed('FIND author="writer1 emile"', f"OK #1 {RECORDS // 500} records")
@@ -115,13 +161,17 @@ def check_large_catalog():
     strangers = " OR ".join(f"writer{number}" for number in range(1000, 4000))
     client.timed(f"NARROW 2 {strangers}", "OK #7 0 records")
     client.timed("SAVE 5 everything")
-    return client.timed(f"SHOW 5 {RECORDS - 99} 100")
+    last_page = client.timed(f"SHOW 5 {RECORDS - 99} 100")
+
+    server.kill_and_restart()
+    assert Client("RECALL everything").ask(f"SHOW 2 {RECORDS - 99} 100") == last_page
 
 
-def check_largest_inputs():
+@on_empty_catalog
+def check_largest_inputs(_server):
     client = Client()
     field = 'title="' + "a " * 1999 + 'b"'
-    for number in range(RECORDS + 1, RECORDS + 101):
+    for number in range(1, 101):
         client.ask(f"ADD {number} large " + " ".join([field] * 23) + f' note="{"x" * 4_000}"')
     client.ask("SELECT large")
     client.timed(f"FIND {field}", "OK #1 100 records")
@@ -134,7 +184,7 @@ def check_largest_inputs():
     client.timed("FIND " + "a'" * (MAX_LINE // 2 - 3) + "b", "OK #6 0 records")
     side = "a’" * (MAX_LINE // 9)
     client.timed(f"FIND b OR {side} NEAR/9 {side}", "OK #7 100 records")
-    client.timed(f"EXPLAIN 7 {RECORDS + 1}")
+    client.timed("EXPLAIN 7 1")
     client.timed("FIND " + "x" * (MAX_LINE - 6) + "*", "OK #8 0 records")
     client.timed("FIND b*" + " OR b*" * (MAX_LINE // 6 - 2), "OK #9 100 records")
     client.timed("FIND a* NEAR/0 b*", "OK #10 100 records")
@@ -147,15 +197,16 @@ def check_largest_inputs():
     client.timed("FIND " + "x" * (MAX_LINE - 4), "ERR limit")
 
     # This ligature is 18 characters once it's normalized, which makes too long a heading to index.
-    client.timed(f'REPLACE {RECORDS + 1} large title="{"ﷺ" * 1333}"', "ERR limit once spelled")
+    client.timed(f'REPLACE 1 large title="{"ﷺ" * 1333}"', "ERR limit once spelled")
     client.timed(f'PROPOSE {"ﷺ" * 166} {"ﷺ" * 165}', "ERR syntax")
     client.approve("x" * 500, "y" * 500)
 
 
-def check_cost_of_terms():
+@on_empty_catalog
+def check_cost_of_terms(_server):
     """Most of a search's work is reading the records, which more terms mustn't multiply."""
     client = Client()
-    for number in range(RECORDS + 101, RECORDS + 121):
+    for number in range(1, 21):
         client.ask(f"ADD {number} russian" + f' title="{"Достопримечательности " * 90}"' * 10)
     client.ask("SELECT russian")
     client.ask("FIND NOT narwhal", "OK #1 20 records")
@@ -173,12 +224,8 @@ def check_cost_of_terms():
                 assert ratio < 25, f"{command} {query[:30]}… took {ratio:.0f} times one term's time"
 
 
-def approve_s_name(client, number):
-    """Half of these forms are variants of writer3, and the others each have a name of their own."""
-    client.approve(f"s{number}x", "writer3" if number % 2 else f"real{number}")
-
-
-def check_stems_and_spans():
+@on_books
+def check_stems_and_spans(_server):
     in_parallel(approve_s_name, range(NAMES))
     client = Client("SELECT books")
     client.approve("szz", "Writer4, Émile")  # This is the last form that s* comes to.
@@ -206,7 +253,8 @@ def check_stems_and_spans():
         assert ratio < 40, f"{query} took {ratio:.0f} times one word's time"
 
 
-def check_longest_session():
+@on_books
+def check_longest_session(_server):
     client = Client("SELECT books", "FIND author:writer7")
     for last in range(1, MAX_SETS):
         client.ask(f"COMBINE {last} AND 1")
@@ -217,10 +265,11 @@ def check_longest_session():
     Client().timed("RECALL longest", f"OK #{MAX_SETS} {RECORDS // 1000} records")
 
 
-def check_list_kept_for_years():
+@on_empty_catalog
+def check_list_kept_for_years(_server):
     client = Client()
     for year in range(2000, 2201):
-        client.ask(f"ADD {2 * RECORDS + year} weekly title=Whales year={year}")
+        client.ask(f"ADD {year} weekly title=Whales year={year}")
     Client("SELECT weekly", "FIND year:2000", "SAVE 1 seen")
     for year in range(2001, 2201):
         client = Client("SELECT weekly")
@@ -235,11 +284,12 @@ def check_list_kept_for_years():
 
     client = Client()
     client.timed("RECALL seen", "OK #601 201 records")
-    client.timed(f"EXPLAIN 601 {2 * RECORDS + 2000}")
+    client.timed("EXPLAIN 601 2000")
     client.ask("FORGET seen")
 
 
-def check_quotas():
+@on_books
+def check_quota_of_a_session(_server):
     client = Client("SELECT books", "FIND the")
     for _ in range(MAX_MEMBERS // RECORDS - 1):
         client.ask("COMBINE 1 OR 1")
@@ -247,39 +297,51 @@ def check_quotas():
     client.ask("DROP 2")
     client.ask("COMBINE 1 OR 1")
 
+
+@on_empty_catalog
+def check_quota_for_saved_steps(_server):
     # The steps that made a set are saved with it, and these take some 5 MB.
-    client = Client("SELECT books", "FIND narwhal" + " b" * 20_000)
+    client = Client("ADD 1 books title=Whales", "SELECT books", "FIND narwhal" + " b" * 20_000)
     replies = [client.ask(f"SAVE 1 wordy-{number}", "")[0] for number in range(40)]
     accepted = sum(reply.startswith("OK") for reply in replies)
     assert 10 <= accepted < 40, f"{accepted} of 40 wordy sets were saved"
     assert all(reply.startswith("ERR limit") for reply in replies[accepted:])
     for number in range(accepted):
         client.ask(f"FORGET wordy-{number}")
+    client.ask("SAVE 1 wordy-again")
 
-    # Two sets have been saved already.
-    client = Client("SELECT books", "FIND narwhal")
-    for number in range(MAX_SAVED - 2):
-        client.ask(f"SAVE 1 empty-{number}")
-    client.ask("SAVE 1 another", "ERR limit")
+
+@on_books
+def check_quotas_for_saved_sets(_server):
+    client = Client("SELECT books", "FIND the", "SAVE 1 all", "FIND narwhal")
+    for number in range(MAX_SAVED - 1):
+        client.ask(f"SAVE 2 empty-{number}")
+    client.ask("SAVE 2 another", "ERR limit")
     client.timed("SAVED", f"OK {MAX_SAVED} sets")
 
     # Another cataloger still has all of their own quotas, so a refusal tells them nothing.
     other = Client(f"LOGIN {OTHER_TOKEN}", "SELECT books", "FIND the")
     for number in range(MAX_SAVED_MEMBERS // RECORDS - 1):
         other.ask(f"SAVE 1 all-{number}")
-    other.ask("SELECT books large")
-    other.ask("FIND NOT narwhal")
+    other.ask_all(f'ADD {RECORDS + 1} books title="The last straw"', "FIND the")
     other.ask("SAVE 2 too-many", "ERR limit")
     other.timed("SAVE 1 just-enough")
 
-    # Each of these terms stands for 10,000 pairs of name forms. The session outlives the query.
+
+@on_empty_catalog
+def check_memory_of_a_query(_server):
+    """A query that needs too much is refused, and its session goes on."""
+    client = Client("ADD 1 books title=Whales", "SELECT books", "FIND whales")
     for number in range(99):
         client.approve(f"alias{number}", "voltaire")
+
+    # Each of these terms stands for 10,000 pairs of name forms.
     client.timed("FIND" + " voltaire NEAR/1 voltaire" * 3000, "ERR limit that takes too much")
     client.ask("SHOW 1")
 
 
-def check_longest_chain_of_merges():
+@on_books
+def check_longest_chain_of_merges(_server):
     client = Client("SELECT books", "FIND the")
     unmerged = {command: client.seconds(command) for command in ("NARROW 1 the", "SORT 1 author")}
     for number in range(1, RECORDS):
@@ -299,16 +361,18 @@ def check_longest_chain_of_merges():
 
 def add_author(client, number):
     name = f"Author{number}, Emile"
-    client.ask(f'ADD {3 * RECORDS + number} c{number % 60} author="{name}" subject=Zoology')
+    client.ask(f'ADD {1 + number} c{number % 60} author="{name}" subject=Zoology')
     client.approve(f"Pen{number}, E.", name)
 
 
-def check_browsing_past_names():
+@on_empty_catalog
+def check_browsing_past_names(_server):
     """Name forms that have no records are passed over, at a cost that no collection multiplies."""
     in_parallel(add_author, range(NAMES))
+    in_parallel(approve_s_name, range(NAMES))
     client = Client()
     for number in range(40):
-        client.ask(f'ADD {3 * RECORDS + NAMES + number} z{number} author="Zola, Emile"')
+        client.ask(f'ADD {NAMES + 1 + number} z{number} author="Zola, Emile"')
     many, small = (" ".join(f"{c}{n}" for n in range(count)) for c, count in (("c", 60), ("z", 40)))
 
     client.ask(f"SELECT {many}")
@@ -327,7 +391,7 @@ def check_browsing_past_names():
 
     # Half the forms that begin with s are of one name, which has a record the second time round.
     for fields in ("title=Nameless", "author=writer3 subject=writer3"):
-        client.ask(f"REPLACE {3 * RECORDS} c0 {fields}")
+        client.ask(f"REPLACE 1 c0 {fields}")
         for collections, field, place in itertools.product(
             (many, small, f"{small} c0", f"{many} {small}"),
             ("author", "subject", "title"),
@@ -337,28 +401,20 @@ def check_browsing_past_names():
 
 
 def main():
-    server = start_server()
-    try:
-        last_page = check_large_catalog()
-        check_largest_inputs()
-        check_cost_of_terms()
-        check_stems_and_spans()
-        check_longest_session()
-        check_list_kept_for_years()
-        check_quotas()
+    with tempfile.TemporaryDirectory(dir=".") as books:
+        with Server(books):
+            began = time.monotonic()
+            in_parallel(add_book, range(1, RECORDS + 1))
+            print(f"{time.monotonic() - began:7.3f} s  adding {RECORDS} records")
 
-        server.kill()
-        server.wait()
-        server = start_server()
-        client = Client("RECALL everything")
-        assert client.ask(f"SHOW 2 {RECORDS - 99} 100") == last_page
-        check_longest_chain_of_merges()
-        check_browsing_past_names()
-
-        server.terminate()
-        assert server.wait(20) == 0, "the server didn't stop cleanly"
-    finally:
-        server.kill()
+        for check, needs_books in CHECKS:
+            print(f"\n{check.__name__}")
+            with tempfile.TemporaryDirectory(dir=".") as folder:
+                if needs_books:
+                    shutil.copytree(books, folder, dirs_exist_ok=True)
+                with Server(folder) as server:
+                    check(server)
+                    server.kill_and_restart()  # Whatever the check stored has to open again.
 
 
 main()
