@@ -1,18 +1,25 @@
 // When the two sides of a NEAR are close enough, whether or not they're truncated.
 
-// Where one side is among a field's words. It may be there many times, and an end is the position
-// just after its last word.
-pub data Places { starts: List<Size> = [], ends: List<Size> = [] }
-
-// The sides may be in either order, but can't overlap.
-pub fn are_near(first: Places, second: Places, gap: u16) -> Bool {
-  is_followed(first, second, gap) or is_followed(second, first, gap)
+// The sides may be in either order, but can't overlap. `starts` and `ends` say where a side is
+// among a field's words, and an end is the position just after its last word.
+pub inline fn are_near<Side>(
+  first: Side,
+  second: Side,
+  gap: u16,
+  starts: fn(Side) -> List<Size>,
+  ends: fn(Side) -> List<Size>,
+) -> Bool {
+  is_followed(first, second, gap, starts, ends) or is_followed(second, first, gap, starts, ends)
 }
 
-fn is_followed(first: Places, second: Places, gap: u16) -> Bool {
-  claim result == any end in first.ends {
-    any start in second.starts { end <= start <= end + gap }
-  }
-
-  first.ends.any(end => second.starts.any(start => 0 <= start - end <= gap))
+inline fn is_followed<Side>(
+  first: Side,
+  second: Side,
+  gap: u16,
+  starts: fn(Side) -> List<Size>,
+  ends: fn(Side) -> List<Size>,
+) -> Bool {
+  later_starts = starts(second)
+  not later_starts.is_empty()
+    and ends(first).any(end => later_starts.any(later => 0 <= later - end <= gap))
 }

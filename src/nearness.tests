@@ -1,10 +1,6 @@
 // Each side is one run of words, given by its start and its end.
 fn are_near_runs(first: (Size, Size), second: (Size, Size), gap: u16) -> Bool {
-  are_near(
-    Places { starts: [first.0], ends: [first.1] },
-    Places { starts: [second.0], ends: [second.1] },
-    gap,
-  )
+  are_near(first, second, gap, starts: run => [run.0], ends: run => [run.1])
 }
 
 test are_near_runs {

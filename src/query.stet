@@ -1,5 +1,5 @@
 // What a cataloger searches for, and which records match it.
-import ./nearness { Places, are_near }
+import ./nearness { are_near }
 import ./readings { Readings, Spelling, readings_of, try_readings_of }
 import ./record { Field, Record, Tag }
 import ./stars { has_star }
@@ -207,26 +207,44 @@ fn Pattern.is_in(self, words: [Text]) -> Bool {
   match self {
     :heading(heading) => heading == words
     :phrase(phrase) => any start in 0..words.size { is_at(phrase, words, start) }
-    :near(first, second, gap) => are_near(places_of(first, words), places_of(second, words), gap)
+    :near(first, second, gap) => are_near(
+      first,
+      second,
+      gap,
+      starts: side => starts_of(side, words),
+      ends: side => ends_of(side, words),
+    )
     :years(span) => words.any(word => span.words().has(word))
     :truncated(truncated) => truncated.is_in(words)
   }
 }
 
-fn places_of(phrase: Words, words: [Text]) -> Places {
-  claim every start in result.starts { occurs_at(phrase, words, start) }
+fn starts_of(phrase: Words, words: [Text]) -> List<Size> {
+  claim every start in result { occurs_at(phrase, words, start) }
   claim every start in 0..words.size {
-    if occurs_at(phrase, words, start) { result.starts.has(start) }
+    if occurs_at(phrase, words, start) { result.has(start) }
   }
-
-  claim result.ends == result.starts.map(start => start + phrase.size)
 
   var starts = List<Size>()
   for start in 0..words.size {
     if is_at(phrase, words, start) { starts.push(start) }
   }
 
-  Places { ends: starts.map(start => start + phrase.size), starts }
+  starts
+}
+
+fn ends_of(phrase: Words, words: [Text]) -> List<Size> {
+  claim every end in result { occurs_at(phrase, words, end - phrase.size) }
+  claim every start in 0..words.size {
+    if occurs_at(phrase, words, start) { result.has(start + phrase.size) }
+  }
+
+  var ends = List<Size>()
+  for start in 0..words.size {
+    if is_at(phrase, words, start) { ends.push(start + phrase.size) }
+  }
+
+  ends
 }
 
 fn is_at(phrase: Words, words: [Text], start: Size) -> Bool {

@@ -1,5 +1,5 @@
 // What a term matches if it has a truncated word. `Pattern` says why it has a shape of its own.
-import ./nearness { Places, are_near }
+import ./nearness { are_near }
 import ./query { Words }
 import ./stars { all_fit, fit_start }
 import ./words { Key }
@@ -26,7 +26,13 @@ pub fn Truncated.is_in(self, words: [Text]) -> Bool {
     :heading(choices) => choices.readings.any(reading => fits_heading(reading, words))
       or choices.form_sizes(words).has(words.size)
     :phrase(choices) => any start in 0..words.size { not choices.sizes(words, start).is_empty() }
-    :near(first, second, gap) => are_near(first.places(words), second.places(words), gap)
+    :near(first, second, gap) => are_near(
+      first,
+      second,
+      gap,
+      starts: side => side.starts(words),
+      ends: side => side.ends(words),
+    )
   }
 }
 
@@ -38,25 +44,38 @@ pub fn fits_heading(reading: Words, words: [Text]) -> Bool {
     and (words.size == reading.size or reading[reading.size - 1].ends_with("*"))
 }
 
-fn Choices.places(self, words: [Text]) -> Places {
-  claim every start: Size { result.starts.has(start) == @occur_at(words, start) }
-  claim @have_ends(words, words.size, result.ends)
+fn Choices.starts(self, words: [Text]) -> List<Size> {
+  claim every start: Size { result.has(start) == @occur_at(words, start) }
 
-  var places = Places {}
+  var starts = List<Size>()
   for start in 0..words.size {
     invariant every each: Size {
-      places.starts.has(each) == (each < start and @occur_at(words, each))
+      starts.has(each) == (each < start and @occur_at(words, each))
     }
 
-    invariant @have_ends(words, start, places.ends)
-
-    sizes = @sizes(words, start)
-    if sizes.is_empty() { continue }
-    places.starts.push(start)
-    for size in sizes { places.ends.push(start + size) }
+    if not @sizes(words, start).is_empty() { starts.push(start) }
   }
 
-  places
+  starts
+}
+
+fn Choices.ends(self, words: [Text]) -> List<Size> {
+  claim @have_ends(words, words.size, result)
+
+  var ends = List<Size>()
+  for start in 0..words.size {
+    invariant @have_ends(words, start, ends)
+
+    sizes = @sizes(words, start)
+    spec earlier = ends
+    for at, size in sizes {
+      invariant ends == earlier + sizes[..at].map(each => start + each)
+
+      ends.push(start + size)
+    }
+  }
+
+  ends
 }
 
 // Returns the number of words in each choice that's at this position.
