@@ -64,6 +64,7 @@ fn Choices.ends(self, words: [Text]) -> List<Size> {
 
   var ends = List<Size>()
   for start in 0..words.size {
+    // The ends so far are those of the choices that start earlier.
     invariant @have_ends(words, start, ends)
 
     sizes = @sizes(words, start)
